@@ -1,0 +1,19 @@
+# Notes
+
+## Open questions
+- Should a plan look ahead? SPEC.md asks for "a cheaper plan" before each action, so each plan is
+  the cheapest for that action alone. A reset may clear a setting that a later action has to set
+  again.
+- Can a command depend on the target's state, as a toggle or a relative move does? SPEC.md names
+  only side effects, so a command is taken to do the same thing whenever it's sent.
+
+## Rules that must always hold
+1. Once I've sent the commands that I was given, every setting that my action uses has the value
+   that I want.
+2. Nothing is sent if the target is known to have what my action uses, even if I changed a setting
+   and restored it in between.
+3. A restore brings back exactly what I wanted at the matching save, however deep the nesting.
+4. After interference or a failed command, the affected settings aren't trusted until they're set
+   again.
+5. I get the cheapest plan that my commands allow, with a reset if that's cheaper.
+6. I'm refused only if no plan exists, and a refusal changes nothing.
