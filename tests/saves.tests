@@ -1,0 +1,61 @@
+import shadow { NothingSaved, Shadow }
+import ./plotter { Plotter }
+
+type Jammed {}
+
+test "the defaults are wanted until something else is" {
+  var plotter = Shadow.new(Plotter {})
+  expect plotter.wanted(:pen) == :pen(1) and plotter.wanted(:label) is none
+  plotter.want(:pen(2))
+  expect plotter.wanted(:pen) == :pen(2) and plotter.wanted(:speed) == :speed(10)
+}
+
+test "each restore goes back to its own save" {
+  var plotter = Shadow.new(Plotter {})
+  plotter.save()
+  plotter.want(:pen(2))
+  plotter.save()
+  plotter.want(:pen(3))
+  plotter.want(:label("north"))
+  expect plotter.depth() == 2
+
+  plotter.restore()
+  expect plotter.wanted(:pen) == :pen(2) and plotter.wanted(:label) is none
+  plotter.restore()
+  expect plotter.wanted(:pen) == :pen(1) and plotter.depth() == 0
+}
+
+test "a restore without a save is refused, and changes nothing" {
+  var plotter = Shadow.new(Plotter {})
+  plotter.want(:pen(2))
+  expect plotter.restore() fails NothingSaved {}
+  expect plotter.wanted(:pen) == :pen(2)
+}
+
+test "a scope is undone even if it leaves a save open" {
+  var plotter = Shadow.new(Plotter {})
+  plotter.scoped((edit inner) => {
+    inner.want(:pen(2))
+    inner.save()
+  })
+
+  expect plotter.wanted(:pen) == :pen(1) and plotter.depth() == 0
+}
+
+test "a scope is undone if it fails" {
+  var plotter = Shadow.new(Plotter {})
+  expect plotter.scoped((edit inner) => {
+    inner.want(:pen(2))
+    fail Jammed {}
+  }) fails Jammed {}
+
+  expect plotter.wanted(:pen) == :pen(1)
+}
+
+test "a scope can't restore a save that was made outside it" {
+  var plotter = Shadow.new(Plotter {})
+  plotter.save()
+  plotter.want(:pen(2))
+  expect plotter.scoped((edit inner) => inner.restore()) fails NothingSaved {}
+  expect plotter.wanted(:pen) == :pen(2) and plotter.depth() == 1
+}
