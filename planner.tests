@@ -1,0 +1,88 @@
+import random
+
+fn move(command: Size, cost: Int, take fixes: List<Size>, take spoils: List<Size> = []) -> Move {
+  Move { command, price: Price { cost, commands: 1 }, fixes, spoils }
+}
+
+fn commands_for(take stale: List<Size>, take moves: List<Move>) -> List<Size>? {
+  cheapest_plan(Problem { stale, moves })?.commands
+}
+
+test "a move comes before the one that mends what it spoils" {
+  expect commands_for([1], [move(0, 1, [0]), move(1, 1, [1], [0])]) == [1, 0]
+}
+
+test "the best bargain isn't always part of the cheapest plan" {
+  moves = [move(0, 3, [1, 2, 3, 4]), move(1, 3, [0, 1, 2]), move(2, 3, [3, 4, 5])]
+  expect commands_for([0, 1, 2, 3, 4, 5], moves)?.sorted() == [1, 2]
+}
+
+test "two moves that undo each other have no plan" {
+  expect commands_for([0], [move(0, 1, [0], [1]), move(1, 1, [1], [0])]) is none
+}
+
+// The model holds the stale settings as the bits of a number, and tries every move from every
+// state.
+
+fn bits(settings: [Size]) -> Int { settings.sum(setting => 1 << setting) }
+
+fn stale_after(stale: Int, sent: Move) -> Int { (stale & ~bits(sent.fixes)) | bits(sent.spoils) }
+
+type Total = (Int, Int, Int)
+
+fn total_after(total: Total, sent: Move) -> Total {
+  (total.0 + sent.price.cost, total.1 + sent.price.resets, total.2 + 1)
+}
+
+fn lowest_total(problem: Problem) -> Total? {
+  var lowest = Map<Int, Total>(), queue = Deque<Int>()
+  lowest[bits(problem.stale)] = (0, 0, 0)
+  queue.push_back(bits(problem.stale))
+  while queue.pop_front() is some(stale) {
+    for sent in problem.moves {
+      next = stale_after(stale, sent)
+      total = total_after(lowest[stale], sent)
+      if lowest.get(next) is some(other) and other <= total { continue }
+      lowest[next] = total
+      queue.push_back(next)
+    }
+  }
+
+  lowest.get(0)
+}
+
+// Mixes simple moves, moves with a side effect or two, and wide ones that nest or overlap.
+fn random_problem(seed: u64) -> Problem {
+  var rng = random.new(seed), moves = List<Move>()
+  count = 1 + rng.below(7)
+  for command in 0..rng.below(15) {
+    var settings = List<Size>.filled_by(count, setting => setting)
+    rng.shuffle(edit settings)
+    widths = [1, 1, 2, 3, count, 1 + rng.below(count)]
+    settings.truncate(widths[rng.below(widths.size)])
+    spoils = settings.split_off(1 + rng.below(settings.size))
+    price = Price { cost: rng.below(6), resets: rng.below(2), commands: 1 }
+    moves.push(Move { command, price, fixes: settings, spoils })
+  }
+
+  stale = List<Size>.filled_by(count, setting => setting).filter(_ => rng.below(2) == 0)
+  Problem { stale, moves }
+}
+
+test "a plan is found whenever one exists, and it works, and none is cheaper" {
+  for seed in 0..5_000 {
+    problem = random_problem(u64(seed))
+    plan = cheapest_plan(problem) else {
+      expect lowest_total(problem) is none
+      continue
+    }
+
+    var stale = bits(problem.stale), total: Total = (0, 0, 0)
+    for command in plan.commands {
+      stale = stale_after(stale, problem.moves[command])
+      total = total_after(total, problem.moves[command])
+    }
+
+    expect stale == 0 and lowest_total(problem) == total
+  }
+}
