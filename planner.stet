@@ -23,6 +23,18 @@ pub fn cheapest_plan(problem: Problem) -> Plan? {
   search.solve(problem)
 }
 
+// The stale settings that are to blame when a problem has no plan. A move that spoils nothing can
+// go last, which frees the moves before it from caring about what it fixes. These are the settings
+// that are left once no such move remains.
+pub fn stuck(problem: Problem) -> List<Size> {
+  var left = problem
+  loop {
+    harmless = left.moves.filter(move => move.spoils.is_empty())
+    if harmless.is_empty() { return left.stale }
+    left = left.ignoring(Set.of(harmless.flat_map(move => move.fixes)))
+  }
+}
+
 type Search { solved: Map<Problem, Plan?> = Map() }
 
 fn Search.solve(edit self, problem: Problem) -> Plan? {

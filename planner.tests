@@ -73,7 +73,7 @@ test "a plan is found whenever one exists, and it works, and none is cheaper" {
   for seed in 0..5_000 {
     problem = random_problem(u64(seed))
     plan = cheapest_plan(problem) else {
-      expect lowest_total(problem) is none
+      expect lowest_total(problem) is none and not stuck(problem).is_empty()
       continue
     }
 

@@ -1,7 +1,9 @@
 // Mirrors the settings of a stateful target, such as a terminal or a plotter, through nested saves
-// and restores.
+// and restores, and works out the commands to send just before an action relies on them.
 
 pub module
+
+import ./planner { Move, Price, Problem }
 
 // Declares a kind of target. Each function has to give the same answer every time it's asked.
 pub trait Device: Owned {
@@ -11,11 +13,34 @@ pub trait Device: Owned {
   // A setting together with one of its values, such as `:color(:red)`.
   type Value: Equal + Copy + Owned
 
+  type Command: Copy + Owned
+
   setting_of(self, value: Self.Value) -> Self.Setting uses nothing
 
   // What's wanted at first. This says nothing about what the target has.
   defaults(self) -> List<Self.Value> uses nothing
+
+  // The commands that set this value. There's usually one, and none if only a reset can do it.
+  setters(self, value: Self.Value) -> List<Self.Command> uses nothing
+
+  // The other commands that a plan may use, such as resets and presets.
+  resets(self) -> List<Self.Command> uses nothing
+
+  // All that a command does, including the value that it's a setter for. If two effects are on the
+  // same setting, the later one counts.
+  effects(self, command: Self.Command) -> List<Effect<Self.Setting, Self.Value>> uses nothing
+
+  // The price of sending a command, in any unit, such as bytes or milliseconds.
+  cost(self, command: Self.Command) -> u32 uses nothing
 }
+
+// A command either gives a setting a value, or leaves it with one that can't be predicted.
+pub type Effect<Setting, Value> = sets(Value) | clobbers(Setting)
+
+// Why an action can't be prepared.
+pub type Refusal<Setting> =
+  | no_wanted_value(Setting)
+  | unreachable(List<Setting>)  // No plan sets these and leaves the action's other settings right.
 
 pub data NothingSaved {}
 
@@ -25,12 +50,19 @@ NothingSaved is Shown {
 
 type Values<D: Device> = Map<D.Setting, D.Value>
 
-// Tracks what's wanted of one target.
-pub type Shadow<D: Device> { device: D, wants: Values<D>, saves: List<Values<D>> }
+// Tracks what's wanted of one target, and separately what it's known to have. It's unique because a
+// copy wouldn't hear of the commands that the original sent.
+pub unique type Shadow<D: Device> {
+  device: D,
+  wants: Values<D>,
+  saves: List<Values<D>>,
+  knowns: Values<D>,
+}
 
+// Nothing is known at first, so the first action sets all that it uses.
 pub fn Shadow.new(take device: D) -> Shadow<D> {
   wants = Map.of(device.defaults(), value => (device.setting_of(value), value))
-  Shadow { device, wants, saves: [] }
+  Shadow { device, wants, saves: [], knowns: Map() }
 }
 
 // Asks for a value, in place of the one that was wanted for its setting. Nothing is sent yet.
@@ -65,4 +97,95 @@ pub fn Shadow.scoped<D: Device, E>(edit self, body: fn(edit Shadow<D>) fails E) 
   }
 
   (@wants, @saves) = (wants, saves)
+}
+
+// Returns what the target is known to have, or none if that's unknown.
+pub fn Shadow.known(self, setting: D.Setting) -> D.Value? { @knowns.get(setting) }
+
+// Whether the target is known to have the wanted value of each of these settings.
+pub fn Shadow.is_ready(self, used: [D.Setting]) -> Bool { used.all(setting => @is_right(setting)) }
+
+fn Shadow.is_right(self, setting: D.Setting) -> Bool {
+  @wants.get(setting) is some(wanted) and @knowns.get(setting) is some(known) and known == wanted
+}
+
+// Returns the cheapest commands that give each setting in `used` its wanted value. They count as
+// sent from now on, so send them all, in order.
+pub fn Shadow.prepare(edit self, used: [D.Setting]) -> List<D.Command> fails Refusal<D.Setting> {
+  commands = @plan(used)
+  for command in commands { @record(command) }
+  @check_ready(used)
+  commands
+}
+
+// Takes note of a command that you sent by yourself, and that worked.
+pub fn Shadow.record(edit self, command: D.Command) {
+  for effect in @device.effects(command) {
+    match effect {
+      :sets(value) => @knowns[@device.setting_of(value)] = value
+      :clobbers(setting) => @knowns.swap_remove(setting)
+    }
+  }
+}
+
+// The search isn't proved, so every plan is checked by playing its declared effects.
+fn Shadow.check_ready(self, used: [D.Setting]) {
+  if not @is_ready(used) { panic("a plan left a setting without its wanted value") }
+}
+
+fn Shadow.plan(self, used: [D.Setting]) -> List<D.Command> fails Refusal<D.Setting> {
+  if @is_ready(used) { return [] }
+
+  // The planner knows a setting by its position in `goals`, and a command by its place in
+  // `offered`.
+  var goals = Values<D>(), stale = List<Size>(), offered = List<D.Command>()
+  for setting in used {
+    if goals.has(setting) { continue }
+    wanted = @wants.get(setting) else fail Refusal<D.Setting>.no_wanted_value(setting)
+    if not @is_right(setting) { stale.push(goals.size) }
+    goals[setting] = wanted
+    offered.append(@device.setters(wanted))
+  }
+
+  setter_count = offered.size
+  offered.append(@device.resets())
+
+  var problem = Problem { stale, moves: [] }
+  for index, command in offered {
+    resets = if index < setter_count { 0 } else { 1 }
+    price = Price { cost: @device.cost(command), resets, commands: 1 }
+    (fixes, spoils) = @fixes_and_spoils(command, goals)
+    if not fixes.is_empty() {
+      problem.moves.push(Move { command: index, price, fixes, spoils })
+    }
+  }
+
+  cheapest = planner.cheapest_plan(problem) else fail Refusal<D.Setting>.unreachable(
+    planner.stuck(problem).map(at => copy goals.key_at(at))
+  )
+
+  cheapest.commands.map(index => offered[index])
+}
+
+// The positions of the goals that a command meets, and of those that it may undo.
+fn Shadow.fixes_and_spoils(self, command: D.Command, goals: Values<D>) -> (List<Size>, List<Size>) {
+  var is_met = Map<Size, Bool>()
+  for effect in @device.effects(command) {
+    at = goals.position(@setting_touched(effect)) else continue
+    is_met[at] = effect is :sets(value) and value == goals.value_at(at)
+  }
+
+  var fixes = List<Size>(), spoils = List<Size>()
+  for at, met in is_met {
+    if met { fixes.push(at) } else { spoils.push(at) }
+  }
+
+  (fixes, spoils)
+}
+
+fn Shadow.setting_touched(self, effect: Effect<D.Setting, D.Value>) -> D.Setting {
+  match effect {
+    :sets(value) => @device.setting_of(value)
+    :clobbers(setting) => setting
+  }
 }
