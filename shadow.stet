@@ -110,7 +110,7 @@ fn Shadow.is_right(self, setting: D.Setting) -> Bool {
 }
 
 // Returns the cheapest commands that give each setting in `used` its wanted value. They count as
-// sent from now on, so send them all, in order.
+// sent from now on, so send them all, in order, or else tell `failed`.
 pub fn Shadow.prepare(edit self, used: [D.Setting]) -> List<D.Command> fails Refusal<D.Setting> {
   commands = @plan(used)
   for command in commands { @record(command) }
@@ -118,12 +118,45 @@ pub fn Shadow.prepare(edit self, used: [D.Setting]) -> List<D.Command> fails Ref
   commands
 }
 
+// Prepares an action, and passes each command to `deliver`. If that fails, it stops, tells `failed`
+// and passes the failure on.
+pub fn Shadow.send<D: Device, E>(edit self, used: [D.Setting], deliver: fn(D.Command) fails E)
+    fails Refusal<D.Setting> | E {
+  commands = @prepare(used)
+  for at, command in commands {
+    deliver(command) catch e {
+      @failed(commands[at..])
+      fail e
+    }
+  }
+}
+
+// Reports commands that may have run fully, in part or not at all. Whatever they touch becomes
+// unknown. Pass the one that failed and all that came after it, or the whole plan if in doubt.
+pub fn Shadow.failed(edit self, commands: [D.Command]) {
+  for command in commands {
+    for effect in @device.effects(command) { @forget(@setting_touched(effect)) }
+  }
+}
+
+// Reports that something else may have changed a setting.
+pub fn Shadow.forget(edit self, setting: D.Setting) { @knowns.swap_remove(setting) }
+
+// Reports that something else may have changed any setting.
+pub fn Shadow.forget_all(edit self) { @knowns.clear() }
+
+// Reports that the target has this value, because you read it back or your action left it so.
+pub fn Shadow.assume(edit self, take value: D.Value) {
+  setting = @device.setting_of(value)
+  @knowns[setting] = value
+}
+
 // Takes note of a command that you sent by yourself, and that worked.
 pub fn Shadow.record(edit self, command: D.Command) {
   for effect in @device.effects(command) {
     match effect {
-      :sets(value) => @knowns[@device.setting_of(value)] = value
-      :clobbers(setting) => @knowns.swap_remove(setting)
+      :sets(value) => @assume(value)
+      :clobbers(setting) => @forget(setting)
     }
   }
 }

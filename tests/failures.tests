@@ -1,0 +1,67 @@
+import shadow { Shadow }
+import ./plotter { Command, Plotter, Setting }
+
+type Jammed {}
+
+const drawing: List<Setting> = [:pen, :speed, :dashed]
+
+// A plotter that's known to have its defaults.
+fn reset_plotter() -> Shadow<Plotter> {
+  var plotter = Shadow.new(Plotter {})
+  plotter.record(:initialize)
+  plotter
+}
+
+test "a setting that something else changed is sent again, and only that one" {
+  var plotter = reset_plotter()
+  plotter.forget(:speed)
+  expect plotter.prepare(drawing) == [:set_speed(10)]
+  plotter.forget_all()
+  expect plotter.prepare(drawing) == [:initialize]
+}
+
+test "neither a restore nor another action makes a forgotten setting known" {
+  var plotter = reset_plotter()
+  plotter.save()
+  plotter.forget(:speed)
+  plotter.restore()
+  expect plotter.prepare([:pen]).is_empty() and plotter.known(:speed) is none
+}
+
+test "a value that was read back is believed, and isn't wanted" {
+  var plotter = Shadow.new(Plotter {})
+  plotter.assume(:pen(1))
+  plotter.assume(:speed(99))
+  expect plotter.prepare([:pen, :speed]) == [:set_speed(10)]
+}
+
+test "a failed command leaves neither its old nor its new values trusted" {
+  var plotter = reset_plotter()
+  plotter.want(:pen(2))
+  commands = plotter.prepare([:pen])
+  plotter.failed(commands)
+  expect plotter.known(:pen) is none and plotter.known(:speed) is none
+  expect plotter.known(:dashed) == :dashed(false)
+}
+
+test "a failure that's reported after later actions still counts" {
+  var plotter = reset_plotter()
+  plotter.want(:speed(20))
+  buffered = plotter.prepare(drawing)
+  expect plotter.prepare(drawing).is_empty()
+  plotter.failed(buffered)
+  expect plotter.prepare(drawing) == [:set_speed(20)]
+}
+
+test "send stops at a failure, and a second try sends only what's left" {
+  var plotter = Shadow.new(Plotter {}), sent = List<Command>()
+  plotter.want(:pen(2))
+  expect plotter.send(drawing, command => {
+    if command is :select(_) { fail Jammed {} }
+    sent.push(command)
+  }) fails Jammed {}
+
+  expect sent == [:initialize]
+  plotter.send(drawing, command => sent.push(command))
+  expect sent == [:initialize, :select(2), :set_speed(10)]
+}
