@@ -2,6 +2,16 @@
 //
 // Settings are numbers here, and values are gone: all that matters of a command is which settings
 // it makes right and which it may make wrong.
+//
+// The problem includes set cover, so no exact search is fast on every input. This one takes it
+// apart instead: it decides about the widest commands first, and then plans separately for the
+// groups of settings that no remaining command connects.
+
+import graph { UnionFind }
+
+// Trying every order of more leaders than this is slower than searching from the end. It has no
+// effect on a plan's price.
+const max_leaders = 4
 
 // Prices compare field by field. So of two plans that cost the same, the one with fewer resets
 // wins, since a reset also disturbs the settings that this action doesn't use.
@@ -9,7 +19,7 @@ pub data Price { cost: Int = 0, resets: Int = 0, commands: Int = 0 }
 
 Price is Ordered
 
-// A command, as the search sees it. No setting is listed twice, in one list or across both.
+// A command, as the search sees it. It fixes at least one setting, and lists none twice.
 pub data Move { command: Size, price: Price, fixes: List<Size>, spoils: List<Size> }
 
 // `stale` has the settings that aren't known to be right. Every other one is, and has to end so.
@@ -39,7 +49,38 @@ type Search { solved: Map<Problem, Plan?> = Map() }
 
 fn Search.solve(edit self, problem: Problem) -> Plan? {
   if problem.stale.is_empty() { return Plan {} }
-  @solve_from_last(problem)
+  if problem.moves.all(move => move.is_simple()) {
+    return fix_each(problem.stale, cheapest_simple_moves(problem.moves))
+  }
+
+  var plan = Plan {}
+  for group in problem.groups() {
+    plan.append(
+      try if group.leaders() is some(leaders) {
+        @solve_from_first(group, leaders)
+      } else {
+        @solve_from_last(group)
+      }
+    )
+  }
+
+  plan
+}
+
+// Either the plan begins with a leader, or it has none of them.
+fn Search.solve_from_first(edit self, problem: Problem, leaders: [Move]) -> Plan? {
+  followers = problem.moves.filter(move => not leaders.has(move))
+  var best = @solve(Problem { stale: problem.stale, moves: followers })
+  for leader in leaders {
+    if best is some(so_far) and so_far.price <= leader.price { continue }
+    rest = @solve(problem.after(leader)) else continue
+    var plan = Plan {}
+    plan.push(leader)
+    plan.append(rest)
+    best = cheaper(best, plan)
+  }
+
+  best
 }
 
 // Tries each move with side effects as the last of its kind. Whatever it spoils has to be mended by
@@ -83,6 +124,64 @@ fn fix_each(settings: [Size], simple: Map<Size, Move>) -> Plan? {
   plan
 }
 
+// Splits the problem into parts that share no setting, and leaves out those with nothing stale.
+fn Problem.groups(self) -> List<Problem> {
+  var settings = Set.of(@stale), links = UnionFind.new()
+  for move in @moves {
+    touched = move.fixes + move.spoils
+    settings.extend(touched)
+    for setting in touched[1..] {
+      _ = links.union(position_in(settings, touched[0]), position_in(settings, setting))
+    }
+  }
+
+  var groups = Map<Size, Problem>()
+  for setting in @stale {
+    root = links.find(position_in(settings, setting))
+    groups.get_or_insert(root, Problem { stale: [], moves: [] }).stale.push(setting)
+  }
+
+  for move in @moves {
+    root = links.find(position_in(settings, move.fixes[0]))
+    if edit groups.get(root) is some(group) { group.moves.push(move) }
+  }
+
+  groups.values()
+}
+
+fn position_in(settings: Set<Size>, setting: Size) -> Size {
+  settings.position(setting) else panic("every setting was added before it's looked up")
+}
+
+// Finds moves that can come before all the others: the widest one, and any that reach partly
+// outside a leader. Every other move is either apart from a leader, so that their order doesn't
+// matter, or inside it, and wasted if it comes first. Returns none if there are no moves, or too
+// many leaders.
+fn Problem.leaders(self) -> List<Move>? {
+  var leaders: List<Move> = [try @moves.max_by(move => move.width())], done = 0
+  while done < leaders.size {
+    touched = leaders[done].touched()
+    for move in @moves {
+      if 0 < move.overlap(touched) < move.width() and not leaders.has(move) { leaders.push(move) }
+      if leaders.size > max_leaders { return none }
+    }
+
+    done += 1
+  }
+
+  leaders
+}
+
+// What's left of the problem once a move is sent. A later move that touched all of its settings
+// would make it a waste, so those are left out, as is the move itself.
+fn Problem.after(self, sent: Move) -> Problem {
+  touched = sent.touched()
+  Problem {
+    stale: all_but(@stale, touched) + sent.spoils,
+    moves: @moves.filter(move => move.overlap(touched) < touched.size),
+  }
+}
+
 // What's left of the problem if these settings may end up with any value.
 fn Problem.ignoring(self, settings: Set<Size>) -> Problem {
   moves = @moves.filter_map(move => {
@@ -101,6 +200,13 @@ fn all_but(settings: [Size], left_out: Set<Size>) -> List<Size> {
 fn Move.is_simple(self) -> Bool { @fixes.size == 1 and @spoils.is_empty() }
 
 fn Move.touched(self) -> Set<Size> { Set.of(@fixes + @spoils) }
+
+fn Move.width(self) -> Int { @fixes.size + @spoils.size }
+
+// How many of these settings the move touches.
+fn Move.overlap(self, settings: Set<Size>) -> Int {
+  @fixes.count(setting => settings.has(setting)) + @spoils.count(setting => settings.has(setting))
+}
 
 fn Price.plus(self, other: Price) -> Price {
   Price {

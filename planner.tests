@@ -21,6 +21,16 @@ test "two moves that undo each other have no plan" {
   expect commands_for([0], [move(0, 1, [0], [1]), move(1, 1, [1], [0])]) is none
 }
 
+test "a hundred pairs under two overlapping resets aren't tried in every combination" {
+  settings = List<Size>.filled_by(200, setting => setting)
+  var moves: List<Move> = [move(0, 5, settings[..121]), move(1, 5, settings[81..])]
+  for setting in settings {
+    moves.push(move(moves.size, 1, [setting], if setting % 2 == 0 { [setting + 1] } else { [] }))
+  }
+
+  expect commands_for(settings, moves)?.sorted() == [0, 1]
+}
+
 // The model holds the stale settings as the bits of a number, and tries every move from every
 // state.
 
