@@ -4,8 +4,8 @@
 // it makes right and which it may make wrong.
 //
 // The problem includes set cover, so no exact search is fast on every input. This one takes it
-// apart instead: it decides about the widest commands first, and then plans separately for the
-// groups of settings that no remaining command connects.
+// apart instead: it settles the commands that leave no choice, decides about the widest ones, and
+// then plans separately for the groups of settings that no remaining command connects.
 
 import graph { UnionFind }
 
@@ -48,13 +48,18 @@ pub fn stuck(problem: Problem) -> List<Size> {
 type Search { solved: Map<Problem, Plan?> = Map() }
 
 fn Search.solve(edit self, problem: Problem) -> Plan? {
-  if problem.stale.is_empty() { return Plan {} }
-  if problem.moves.all(move => move.is_simple()) {
-    return fix_each(problem.stale, cheapest_simple_moves(problem.moves))
+  var left = problem, plan = Plan {}
+  loop {
+    if left.stale.is_empty() { return plan }
+    if left.moves.all(move => move.is_simple()) {
+      plan.append(try fix_each(left.stale, cheapest_simple_moves(left.moves)))
+      return plan
+    }
+
+    if not left.settle_obvious_moves(edit plan) { break }
   }
 
-  var plan = Plan {}
-  for group in problem.groups() {
+  for group in left.groups() {
     plan.append(
       try if group.leaders() is some(leaders) {
         @solve_from_first(group, leaders)
@@ -122,6 +127,35 @@ fn fix_each(settings: [Size], simple: Map<Size, Move>) -> Plan? {
   var plan = Plan {}
   for setting in settings { plan.push(try simple.get(setting)) }
   plan
+}
+
+// Settles the moves that need no search, and returns whether there were any. If nothing can spoil
+// what a move fixes, it may as well go first. It's then useless if it fixes nothing stale, and
+// unavoidable if it's the only fix for something that is.
+fn Problem.settle_obvious_moves(edit self, edit plan: Plan) -> Bool {
+  at_risk = Set.of(@moves.flat_map(move => move.spoils))
+  var fix_counts = Map<Size, Int>()
+  for move in @moves {
+    for setting in move.fixes { fix_counts.increment(setting) }
+  }
+
+  var stale = Set.of(@stale)
+  move_count = @moves.size
+  @moves.retain(move => {
+    if move.fixes.any(setting => at_risk.has(setting)) { return true }
+    if not move.fixes.any(setting => stale.has(setting)) { return false }
+    if not move.fixes.any(setting => stale.has(setting) and fix_counts[setting] == 1) {
+      return true
+    }
+
+    plan.push(move)
+    for setting in move.fixes { stale.swap_remove(setting) }
+    stale.extend(move.spoils)
+    false
+  })
+
+  @stale = stale.keys().sorted()
+  @moves.size < move_count
 }
 
 // Splits the problem into parts that share no setting, and leaves out those with nothing stale.

@@ -31,6 +31,20 @@ test "a hundred pairs under two overlapping resets aren't tried in every combina
   expect commands_for(settings, moves)?.sorted() == [0, 1]
 }
 
+test "setters that each spoil two later settings are put in order without a search" {
+  settings = List<Size>.filled_by(300, setting => setting)
+  moves = settings.map(setting => {
+    move(
+      setting,
+      1,
+      [setting],
+      settings.filter(other => other == setting + 7 or other == setting * 2 + 8),
+    )
+  })
+
+  expect commands_for(settings, moves)?.sorted() == settings
+}
+
 // The model holds the stale settings as the bits of a number, and tries every move from every
 // state.
 
