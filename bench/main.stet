@@ -4,16 +4,17 @@ import shadow { Device, Effect, Shadow }
 
 // How the settings affect each other. Every shape also has a reset of all of them.
 type Shape =
-  | plain    // No setter has a side effect.
-  | pairs    // Setting 0 clobbers 1, 2 clobbers 3, and so on.
-  | star     // Every setter clobbers setting 0.
-  | chain    // Every setter clobbers the next setting.
-  | banks    // Like pairs, with a reset for each eight settings.
+  | plain  // No setter has a side effect.
+  | pairs  // Setting 0 clobbers 1, 2 clobbers 3, and so on.
+  | star  // Every setter clobbers setting 0.
+  | chain  // Every setter clobbers the next setting.
+  | banks  // Like pairs, with a reset for each eight settings.
   | overlap  // Like pairs, with resets for the first two thirds and for the last two.
-  | tangle   // Every setter clobbers two of the later settings, at random.
+  | tangle  // Every setter clobbers two of the later settings, at random.
+  | knot  // A cheap setter clobbers any two settings, and a dear one none. This is the hard case.
 
 data Level { setting: Int, level: Int }
-type Command = set(Level) | clear(Int, Int)
+type Command = set(Level) | set_carefully(Level) | clear(Int, Int)
 data Rack { shape: Shape, size: Size }
 
 Rack is Device {
@@ -27,7 +28,9 @@ Rack is Device {
     List.filled_by(@size, setting => Level { setting, level: 0 })
   }
 
-  fn setters(self, value: Level) -> List<Command> { [:set(value)] }
+  fn setters(self, value: Level) -> List<Command> {
+    if @shape == :knot { [:set(value), :set_carefully(value)] } else { [:set(value)] }
+  }
 
   fn cost(self, command: Command) -> u32 {
     if command is :set(_) { 2 } else { 5 }
@@ -50,6 +53,7 @@ Rack is Device {
     match command {
       :clear(start, end) =>
         List.filled_by(end - start, at => :sets(Level { setting: start + at, level: 0 }))
+      :set_carefully(value) => [:sets(value)]
       :set(value) => {
         var effects: List<Effect<Int, Level>> =
           @clobbered_by(value.setting).map(other => :clobbers(other))
@@ -70,6 +74,10 @@ fn Rack.clobbered_by(self, setting: Int) -> List<Int> {
     :tangle => {
       var rng = random.new(u64(setting))
       List.filled_by(min(2, later_count), _ => setting + 1 + rng.below(later_count))
+    }
+    :knot => {
+      var rng = random.new(u64(setting))
+      List.filled_by(2, _ => rng.below(@size))
     }
   }
 }
