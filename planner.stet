@@ -60,6 +60,7 @@ fn Search.solve(edit self, problem: Problem) -> Plan? {
   }
 
   for group in left.groups() {
+    // allow(may-not-terminate): each problem that's solved within this one has fewer moves.
     plan.append(
       try if group.leaders() is some(leaders) {
         @solve_from_first(group, leaders)

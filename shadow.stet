@@ -61,24 +61,46 @@ pub unique type Shadow<D: Device> {
 
 // Nothing is known at first, so the first action sets all that it uses.
 pub fn Shadow.new(take device: D) -> Shadow<D> {
+  claim result.depth() == 0 and every setting: D.Setting { result.known(setting) is none }
+
   wants = Map.of(device.defaults(), value => (device.setting_of(value), value))
   Shadow { device, wants, saves: [], knowns: Map() }
 }
 
 // Asks for a value, in place of the one that was wanted for its setting. Nothing is sent yet.
 pub fn Shadow.want(edit self, take value: D.Value) {
-  setting = @device.setting_of(value)
-  @wants[setting] = value
+  claim identical(self, Shadow { ..old self, wants: @wants })
+  claim every setting: D.Setting {
+    identical(
+      @wanted(setting),
+      if setting == @device.setting_of(old value) {
+        some(old value)
+      } else {
+        (old self).wanted(setting)
+      },
+    )
+  }
+
+  @wants[@device.setting_of(value)] = value
 }
 
 // Returns none if the setting has no default, and no value has been asked for.
 pub fn Shadow.wanted(self, setting: D.Setting) -> D.Value? { @wants.get(setting) }
 
 // Remembers every wanted value, for the matching `restore`.
-pub fn Shadow.save(edit self) { @saves.push(@wants) }
+pub fn Shadow.save(edit self) {
+  claim identical(self, Shadow { ..old self, saves: @saves })
+  claim identical(@saves, old @saves + [@wants])
+
+  @saves.push(@wants)
+}
 
 // Goes back to what was wanted at the latest save that hasn't been restored.
 pub fn Shadow.restore(edit self) fails NothingSaved {
+  claim fails == (old @depth() == 0)
+  claim identical(self, Shadow { ..old self, wants: @wants, saves: @saves })
+  claim if succeeds { identical(old @saves, @saves + [@wants]) } else { identical(self, old self) }
+
   @wants = @saves.pop() else fail NothingSaved {}
 }
 
@@ -88,6 +110,8 @@ pub fn Shadow.depth(self) -> Size { @saves.size }
 // Runs `body`, and then goes back to the wanted values and the depth from before, even if it fails
 // or leaves saves of its own open.
 pub fn Shadow.scoped<D: Device, E>(edit self, body: fn(edit Shadow<D>) fails E) fails E {
+  claim identical(@wants, old @wants) and identical(@saves, old @saves)
+
   // The outer saves are set aside, so that a stray `restore` in the body can't use one up.
   wants = copy @wants
   saves = replace(edit @saves, [])
@@ -222,3 +246,7 @@ fn Shadow.setting_touched(self, effect: Effect<D.Setting, D.Value>) -> D.Setting
     :clobbers(setting) => setting
   }
 }
+
+// The claims use the definitions below, which are never compiled.
+
+pub spec fn Shadow.saved(self) -> [Map<D.Setting, D.Value>] { @saves }
