@@ -127,7 +127,13 @@ pub fn Shadow.scoped<D: Device, E>(edit self, body: fn(edit Shadow<D>) fails E) 
 pub fn Shadow.known(self, setting: D.Setting) -> D.Value? { @knowns.get(setting) }
 
 // Whether the target is known to have the wanted value of each of these settings.
-pub fn Shadow.is_ready(self, used: [D.Setting]) -> Bool { used.all(setting => @is_right(setting)) }
+pub fn Shadow.is_ready(self, used: [D.Setting]) -> Bool {
+  claim result == every setting in used {
+    @wanted(setting) is not none and @known(setting) == @wanted(setting)
+  }
+
+  used.all(setting => @is_right(setting))
+}
 
 fn Shadow.is_right(self, setting: D.Setting) -> Bool {
   @wants.get(setting) is some(wanted) and @knowns.get(setting) is some(known) and known == wanted
@@ -136,8 +142,30 @@ fn Shadow.is_right(self, setting: D.Setting) -> Bool {
 // Returns the cheapest commands that give each setting in `used` its wanted value. They count as
 // sent from now on, so send them all, in order, or else tell `failed`.
 pub fn Shadow.prepare(edit self, used: [D.Setting]) -> List<D.Command> fails Refusal<D.Setting> {
+  claim identical(self, Shadow { ..old self, knowns: @knowns })
+  claim if (old self).is_ready(used) { succeeds and result.is_empty() }
+  claim if fails { identical(self, old self) } else { @is_ready(used) }
+  claim if succeeds {
+    every setting: D.Setting {
+      identical(
+        @known(setting),
+        after_commands(@device, setting, (old self).known(setting), result),
+      )
+    }
+  }
+
   commands = @plan(used)
-  for command in commands { @record(command) }
+  for at, command in commands {
+    invariant every setting: D.Setting {
+      identical(
+        @known(setting),
+        after_commands(@device, setting, (old self).known(setting), commands[..at]),
+      )
+    }
+
+    @record(command)
+  }
+
   @check_ready(used)
   commands
 }
@@ -158,26 +186,75 @@ pub fn Shadow.send<D: Device, E>(edit self, used: [D.Setting], deliver: fn(D.Com
 // Reports commands that may have run fully, in part or not at all. Whatever they touch becomes
 // unknown. Pass the one that failed and all that came after it, or the whole plan if in doubt.
 pub fn Shadow.failed(edit self, commands: [D.Command]) {
+  claim identical(self, Shadow { ..old self, knowns: @knowns })
+  claim every setting: D.Setting {
+    if commands.any(command => touches(@device, command, setting)) {
+      @known(setting) is none
+    } else {
+      identical(@known(setting), (old self).known(setting))
+    }
+  }
+
   for command in commands {
     for effect in @device.effects(command) { @forget(@setting_touched(effect)) }
   }
 }
 
 // Reports that something else may have changed a setting.
-pub fn Shadow.forget(edit self, setting: D.Setting) { @knowns.swap_remove(setting) }
+pub fn Shadow.forget(edit self, setting: D.Setting) {
+  claim identical(self, Shadow { ..old self, knowns: @knowns })
+  claim @known(setting) is none
+  claim every other: D.Setting {
+    other == setting or identical(@known(other), (old self).known(other))
+  }
+
+  @knowns.swap_remove(setting)
+}
 
 // Reports that something else may have changed any setting.
-pub fn Shadow.forget_all(edit self) { @knowns.clear() }
+pub fn Shadow.forget_all(edit self) {
+  claim identical(self, Shadow { ..old self, knowns: @knowns })
+  claim every setting: D.Setting { @known(setting) is none }
+
+  @knowns.clear()
+}
 
 // Reports that the target has this value, because you read it back or your action left it so.
 pub fn Shadow.assume(edit self, take value: D.Value) {
-  setting = @device.setting_of(value)
-  @knowns[setting] = value
+  claim identical(self, Shadow { ..old self, knowns: @knowns })
+  claim every setting: D.Setting {
+    identical(
+      @known(setting),
+      if setting == @device.setting_of(old value) {
+        some(old value)
+      } else {
+        (old self).known(setting)
+      },
+    )
+  }
+
+  @knowns[@device.setting_of(value)] = value
 }
 
 // Takes note of a command that you sent by yourself, and that worked.
 pub fn Shadow.record(edit self, command: D.Command) {
-  for effect in @device.effects(command) {
+  claim identical(self, Shadow { ..old self, knowns: @knowns })
+  claim every setting: D.Setting {
+    identical(
+      @known(setting),
+      after_effects(@device, setting, (old self).known(setting), @device.effects(command)),
+    )
+  }
+
+  effects = @device.effects(command)
+  for at, effect in effects {
+    invariant every setting: D.Setting {
+      identical(
+        @known(setting),
+        after_effects(@device, setting, (old self).known(setting), effects[..at]),
+      )
+    }
+
     match effect {
       :sets(value) => @assume(value)
       :clobbers(setting) => @forget(setting)
@@ -250,3 +327,36 @@ fn Shadow.setting_touched(self, effect: Effect<D.Setting, D.Value>) -> D.Setting
 // The claims use the definitions below, which are never compiled.
 
 pub spec fn Shadow.saved(self) -> [Map<D.Setting, D.Value>] { @saves }
+
+// What can be known of a setting after some effects, given what was known before them.
+pub spec fn after_effects<D: Device>(
+  device: D,
+  setting: D.Setting,
+  before: D.Value?,
+  effects: [Effect<D.Setting, D.Value>],
+) -> D.Value? {
+  last = effects.last() else return before
+  match last {
+    :sets(value) if device.setting_of(value) == setting => value
+    :clobbers(other) if other == setting => none
+    else => after_effects(device, setting, before, effects[..effects.size - 1])
+  }
+}
+
+pub spec fn after_commands<D: Device>(
+  device: D,
+  setting: D.Setting,
+  before: D.Value?,
+  commands: [D.Command],
+) -> D.Value? {
+  last = commands.last() else return before
+  earlier = after_commands(device, setting, before, commands[..commands.size - 1])
+  after_effects(device, setting, earlier, device.effects(last))
+}
+
+pub spec fn touches<D: Device>(device: D, command: D.Command, setting: D.Setting) -> Bool {
+  device.effects(command).any(effect => match effect {
+    :sets(value) => device.setting_of(value) == setting
+    :clobbers(other) => other == setting
+  })
+}
