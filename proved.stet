@@ -1,5 +1,5 @@
 // The package's claims are proved for the types that this file gives it. Users can't import it.
-import ./shadow { Device, Effect, Shadow }
+import ./shadow { Device, Effect, Shadow, after_commands, after_effects, touches }
 
 pub data Level { setting: Int, level: Int }
 
@@ -72,6 +72,139 @@ pub fn take_steps_in_scope(edit mirror: Shadow<AnyDevice>, steps: [Step]) {
   mirror.scoped((edit inner) => {
     for step in steps { take_step(edit inner, step) }
   })
+}
+
+// A setting that's changed and restored between two actions sends nothing.
+pub fn change_and_restore(
+  edit mirror: Shadow<AnyDevice>,
+  used: [Int],
+  value: Level,
+) -> List<Command> {
+  claim if (old mirror).is_ready(used) { succeeds and result.is_empty() }
+
+  mirror.save()
+  mirror.want(value)
+  mirror.restore()
+  mirror.prepare(used)
+}
+
+// One setting of a real target. A clobbered setting gets `junk`, which may be any level.
+pub data RealSetting { setting: Int, level: Int, junk: Int }
+
+fn RealSetting.run(edit self, command: Command) {
+  claim @setting == old @setting
+  claim every device: AnyDevice {
+    every belief: Level? {
+      if (old self).fits(belief) {
+        @fits(after_effects(device, @setting, belief, command.effects))
+      }
+    }
+  }
+
+  for at, effect in command.effects {
+    invariant every device: AnyDevice {
+      every belief: Level? {
+        if (old self).fits(belief) {
+          @fits(after_effects(device, @setting, belief, command.effects[..at]))
+        }
+      }
+    }
+
+    match effect {
+      :sets(value) => if value.setting == @setting { @level = value.level }
+      :clobbers(setting) => if setting == @setting { @level = @junk }
+    }
+  }
+}
+
+spec fn RealSetting.fits(self, belief: Level?) -> Bool {
+  if belief is some(value) { value.level == @level }
+}
+
+// If the shadow wasn't wrong about the target, then running a plan leaves a setting that the action
+// uses with its wanted value, and the shadow still isn't wrong.
+pub fn prepare_then_run(edit mirror: Shadow<AnyDevice>, edit real: RealSetting, used: [Int]) {
+  proved require real.fits(mirror.known(real.setting))
+
+  claim real.fits(mirror.known(real.setting))
+  claim if succeeds and used.has(real.setting) {
+    (old mirror).wanted(real.setting)?.level == real.level
+  }
+
+  commands = mirror.prepare(used)
+  for at, command in commands {
+    invariant real.fits(
+      after_commands(
+        mirror.declaration(),
+        real.setting,
+        (old mirror).known(real.setting),
+        commands[..at],
+      )
+    )
+
+    real.run(command)
+  }
+}
+
+// Nor is it wrong if the plan breaks off. Any of the remaining commands may then leave junk in
+// whatever it touches.
+pub fn prepare_then_break_off(
+  edit mirror: Shadow<AnyDevice>,
+  edit real: RealSetting,
+  used: [Int],
+  run_count: Size,
+  leaves_junk: Bool,
+) {
+  proved require real.fits(mirror.known(real.setting))
+
+  claim real.fits(mirror.known(real.setting))
+
+  commands = mirror.prepare(used)
+  spec device = mirror.declaration()
+  spec before = (old mirror).known(real.setting)
+  broken = commands[min(run_count, commands.size)..]
+  for at, command in commands {
+    invariant broken.any(each => touches(device, each, real.setting))
+      or real.fits(after_commands(device, real.setting, before, commands[..at]))
+
+    if at < run_count {
+      real.run(command)
+    } else {
+      prove command == broken[at - run_count]
+      proof untouched_stays(
+        device,
+        real.setting,
+        after_commands(device, real.setting, before, commands[..at]),
+        command.effects,
+      )
+      if leaves_junk and command.effects.any(effect => is_on(effect, real.setting)) {
+        real.level = real.junk
+      }
+    }
+  }
+
+  mirror.failed(broken)
+}
+
+fn is_on(effect: Effect<Int, Level>, setting: Int) -> Bool {
+  match effect {
+    :sets(value) => value.setting == setting
+    :clobbers(other) => other == setting
+  }
+}
+
+proof fn untouched_stays(
+  device: AnyDevice,
+  setting: Int,
+  before: Level?,
+  effects: [Effect<Int, Level>],
+) {
+  claim effects.any(effect => is_on(effect, setting))
+    or after_effects(device, setting, before, effects) == before
+
+  if not effects.is_empty() {
+    untouched_stays(device, setting, before, effects[..effects.size - 1])
+  }
 }
 
 fn take_step(edit mirror: Shadow<AnyDevice>, step: Step) {

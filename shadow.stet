@@ -326,6 +326,8 @@ fn Shadow.setting_touched(self, effect: Effect<D.Setting, D.Value>) -> D.Setting
 
 // The claims use the definitions below, which are never compiled.
 
+pub spec fn Shadow.declaration(self) -> D { @device }
+
 pub spec fn Shadow.saved(self) -> [Map<D.Setting, D.Value>] { @saves }
 
 // What can be known of a setting after some effects, given what was known before them.
