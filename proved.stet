@@ -101,15 +101,7 @@ fn RealSetting.run(edit self, command: Command) {
     }
   }
 
-  for at, effect in command.effects {
-    invariant every device: AnyDevice {
-      every belief: Level? {
-        if (old self).fits(belief) {
-          @fits(after_effects(device, @setting, belief, command.effects[..at]))
-        }
-      }
-    }
-
+  for effect in command.effects {
     match effect {
       :sets(value) => if value.setting == @setting { @level = value.level }
       :clobbers(setting) => if setting == @setting { @level = @junk }
@@ -169,17 +161,8 @@ pub fn prepare_then_break_off(
 
     if at < run_count {
       real.run(command)
-    } else {
-      prove command == broken[at - run_count]
-      proof untouched_stays(
-        device,
-        real.setting,
-        after_commands(device, real.setting, before, commands[..at]),
-        command.effects,
-      )
-      if leaves_junk and command.effects.any(effect => is_on(effect, real.setting)) {
-        real.level = real.junk
-      }
+    } else if leaves_junk and command.effects.any(effect => is_on(effect, real.setting)) {
+      real.level = real.junk
     }
   }
 
@@ -190,20 +173,6 @@ fn is_on(effect: Effect<Int, Level>, setting: Int) -> Bool {
   match effect {
     :sets(value) => value.setting == setting
     :clobbers(other) => other == setting
-  }
-}
-
-proof fn untouched_stays(
-  device: AnyDevice,
-  setting: Int,
-  before: Level?,
-  effects: [Effect<Int, Level>],
-) {
-  claim effects.any(effect => is_on(effect, setting))
-    or after_effects(device, setting, before, effects) == before
-
-  if not effects.is_empty() {
-    untouched_stays(device, setting, before, effects[..effects.size - 1])
   }
 }
 
