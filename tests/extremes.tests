@@ -1,0 +1,58 @@
+// A target with any number of knobs, which have names and hold floats.
+import shadow { Device, Effect, Shadow }
+
+data Knob { name: Text, level: F64 }
+type Command = turn(Knob) | zero_all
+data Mixer { names: List<Text>, cost: u32 = 1 }
+
+Mixer is Device {
+  Setting = Text
+  Value = Knob
+  Command = Command
+
+  fn setting_of(self, knob: Knob) -> Text { knob.name }
+  fn defaults(self) -> List<Knob> { @names.map(name => Knob { name, level: 0.0 }) }
+  fn setters(self, knob: Knob) -> List<Command> { [:turn(knob)] }
+  fn resets(self) -> List<Command> { [:zero_all] }
+  fn cost(self, _command: Command) -> u32 { @cost }
+
+  fn effects(self, command: Command) -> List<Effect<Text, Knob>> {
+    match command {
+      :turn(knob) => [:sets(knob)]
+      :zero_all => @defaults().map(knob => :sets(knob))
+    }
+  }
+}
+
+test "ten thousand settings get a short plan, at the lowest and highest costs" {
+  names = List.filled_by(10_000, number => "knob {number}")
+  var mixer = Shadow.new(Mixer { names, cost: each(0, u32.max_value()) })
+  mixer.record(:zero_all)
+  loud = Knob { name: "knob 77", level: 1.0 }
+  mixer.want(loud)
+  expect mixer.prepare(names) == [:turn(loud)]
+}
+
+test "the highest costs add up without overflow" {
+  var mixer = Shadow.new(Mixer { names: ["bass", "treble"], cost: u32.max_value() })
+  expect mixer.prepare(["bass", "treble"]) == [:zero_all]
+}
+
+test "a hundred thousand saves unwind in order" {
+  var mixer = Shadow.new(Mixer { names: ["bass"] })
+  for depth in 0..100_000 {
+    mixer.want(Knob { name: "bass", level: F64(depth) })
+    mixer.save()
+  }
+
+  for depth in reverse 0..100_000 {
+    mixer.restore()
+    expect mixer.wanted("bass")?.level == F64(depth)
+  }
+}
+
+test "a value that doesn't equal itself is refused" {
+  var mixer = Shadow.new(Mixer { names: ["bass"] })
+  mixer.want(Knob { name: "bass", level: 0.0 / 0.0 })
+  expect mixer.prepare(["bass"]) fails :unreachable(["bass"])
+}
