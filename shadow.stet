@@ -42,6 +42,16 @@ pub type Refusal<Setting> =
   | no_wanted_value(Setting)
   | unreachable(List<Setting>)  // No plan sets these and leaves the action's other settings right.
 
+Refusal<T: Shown> is Shown {
+  fn text(self) -> Text {
+    match self {
+      :no_wanted_value(setting) => "the setting {setting} has no wanted value"
+      :unreachable(settings) =>
+        "no plan sets {settings.map(setting => "{setting}").join(", ")} as wanted"
+    }
+  }
+}
+
 pub data NothingSaved {}
 
 NothingSaved is Shown {

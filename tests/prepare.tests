@@ -1,5 +1,5 @@
-import shadow { Shadow }
-import ./plotter { Plotter }
+import shadow { Refusal, Shadow }
+import ./plotter { Plotter, Setting }
 
 // A plotter that's known to have pen 2 and speed 20.
 fn busy_plotter(reset_cost: u32 = 5) -> Shadow<Plotter> {
@@ -81,4 +81,9 @@ test "an action that can't be prepared is refused, and changes nothing" {
   plotter.want(:pen(9))
   expect plotter.prepare([:speed, :pen]) fails :unreachable([:pen])
   expect plotter.known(:speed) == :speed(20) and plotter.known(:pen) == :pen(2)
+}
+
+test "a refusal names the settings" {
+  expect "{Refusal<Setting>.no_wanted_value(:label)}" == "the setting label has no wanted value"
+  expect "{Refusal<Setting>.unreachable([:pen, :speed])}" == "no plan sets pen, speed as wanted"
 }
