@@ -6,6 +6,8 @@
   again.
 - Can a command depend on the target's state, as a toggle or a relative move does? SPEC.md names
   only side effects, so a command is taken to do the same thing whenever it's sent.
+- Should there be a limit on the search? SPEC.md gives none, so a plan is always the cheapest, and a
+  target whose setters clobber each other in many cycles is slow to plan for.
 
 ## Rules that must always hold
 1. Once I've sent the commands that I was given, every setting that my action uses has the value
@@ -15,5 +17,11 @@
 3. A restore brings back exactly what I wanted at the matching save, however deep the nesting.
 4. After interference or a failed command, the affected settings aren't trusted until they're set
    again.
-5. I get the cheapest plan that my commands allow, with a reset if that's cheaper.
-6. I'm refused only if no plan exists, and a refusal changes nothing.
+5. I get the cheapest plan that my action's setters and the resets allow, with a reset if that's cheaper.
+6. I'm refused only if no such plan exists, and a refusal changes nothing.
+
+## Other rules
+- If two defaults are for one setting, the later one counts.
+- A setting that's listed twice in an action counts once.
+- A wanted value that doesn't equal itself, such as NaN, is refused as unreachable.
+- When `send` fails, whatever the unsent commands touch becomes unknown too.
