@@ -65,3 +65,13 @@ test "send stops at a failure, and a second try sends only what's left" {
   plotter.send(drawing, command => sent.push(command))
   expect sent == [:initialize, :select(2), :set_speed(10)]
 }
+
+test "a failed send doesn't trust the commands that it never got to" {
+  var plotter = reset_plotter()
+  plotter.want(:speed(20))
+  plotter.want(:label("north"))
+  expect plotter.send([:speed, :label], _ => fail Jammed {}) fails Jammed {}
+  expect plotter.known(:speed) is none and plotter.known(:label) is none
+  expect plotter.known(:pen) == :pen(1)
+  expect plotter.prepare([:speed, :label]) == [:set_speed(20), :write_label("north")]
+}
