@@ -89,98 +89,220 @@ fn Target.is_sure_of(self, used: [Int], wanted: [Int]) -> Bool {
   used.all(register => @trusted[register] and @real[register] == wanted[register])
 }
 
+// A plan's cost, its number of resets and its length, which compare in that order.
+type Price = (Int, Int, Int)
+
+fn price_after(price: Price, opcode: Opcode) -> Price {
+  (price.0 + opcode.cost, price.1 + if opcode.setter_for is none { 1 } else { 0 }, price.2 + 1)
+}
+
 // Tries every offered command from every set of registers that are sure to be right.
-fn lowest_cost(machine: Machine, start: Target, used: [Int], wanted: [Int]) -> Int? {
+fn lowest_price(machine: Machine, start: Target, used: [Int], wanted: [Int]) -> Price? {
   offered = machine.opcodes.filter(opcode => {
     value = opcode.setter_for else return true
     used.has(value.register) and wanted[value.register] == value.level
   })
 
-  var lowest = Map<List<Bool>, Int>(), open: List<(Target, Int)> = [(start, 0)], rng = random.new(0)
-  while open.pop() is some((target, cost)) {
+  var lowest = Map<List<Bool>, Price>(), open = Deque<(Target, Price)>(), rng = random.new(0)
+  open.push_back((start, (0, 0, 0)))
+  while open.pop_front() is some((target, price)) {
     right = used.map(register => target.is_sure_of([register], wanted))
-    if lowest.get(right) is some(other) and other <= cost { continue }
-    lowest[right] = cost
+    if lowest.get(right) is some(other) and other <= price { continue }
+    lowest[right] = price
     for opcode in offered {
       var next = copy target
       next.run(opcode, true, edit rng)
-      open.push((next, cost + opcode.cost))
+      open.push_back((next, price_after(price, opcode)))
     }
   }
 
   lowest.get(List.filled(used.size, true))
 }
 
+// The used registers that no plan could set, even if all of the others were right already.
+fn hopeless(machine: Machine, start: Target, used: [Int], wanted: [Int]) -> Set<Int> {
+  Set.of(used.filter(register => {
+    var target = Target { real: wanted, trusted: List.filled(register_count, true) }
+    target.trusted[register] = start.is_sure_of([register], wanted)
+    lowest_price(machine, target, used, wanted) is none
+  }))
+}
+
 type Register = Int where 0 <= it < register_count
+
+// Whether an action calls `send`, or calls `prepare` and `failed` by itself.
+type Caller = sending | preparing
 
 type Step =
   | want(Register, u8)
   | save
   | restore
+  | scope(List<Step>)
+  | scope_and_fail(List<Step>)
   | interfere(Register)
-  | act(List<Register>)
-  | act_and_fail(List<Register>, u8)
+  | interfere_with_all
+  | read_back(Register)
+  | send_directly(u8)
+  | act(Caller, List<Register>)
+  | act_and_fail(Caller, List<Register>, u8)
 
-test "the shadow agrees with a real target, whatever happens" (seed: u64, steps: List<Step>) {
+type Jammed {}
+
+// The real target, and all that its caller has asked for.
+type World {
+  machine: Machine,
+  target: Target,
+  wanted: List<Int>,
+  saves: List<List<Int>> = [],
+  rng: random.Rng,
+}
+
+fn World.new(seed: u64) -> World {
   var rng = random.new(seed)
   machine = random_machine(edit rng)
-  var mirror = Shadow.new(machine)
-  var wanted = List.filled(register_count, 0)
-  var saves = List<List<Int>>()
-  var target = Target {
+  target = Target {
     real: List.filled_by(register_count, _ => rng.below(level_count)),
     trusted: List.filled(register_count, false),
   }
 
+  World { machine, target, wanted: List.filled(register_count, 0), rng }
+}
+
+fn World.take_steps(edit self, edit mirror: Shadow<Machine>, steps: [Step]) {
   for step in steps {
-    match step {
-      :want(register, level) => {
-        wanted[register] = level % level_count
-        mirror.want(Level { register, level: wanted[register] })
-      }
-      :save => {
-        saves.push(wanted)
-        mirror.save()
-      }
-      :restore => {
-        if saves.pop() is some(saved) {
-          wanted = saved
-          mirror.restore()
-        } else {
-          expect mirror.restore() fails shadow.NothingSaved {}
-        }
-      }
-      :interfere(register) => {
-        target.disturb(register, edit rng)
-        mirror.forget(register)
-      }
-      :act(registers) => {
-        used = registers.map(register => Int(register))
-        if lowest_cost(machine, target, used, wanted) is some(lowest) {
-          commands = mirror.prepare(used)
-          expect commands.is_empty() == target.is_sure_of(used, wanted)
-          expect commands.sum(command => Int(machine.opcodes[command].cost)) == lowest
-          for command in commands { target.run(machine.opcodes[command], true, edit rng) }
-          expect target.is_sure_of(used, wanted)
-        } else {
-          expect mirror.prepare(used) fails :unreachable([_, ..])
-        }
-      }
-      :act_and_fail(registers, working) => {
-        commands = mirror.prepare(registers.map(register => Int(register))) catch :unreachable(_) {
-          continue
-        }
-
-        broken = working % (commands.size + 1)
-        for at, command in commands { target.run(machine.opcodes[command], at < broken, edit rng) }
-        mirror.failed(commands[broken..])
-      }
-    }
-
+    @take_step(edit mirror, step)
+    expect mirror.depth() == @saves.size
     for register in 0..register_count {
-      expect mirror.wanted(register)?.level == wanted[register]
+      expect mirror.wanted(register)?.level == @wanted[register]
+      expect mirror.is_ready([register]) == @target.is_sure_of([register], @wanted)
       expect mirror.known(register)?.level
-        == if target.trusted[register] { some(target.real[register]) } else { none }
+        == if @target.trusted[register] { some(@target.real[register]) } else { none }
     }
   }
+}
+
+fn World.take_step(edit self, edit mirror: Shadow<Machine>, step: Step) {
+  match step {
+    :want(register, level) => {
+      @wanted[register] = level % level_count
+      mirror.want(Level { register, level: @wanted[register] })
+    }
+    :save => {
+      @saves.push(@wanted)
+      mirror.save()
+    }
+    :restore => {
+      if @saves.pop() is some(saved) {
+        @wanted = saved
+        mirror.restore()
+      } else {
+        expect mirror.restore() fails shadow.NothingSaved {}
+      }
+    }
+    :scope(steps) | :scope_and_fail(steps) => {
+      outer = (copy @wanted, replace(edit @saves, []))
+      var has_failed = false
+      mirror.scoped((edit inner) => {
+        @take_steps(edit inner, steps)
+        if step is :scope_and_fail(_) { fail Jammed {} }
+      }) catch Jammed(_) {
+        has_failed = true
+      }
+
+      expect has_failed == (step is :scope_and_fail(_))
+      (@wanted, @saves) = outer
+    }
+    :interfere(register) => {
+      @target.disturb(register, edit @rng)
+      mirror.forget(register)
+    }
+    :interfere_with_all => {
+      for register in 0..register_count { @target.disturb(register, edit @rng) }
+      mirror.forget_all()
+    }
+    :read_back(register) => {
+      @target.trusted[register] = true
+      mirror.assume(Level { register, level: @target.real[register] })
+    }
+    :send_directly(choice) => {
+      command = choice % @machine.opcodes.size
+      @run(command, true)
+      mirror.record(command)
+    }
+    :act(caller, registers) => @act(edit mirror, caller, registers.map(each => Int(each)))
+    :act_and_fail(caller, registers, working) =>
+      @act_and_fail(edit mirror, caller, registers.map(each => Int(each)), working)
+  }
+}
+
+fn World.run(edit self, command: Int, works: Bool) {
+  @target.run(@machine.opcodes[command], works, edit @rng)
+}
+
+fn World.act(edit self, edit mirror: Shadow<Machine>, caller: Caller, used: [Int]) {
+  lowest = lowest_price(@machine, @target, used, @wanted)
+  var commands = List<Int>()
+  match caller {
+    :sending => mirror.send(used, command => commands.push(command))
+    :preparing => commands = mirror.prepare(used)
+  } catch :unreachable(named) {
+    expect lowest is none and commands.is_empty()
+    expect Set.of(named) == hopeless(@machine, @target, used, @wanted)
+    expect named.size == Set.of(named).size and not named.is_empty()
+    return
+  }
+
+  expect commands.is_empty() == @target.is_sure_of(used, @wanted)
+  var price: Price = (0, 0, 0)
+  for command in commands {
+    price = price_after(price, @machine.opcodes[command])
+    @run(command, true)
+  }
+
+  expect lowest == price and @target.is_sure_of(used, @wanted)
+}
+
+// One of the plan's commands fails, if it has any, and leaves junk along with the later ones.
+fn World.act_and_fail(
+  edit self,
+  edit mirror: Shadow<Machine>,
+  caller: Caller,
+  used: [Int],
+  working: u8,
+) {
+  // A failed `send` doesn't show the rest of its plan, so a second shadow is asked for it.
+  var twin = Shadow.new(@machine)
+  for register in 0..register_count {
+    twin.want(Level { register, level: @wanted[register] })
+    if @target.trusted[register] {
+      twin.assume(Level { register, level: @target.real[register] })
+    }
+  }
+
+  commands = twin.prepare(used) catch :unreachable(_) { return }
+  broken = working % max(commands.size, 1)
+  for at, command in commands { @run(command, at < broken) }
+  match caller {
+    :preparing => {
+      expect mirror.prepare(used) == commands
+      mirror.failed(commands[broken..])
+    }
+    :sending => {
+      var tried = List<Int>(), has_failed = false
+      mirror.send(used, command => {
+        tried.push(command)
+        if tried.size > broken { fail Jammed {} }
+      }) catch Jammed(_) {
+        has_failed = true
+      }
+
+      expect tried == commands.first_items(broken + 1) and has_failed == not commands.is_empty()
+    }
+  }
+}
+
+test "the shadow agrees with a real target, whatever happens" (seed: u64, steps: List<Step>) {
+  var world = World.new(seed)
+  var mirror = Shadow.new(world.machine)
+  world.take_steps(edit mirror, steps)
 }
