@@ -169,6 +169,45 @@ pub fn prepare_then_break_off(
   mirror.failed(broken)
 }
 
+pub data Jammed {}
+
+// The same holds of `send`, whichever command fails.
+pub fn send_to(
+  edit mirror: Shadow<AnyDevice>,
+  edit real: RealSetting,
+  used: [Int],
+  run_count: Size,
+  leaves_junk: Bool,
+) {
+  proved require real.fits(mirror.known(real.setting))
+
+  claim real.fits(mirror.known(real.setting))
+  claim if succeeds and used.has(real.setting) {
+    (old mirror).wanted(real.setting)?.level == real.level
+  }
+
+  spec device = mirror.declaration()
+  spec before = mirror.known(real.setting)
+  spec var delivered = List<Command>()
+  var count = 0
+  mirror.send(used, command => {
+    invariant real.setting == old real.setting
+      and real.fits(after_commands(device, real.setting, before, delivered))
+
+    spec delivered = delivered + [command]
+    if count == run_count {
+      if leaves_junk and command.effects.any(effect => is_on(effect, real.setting)) {
+        real.level = real.junk
+      }
+
+      fail Jammed {}
+    }
+
+    count += 1
+    real.run(command)
+  })
+}
+
 fn is_on(effect: Effect<Int, Level>, setting: Int) -> Bool {
   match effect {
     :sets(value) => value.setting == setting

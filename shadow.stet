@@ -3,6 +3,8 @@
 
 pub module
 
+part proofs/shadow
+
 import ./planner { Move, Price, Problem }
 
 // Declares a kind of target. Each function has to give the same answer every time it's asked.
@@ -72,6 +74,9 @@ pub unique type Shadow<D: Device> {
 // Nothing is known at first, so the first action sets all that it uses.
 pub fn Shadow.new(take device: D) -> Shadow<D> {
   claim result.depth() == 0 and every setting: D.Setting { result.known(setting) is none }
+  claim every setting: D.Setting {
+    identical(result.wanted(setting), last_value(device, setting, device.defaults()))
+  }
 
   wants = Map.of(device.defaults(), value => (device.setting_of(value), value))
   Shadow { device, wants, saves: [], knowns: Map() }
@@ -184,13 +189,67 @@ pub fn Shadow.prepare(edit self, used: [D.Setting]) -> List<D.Command> fails Ref
 // and passes the failure on.
 pub fn Shadow.send<D: Device, E>(edit self, used: [D.Setting], deliver: fn(D.Command) fails E)
     fails Refusal<D.Setting> | E {
+  claim identical(self, Shadow { ..old self, knowns: @knowns })
+  claim if succeeds { @is_ready(used) }
+  claim if (old self).is_ready(used) { succeeds and hand_over never called }
+  claim if Shadow.prepare failed {
+    fails and identical(self, old self) and hand_over never called
+  }
+
+  // The plan's commands are delivered in order, and none after one that failed.
+  claim before hand_over<D.Command>(command) {
+    hand_over never failed
+      and last Shadow<D>.prepare returned plan
+      and hand_over.calls.size < plan.size
+      and identical(command, plan[hand_over.calls.size])
+  }
+
+  // What's known is just what the commands that worked have left, and the others don't touch.
+  claim every Shadow<D>.prepare returned plan {
+    fails == (hand_over failed)
+      and if succeeds {
+        hand_over.calls.size == plan.size
+      } else {
+        0 < hand_over.calls.size <= plan.size
+      }
+      and every setting: D.Setting {
+        run_count = hand_over.calls.size - if fails { 1 } else { 0 }
+        if plan[run_count..].any(command => touches(@device, command, setting)) {
+          @known(setting) is none
+        } else {
+          identical(
+            @known(setting),
+            after_commands(@device, setting, (old self).known(setting), plan[..run_count]),
+          )
+        }
+      }
+  }
+
   commands = @prepare(used)
   for at, command in commands {
-    deliver(command) catch e {
+    invariant hand_over.calls.size == at
+
+    hand_over(command, deliver) catch e {
       @failed(commands[at..])
+      prove every setting: D.Setting {
+        if not commands[at..].any(each => touches(@device, each, setting)) {
+          identical(
+            @known(setting),
+            after_commands(@device, setting, (old self).known(setting), commands[..at]),
+          )
+        }
+      } by {
+        untouched_by_rest(@device, setting, (old self).known(setting), commands, at)
+      }
+
       fail e
     }
   }
+}
+
+// A claim can't name the calls of a closure, but it can name this function's.
+fn hand_over<Command, E>(command: Command, deliver: fn(Command) fails E) fails E {
+  deliver(command)
 }
 
 // Reports commands that may have run fully, in part or not at all. Whatever they touch becomes
@@ -339,6 +398,13 @@ fn Shadow.setting_touched(self, effect: Effect<D.Setting, D.Value>) -> D.Setting
 pub spec fn Shadow.declaration(self) -> D { @device }
 
 pub spec fn Shadow.saved(self) -> [Map<D.Setting, D.Value>] { @saves }
+
+// The last of these values that's for this setting.
+pub spec fn last_value<D: Device>(device: D, setting: D.Setting, values: [D.Value]) -> D.Value? {
+  last = try values.last()
+  if device.setting_of(last) == setting { return last }
+  last_value(device, setting, values[..values.size - 1])
+}
 
 // What can be known of a setting after some effects, given what was known before them.
 pub spec fn after_effects<D: Device>(
