@@ -59,7 +59,13 @@ fn Search.solve(edit self, problem: Problem) -> Plan? {
     if not left.settle_obvious_moves(edit plan) { break }
   }
 
-  for group in left.groups() {
+  plan.append(try @solve_groups(left))
+  plan
+}
+
+fn Search.solve_groups(edit self, problem: Problem) -> Plan? {
+  var plan = Plan {}
+  for group in problem.groups() {
     // allow(may-not-terminate): each problem that's solved within this one has fewer moves.
     plan.append(
       try if group.leaders() is some(leaders) {
@@ -135,57 +141,74 @@ fn fix_each(settings: [Size], simple: Map<Size, Move>) -> Plan? {
 // unavoidable if it's the only fix for something that is.
 fn Problem.settle_obvious_moves(edit self, edit plan: Plan) -> Bool {
   at_risk = Set.of(@moves.flat_map(move => move.spoils))
-  var fix_counts = Map<Size, Int>()
-  for move in @moves {
-    for setting in move.fixes { fix_counts.increment(setting) }
-  }
-
-  var stale = Set.of(@stale)
+  fix_counts = count_fixes(@moves)
+  var stale = Set.of(@stale), kept_count = 0
   move_count = @moves.size
-  @moves.retain(move => {
-    if move.fixes.any(setting => at_risk.has(setting)) { return true }
-    if not move.fixes.any(setting => stale.has(setting)) { return false }
-    if not move.fixes.any(setting => stale.has(setting) and fix_counts[setting] == 1) {
-      return true
+  for at in 0..move_count {
+    move = @moves[at]
+    if not move.fixes.any(setting => at_risk.has(setting)) {
+      if not move.fixes.any(setting => stale.has(setting)) { continue }
+      if move.fixes.any(setting => stale.has(setting) and fix_counts[setting] == 1) {
+        plan.push(move)
+        move.apply_to(edit stale)
+        continue
+      }
     }
 
-    plan.push(move)
-    for setting in move.fixes { stale.swap_remove(setting) }
-    stale.extend(move.spoils)
-    false
-  })
+    @moves.swap(kept_count, at)
+    kept_count += 1
+  }
 
+  @moves.truncate(kept_count)
   @stale = stale.keys().sorted()
   @moves.size < move_count
 }
 
-// Splits the problem into parts that share no setting, and leaves out those with nothing stale.
-fn Problem.groups(self) -> List<Problem> {
-  var settings = Set.of(@stale), links = UnionFind.new()
-  for move in @moves {
-    touched = move.fixes + move.spoils
-    settings.extend(touched)
-    for setting in touched[1..] {
-      _ = links.union(position_in(settings, touched[0]), position_in(settings, setting))
-    }
+// For each setting that a move fixes, the number of moves that do.
+fn count_fixes(moves: [Move]) -> Map<Size, Int> {
+  var counts = Map<Size, Int>()
+  for move in moves {
+    for setting in move.fixes { counts.increment(setting) }
   }
 
-  var groups = Map<Size, Problem>()
+  counts
+}
+
+// Splits the problem into parts that share no setting, and leaves out those with nothing stale.
+fn Problem.groups(self) -> List<Problem> {
+  var links = Links.of(self), groups = Map<Size, Problem>()
   for setting in @stale {
-    root = links.find(position_in(settings, setting))
+    root = links.root(setting)
     groups.get_or_insert(root, Problem { stale: [], moves: [] }).stale.push(setting)
   }
 
   for move in @moves {
-    root = links.find(position_in(settings, move.fixes[0]))
+    root = links.root(move.fixes[0])
     if edit groups.get(root) is some(group) { group.moves.push(move) }
   }
 
   groups.values()
 }
 
-fn position_in(settings: Set<Size>, setting: Size) -> Size {
-  settings.position(setting) else panic("every setting was added before it's looked up")
+// Which of a problem's settings its moves connect. `sets` knows each by its position in `settings`.
+type Links { settings: Set<Size>, sets: UnionFind }
+
+fn Links.of(problem: Problem) -> Links {
+  var links = Links { settings: Set.of(problem.stale), sets: UnionFind.new() }
+  for move in problem.moves { links.connect(move.fixes + move.spoils) }
+  links
+}
+
+fn Links.connect(edit self, settings: [Size]) {
+  @settings.extend(settings)
+  for setting in settings[1..] { _ = @sets.union(@position(settings[0]), @position(setting)) }
+}
+
+// Settings that are connected have the same root.
+fn Links.root(edit self, setting: Size) -> Size { @sets.find(@position(setting)) }
+
+fn Links.position(self, setting: Size) -> Size {
+  @settings.position(setting) else panic("every setting was added before it's looked up")
 }
 
 // Finds moves that can come before all the others: the widest one, and any that reach partly
@@ -219,17 +242,23 @@ fn Problem.after(self, sent: Move) -> Problem {
 
 // What's left of the problem if these settings may end up with any value.
 fn Problem.ignoring(self, settings: Set<Size>) -> Problem {
-  moves = @moves.filter_map(move => {
-    fixes = all_but(move.fixes, settings)
-    if fixes.is_empty() { return none }
-    Move { command: move.command, price: move.price, fixes, spoils: all_but(move.spoils, settings) }
-  })
-
+  moves = @moves.filter_map(move => move.ignoring(settings))
   Problem { stale: all_but(@stale, settings), moves }
+}
+
+fn Move.ignoring(self, settings: Set<Size>) -> Move? {
+  fixes = all_but(@fixes, settings)
+  if fixes.is_empty() { return none }
+  Move { command: @command, price: @price, fixes, spoils: all_but(@spoils, settings) }
 }
 
 fn all_but(settings: [Size], left_out: Set<Size>) -> List<Size> {
   settings.filter(setting => not left_out.has(setting))
+}
+
+fn Move.apply_to(self, edit stale: Set<Size>) {
+  for setting in @fixes { stale.swap_remove(setting) }
+  stale.extend(@spoils)
 }
 
 fn Move.is_simple(self) -> Bool { @fixes.size == 1 and @spoils.is_empty() }
