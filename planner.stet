@@ -7,6 +7,8 @@
 // apart instead: it settles the commands that leave no choice, decides about the widest ones, and
 // then plans separately for the groups of settings that no remaining command connects.
 
+part proofs/plans
+
 import graph { UnionFind }
 
 // Trying every order of more leaders than this is slower than searching from the end. It has no
@@ -293,4 +295,112 @@ fn Plan.append(edit self, later: Plan) {
 fn cheaper(take best: Plan?, take other: Plan) -> Plan {
   plan = best else return other
   if other.price < plan.price { other } else { plan }
+}
+
+// The claims use the definitions below, which are never compiled.
+
+pub spec type Outcome = untouched | fixed | spoiled
+
+pub spec fn Move.outcome(self, setting: Size) -> Outcome {
+  if @fixes.has(setting) { :fixed } else if @spoils.has(setting) { :spoiled } else { :untouched }
+}
+
+pub spec fn is_distinct(settings: [Size]) -> Bool { settings.all_distinct(setting => setting) }
+
+pub spec fn Move.is_valid(self) -> Bool {
+  opaque
+  @fixes.size > 0
+    and is_distinct(@fixes)
+    and is_distinct(@spoils)
+    and (every setting in @fixes { not @spoils.has(setting) })
+    and @price.cost >= 0
+    and @price.resets >= 0
+    and @price.commands >= 0
+}
+
+pub spec fn are_valid(moves: [Move]) -> Bool {
+  every move in moves {
+    move.is_valid() and every other in moves {
+      if other.command == move.command { other == move }
+    }
+  }
+}
+
+pub spec fn Problem.is_valid(self) -> Bool { is_distinct(@stale) and are_valid(@moves) }
+
+pub spec fn find(moves: [Move], command: Size) -> Move? {
+  opaque
+
+  claim if result is some(move) { moves.has(move) and move.command == command }
+  claim if result is none {
+    every move in moves { move.command != command }
+  }
+
+  moves.first_where(move => move.command == command)
+}
+
+// A command that isn't among the moves does nothing, and is free.
+pub spec fn outcome(moves: [Move], command: Size, setting: Size) -> Outcome {
+  if find(moves, command) is some(move) { move.outcome(setting) } else { :untouched }
+}
+
+// What the last command that touches a setting does to it.
+pub spec fn last_outcome(moves: [Move], commands: [Size], setting: Size) -> Outcome {
+  last = commands.last() else return :untouched
+  if outcome(moves, last, setting) != :untouched { return outcome(moves, last, setting) }
+  last_outcome(moves, commands[..commands.size - 1], setting)
+}
+
+pub spec fn Problem.is_stale_after(self, commands: [Size], setting: Size) -> Bool {
+  match last_outcome(@moves, commands, setting) {
+    :fixed => false
+    :spoiled => true
+    :untouched => @stale.has(setting)
+  }
+}
+
+pub spec fn Problem.is_solved_by(self, commands: [Size]) -> Bool {
+  every setting: Size { not @is_stale_after(commands, setting) }
+}
+
+// A price whose parts have no limit.
+pub spec data ExactPrice { cost: Int = 0, resets: Int = 0, commands: Int = 0 }
+
+pub spec fn Price.exact(self) -> ExactPrice {
+  ExactPrice { cost: @cost, resets: @resets, commands: @commands }
+}
+
+pub spec fn ExactPrice.plus(self, other: ExactPrice) -> ExactPrice {
+  ExactPrice {
+    cost: @cost + other.cost,
+    resets: @resets + other.resets,
+    commands: @commands + other.commands,
+  }
+}
+
+// The lower cost wins, then the fewer resets, and then the fewer commands.
+pub spec fn ExactPrice.is_at_most(self, other: ExactPrice) -> Bool {
+  if @cost != other.cost { return @cost < other.cost }
+  if @resets != other.resets { return @resets < other.resets }
+  @commands <= other.commands
+}
+
+pub spec fn price_of(moves: [Move], command: Size) -> ExactPrice {
+  if find(moves, command) is some(move) { move.price.exact() } else { ExactPrice {} }
+}
+
+pub spec fn total_of(moves: [Move], commands: [Size]) -> ExactPrice {
+  last = commands.last() else return ExactPrice {}
+  total_of(moves, commands[..commands.size - 1]).plus(price_of(moves, last))
+}
+
+// The plan is made of these moves, and its price is theirs.
+pub spec fn Plan.is_made_of(self, moves: [Move]) -> Bool {
+  @price.exact() == total_of(moves, @commands)
+    and every command in @commands { find(moves, command) is not none }
+}
+
+pub spec fn Plan.solves(self, problem: Problem) -> Bool {
+  opaque
+  @is_made_of(problem.moves) and problem.is_solved_by(@commands)
 }

@@ -1,0 +1,158 @@
+// How plans are joined, and carried from a problem to a larger one.
+part of planner
+
+spec fn are_among(some_moves: [Move], moves: [Move]) -> Bool {
+  every move in some_moves { moves.has(move) }
+}
+
+proof fn each_is_found(moves: [Move]) {
+  require are_valid(moves)
+  claim every move in moves { find(moves, move.command) == move }
+}
+
+proof fn fewer_moves(moves: [Move], fewer: [Move]) {
+  require are_valid(moves), are_among(fewer, moves)
+  claim are_valid(fewer)
+  claim every command: Size {
+    find(fewer, command) is none or find(fewer, command) == find(moves, command)
+  }
+}
+
+// A last outcome is some command's.
+proof fn outcome_has_cause(moves: [Move], commands: [Size], setting: Size) {
+  claim if last_outcome(moves, commands, setting) == :untouched {
+    every command in commands { outcome(moves, command, setting) == :untouched }
+  } else {
+    any command in commands {
+      outcome(moves, command, setting) == last_outcome(moves, commands, setting)
+    }
+  }
+
+  if commands.size > 0 {
+    outcome_has_cause(moves, commands[..commands.size - 1], setting)
+  }
+}
+
+proof fn joined_outcome(moves: [Move], first: [Size], second: [Size], setting: Size) {
+  claim last_outcome(moves, first + second, setting)
+    == if last_outcome(moves, second, setting) == :untouched {
+      last_outcome(moves, first, setting)
+    } else {
+      last_outcome(moves, second, setting)
+    }
+
+  if second.size > 0 {
+    joined_outcome(moves, first, second[..second.size - 1], setting)
+    prove (first + second)[..first.size + second.size - 1] == first + second[..second.size - 1]
+  }
+}
+
+proof fn joined_total(moves: [Move], first: [Size], second: [Size]) {
+  claim total_of(moves, first + second) == total_of(moves, first).plus(total_of(moves, second))
+
+  if second.size > 0 {
+    joined_total(moves, first, second[..second.size - 1])
+    prove (first + second)[..first.size + second.size - 1] == first + second[..second.size - 1]
+  }
+}
+
+proof fn same_outcome(moves: [Move], others: [Move], commands: [Size], setting: Size) {
+  require every command in commands {
+    outcome(moves, command, setting) == outcome(others, command, setting)
+  }
+
+  claim last_outcome(moves, commands, setting) == last_outcome(others, commands, setting)
+
+  if commands.size > 0 {
+    same_outcome(moves, others, commands[..commands.size - 1], setting)
+  }
+}
+
+proof fn same_total(moves: [Move], others: [Move], commands: [Size]) {
+  require every command in commands { price_of(moves, command) == price_of(others, command) }
+  claim total_of(moves, commands) == total_of(others, commands)
+
+  if commands.size > 0 { same_total(moves, others, commands[..commands.size - 1]) }
+}
+
+// Once the plan is sent, solving `left` solves `problem`.
+spec fn Plan.leads(self, problem: Problem, left: Problem) -> Bool {
+  opaque
+  are_among(left.moves, problem.moves) and @is_made_of(problem.moves) and every setting: Size {
+    if problem.is_stale_after(@commands, setting) { left.stale.has(setting) }
+  }
+}
+
+spec fn Plan.joins(self, first: Plan, second: Plan) -> Bool {
+  @commands == first.commands + second.commands
+    and @price.exact() == first.price.exact().plus(second.price.exact())
+}
+
+spec fn Move.alone(self) -> Plan { Plan { price: @price, commands: [@command] } }
+
+proof fn nothing_leads(problem: Problem, left: Problem) {
+  require are_among(left.moves, problem.moves)
+  require every setting in problem.stale { left.stale.has(setting) }
+  claim Plan {}.leads(problem, left)
+}
+
+proof fn move_leads(problem: Problem, move: Move, left: Problem) {
+  require are_valid(problem.moves), problem.moves.has(move), are_among(left.moves, problem.moves)
+  require every setting in move.spoils { left.stale.has(setting) }
+  require every setting in problem.stale { move.fixes.has(setting) or left.stale.has(setting) }
+  claim move.alone().leads(problem, left)
+
+  prove find(problem.moves, move.command) == move
+  prove total_of(problem.moves, [move.command]) == move.price.exact()
+  prove every setting: Size {
+    last_outcome(problem.moves, [move.command], setting) == move.outcome(setting)
+  }
+}
+
+proof fn leads_on(
+  problem: Problem,
+  first: Plan,
+  middle: Problem,
+  second: Plan,
+  left: Problem,
+  plan: Plan,
+) {
+  require are_valid(problem.moves), plan.joins(first, second)
+  require first.leads(problem, middle), second.leads(middle, left)
+  claim plan.leads(problem, left)
+
+  unfold first.leads(problem, middle)
+  unfold second.leads(middle, left)
+  fewer_moves(problem.moves, middle.moves)
+  prove every command in second.commands {
+    find(problem.moves, command) is not none
+      and find(middle.moves, command) == find(problem.moves, command)
+  }
+
+  same_total(problem.moves, middle.moves, second.commands)
+  joined_total(problem.moves, first.commands, second.commands)
+  prove plan.is_made_of(problem.moves)
+  prove every setting: Size {
+    if problem.is_stale_after(plan.commands, setting) { left.stale.has(setting) }
+  } by {
+    same_outcome(problem.moves, middle.moves, second.commands, setting)
+    joined_outcome(problem.moves, first.commands, second.commands, setting)
+    prove middle.is_stale_after(second.commands, setting)
+  }
+}
+
+proof fn leads_to_end(problem: Problem, plan: Plan, left: Problem) {
+  require plan.leads(problem, left), left.stale.size == 0
+  claim plan.solves(problem)
+}
+
+proof fn solves_rest(problem: Problem, first: Plan, left: Problem, second: Plan, plan: Plan) {
+  require are_valid(problem.moves), plan.joins(first, second)
+  require first.leads(problem, left), second.solves(left)
+  claim plan.solves(problem)
+
+  end = Problem { stale: [], moves: [] }
+  prove second.leads(left, end)
+  leads_on(problem, first, left, second, end, plan)
+  leads_to_end(problem, plan, end)
+}
