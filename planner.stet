@@ -7,7 +7,7 @@
 // apart instead: it settles the commands that leave no choice, decides about the widest ones, and
 // then plans separately for the groups of settings that no remaining command connects.
 
-part proofs/plans
+part proofs/plans, proofs/parts
 
 import graph { UnionFind }
 
@@ -121,8 +121,12 @@ fn Search.solve_from_last(edit self, problem: Problem) -> Plan? {
 
 // For each setting, the cheapest move that fixes it and touches nothing else.
 fn cheapest_simple_moves(moves: [Move]) -> Map<Size, Move> {
+  claim are_cheapest_simple(result, moves)
+
   var cheapest = Map<Size, Move>()
-  for move in moves {
+  for at, move in moves {
+    invariant are_cheapest_simple(cheapest, moves[..at])
+
     if not move.is_simple() { continue }
     setting = move.fixes[0]
     if cheapest.get(setting) is some(other) and other.price <= move.price { continue }
@@ -168,9 +172,24 @@ fn Problem.settle_obvious_moves(edit self, edit plan: Plan) -> Bool {
 
 // For each setting that a move fixes, the number of moves that do.
 fn count_fixes(moves: [Move]) -> Map<Size, Int> {
+  claim has_fix_counts(result, moves)
+
   var counts = Map<Size, Int>()
-  for move in moves {
-    for setting in move.fixes { counts.increment(setting) }
+  for at, move in moves {
+    invariant has_fix_counts(counts, moves[..at])
+
+    spec before = counts
+    for done, setting in move.fixes {
+      invariant every other: Size {
+        if move.fixes[..done].has(other) {
+          counts.has(other) and counts[other] >= if before.has(other) { 2 } else { 1 }
+        } else {
+          counts.get(other) == before.get(other)
+        }
+      }
+
+      counts.increment(setting)
+    }
   }
 
   counts
@@ -178,15 +197,32 @@ fn count_fixes(moves: [Move]) -> Map<Size, Int> {
 
 // Splits the problem into parts that share no setting, and leaves out those with nothing stale.
 fn Problem.groups(self) -> List<Problem> {
+  proved require @is_valid()
+  claim @splits_into(result)
+  claim every group in result { group.is_valid() and group.moves.size <= @moves.size }
+
   var links = Links.of(self), groups = Map<Size, Problem>()
-  for setting in @stale {
+  spec linked = links
+  for at, setting in @stale {
+    invariant links.has_roots_of(linked)
+    invariant every root, group in groups { linked.gathers(root, @stale[..at], [], group) }
+    invariant every done in @stale[..at] { groups.has(linked.root_of(done)) }
+
     root = links.root(setting)
     groups.get_or_insert(root, Problem { stale: [], moves: [] }).stale.push(setting)
   }
 
-  for move in @moves {
+  for at, move in @moves {
+    invariant links.has_roots_of(linked)
+    invariant every root, group in groups { linked.gathers(root, @stale, @moves[..at], group) }
+    invariant every setting in @stale { groups.has(linked.root_of(setting)) }
+
     root = links.root(move.fixes[0])
     if edit groups.get(root) is some(group) { group.moves.push(move) }
+  }
+
+  prove every root, group in groups { @has_group(group) and group.is_valid() } by {
+    gathered_is_group(linked, root, self, group)
   }
 
   groups.values()
@@ -196,18 +232,48 @@ fn Problem.groups(self) -> List<Problem> {
 type Links { settings: Set<Size>, sets: UnionFind }
 
 fn Links.of(problem: Problem) -> Links {
+  proved require problem.is_valid()
+  claim every setting in problem.stale { result.settings.has(setting) }
+  claim every move in problem.moves { result.connects(move) }
+
   var links = Links { settings: Set.of(problem.stale), sets: UnionFind.new() }
-  for move in problem.moves { links.connect(move.fixes + move.spoils) }
+  for at, move in problem.moves {
+    invariant every setting in problem.stale { links.settings.has(setting) }
+    invariant every done in problem.moves[..at] { links.connects(done) }
+
+    prove move.fixes.size > 0
+    links.connect(move.fixes + move.spoils)
+  }
+
   links
 }
 
 fn Links.connect(edit self, settings: [Size]) {
+  proved require settings.size > 0
+  claim every setting in settings { @joins(settings[0], setting) }
+  claim @keeps_links_of(old self)
+
   @settings.extend(settings)
-  for setting in settings[1..] { _ = @sets.union(@position(settings[0]), @position(setting)) }
+  prove every setting in old @settings {
+    @settings.position(setting) == (old @settings).position(setting)
+  }
+
+  for at in 1..settings.size {
+    invariant every setting in settings { @settings.has(setting) }
+    invariant every setting in settings[..at] { @joins(settings[0], setting) }
+    invariant @keeps_links_of(old self)
+
+    _ = @sets.union(@position(settings[0]), @position(settings[at]))
+  }
 }
 
 // Settings that are connected have the same root.
-fn Links.root(edit self, setting: Size) -> Size { @sets.find(@position(setting)) }
+fn Links.root(edit self, setting: Size) -> Size {
+  proved require @settings.has(setting)
+  claim result == @root_of(setting) and @has_roots_of(old self)
+
+  @sets.find(@position(setting))
+}
 
 fn Links.position(self, setting: Size) -> Size {
   @settings.position(setting) else panic("every setting was added before it's looked up")
@@ -218,14 +284,30 @@ fn Links.position(self, setting: Size) -> Size {
 // matter, or inside it, and wasted if it comes first. Returns none if there are no moves, or too
 // many leaders.
 fn Problem.leaders(self) -> List<Move>? {
+  claim if result is some(found) { found.size > 0 and are_leaders(found, @moves) }
+
   var leaders: List<Move> = [try @moves.max_by(move => move.width())], done = 0
   while done < leaders.size {
+    invariant 0 <= done <= leaders.size
+      and 0 < leaders.size <= max_leaders
+      and are_among(leaders, @moves)
+    invariant every leader in leaders[..done] { leader.is_clear_of(leaders, @moves) }
+    decreases max_leaders - done
+
     touched = leaders[done].touched()
-    for move in @moves {
+    spec earlier = leaders
+    for at, move in @moves {
+      invariant earlier.is_prefix_of(leaders)
+        and leaders.size <= max_leaders
+        and are_among(leaders, @moves)
+      invariant earlier[done].is_clear_of(leaders, @moves[..at])
+
+      proof overlap_tells(move, earlier[done], touched)
       if 0 < move.overlap(touched) < move.width() and not leaders.has(move) { leaders.push(move) }
       if leaders.size > max_leaders { return none }
     }
 
+    prove are_among(earlier, leaders)
     done += 1
   }
 
@@ -235,7 +317,15 @@ fn Problem.leaders(self) -> List<Move>? {
 // What's left of the problem once a move is sent. A later move that touched all of its settings
 // would make it a waste, so those are left out, as is the move itself.
 fn Problem.after(self, sent: Move) -> Problem {
+  proved require @is_valid() and @moves.has(sent)
+  claim result.is_valid() and result.is_after(self, sent) and result.moves.size < @moves.size
+
   touched = sent.touched()
+  prove every move in @moves { (move.overlap(touched) >= touched.size) == move.covers(sent) } by {
+    full_overlap_covers(move, sent, touched)
+  }
+
+  prove sent.covers(sent)
   Problem {
     stale: all_but(@stale, touched) + sent.spoils,
     moves: @moves.filter(move => move.overlap(touched) < touched.size),
@@ -244,11 +334,32 @@ fn Problem.after(self, sent: Move) -> Problem {
 
 // What's left of the problem if these settings may end up with any value.
 fn Problem.ignoring(self, settings: Set<Size>) -> Problem {
+  proved require @is_valid()
+  claim result.is_valid() and result.ignores(self, settings)
+  claim if any move in @moves { move.fixes.all(setting => settings.has(setting)) } {
+    result.moves.size < @moves.size
+  }
+
   moves = @moves.filter_map(move => move.ignoring(settings))
+  prove every cut in moves {
+    cut.is_valid() and any whole in @moves { cut.ignores(whole, settings) }
+  }
+
+  prove every whole in @moves {
+    whole.fixes.all(setting => settings.has(setting))
+      or any cut in moves { cut.command == whole.command }
+  }
+
+  prove are_valid(moves)
   Problem { stale: all_but(@stale, settings), moves }
 }
 
 fn Move.ignoring(self, settings: Set<Size>) -> Move? {
+  claim (result is none) == @fixes.all(setting => settings.has(setting))
+  claim if result is some(cut) {
+    cut.ignores(self, settings) and if @is_valid() { cut.is_valid() }
+  }
+
   fixes = all_but(@fixes, settings)
   if fixes.is_empty() { return none }
   Move { command: @command, price: @price, fixes, spoils: all_but(@spoils, settings) }
@@ -259,13 +370,22 @@ fn all_but(settings: [Size], left_out: Set<Size>) -> List<Size> {
 }
 
 fn Move.apply_to(self, edit stale: Set<Size>) {
+  claim every setting: Size {
+    stale.has(setting)
+      == (@spoils.has(setting) or (old stale).has(setting) and not @fixes.has(setting))
+  }
+
   for setting in @fixes { stale.swap_remove(setting) }
   stale.extend(@spoils)
 }
 
 fn Move.is_simple(self) -> Bool { @fixes.size == 1 and @spoils.is_empty() }
 
-fn Move.touched(self) -> Set<Size> { Set.of(@fixes + @spoils) }
+fn Move.touched(self) -> Set<Size> {
+  claim @has_touched(result)
+
+  Set.of(@fixes + @spoils)
+}
 
 fn Move.width(self) -> Int { @fixes.size + @spoils.size }
 

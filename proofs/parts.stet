@@ -1,0 +1,204 @@
+// What the smaller problems are that the search takes a problem apart into.
+part of planner
+
+spec fn Move.touches(self, setting: Size) -> Bool { @fixes.has(setting) or @spoils.has(setting) }
+
+spec fn Move.is_apart_from(self, other: Move) -> Bool {
+  opaque
+  every setting: Size { not (@touches(setting) and other.touches(setting)) }
+}
+
+spec fn Move.covers(self, other: Move) -> Bool {
+  opaque
+  every setting: Size {
+    if other.touches(setting) { @touches(setting) }
+  }
+}
+
+// The map has the cheapest simple move for each setting that has one.
+spec fn are_cheapest_simple(simple: Map<Size, Move>, moves: [Move]) -> Bool {
+  (every setting: Size {
+    if simple.get(setting) is some(move) {
+      moves.has(move) and move.is_simple() and move.fixes[0] == setting
+    }
+  })
+    and every move in moves {
+      if move.is_simple() {
+        simple.get(move.fixes[0]) is some(best)
+          and best.price.exact().is_at_most(move.price.exact())
+      }
+    }
+}
+
+// A setting is counted if a move fixes it, and has a count of 1 only if no other move does.
+spec fn has_fix_counts(counts: Map<Size, Int>, moves: [Move]) -> Bool {
+  (every _, count in counts { count >= 1 }) and every move in moves {
+    every setting in move.fixes {
+      counts.has(setting) and every other in moves {
+        if counts[setting] == 1 and other.fixes.has(setting) { other == move }
+      }
+    }
+  }
+}
+
+// The group shares no setting with the rest of the problem.
+spec fn Problem.has_group(self, group: Problem) -> Bool {
+  opaque
+  are_among(group.moves, @moves)
+    and (every setting in group.stale { @stale.has(setting) })
+    and (every move in group.moves {
+      every other in @moves { group.moves.has(other) or move.is_apart_from(other) }
+    })
+    and every move in @moves {
+      every setting in @stale {
+        if move.touches(setting) { group.moves.has(move) == group.stale.has(setting) }
+      }
+    }
+}
+
+spec fn Problem.is_apart_from(self, other: Problem) -> Bool {
+  opaque
+  (every move in @moves { not other.moves.has(move) })
+    and every setting in @stale { not other.stale.has(setting) }
+}
+
+spec fn Problem.splits_into(self, groups: [Problem]) -> Bool {
+  (every group in groups { @has_group(group) })
+    and (every i in 0..groups.size {
+      every j in 0..i { groups[i].is_apart_from(groups[j]) }
+    })
+    and every setting in @stale {
+      any group in groups { group.stale.has(setting) }
+    }
+}
+
+spec fn Links.root_of(self, setting: Size) -> Int {
+  opaque
+  @sets.smallest_in_set(@settings.position(setting) else 0)
+}
+
+spec fn Links.has_roots_of(self, other: Links) -> Bool {
+  identical(@settings, other.settings)
+    and every setting: Size { @root_of(setting) == other.root_of(setting) }
+}
+
+spec fn Links.joins(self, first: Size, second: Size) -> Bool {
+  @settings.has(first) and @settings.has(second) and @root_of(first) == @root_of(second)
+}
+
+spec fn Links.keeps_links_of(self, earlier: Links) -> Bool {
+  every first: Size {
+    every second: Size {
+      if earlier.joins(first, second) { @joins(first, second) }
+    }
+  }
+}
+
+spec fn Links.connects(self, move: Move) -> Bool {
+  move.fixes.size > 0 and every setting: Size {
+    if move.touches(setting) { @joins(move.fixes[0], setting) }
+  }
+}
+
+// The group has those of these settings and moves that have this root.
+spec fn Links.gathers(self, root: Int, stale: [Size], moves: [Move], group: Problem) -> Bool {
+  is_distinct(group.stale)
+    and group.moves.size <= moves.size
+    and (every setting in group.stale { stale.has(setting) and @root_of(setting) == root })
+    and (every setting in stale {
+      if @root_of(setting) == root { group.stale.has(setting) }
+    })
+    and (every move in group.moves { moves.has(move) and @move_root(move) == root })
+    and every move in moves {
+      if @move_root(move) == root { group.moves.has(move) }
+    }
+}
+
+spec fn Links.move_root(self, move: Move) -> Int { @root_of(move.fixes.first() else 0) }
+
+proof fn gathered_is_group(links: Links, root: Int, problem: Problem, group: Problem) {
+  require problem.is_valid(), every move in problem.moves { links.connects(move) }
+  require links.gathers(root, problem.stale, problem.moves, group)
+  claim problem.has_group(group) and group.is_valid()
+
+  prove every move in problem.moves {
+    every setting: Size {
+      if move.touches(setting) { links.root_of(setting) == links.move_root(move) }
+    }
+  }
+
+  prove every move in group.moves {
+    every other in problem.moves { group.moves.has(other) or move.is_apart_from(other) }
+  }
+}
+
+// Each move that isn't a leader is apart from this one, or inside it.
+spec fn Move.is_clear_of(self, leaders: [Move], moves: [Move]) -> Bool {
+  every move in moves {
+    leaders.has(move) or move.is_apart_from(self) or @covers(move)
+  }
+}
+
+spec fn are_leaders(leaders: [Move], moves: [Move]) -> Bool {
+  are_among(leaders, moves) and every leader in leaders { leader.is_clear_of(leaders, moves) }
+}
+
+spec fn Move.has_touched(self, settings: Set<Size>) -> Bool {
+  every setting: Size { settings.has(setting) == @touches(setting) }
+}
+
+proof fn overlap_tells(move: Move, other: Move, touched: Set<Size>) {
+  require other.has_touched(touched)
+  claim if move.overlap(touched) <= 0 { move.is_apart_from(other) }
+  claim if move.overlap(touched) >= move.width() { other.covers(move) }
+}
+
+proof fn full_overlap_covers(move: Move, other: Move, touched: Set<Size>) {
+  require move.is_valid(), other.has_touched(touched)
+  claim (move.overlap(touched) >= touched.size) == move.covers(other)
+
+  shared = (move.fixes + move.spoils).filter(setting => touched.has(setting))
+  prove shared.size == move.overlap(touched)
+  prove is_distinct(move.fixes + move.spoils)
+  prove is_distinct(shared)
+  prove every setting: Size {
+    shared.has(setting) == (move.touches(setting) and other.touches(setting))
+  }
+
+  pigeonhole(shared, setting => setting, touched.keys())
+  if move.covers(other) { pigeonhole(touched.keys(), setting => setting, shared) }
+}
+
+spec fn Problem.is_after(self, problem: Problem, sent: Move) -> Bool {
+  are_among(@moves, problem.moves)
+    and not @moves.has(sent)
+    and (every move in problem.moves { @moves.has(move) or move.covers(sent) })
+    and every setting: Size {
+      @stale.has(setting)
+        == if sent.touches(setting) { sent.spoils.has(setting) } else { problem.stale.has(setting) }
+    }
+}
+
+// What `ignoring` leaves: the same commands at the same prices, with no effect on the settings. It
+// drops those that then fix nothing.
+spec fn Problem.ignores(self, problem: Problem, settings: Set<Size>) -> Bool {
+  opaque
+  (every setting: Size {
+    @stale.has(setting) == (problem.stale.has(setting) and not settings.has(setting))
+  })
+    and every command: Size {
+      match (find(problem.moves, command), find(@moves, command)) {
+        (some(whole), some(cut)) => cut.ignores(whole, settings)
+        (some(whole), none) => every setting in whole.fixes { settings.has(setting) }
+        (none, cut) => cut is none
+      }
+    }
+}
+
+spec fn Move.ignores(self, whole: Move, settings: Set<Size>) -> Bool {
+  @command == whole.command
+    and @price == whole.price
+    and @fixes.size > 0
+    and @fixes == whole.fixes.filter(setting => not settings.has(setting))
+    and @spoils == whole.spoils.filter(setting => not settings.has(setting))
+}
