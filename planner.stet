@@ -31,6 +31,9 @@ pub data Plan { price: Price = Price {}, commands: List<Size> = [] }
 
 // Returns none if no sequence of the moves leaves every setting right.
 pub fn cheapest_plan(problem: Problem) -> Plan? {
+  proved require problem.is_valid()
+  claim works(result, problem)
+
   var search = Search {}
   search.solve(problem)
 }
@@ -39,8 +42,13 @@ pub fn cheapest_plan(problem: Problem) -> Plan? {
 // go last, which frees the moves before it from caring about what it fixes. These are the settings
 // that are left once no such move remains.
 pub fn stuck(problem: Problem) -> List<Size> {
+  proved require problem.is_valid()
+  claim every setting in result { problem.stale.has(setting) }
+
   var left = problem
   loop {
+    invariant left.is_valid() and every setting in left.stale { problem.stale.has(setting) }
+
     harmless = left.moves.filter(move => move.spoils.is_empty())
     if harmless.is_empty() { return left.stale }
     left = left.ignoring(Set.of(harmless.flat_map(move => move.fixes)))
@@ -48,48 +56,97 @@ pub fn stuck(problem: Problem) -> List<Size> {
 }
 
 type Search { solved: Map<Problem, Plan?> = Map() }
+  claim every problem, answer in @solved { works(answer, problem) }
 
 fn Search.solve(edit self, problem: Problem) -> Plan? {
+  proved require problem.is_valid()
+  claim works(result, problem)
+
   var left = problem, plan = Plan {}
+  proof nothing_leads(problem, left)
   loop {
-    if left.stale.is_empty() { return plan }
-    if left.moves.all(move => move.is_simple()) {
-      plan.append(try fix_each(left.stale, cheapest_simple_moves(left.moves)))
+    invariant left.is_valid() and plan.leads(problem, left)
+
+    if left.stale.is_empty() {
+      proof leads_to_end(problem, plan, left)
       return plan
     }
 
-    if not left.settle_obvious_moves(edit plan) { break }
+    if left.moves.all(move => move.is_simple()) {
+      rest = try fix_each(left.stale, cheapest_simple_moves(left.moves), proof_only(left.moves))
+      proof solves_with_fewer(left, mending(left.moves, left.stale), rest)
+      proof solves_rest(problem, plan, left, rest)
+      plan.append(rest)
+      return plan
+    }
+
+    if not left.settle_obvious_moves(edit plan, proof_only(problem)) { break }
   }
 
-  plan.append(try @solve_groups(left))
+  rest = try @solve_groups(left)
+  proof solves_rest(problem, plan, left, rest)
+  plan.append(rest)
   plan
 }
 
 fn Search.solve_groups(edit self, problem: Problem) -> Plan? {
+  proved require problem.is_valid()
+  claim works(result, problem)
+
   var plan = Plan {}
-  for group in problem.groups() {
+  groups = problem.groups()
+  spec var left = problem
+  proof nothing_leads(problem, left)
+  for at, group in groups {
+    invariant left.is_valid() and left.splits_into(groups[at..]) and plan.leads(problem, left)
+
+    proof splits_further(left, groups[at..])
+
     // allow(may-not-terminate): each problem that's solved within this one has fewer moves.
-    plan.append(
-      try if group.leaders() is some(leaders) {
-        @solve_from_first(group, leaders)
-      } else {
-        @solve_from_last(group)
-      }
-    )
+    part = try if group.leaders() is some(leaders) {
+      @solve_from_first(group, leaders)
+    } else {
+      @solve_from_last(group)
+    }
+
+    proof group_leads(left, group, part)
+    proof leads_on(problem, plan, left, part, left.without(group))
+    plan.append(part)
+    spec left = left.without(group)
   }
 
+  prove left.stale.size == 0 by {
+    if left.stale.size > 0 { prove left.stale.has(left.stale[0]) }
+  }
+
+  proof leads_to_end(problem, plan, left)
   plan
 }
 
 // Either the plan begins with a leader, or it has none of them.
 fn Search.solve_from_first(edit self, problem: Problem, leaders: [Move]) -> Plan? {
-  followers = problem.moves.filter(move => not leaders.has(move))
-  var best = @solve(Problem { stale: problem.stale, moves: followers })
+  proved require problem.is_valid() and leaders.size > 0 and are_leaders(leaders, problem.moves)
+  claim works(result, problem)
+
+  followers = Problem {
+    stale: problem.stale,
+    moves: problem.moves.filter(move => not leaders.has(move)),
+  }
+
+  proof fewer_moves(problem.moves, followers.moves)
+  var best = @solve(followers)
+  proof if best is some(plan) { solves_with_fewer(problem, followers, plan) }
   for leader in leaders {
+    invariant works(best, problem)
+
     if best is some(so_far) and so_far.price <= leader.price { continue }
-    rest = @solve(problem.after(leader)) else continue
+    left = problem.after(leader)
+    rest = @solve(left) else continue
     var plan = Plan {}
     plan.push(leader)
+    proof move_leads(problem, leader, left)
+    prove plan == leader.alone()
+    proof solves_rest(problem, plan, left, rest)
     plan.append(rest)
     best = cheaper(best, plan)
   }
@@ -100,18 +157,31 @@ fn Search.solve_from_first(edit self, problem: Problem, leaders: [Move]) -> Plan
 // Tries each move with side effects as the last of its kind. Whatever it spoils has to be mended by
 // simple moves, and the moves before it needn't care about any setting that it touches.
 fn Search.solve_from_last(edit self, problem: Problem) -> Plan? {
+  proved require problem.is_valid()
+  claim works(result, problem)
+
   if @solved.get(problem) is some(known) { return known }
 
   simple = cheapest_simple_moves(problem.moves)
-  var best = fix_each(problem.stale, simple)
+  var best = fix_each(problem.stale, simple, proof_only(problem.moves))
+  proof if best is some(plan) {
+    solves_with_fewer(problem, mending(problem.moves, problem.stale), plan)
+  }
+
   for move in problem.moves {
+    invariant works(best, problem)
+
     if move.is_simple() { continue }
-    mending = fix_each(move.spoils, simple) else continue
+    prove is_distinct(move.spoils) by { unfold move.is_valid() }
+    mended = fix_each(move.spoils, simple, proof_only(problem.moves)) else continue
 
     // Leaving settings out never makes a problem harder, so if this has no plan, nothing has.
-    var plan = @solve(problem.ignoring(move.touched())) else return none
+    touched = move.touched()
+    left = problem.ignoring(touched)
+    var plan = @solve(left) else return none
+    proof ends_with(problem, left, touched, plan, move, mended)
     plan.push(move)
-    plan.append(mending)
+    plan.append(mended)
     best = cheaper(best, plan)
   }
 
@@ -136,27 +206,70 @@ fn cheapest_simple_moves(moves: [Move]) -> Map<Size, Move> {
   cheapest
 }
 
-fn fix_each(settings: [Size], simple: Map<Size, Move>) -> Plan? {
+fn fix_each(settings: [Size], simple: Map<Size, Move>, moves: ProofOnly<[Move]>) -> Plan? {
+  proved require moves.size <= Size.max_items() and are_valid(moves)
+  proved require is_distinct(settings) and are_cheapest_simple(simple, moves)
+  claim works(result, mending(moves, settings))
+
+  spec problem = mending(moves, settings)
   var plan = Plan {}
-  for setting in settings { plan.push(try simple.get(setting)) }
+  proof nothing_leads(problem, problem)
+  proof fewer_moves(moves, problem.moves)
+  prove settings[0..] == settings
+  for at, setting in settings {
+    invariant plan.leads(problem, mending(moves, settings[at..]))
+
+    spec left = mending(moves, settings[at..])
+    spec next = mending(moves, settings[at + 1..])
+    move = try simple.get(setting)
+    proof fewer_moves(moves, left.moves)
+    proof move_leads(left, move, next)
+    proof leads_on(problem, plan, left, move.alone(), next)
+    plan.push(move)
+  }
+
+  proof leads_to_end(problem, plan, mending(moves, settings[settings.size..]))
   plan
 }
 
 // Settles the moves that need no search, and returns whether there were any. If nothing can spoil
 // what a move fixes, it may as well go first. It's then useless if it fixes nothing stale, and
 // unavoidable if it's the only fix for something that is.
-fn Problem.settle_obvious_moves(edit self, edit plan: Plan) -> Bool {
+fn Problem.settle_obvious_moves(edit self, edit plan: Plan, whole: ProofOnly<Problem>) -> Bool {
+  proved require are_valid(whole.moves) and @is_valid() and plan.leads(whole, self)
+  claim @is_valid() and plan.leads(whole, self)
+  claim @moves.size <= old @moves.size and result == (@moves.size < old @moves.size)
+
   at_risk = Set.of(@moves.flat_map(move => move.spoils))
   fix_counts = count_fixes(@moves)
   var stale = Set.of(@stale), kept_count = 0
   move_count = @moves.size
+  spec var left = self
   for at in 0..move_count {
+    invariant 0 <= kept_count <= at and @moves.size == move_count
+    invariant left.moves == @moves[..kept_count] + @moves[at..]
+    invariant every setting: Size { stale.has(setting) == left.stale.has(setting) }
+    invariant are_among(left.moves, old @moves) and plan.leads(whole, left)
+
     move = @moves[at]
+    spec others = left.moves.without(kept_count)
+    prove left.moves[kept_count] == move and others == @moves[..kept_count] + @moves[at + 1..]
+    proof fewer_moves(old @moves, left.moves)
     if not move.fixes.any(setting => at_risk.has(setting)) {
-      if not move.fixes.any(setting => stale.has(setting)) { continue }
+      if not move.fixes.any(setting => stale.has(setting)) {
+        spec next = Problem { stale: left.stale, moves: others }
+        proof still_leads(whole, plan, left, next)
+        spec left = next
+        continue
+      }
+
       if move.fixes.any(setting => stale.has(setting) and fix_counts[setting] == 1) {
-        plan.push(move)
         move.apply_to(edit stale)
+        spec next = Problem { stale: stale.keys(), moves: others }
+        proof move_leads(left, move, next)
+        proof leads_on(whole, plan, left, move.alone(), next)
+        spec left = next
+        plan.push(move)
         continue
       }
     }
@@ -167,6 +280,10 @@ fn Problem.settle_obvious_moves(edit self, edit plan: Plan) -> Bool {
 
   @moves.truncate(kept_count)
   @stale = stale.keys().sorted()
+  prove @moves == left.moves
+  proof fewer_moves(old @moves, @moves)
+  proof permutation_distinct(stale.keys(), @stale, setting => setting)
+  proof still_leads(whole, plan, left, self)
   @moves.size < move_count
 }
 
@@ -523,4 +640,9 @@ pub spec fn Plan.is_made_of(self, moves: [Move]) -> Bool {
 pub spec fn Plan.solves(self, problem: Problem) -> Bool {
   opaque
   @is_made_of(problem.moves) and problem.is_solved_by(@commands)
+}
+
+// If there's a plan, it solves the problem.
+pub spec fn works(answer: Plan?, problem: Problem) -> Bool {
+  if answer is some(plan) { plan.solves(problem) }
 }

@@ -30,6 +30,16 @@ spec fn are_cheapest_simple(simple: Map<Size, Move>, moves: [Move]) -> Bool {
     }
 }
 
+// The problem of fixing these settings with simple moves.
+spec fn mending(moves: [Move], settings: [Size]) -> Problem {
+  Problem {
+    stale: settings,
+    moves: moves.filter(
+      move => move.is_simple() and move.fixes.any(setting => settings.has(setting))
+    ),
+  }
+}
+
 // A setting is counted if a move fixes it, and has a count of 1 only if no other move does.
 spec fn has_fix_counts(counts: Map<Size, Int>, moves: [Move]) -> Bool {
   (every _, count in counts { count >= 1 }) and every move in moves {
@@ -70,6 +80,49 @@ spec fn Problem.splits_into(self, groups: [Problem]) -> Bool {
     and every setting in @stale {
       any group in groups { group.stale.has(setting) }
     }
+}
+
+spec fn Problem.without(self, group: Problem) -> Problem {
+  Problem {
+    stale: @stale.filter(setting => not group.stale.has(setting)),
+    moves: @moves.filter(move => not group.moves.has(move)),
+  }
+}
+
+proof fn splits_further(problem: Problem, groups: [Problem]) {
+  require problem.is_valid(), groups.size > 0, problem.splits_into(groups)
+  claim problem.has_group(groups[0])
+  claim problem.without(groups[0]).is_valid()
+    and problem.without(groups[0]).splits_into(groups[1..])
+
+  left = problem.without(groups[0])
+  fewer_moves(problem.moves, left.moves)
+  prove every i in 1..groups.size { left.has_group(groups[i]) } by {
+    prove groups[i].is_apart_from(groups[0]) and problem.has_group(groups[i])
+    unfold groups[i].is_apart_from(groups[0])
+    unfold problem.has_group(groups[i])
+  }
+}
+
+proof fn group_leads(problem: Problem, group: Problem, plan: Plan) {
+  require problem.is_valid(), problem.has_group(group), plan.solves(group)
+  claim plan.leads(problem, problem.without(group))
+
+  unfold problem.has_group(group)
+  unfold plan.solves(group)
+  fewer_moves(problem.moves, group.moves)
+  prove every command in plan.commands {
+    find(problem.moves, command) is not none
+      and find(group.moves, command) == find(problem.moves, command)
+  }
+
+  same_total(problem.moves, group.moves, plan.commands)
+  prove every setting: Size {
+    if problem.is_stale_after(plan.commands, setting) { problem.without(group).stale.has(setting) }
+  } by {
+    same_outcome(problem.moves, group.moves, plan.commands, setting)
+    prove not group.is_stale_after(plan.commands, setting)
+  }
 }
 
 spec fn Links.root_of(self, setting: Size) -> Int {
@@ -201,4 +254,59 @@ spec fn Move.ignores(self, whole: Move, settings: Set<Size>) -> Bool {
     and @fixes.size > 0
     and @fixes == whole.fixes.filter(setting => not settings.has(setting))
     and @spoils == whole.spoils.filter(setting => not settings.has(setting))
+}
+
+// A plan that ignores a move's settings, then that move, and then a mending of what it spoils.
+proof fn ends_with(
+  problem: Problem,
+  left: Problem,
+  touched: Set<Size>,
+  first: Plan,
+  move: Move,
+  mended: Plan,
+) {
+  require problem.is_valid(), problem.moves.has(move), move.has_touched(touched)
+  require left.ignores(problem, touched), first.solves(left)
+  require mended.solves(mending(problem.moves, move.spoils))
+  claim every second: Plan {
+    every plan: Plan {
+      if second.joins(first, move.alone()) and plan.joins(second, mended) { plan.solves(problem) }
+    }
+  }
+
+  middle = Problem { stale: touched.keys(), moves: problem.moves }
+  last = mending(problem.moves, move.spoils)
+  ignoring_leads(problem, left, touched, first)
+  move_leads(middle, move, last)
+  leads_on(problem, first, middle, move.alone(), last)
+  prove every second: Plan {
+    if second.joins(first, move.alone()) {
+      every plan: Plan {
+        if plan.joins(second, mended) { plan.solves(problem) }
+      }
+    }
+  } by {
+    solves_rest(problem, second, last, mended)
+  }
+}
+
+proof fn ignoring_leads(problem: Problem, left: Problem, ignored: Set<Size>, plan: Plan) {
+  require left.ignores(problem, ignored), plan.solves(left)
+  claim plan.leads(problem, Problem { stale: ignored.keys(), moves: problem.moves })
+
+  unfold left.ignores(problem, ignored)
+  unfold plan.solves(left)
+  prove every command in plan.commands {
+    find(problem.moves, command) is some(whole)
+      and find(left.moves, command) is some(cut)
+      and cut.ignores(whole, ignored)
+  }
+
+  same_total(problem.moves, left.moves, plan.commands)
+  prove every setting: Size {
+    if not ignored.has(setting) { not problem.is_stale_after(plan.commands, setting) }
+  } by {
+    same_outcome(problem.moves, left.moves, plan.commands, setting)
+    prove not left.is_stale_after(plan.commands, setting)
+  }
 }

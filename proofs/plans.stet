@@ -5,11 +5,6 @@ spec fn are_among(some_moves: [Move], moves: [Move]) -> Bool {
   every move in some_moves { moves.has(move) }
 }
 
-proof fn each_is_found(moves: [Move]) {
-  require are_valid(moves)
-  claim every move in moves { find(moves, move.command) == move }
-}
-
 proof fn fewer_moves(moves: [Move], fewer: [Move]) {
   require are_valid(moves), are_among(fewer, moves)
   claim are_valid(fewer)
@@ -109,18 +104,13 @@ proof fn move_leads(problem: Problem, move: Move, left: Problem) {
   }
 }
 
-proof fn leads_on(
-  problem: Problem,
-  first: Plan,
-  middle: Problem,
-  second: Plan,
-  left: Problem,
-  plan: Plan,
-) {
-  require are_valid(problem.moves), plan.joins(first, second)
-  require first.leads(problem, middle), second.leads(middle, left)
-  claim plan.leads(problem, left)
+proof fn leads_on(problem: Problem, first: Plan, middle: Problem, second: Plan, left: Problem) {
+  require are_valid(problem.moves), first.leads(problem, middle), second.leads(middle, left)
+  claim every plan: Plan {
+    if plan.joins(first, second) { plan.leads(problem, left) }
+  }
 
+  both = first.commands + second.commands
   unfold first.leads(problem, middle)
   unfold second.leads(middle, left)
   fewer_moves(problem.moves, middle.moves)
@@ -131,9 +121,8 @@ proof fn leads_on(
 
   same_total(problem.moves, middle.moves, second.commands)
   joined_total(problem.moves, first.commands, second.commands)
-  prove plan.is_made_of(problem.moves)
   prove every setting: Size {
-    if problem.is_stale_after(plan.commands, setting) { left.stale.has(setting) }
+    if problem.is_stale_after(both, setting) { left.stale.has(setting) }
   } by {
     same_outcome(problem.moves, middle.moves, second.commands, setting)
     joined_outcome(problem.moves, first.commands, second.commands, setting)
@@ -146,13 +135,34 @@ proof fn leads_to_end(problem: Problem, plan: Plan, left: Problem) {
   claim plan.solves(problem)
 }
 
-proof fn solves_rest(problem: Problem, first: Plan, left: Problem, second: Plan, plan: Plan) {
-  require are_valid(problem.moves), plan.joins(first, second)
-  require first.leads(problem, left), second.solves(left)
-  claim plan.solves(problem)
+proof fn still_leads(problem: Problem, plan: Plan, middle: Problem, left: Problem) {
+  require plan.leads(problem, middle), are_among(left.moves, middle.moves)
+  require every setting in middle.stale { left.stale.has(setting) }
+  claim plan.leads(problem, left)
+}
+
+proof fn solves_rest(problem: Problem, first: Plan, left: Problem, second: Plan) {
+  require are_valid(problem.moves), first.leads(problem, left), second.solves(left)
+  claim every plan: Plan {
+    if plan.joins(first, second) { plan.solves(problem) }
+  }
 
   end = Problem { stale: [], moves: [] }
   prove second.leads(left, end)
-  leads_on(problem, first, left, second, end, plan)
-  leads_to_end(problem, plan, end)
+  leads_on(problem, first, left, second, end)
+  prove every plan: Plan {
+    if plan.joins(first, second) { plan.solves(problem) }
+  } by {
+    leads_to_end(problem, plan, end)
+  }
+}
+
+proof fn solves_with_fewer(problem: Problem, fewer: Problem, plan: Plan) {
+  require are_valid(problem.moves), are_among(fewer.moves, problem.moves)
+  require fewer.stale == problem.stale, plan.solves(fewer)
+  claim plan.solves(problem)
+
+  nothing_leads(problem, fewer)
+  solves_rest(problem, Plan {}, fewer, plan)
+  prove plan.joins(Plan {}, plan)
 }
