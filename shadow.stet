@@ -5,7 +5,7 @@ pub module
 
 part proofs/shadow
 
-import ./planner { Move, Price, Problem }
+import ./planner { Move, Outcome, Price, Problem }
 
 // Declares a kind of target. Each function has to give the same answer every time it's asked.
 pub trait Device: Owned {
@@ -331,55 +331,116 @@ pub fn Shadow.record(edit self, command: D.Command) {
   }
 }
 
-// The search isn't proved, so every plan is checked by playing its declared effects.
+// `plan` is proved to pass this check, but only for the types that this package gives it.
 fn Shadow.check_ready(self, used: [D.Setting]) {
   if not @is_ready(used) { panic("a plan left a setting without its wanted value") }
 }
 
 fn Shadow.plan(self, used: [D.Setting]) -> List<D.Command> fails Refusal<D.Setting> {
+  claim if @is_ready(used) { succeeds and result.is_empty() }
+  claim if succeeds { @would_be_ready(used, result) }
+
   if @is_ready(used) { return [] }
 
   // The planner knows a setting by its position in `goals`, and a command by its place in
   // `offered`.
-  var goals = Values<D>(), stale = List<Size>(), offered = List<D.Command>()
-  for setting in used {
-    if goals.has(setting) { continue }
-    wanted = @wants.get(setting) else fail Refusal<D.Setting>.no_wanted_value(setting)
-    if not @is_right(setting) { stale.push(goals.size) }
-    goals[setting] = wanted
-    offered.append(@device.setters(wanted))
-  }
-
+  goals = @goals(used)
+  var offered = List<D.Command>()
+  for _, wanted in goals { offered.append(@device.setters(wanted)) }
   setter_count = offered.size
   offered.append(@device.resets())
 
-  var problem = Problem { stale, moves: [] }
-  for index, command in offered {
-    resets = if index < setter_count { 0 } else { 1 }
-    price = Price { cost: @device.cost(command), resets, commands: 1 }
-    (fixes, spoils) = @fixes_and_spoils(command, goals)
-    if not fixes.is_empty() {
-      problem.moves.push(Move { command: index, price, fixes, spoils })
-    }
-  }
-
+  problem = Problem { stale: @stale_goals(goals), moves: @moves_for(goals, offered, setter_count) }
   cheapest = planner.cheapest_plan(problem) else fail Refusal<D.Setting>.unreachable(
     planner.stuck(problem).map(at => copy goals.key_at(at))
   )
 
-  cheapest.commands.map(index => offered[index])
+  proof unfold cheapest.solves(problem)
+  prove every index in cheapest.commands { index < offered.size }
+  commands = cheapest.commands.map(index => offered[index])
+  proof solution_works(self, used, goals, offered, problem, cheapest.commands, commands)
+  commands
+}
+
+// The wanted value of each used setting.
+fn Shadow.goals(self, used: [D.Setting]) -> Values<D> fails Refusal<D.Setting> {
+  claim if succeeds { @has_goals(used, result) }
+
+  var goals = Values<D>()
+  for at, setting in used {
+    invariant @has_goals(used[..at], goals)
+
+    goals[setting] = @wants.get(setting) else fail Refusal<D.Setting>.no_wanted_value(setting)
+  }
+
+  goals
+}
+
+// The positions of the goals that aren't known to be met.
+fn Shadow.stale_goals(self, goals: Values<D>) -> List<Size> {
+  claim planner.is_distinct(result) and @has_stale(goals, goals.size, result)
+
+  var stale = List<Size>()
+  for at in 0..goals.size {
+    invariant planner.is_distinct(stale) and @has_stale(goals, at, stale)
+
+    is_met = @knowns.get(goals.key_at(at)) is some(known) and known == goals.value_at(at)
+    if not is_met { stale.push(at) }
+  }
+
+  stale
+}
+
+// The commands that meet some goal. Those after the first `setter_count` are resets.
+fn Shadow.moves_for(
+  self,
+  goals: Values<D>,
+  offered: [D.Command],
+  setter_count: Size,
+) -> List<Move> {
+  claim planner.are_valid(result) and are_moves_for(@device, goals, offered, result)
+
+  var moves = List<Move>()
+  for index, command in offered {
+    invariant planner.are_valid(moves) and are_moves_for(@device, goals, offered[..index], moves)
+
+    resets = if index < setter_count { 0 } else { 1 }
+    price = Price { cost: @device.cost(command), resets, commands: 1 }
+    (fixes, spoils) = @fixes_and_spoils(command, goals)
+    if not fixes.is_empty() { moves.push(Move { command: index, price, fixes, spoils }) }
+  }
+
+  moves
 }
 
 // The positions of the goals that a command meets, and of those that it may undo.
 fn Shadow.fixes_and_spoils(self, command: D.Command, goals: Values<D>) -> (List<Size>, List<Size>) {
+  claim planner.is_distinct(result.0) and planner.is_distinct(result.1)
+  claim every at: Size {
+    outcome = goal_outcome(@device, goals, at, @device.effects(command))
+    result.0.has(at) == (outcome == :fixed) and result.1.has(at) == (outcome == :spoiled)
+  }
+
   var is_met = Map<Size, Bool>()
-  for effect in @device.effects(command) {
+  effects = @device.effects(command)
+  for done, effect in effects {
+    invariant every at: Size {
+      outcome = goal_outcome(@device, goals, at, effects[..done])
+      is_met.get(at) == if outcome == :untouched { none } else { some(outcome == :fixed) }
+    }
+
     at = goals.position(@setting_touched(effect)) else continue
     is_met[at] = effect is :sets(value) and value == goals.value_at(at)
   }
 
   var fixes = List<Size>(), spoils = List<Size>()
   for at, met in is_met {
+    invariant planner.is_distinct(fixes) and planner.is_distinct(spoils)
+    invariant every other: Size {
+      fixes.has(other) == (not _rest.has(other) and is_met.get(other) == true)
+        and spoils.has(other) == (not _rest.has(other) and is_met.get(other) == false)
+    }
+
     if met { fixes.push(at) } else { spoils.push(at) }
   }
 
@@ -398,6 +459,15 @@ fn Shadow.setting_touched(self, effect: Effect<D.Setting, D.Value>) -> D.Setting
 pub spec fn Shadow.declaration(self) -> D { @device }
 
 pub spec fn Shadow.saved(self) -> [Map<D.Setting, D.Value>] { @saves }
+
+// After these commands, each used setting would be known to have its wanted value.
+pub spec fn Shadow.would_be_ready(self, used: [D.Setting], commands: [D.Command]) -> Bool {
+  every setting in used {
+    @wanted(setting) is some(wanted)
+      and after_commands(@device, setting, @known(setting), commands) is some(known)
+      and known == wanted
+  }
+}
 
 // The last of these values that's for this setting.
 pub spec fn last_value<D: Device>(device: D, setting: D.Setting, values: [D.Value]) -> D.Value? {
