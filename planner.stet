@@ -7,7 +7,7 @@
 // apart instead: it settles the commands that leave no choice, decides about the widest ones, and
 // then plans separately for the groups of settings that no remaining command connects.
 
-part proofs/plans, proofs/parts
+part proofs/plans, proofs/parts, proofs/rivals
 
 import graph { UnionFind }
 
@@ -209,26 +209,29 @@ fn cheapest_simple_moves(moves: [Move]) -> Map<Size, Move> {
 fn fix_each(settings: [Size], simple: Map<Size, Move>, moves: ProofOnly<[Move]>) -> Plan? {
   proved require moves.size <= Size.max_items() and are_valid(moves)
   proved require is_distinct(settings) and are_cheapest_simple(simple, moves)
-  claim works(result, mending(moves, settings))
+  claim is_best(result, mending(moves, settings))
 
   spec problem = mending(moves, settings)
   var plan = Plan {}
-  proof nothing_leads(problem, problem)
+  proof nothing_reduces(problem)
   proof fewer_moves(moves, problem.moves)
   prove settings[0..] == settings
   for at, setting in settings {
-    invariant plan.leads(problem, mending(moves, settings[at..]))
+    invariant plan.reduces(problem, mending(moves, settings[at..]))
 
     spec left = mending(moves, settings[at..])
-    spec next = mending(moves, settings[at + 1..])
-    move = try simple.get(setting)
-    proof fewer_moves(moves, left.moves)
-    proof move_leads(left, move, next)
-    proof leads_on(problem, plan, left, move.alone(), next)
+    prove settings[at..][1..] == settings[at + 1..]
+    proof cheapest_fix(moves, settings[at..], simple)
+    move = simple.get(setting) else {
+      proof best_of_rest(problem, plan, left, none)
+      return none
+    }
+
+    proof reduces_on(problem, plan, left, move.alone(), mending(moves, settings[at + 1..]))
     plan.push(move)
   }
 
-  proof leads_to_end(problem, plan, mending(moves, settings[settings.size..]))
+  proof reduces_to_end(problem, plan, mending(moves, settings[settings.size..]))
   plan
 }
 
@@ -645,4 +648,20 @@ pub spec fn Plan.solves(self, problem: Problem) -> Bool {
 // If there's a plan, it solves the problem.
 pub spec fn works(answer: Plan?, problem: Problem) -> Bool {
   if answer is some(plan) { plan.solves(problem) }
+}
+
+pub spec fn beats(answer: Plan?, price: ExactPrice) -> Bool {
+  answer is some(plan) and plan.price.exact().is_at_most(price)
+}
+
+// If any commands solve the problem, there's a plan, and it costs no more than they do.
+pub spec fn is_unbeaten(answer: Plan?, problem: Problem) -> Bool {
+  opaque
+  every rival: List<Size> {
+    if problem.is_solved_by(rival) { beats(answer, total_of(problem.moves, rival)) }
+  }
+}
+
+pub spec fn is_best(answer: Plan?, problem: Problem) -> Bool {
+  works(answer, problem) and is_unbeaten(answer, problem)
 }
