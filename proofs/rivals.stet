@@ -161,7 +161,7 @@ proof fn best_of_rest(problem: Problem, first: Plan, left: Problem, rest: Plan?)
 }
 
 // A move is of no use if all that it fixes is safe.
-proof fn useless_move(problem: Problem, move: Move, left: Problem) {
+pub proof fn useless_move(problem: Problem, move: Move, left: Problem) {
   require are_valid(problem.moves),
     left.stale == problem.stale,
     are_among(left.moves, problem.moves)
@@ -182,7 +182,7 @@ proof fn useless_move(problem: Problem, move: Move, left: Problem) {
 }
 
 // A move can go first if it's the only fix for a stale setting, and nothing spoils what it fixes.
-proof fn unavoidable_move(problem: Problem, move: Move, left: Problem) {
+pub proof fn unavoidable_move(problem: Problem, move: Move, left: Problem) {
   require are_valid(problem.moves), problem.moves.has(move), are_among(left.moves, problem.moves)
   require every other in problem.moves { other == move or left.moves.has(other) }
   require every setting in move.fixes {
@@ -299,7 +299,7 @@ proof fn group_eases(problem: Problem, group: Problem, rival: [Size]) {
   totals_split(problem.moves, group.moves, left.moves, rival)
 }
 
-proof fn group_reduces(problem: Problem, group: Problem, answer: Plan?) {
+pub proof fn group_reduces(problem: Problem, group: Problem, answer: Plan?) {
   require problem.is_valid(), problem.has_group(group), is_best(answer, group)
   claim if answer is some(plan) {
     plan.reduces(problem, problem.without(group))

@@ -1,0 +1,224 @@
+// Why a cheapest plan either begins with a leader, or has none.
+part of planner
+
+// The leader could go first, since no earlier command meets it, and no later one makes it a waste.
+spec fn Move.opens(self, moves: [Move], rival: [Size]) -> Bool {
+  opaque
+  rival.find(@command) is some(at)
+    and (every command in rival[..at] {
+      if find(moves, command) is some(move) { move.is_apart_from(self) }
+    })
+    and every command in rival[at + 1..] {
+      if find(moves, command) is some(move) { not move.covers(self) }
+    }
+}
+
+spec fn beats_openings(answer: Plan?, problem: Problem, leader: Move) -> Bool {
+  every rival: List<Size> {
+    if problem.is_solved_by(rival) and leader.opens(problem.moves, rival) {
+      beats(answer, total_of(problem.moves, rival))
+    }
+  }
+}
+
+spec fn beats_leaderless(answer: Plan?, problem: Problem, leaders: [Move]) -> Bool {
+  every rival: List<Size> {
+    if problem.is_solved_by(rival) and not leaders.any(leader => rival.has(leader.command)) {
+      beats(answer, total_of(problem.moves, rival))
+    }
+  }
+}
+
+pub proof fn best_of_followers(
+  problem: Problem,
+  leaders: [Move],
+  followers: Problem,
+  answer: Plan?,
+) {
+  require problem.is_valid(), is_best(answer, followers), followers.stale == problem.stale
+  require followers.moves == problem.moves.filter(move => not leaders.has(move))
+  claim works(answer, problem) and beats_leaderless(answer, problem, leaders)
+
+  if answer is some(plan) { solves_with_fewer(problem, followers, plan) }
+  unfold is_unbeaten(answer, followers)
+  prove every rival: List<Size> {
+    if problem.is_solved_by(rival) and not leaders.any(leader => rival.has(leader.command)) {
+      beats(answer, total_of(problem.moves, rival))
+    }
+  } by {
+    still_solves(problem, followers, rival)
+    fewer_cost_less(problem.moves, followers.moves, rival)
+  }
+}
+
+// What the commands before, at and after a position do to a setting.
+proof fn outcome_around(moves: [Move], rival: [Size], at: Int, setting: Size) {
+  require 0 <= at < rival.size
+  claim last_outcome(moves, rival, setting)
+    == if last_outcome(moves, rival[at + 1..], setting) != :untouched {
+      last_outcome(moves, rival[at + 1..], setting)
+    } else if outcome(moves, rival[at], setting) != :untouched {
+      outcome(moves, rival[at], setting)
+    } else {
+      last_outcome(moves, rival[..at], setting)
+    }
+
+  prove rival == rival[..at + 1] + rival[at + 1..] and rival[..at + 1][..at] == rival[..at]
+
+  joined_outcome(moves, rival[..at + 1], rival[at + 1..], setting)
+}
+
+proof fn opening_eases(problem: Problem, leader: Move, left: Problem, rival: [Size]) {
+  require problem.is_valid(), problem.moves.has(leader), left.is_after(problem, leader)
+  require problem.is_solved_by(rival), leader.opens(problem.moves, rival)
+  claim left.is_solved_by(rival)
+
+  unfold leader.opens(problem.moves, rival)
+  at = rival.find(leader.command) else 0
+  fewer_moves(problem.moves, left.moves)
+  prove find(problem.moves, rival[at]) == leader and find(left.moves, rival[at]) is none
+  prove leader.fixes.size > 0 and leader.touches(leader.fixes[0])
+  prove every move in problem.moves { not (move.is_apart_from(leader) and move.covers(leader)) }
+  prove every command in rival[..at] { find(left.moves, command) == find(problem.moves, command) }
+  prove every command in rival[at + 1..] {
+    find(left.moves, command) == find(problem.moves, command)
+  }
+
+  prove every setting: Size { not left.is_stale_after(rival, setting) } by {
+    prove not problem.is_stale_after(rival, setting)
+    outcome_around(problem.moves, rival, at, setting)
+    outcome_around(left.moves, rival, at, setting)
+    same_outcome(problem.moves, left.moves, rival[..at], setting)
+    same_outcome(problem.moves, left.moves, rival[at + 1..], setting)
+    if leader.touches(setting) {
+      prove every command in rival[..at] { outcome(problem.moves, command, setting) == :untouched }
+      outcome_has_cause(problem.moves, rival[..at], setting)
+      unfold leader.is_valid()
+    }
+  }
+}
+
+// No rival that opens with a leader costs less than the leader does.
+pub proof fn leader_is_too_dear(problem: Problem, leader: Move, answer: Plan?) {
+  require problem.is_valid(), problem.moves.has(leader), beats(answer, leader.price.exact())
+  claim beats_openings(answer, problem, leader)
+
+  prove every rival: List<Size> {
+    if leader.opens(problem.moves, rival) { beats(answer, total_of(problem.moves, rival)) }
+  } by {
+    unfold leader.opens(problem.moves, rival)
+    fewer_cost_less(problem.moves, [], rival)
+    total_is_not_negative([], rival)
+  }
+}
+
+pub proof fn best_after_leader(problem: Problem, leader: Move, left: Problem, rest: Plan?) {
+  require problem.is_valid(), problem.moves.has(leader), left.is_after(problem, leader)
+  require is_best(rest, left)
+  claim if rest is some(second) {
+    every plan: Plan {
+      if plan.joins(leader.alone(), second) {
+        plan.solves(problem) and beats_openings(plan, problem, leader)
+      }
+    }
+  } else {
+    beats_openings(none, problem, leader)
+  }
+
+  move_leads(problem, leader, left)
+  if rest is some(second) { solves_rest(problem, leader.alone(), left, second) }
+  unfold is_unbeaten(rest, left)
+  prove every rival: List<Size> {
+    if problem.is_solved_by(rival) and leader.opens(problem.moves, rival) {
+      rest is some(second)
+        and leader.price.exact()
+          .plus(second.price.exact())
+          .is_at_most(total_of(problem.moves, rival))
+    }
+  } by {
+    opening_eases(problem, leader, left, rival)
+    unfold leader.opens(problem.moves, rival)
+    fewer_cost_less(problem.moves, left.moves, rival)
+  }
+}
+
+// A command can be left out if a later one touches all that it does.
+proof fn wasted_command(problem: Problem, rival: [Size], at: Int, later: Int) {
+  require problem.is_valid(), problem.is_solved_by(rival), 0 <= at < later < rival.size
+  require find(problem.moves, rival[at]) is some(wasted)
+    and find(problem.moves, rival[later]) is some(move)
+    and move.covers(wasted)
+
+  claim problem.is_solved_by(rival[..at] + rival[at + 1..])
+  claim total_of(problem.moves, rival[..at] + rival[at + 1..])
+    .is_at_most(total_of(problem.moves, rival))
+
+  prove every setting: Size {
+    not problem.is_stale_after(rival[..at] + rival[at + 1..], setting)
+  } by {
+    prove not problem.is_stale_after(rival, setting)
+    outcome_around(problem.moves, rival, at, setting)
+    joined_outcome(problem.moves, rival[..at], rival[at + 1..], setting)
+    outcome_has_cause(problem.moves, rival[at + 1..], setting)
+    prove rival[at + 1..][later - at - 1] == rival[later]
+    prove if outcome(problem.moves, rival[at], setting) != :untouched {
+      outcome(problem.moves, rival[later], setting) != :untouched
+    }
+  }
+
+  prove rival == rival[..at + 1] + rival[at + 1..] and rival[..at + 1][..at] == rival[..at]
+
+  joined_total(problem.moves, rival[..at + 1], rival[at + 1..])
+  joined_total(problem.moves, rival[..at], rival[at + 1..])
+  price_is_not_negative(problem.moves)
+}
+
+// A rival has no leader, or opens with its first one, or has a wasted command to leave out.
+proof fn rival_is_beaten(problem: Problem, leaders: [Move], answer: Plan?, rival: [Size]) {
+  require problem.is_valid(), are_leaders(leaders, problem.moves)
+  require beats_leaderless(answer, problem, leaders)
+  require every leader in leaders { beats_openings(answer, problem, leader) }
+  require rival.size <= Size.max_items(), problem.is_solved_by(rival)
+  decreases rival.size
+  claim beats(answer, total_of(problem.moves, rival))
+
+  moves = problem.moves
+  if rival.find_where(command => find(leaders, command) is not none) is some(at)
+      and find(leaders, rival[at]) is some(leader) {
+    prove find(moves, rival[at]) == leader and rival.find(leader.command) == at
+    if rival[..at].find_where(command => find(moves, command) is some(move) and leader.covers(move))
+        is some(early) {
+      wasted_command(problem, rival, early, at)
+      rival_is_beaten(problem, leaders, answer, rival[..early] + rival[early + 1..])
+    } else if rival[at + 1..].find_where(
+      command => find(moves, command) is some(move) and move.covers(leader)
+    ) is some(late) {
+      wasted_command(problem, rival, at, at + 1 + late)
+      rival_is_beaten(problem, leaders, answer, rival[..at] + rival[at + 1..])
+    } else {
+      prove leader.is_clear_of(leaders, moves)
+      prove every command in rival[..at] {
+        if find(moves, command) is some(move) {
+          not leaders.has(move) and move.is_apart_from(leader)
+        }
+      }
+
+      prove leader.opens(moves, rival) and beats_openings(answer, problem, leader)
+    }
+  } else {
+    prove not leaders.any(leader => rival.has(leader.command))
+  }
+}
+
+pub proof fn leaders_suffice(problem: Problem, leaders: [Move], answer: Plan?) {
+  require problem.is_valid(), are_leaders(leaders, problem.moves)
+  require beats_leaderless(answer, problem, leaders)
+  require every leader in leaders { beats_openings(answer, problem, leader) }
+  claim is_unbeaten(answer, problem)
+
+  prove every rival: List<Size> {
+    if problem.is_solved_by(rival) { beats(answer, total_of(problem.moves, rival)) }
+  } by {
+    rival_is_beaten(problem, leaders, answer, rival)
+  }
+}
