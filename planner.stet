@@ -7,7 +7,7 @@
 // apart instead: it settles the commands that leave no choice, decides about the widest ones, and
 // then plans separately for the groups of settings that no remaining command connects.
 
-part proofs/plans, proofs/parts, proofs/rivals, proofs/leaders
+part proofs/plans, proofs/parts, proofs/rivals, proofs/leaders, proofs/endings
 
 import graph { UnionFind }
 
