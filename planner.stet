@@ -32,7 +32,7 @@ pub data Plan { price: Price = Price {}, commands: List<Size> = [] }
 // Returns none if no sequence of the moves leaves every setting right.
 pub fn cheapest_plan(problem: Problem) -> Plan? {
   proved require problem.is_valid()
-  claim works(result, problem)
+  claim is_best(result, problem)
 
   var search = Search {}
   search.solve(problem)
@@ -56,61 +56,63 @@ pub fn stuck(problem: Problem) -> List<Size> {
 }
 
 type Search { solved: Map<Problem, Plan?> = Map() }
-  claim every problem, answer in @solved { works(answer, problem) }
+  claim every problem, answer in @solved { is_best(answer, problem) }
 
 fn Search.solve(edit self, problem: Problem) -> Plan? {
   proved require problem.is_valid()
-  claim works(result, problem)
+  claim is_best(result, problem)
 
   var left = problem, plan = Plan {}
-  proof nothing_leads(problem, left)
+  proof same_problem(problem, problem)
   loop {
-    invariant left.is_valid() and plan.leads(problem, left)
+    invariant left.is_valid() and plan.reduces(problem, left)
 
     if left.stale.is_empty() {
-      proof leads_to_end(problem, plan, left)
+      proof reduces_to_end(problem, plan, left)
       return plan
     }
 
     if left.moves.all(move => move.is_simple()) {
-      rest = try fix_each(left.stale, cheapest_simple_moves(left.moves), proof_only(left.moves))
-      proof solves_with_fewer(left, mending(left.moves, left.stale), rest)
-      proof solves_rest(problem, plan, left, rest)
-      plan.append(rest)
+      rest = fix_each(left.stale, cheapest_simple_moves(left.moves), proof_only(left.moves))
+      proof best_of_only_simple(left, rest)
+      proof best_of_rest(problem, plan, left, rest)
+      plan.append(try rest)
       return plan
     }
 
     if not left.settle_obvious_moves(edit plan, proof_only(problem)) { break }
   }
 
-  rest = try @solve_groups(left)
-  proof solves_rest(problem, plan, left, rest)
-  plan.append(rest)
+  rest = @solve_groups(left)
+  proof best_of_rest(problem, plan, left, rest)
+  plan.append(try rest)
   plan
 }
 
 fn Search.solve_groups(edit self, problem: Problem) -> Plan? {
   proved require problem.is_valid()
-  claim works(result, problem)
+  claim is_best(result, problem)
 
   var plan = Plan {}
   groups = problem.groups()
   spec var left = problem
-  proof nothing_leads(problem, left)
+  proof same_problem(problem, problem)
   for at, group in groups {
-    invariant left.is_valid() and left.splits_into(groups[at..]) and plan.leads(problem, left)
+    invariant left.is_valid() and left.splits_into(groups[at..]) and plan.reduces(problem, left)
 
     proof splits_further(left, groups[at..])
 
     // allow(may-not-terminate): each problem that's solved within this one has fewer moves.
-    part = try if group.leaders() is some(leaders) {
+    answer = if group.leaders() is some(leaders) {
       @solve_from_first(group, leaders)
     } else {
       @solve_from_last(group)
     }
 
-    proof group_leads(left, group, part)
-    proof leads_on(problem, plan, left, part, left.without(group))
+    proof group_reduces(left, group, answer)
+    proof if answer is none { best_of_rest(problem, plan, left, none) }
+    part = try answer
+    proof reduces_on(problem, plan, left, part, left.without(group))
     plan.append(part)
     spec left = left.without(group)
   }
@@ -119,14 +121,14 @@ fn Search.solve_groups(edit self, problem: Problem) -> Plan? {
     if left.stale.size > 0 { prove left.stale.has(left.stale[0]) }
   }
 
-  proof leads_to_end(problem, plan, left)
+  proof reduces_to_end(problem, plan, left)
   plan
 }
 
 // Either the plan begins with a leader, or it has none of them.
 fn Search.solve_from_first(edit self, problem: Problem, leaders: [Move]) -> Plan? {
   proved require problem.is_valid() and leaders.size > 0 and are_leaders(leaders, problem.moves)
-  claim works(result, problem)
+  claim is_best(result, problem)
 
   followers = Problem {
     stale: problem.stale,
@@ -135,22 +137,28 @@ fn Search.solve_from_first(edit self, problem: Problem, leaders: [Move]) -> Plan
 
   proof fewer_moves(problem.moves, followers.moves)
   var best = @solve(followers)
-  proof if best is some(plan) { solves_with_fewer(problem, followers, plan) }
-  for leader in leaders {
-    invariant works(best, problem)
+  proof best_of_followers(problem, leaders, followers, best)
+  for at, leader in leaders {
+    invariant works(best, problem) and beats_leaderless(best, problem, leaders)
+    invariant every done in leaders[..at] { beats_openings(best, problem, done) }
 
-    if best is some(so_far) and so_far.price <= leader.price { continue }
+    if best is some(so_far) and so_far.price <= leader.price {
+      proof leader_is_too_dear(problem, leader, best)
+      continue
+    }
+
     left = problem.after(leader)
-    rest = @solve(left) else continue
+    answer = @solve(left)
+    proof best_after_leader(problem, leader, left, answer)
+    rest = answer else continue
     var plan = Plan {}
     plan.push(leader)
-    proof move_leads(problem, leader, left)
-    prove plan == leader.alone()
-    proof solves_rest(problem, plan, left, rest)
     plan.append(rest)
+    prove plan.joins(leader.alone(), rest)
     best = cheaper(best, plan)
   }
 
+  proof leaders_suffice(problem, leaders, best)
   best
 }
 
@@ -158,33 +166,40 @@ fn Search.solve_from_first(edit self, problem: Problem, leaders: [Move]) -> Plan
 // simple moves, and the moves before it needn't care about any setting that it touches.
 fn Search.solve_from_last(edit self, problem: Problem) -> Plan? {
   proved require problem.is_valid()
-  claim works(result, problem)
+  claim is_best(result, problem)
 
   if @solved.get(problem) is some(known) { return known }
 
   simple = cheapest_simple_moves(problem.moves)
   var best = fix_each(problem.stale, simple, proof_only(problem.moves))
-  proof if best is some(plan) {
-    solves_with_fewer(problem, mending(problem.moves, problem.stale), plan)
-  }
-
-  for move in problem.moves {
-    invariant works(best, problem)
+  proof best_of_simple(problem, best)
+  for at, move in problem.moves {
+    invariant works(best, problem) and beats_endings(best, problem, none)
+    invariant every done in problem.moves[..at] {
+      done.is_simple() or beats_endings(best, problem, done)
+    }
 
     if move.is_simple() { continue }
     prove is_distinct(move.spoils) by { unfold move.is_valid() }
-    mended = fix_each(move.spoils, simple, proof_only(problem.moves)) else continue
+    mended = fix_each(move.spoils, simple, proof_only(problem.moves)) else {
+      proof cannot_be_mended(problem, move)
+      continue
+    }
 
     // Leaving settings out never makes a problem harder, so if this has no plan, nothing has.
     touched = move.touched()
     left = problem.ignoring(touched)
-    var plan = @solve(left) else return none
+    answer = @solve(left)
+    proof best_before_ending(problem, move, left, touched, answer, mended)
+    var plan = try answer
     proof ends_with(problem, left, touched, plan, move, mended)
     plan.push(move)
     plan.append(mended)
+    prove plan.solves(problem) and beats_endings(plan, problem, move)
     best = cheaper(best, plan)
   }
 
+  proof endings_suffice(problem, best)
   @solved[problem] = best
   best
 }
@@ -213,7 +228,7 @@ fn fix_each(settings: [Size], simple: Map<Size, Move>, moves: ProofOnly<[Move]>)
 
   spec problem = mending(moves, settings)
   var plan = Plan {}
-  proof nothing_reduces(problem)
+  proof same_problem(problem, problem)
   proof fewer_moves(moves, problem.moves)
   prove settings[0..] == settings
   for at, setting in settings {
@@ -239,8 +254,8 @@ fn fix_each(settings: [Size], simple: Map<Size, Move>, moves: ProofOnly<[Move]>)
 // what a move fixes, it may as well go first. It's then useless if it fixes nothing stale, and
 // unavoidable if it's the only fix for something that is.
 fn Problem.settle_obvious_moves(edit self, edit plan: Plan, whole: ProofOnly<Problem>) -> Bool {
-  proved require are_valid(whole.moves) and @is_valid() and plan.leads(whole, self)
-  claim @is_valid() and plan.leads(whole, self)
+  proved require are_valid(whole.moves) and @is_valid() and plan.reduces(whole, self)
+  claim @is_valid() and plan.reduces(whole, self)
   claim @moves.size <= old @moves.size and result == (@moves.size < old @moves.size)
 
   at_risk = Set.of(@moves.flat_map(move => move.spoils))
@@ -252,16 +267,19 @@ fn Problem.settle_obvious_moves(edit self, edit plan: Plan, whole: ProofOnly<Pro
     invariant 0 <= kept_count <= at and @moves.size == move_count
     invariant left.moves == @moves[..kept_count] + @moves[at..]
     invariant every setting: Size { stale.has(setting) == left.stale.has(setting) }
-    invariant are_among(left.moves, old @moves) and plan.leads(whole, left)
+    invariant are_among(left.moves, old @moves) and plan.reduces(whole, left)
+    invariant has_fix_counts(fix_counts, left.moves)
 
     move = @moves[at]
     spec others = left.moves.without(kept_count)
     prove left.moves[kept_count] == move and others == @moves[..kept_count] + @moves[at + 1..]
     proof fewer_moves(old @moves, left.moves)
+    proof one_move_fewer(fix_counts, left.moves, kept_count)
     if not move.fixes.any(setting => at_risk.has(setting)) {
       if not move.fixes.any(setting => stale.has(setting)) {
         spec next = Problem { stale: left.stale, moves: others }
-        proof still_leads(whole, plan, left, next)
+        proof useless_move(left, move, next)
+        proof still_reduces(whole, plan, left, next)
         spec left = next
         continue
       }
@@ -269,8 +287,8 @@ fn Problem.settle_obvious_moves(edit self, edit plan: Plan, whole: ProofOnly<Pro
       if move.fixes.any(setting => stale.has(setting) and fix_counts[setting] == 1) {
         move.apply_to(edit stale)
         spec next = Problem { stale: stale.keys(), moves: others }
-        proof move_leads(left, move, next)
-        proof leads_on(whole, plan, left, move.alone(), next)
+        proof unavoidable_move(left, move, next)
+        proof reduces_on(whole, plan, left, move.alone(), next)
         spec left = next
         plan.push(move)
         continue
@@ -286,7 +304,8 @@ fn Problem.settle_obvious_moves(edit self, edit plan: Plan, whole: ProofOnly<Pro
   prove @moves == left.moves
   proof fewer_moves(old @moves, @moves)
   proof permutation_distinct(stale.keys(), @stale, setting => setting)
-  proof still_leads(whole, plan, left, self)
+  proof same_problem(left, self)
+  proof still_reduces(whole, plan, left, self)
   @moves.size < move_count
 }
 

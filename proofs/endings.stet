@@ -63,7 +63,7 @@ spec fn beats_endings(answer: Plan?, problem: Problem, last: Move?) -> Bool {
   }
 }
 
-pub proof fn best_of_simple(problem: Problem, answer: Plan?) {
+proof fn best_of_simple(problem: Problem, answer: Plan?) {
   require problem.is_valid(), is_best(answer, mending(problem.moves, problem.stale))
   claim works(answer, problem) and beats_endings(answer, problem, none)
 
@@ -91,7 +91,7 @@ proof fn ending_mends(problem: Problem, move: Move, rival: [Size]) {
   simple_fixes_mend(problem.moves, move.spoils, rival)
 }
 
-pub proof fn cannot_be_mended(problem: Problem, move: Move) {
+proof fn cannot_be_mended(problem: Problem, move: Move) {
   require problem.is_valid(), is_best(none, mending(problem.moves, move.spoils))
   claim beats_endings(none, problem, move)
 
@@ -157,7 +157,7 @@ proof fn ending_costs(
   fewer_cost_less(problem.moves, others, rival)
 }
 
-pub proof fn best_before_ending(
+proof fn best_before_ending(
   problem: Problem,
   move: Move,
   left: Problem,
@@ -200,7 +200,7 @@ pub proof fn best_before_ending(
   }
 }
 
-pub proof fn endings_suffice(problem: Problem, answer: Plan?) {
+proof fn endings_suffice(problem: Problem, answer: Plan?) {
   require problem.is_valid(), beats_endings(answer, problem, none)
   require every move in problem.moves { move.is_simple() or beats_endings(answer, problem, move) }
   claim is_unbeaten(answer, problem)
@@ -210,4 +210,13 @@ pub proof fn endings_suffice(problem: Problem, answer: Plan?) {
   } by {
     ending_is_mended(problem.moves, rival)
   }
+}
+
+proof fn best_of_only_simple(problem: Problem, answer: Plan?) {
+  require problem.is_valid(), every move in problem.moves { move.is_simple() }
+  require is_best(answer, mending(problem.moves, problem.stale))
+  claim is_best(answer, problem)
+
+  best_of_simple(problem, answer)
+  endings_suffice(problem, answer)
 }

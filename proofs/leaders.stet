@@ -29,12 +29,7 @@ spec fn beats_leaderless(answer: Plan?, problem: Problem, leaders: [Move]) -> Bo
   }
 }
 
-pub proof fn best_of_followers(
-  problem: Problem,
-  leaders: [Move],
-  followers: Problem,
-  answer: Plan?,
-) {
+proof fn best_of_followers(problem: Problem, leaders: [Move], followers: Problem, answer: Plan?) {
   require problem.is_valid(), is_best(answer, followers), followers.stale == problem.stale
   require followers.moves == problem.moves.filter(move => not leaders.has(move))
   claim works(answer, problem) and beats_leaderless(answer, problem, leaders)
@@ -99,7 +94,7 @@ proof fn opening_eases(problem: Problem, leader: Move, left: Problem, rival: [Si
 }
 
 // No rival that opens with a leader costs less than the leader does.
-pub proof fn leader_is_too_dear(problem: Problem, leader: Move, answer: Plan?) {
+proof fn leader_is_too_dear(problem: Problem, leader: Move, answer: Plan?) {
   require problem.is_valid(), problem.moves.has(leader), beats(answer, leader.price.exact())
   claim beats_openings(answer, problem, leader)
 
@@ -112,7 +107,7 @@ pub proof fn leader_is_too_dear(problem: Problem, leader: Move, answer: Plan?) {
   }
 }
 
-pub proof fn best_after_leader(problem: Problem, leader: Move, left: Problem, rest: Plan?) {
+proof fn best_after_leader(problem: Problem, leader: Move, left: Problem, rest: Plan?) {
   require problem.is_valid(), problem.moves.has(leader), left.is_after(problem, leader)
   require is_best(rest, left)
   claim if rest is some(second) {
@@ -210,7 +205,7 @@ proof fn rival_is_beaten(problem: Problem, leaders: [Move], answer: Plan?, rival
   }
 }
 
-pub proof fn leaders_suffice(problem: Problem, leaders: [Move], answer: Plan?) {
+proof fn leaders_suffice(problem: Problem, leaders: [Move], answer: Plan?) {
   require problem.is_valid(), are_leaders(leaders, problem.moves)
   require beats_leaderless(answer, problem, leaders)
   require every leader in leaders { beats_openings(answer, problem, leader) }

@@ -42,12 +42,24 @@ spec fn mending(moves: [Move], settings: [Size]) -> Problem {
 
 // A setting is counted if a move fixes it, and has a count of 1 only if no other move does.
 spec fn has_fix_counts(counts: Map<Size, Int>, moves: [Move]) -> Bool {
-  (every _, count in counts { count >= 1 }) and every move in moves {
+  (every _, count in counts { count >= 1 }) and every at, move in moves {
     every setting in move.fixes {
-      counts.has(setting) and every other in moves {
-        if counts[setting] == 1 and other.fixes.has(setting) { other == move }
+      counts.has(setting) and every other in 0..moves.size {
+        if counts[setting] == 1 and moves[other].fixes.has(setting) { other == at }
       }
     }
+  }
+}
+
+proof fn one_move_fewer(counts: Map<Size, Int>, moves: [Move], at: Int) {
+  require 0 <= at < moves.size, has_fix_counts(counts, moves)
+  claim has_fix_counts(counts, moves.without(at)) and are_among(moves.without(at), moves)
+  claim every move in moves { move == moves[at] or moves.without(at).has(move) }
+  claim every setting in moves[at].fixes {
+    counts.has(setting)
+      and if counts[setting] == 1 {
+        every other in moves.without(at) { not other.fixes.has(setting) }
+      }
   }
 }
 

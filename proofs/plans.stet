@@ -135,12 +135,6 @@ proof fn leads_to_end(problem: Problem, plan: Plan, left: Problem) {
   claim plan.solves(problem)
 }
 
-proof fn still_leads(problem: Problem, plan: Plan, middle: Problem, left: Problem) {
-  require plan.leads(problem, middle), are_among(left.moves, middle.moves)
-  require every setting in middle.stale { left.stale.has(setting) }
-  claim plan.leads(problem, left)
-}
-
 proof fn solves_rest(problem: Problem, first: Plan, left: Problem, second: Plan) {
   require are_valid(problem.moves), first.leads(problem, left), second.solves(left)
   claim every plan: Plan {

@@ -114,10 +114,18 @@ spec fn Plan.reduces(self, problem: Problem, left: Problem) -> Bool {
   @leads(problem, left) and problem.eases_to(left, @price.exact())
 }
 
-proof fn nothing_reduces(problem: Problem) {
-  claim Plan {}.reduces(problem, problem)
+// The order of the stale settings doesn't matter.
+proof fn same_problem(problem: Problem, other: Problem) {
+  require other.moves == problem.moves
+  require every setting: Size { other.stale.has(setting) == problem.stale.has(setting) }
+  claim Plan {}.reduces(problem, other)
 
-  nothing_leads(problem, problem)
+  nothing_leads(problem, other)
+  prove every rival: List<Size> {
+    every setting: Size {
+      other.is_stale_after(rival, setting) == problem.is_stale_after(rival, setting)
+    }
+  }
 }
 
 proof fn reduces_on(problem: Problem, first: Plan, middle: Problem, second: Plan, left: Problem) {
@@ -130,6 +138,14 @@ proof fn reduces_on(problem: Problem, first: Plan, middle: Problem, second: Plan
   unfold problem.eases_to(middle, first.price.exact())
   unfold middle.eases_to(left, second.price.exact())
   prove problem.eases_to(left, first.price.exact().plus(second.price.exact()))
+}
+
+proof fn still_reduces(problem: Problem, plan: Plan, middle: Problem, left: Problem) {
+  require are_valid(problem.moves), plan.reduces(problem, middle), Plan {}.reduces(middle, left)
+  claim plan.reduces(problem, left)
+
+  reduces_on(problem, plan, middle, Plan {}, left)
+  prove plan.joins(plan, Plan {})
 }
 
 proof fn reduces_to_end(problem: Problem, plan: Plan, left: Problem) {
@@ -161,7 +177,7 @@ proof fn best_of_rest(problem: Problem, first: Plan, left: Problem, rest: Plan?)
 }
 
 // A move is of no use if all that it fixes is safe.
-pub proof fn useless_move(problem: Problem, move: Move, left: Problem) {
+proof fn useless_move(problem: Problem, move: Move, left: Problem) {
   require are_valid(problem.moves),
     left.stale == problem.stale,
     are_among(left.moves, problem.moves)
@@ -182,7 +198,7 @@ pub proof fn useless_move(problem: Problem, move: Move, left: Problem) {
 }
 
 // A move can go first if it's the only fix for a stale setting, and nothing spoils what it fixes.
-pub proof fn unavoidable_move(problem: Problem, move: Move, left: Problem) {
+proof fn unavoidable_move(problem: Problem, move: Move, left: Problem) {
   require are_valid(problem.moves), problem.moves.has(move), are_among(left.moves, problem.moves)
   require every other in problem.moves { other == move or left.moves.has(other) }
   require every setting in move.fixes {
@@ -299,7 +315,7 @@ proof fn group_eases(problem: Problem, group: Problem, rival: [Size]) {
   totals_split(problem.moves, group.moves, left.moves, rival)
 }
 
-pub proof fn group_reduces(problem: Problem, group: Problem, answer: Plan?) {
+proof fn group_reduces(problem: Problem, group: Problem, answer: Plan?) {
   require problem.is_valid(), problem.has_group(group), is_best(answer, group)
   claim if answer is some(plan) {
     plan.reduces(problem, problem.without(group))
