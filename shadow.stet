@@ -5,7 +5,7 @@ pub module
 
 part proofs/shadow
 
-import ./planner { Move, Outcome, Price, Problem }
+import ./planner { ExactPrice, Move, Outcome, Price, Problem }
 
 // Declares a kind of target. Each function has to give the same answer every time it's asked.
 pub trait Device: Owned {
@@ -168,6 +168,16 @@ pub fn Shadow.prepare(edit self, used: [D.Setting]) -> List<D.Command> fails Ref
       )
     }
   }
+
+  // The result is a plan, and none is cheaper. There's a refusal only if no plan exists.
+  claim if succeeds { (old self).is_plan(used, result) }
+  claim every rival: List<D.Command> {
+    if (old self).is_plan(used, rival) {
+      succeeds and (old self).price(used, result) <= (old self).price(used, rival)
+    }
+  }
+
+  claim if fails :no_wanted_value(setting) { used.has(setting) and @wanted(setting) is none }
 
   commands = @plan(used)
   for at, command in commands {
@@ -338,20 +348,28 @@ fn Shadow.check_ready(self, used: [D.Setting]) {
 
 fn Shadow.plan(self, used: [D.Setting]) -> List<D.Command> fails Refusal<D.Setting> {
   claim if @is_ready(used) { succeeds and result.is_empty() }
-  claim if succeeds { @would_be_ready(used, result) }
+  claim if succeeds { @is_plan(used, result) }
+  claim every rival: List<D.Command> {
+    if @is_plan(used, rival) { succeeds and @price(used, result) <= @price(used, rival) }
+  }
+
+  claim if fails :no_wanted_value(setting) { used.has(setting) and @wanted(setting) is none }
 
   if @is_ready(used) { return [] }
 
   // The planner knows a setting by its position in `goals`, and a command by its place in
   // `offered`.
   goals = @goals(used)
-  var offered = List<D.Command>()
-  for _, wanted in goals { offered.append(@device.setters(wanted)) }
+  var offered = @setters_for(goals)
   setter_count = offered.size
+  spec setters = offered
   offered.append(@device.resets())
+  proof all_are_offered(self, used, goals, setters, offered)
 
   problem = Problem { stale: @stale_goals(goals), moves: @moves_for(goals, offered, setter_count) }
-  cheapest = planner.cheapest_plan(problem) else fail Refusal<D.Setting>.unreachable(
+  answer = planner.cheapest_plan(problem)
+  proof beats_every_plan(self, used, goals, offered, setter_count, problem, answer)
+  cheapest = answer else fail Refusal<D.Setting>.unreachable(
     planner.stuck(problem).map(at => copy goals.key_at(at))
   )
 
@@ -359,12 +377,18 @@ fn Shadow.plan(self, used: [D.Setting]) -> List<D.Command> fails Refusal<D.Setti
   prove every index in cheapest.commands { index < offered.size }
   commands = cheapest.commands.map(index => offered[index])
   proof solution_works(self, used, goals, offered, problem, cheapest.commands, commands)
+  proof picks_are_priced(
+    self, used, offered, setter_count, problem.moves, cheapest.commands, commands,
+  )
   commands
 }
 
 // The wanted value of each used setting.
 fn Shadow.goals(self, used: [D.Setting]) -> Values<D> fails Refusal<D.Setting> {
   claim if succeeds { @has_goals(used, result) }
+  claim if fails {
+    fails :no_wanted_value(setting) and used.has(setting) and @wanted(setting) is none
+  }
 
   var goals = Values<D>()
   for at, setting in used {
@@ -374,6 +398,19 @@ fn Shadow.goals(self, used: [D.Setting]) -> Values<D> fails Refusal<D.Setting> {
   }
 
   goals
+}
+
+fn Shadow.setters_for(self, goals: Values<D>) -> List<D.Command> {
+  claim are_setters_for(@device, goals, goals.size, result)
+
+  var setters = List<D.Command>()
+  for at in 0..goals.size {
+    invariant are_setters_for(@device, goals, at, setters)
+
+    setters.append(@device.setters(goals.value_at(at)))
+  }
+
+  setters
 }
 
 // The positions of the goals that aren't known to be met.
@@ -399,10 +436,12 @@ fn Shadow.moves_for(
   setter_count: Size,
 ) -> List<Move> {
   claim planner.are_valid(result) and are_moves_for(@device, goals, offered, result)
+  claim are_priced(@device, offered, setter_count, result)
 
   var moves = List<Move>()
   for index, command in offered {
     invariant planner.are_valid(moves) and are_moves_for(@device, goals, offered[..index], moves)
+    invariant are_priced(@device, offered, setter_count, moves)
 
     resets = if index < setter_count { 0 } else { 1 }
     price = Price { cost: @device.cost(command), resets, commands: 1 }
@@ -467,6 +506,33 @@ pub spec fn Shadow.would_be_ready(self, used: [D.Setting], commands: [D.Command]
       and after_commands(@device, setting, @known(setting), commands) is some(known)
       and known == wanted
   }
+}
+
+// A plan makes the used settings right, with their wanted values' setters and the resets.
+pub spec fn Shadow.is_plan(self, used: [D.Setting], commands: [D.Command]) -> Bool {
+  @would_be_ready(used, commands) and every command in commands {
+    @is_setter(used, command) or is_among(command, @device.resets())
+  }
+}
+
+pub spec fn Shadow.is_setter(self, used: [D.Setting], command: D.Command) -> Bool {
+  opaque
+  any setting in used {
+    @wanted(setting) is some(wanted) and is_among(command, @device.setters(wanted))
+  }
+}
+
+pub spec fn is_among<Command: Exact>(command: Command, commands: [Command]) -> Bool {
+  any other in commands { identical(other, command) }
+}
+
+// A plan's cost, its number of resets and its length, which compare in that order.
+pub spec fn Shadow.price(self, used: [D.Setting], commands: [D.Command]) -> (Int, Int, Int) {
+  (
+    commands.sum(command => Int(@device.cost(command))),
+    commands.count(command => not @is_setter(used, command)),
+    commands.size,
+  )
 }
 
 // The last of these values that's for this setting.

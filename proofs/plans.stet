@@ -14,7 +14,7 @@ proof fn fewer_moves(moves: [Move], fewer: [Move]) {
 }
 
 // A last outcome is some command's.
-proof fn outcome_has_cause(moves: [Move], commands: [Size], setting: Size) {
+pub proof fn outcome_has_cause(moves: [Move], commands: [Size], setting: Size) {
   claim if last_outcome(moves, commands, setting) == :untouched {
     every command in commands { outcome(moves, command, setting) == :untouched }
   } else {

@@ -177,3 +177,173 @@ proof fn solution_works<D: Device>(
     goals.position(setting) is some(at) and mirror.meets_after(goals, at, commands)
   }
 }
+
+// `commands` has the setters of the first `count` goals.
+spec fn are_setters_for<D: Device>(
+  device: D,
+  goals: Values<D>,
+  count: Size,
+  commands: [D.Command],
+) -> Bool {
+  count <= goals.size
+    and (every command in commands {
+      any at in 0..count { is_among(command, device.setters(goals.value_at(at))) }
+    })
+    and every at in 0..count {
+      every command in device.setters(goals.value_at(at)) { is_among(command, commands) }
+    }
+}
+
+// `offered` has the used settings' setters, and then the resets.
+spec fn Shadow.offers(self, used: [D.Setting], offered: [D.Command], setter_count: Size) -> Bool {
+  setter_count <= offered.size
+    and identical(offered[setter_count..], @device.resets())
+    and (every at in 0..setter_count { @is_setter(used, offered[at]) })
+    and every command: D.Command {
+      if @is_setter(used, command) { is_among(command, offered[..setter_count]) }
+    }
+}
+
+proof fn all_are_offered<D: Device>(
+  mirror: Shadow<D>,
+  used: [D.Setting],
+  goals: Values<D>,
+  setters: [D.Command],
+  offered: [D.Command],
+) {
+  require offered.size <= Size.max_items(), identical(offered, setters + mirror.device.resets())
+  require mirror.has_goals(used, goals), are_setters_for(mirror.device, goals, goals.size, setters)
+  claim mirror.offers(used, offered, setters.size)
+
+  prove identical(offered[..setters.size], setters)
+  prove every at in 0..goals.size {
+    used.has(goals.key_at(at))
+      and identical(mirror.wanted(goals.key_at(at)), some(goals.value_at(at)))
+  }
+
+  prove every setting in used {
+    goals.position(setting) is some(at)
+      and identical(mirror.wanted(setting), some(goals.value_at(at)))
+  }
+
+  prove every command in setters { mirror.is_setter(used, command) }
+  prove every command: D.Command {
+    if mirror.is_setter(used, command) { is_among(command, setters) }
+  }
+}
+
+spec fn are_priced<D: Device>(
+  device: D,
+  offered: [D.Command],
+  setter_count: Size,
+  moves: [Move],
+) -> Bool {
+  every move in moves {
+    move.command < offered.size
+      and move.price.cost == device.cost(offered[move.command])
+      and move.price.resets == if move.command < setter_count { 0 } else { 1 }
+      and move.price.commands == 1
+  }
+}
+
+spec fn Shadow.exact_price(self, used: [D.Setting], commands: [D.Command]) -> ExactPrice {
+  (cost, resets, count) = @price(used, commands)
+  ExactPrice { cost, resets, commands: count }
+}
+
+// The planner's price is no lower than the true one if it has a move for each pick, and no higher
+// if no setter was picked from among the resets.
+proof fn picks_are_priced<D: Device>(
+  mirror: Shadow<D>,
+  used: [D.Setting],
+  offered: [D.Command],
+  setter_count: Size,
+  moves: [Move],
+  picks: [Size],
+  commands: [D.Command],
+) {
+  require mirror.offers(used, offered, setter_count), are_picked<D>(offered, picks, commands)
+  require are_priced(mirror.device, offered, setter_count, moves)
+  claim if every pick in picks { planner.find(moves, pick) is not none } {
+    mirror.exact_price(used, commands).is_at_most(planner.total_of(moves, picks))
+  }
+
+  claim if every i, pick in picks {
+    pick < setter_count or not mirror.is_setter(used, commands[i])
+  } {
+    planner.total_of(moves, picks).is_at_most(mirror.exact_price(used, commands))
+  }
+
+  if picks.size > 0 {
+    count = picks.size - 1
+    picks_are_priced(mirror, used, offered, setter_count, moves, picks[..count], commands[..count])
+    prove identical(commands[count], offered[picks[count]])
+    prove mirror.exact_price(used, commands)
+      == mirror.exact_price(used, commands[..count]).plus(ExactPrice {
+        cost: mirror.device.cost(commands[count]),
+        resets: if mirror.is_setter(used, commands[count]) { 0 } else { 1 },
+        commands: 1,
+      })
+  }
+}
+
+// The first place of each command in `offered`.
+spec fn first_places<Command: Exact>(offered: [Command], commands: [Command]) -> [Size] {
+  require offered.size <= Size.max_items()
+
+  commands.map(command => Size(offered.find_where(other => identical(other, command)) else 0))
+}
+
+proof fn plan_is_solution<D: Device>(
+  mirror: Shadow<D>,
+  used: [D.Setting],
+  goals: Values<D>,
+  offered: [D.Command],
+  setter_count: Size,
+  problem: Problem,
+  rival: [D.Command],
+) {
+  require offered.size <= Size.max_items(), mirror.offers(used, offered, setter_count)
+  require mirror.has_goals(used, goals), mirror.poses(goals, offered, problem)
+  require are_priced(mirror.device, offered, setter_count, problem.moves),
+    mirror.is_plan(used, rival)
+  claim problem.is_solved_by(first_places(offered, rival))
+  claim planner.total_of(problem.moves, first_places(offered, rival))
+    .is_at_most(mirror.exact_price(used, rival))
+
+  picks = first_places(offered, rival)
+  prove every command in rival { is_among(command, offered) }
+  prove are_picked<D>(offered, picks, rival)
+  prove every i, pick in picks { pick < setter_count or not mirror.is_setter(used, rival[i]) }
+  picks_are_priced(mirror, used, offered, setter_count, problem.moves, picks, rival)
+  prove every at: Size { not problem.is_stale_after(picks, at) } by {
+    if at < goals.size {
+      replay(mirror, goals, offered, problem, picks, rival, at)
+      prove used.has(goals.key_at(at))
+        and identical(mirror.wanted(goals.key_at(at)), some(goals.value_at(at)))
+    } else {
+      planner.outcome_has_cause(problem.moves, picks, at)
+    }
+  }
+}
+
+proof fn beats_every_plan<D: Device>(
+  mirror: Shadow<D>,
+  used: [D.Setting],
+  goals: Values<D>,
+  offered: [D.Command],
+  setter_count: Size,
+  problem: Problem,
+  answer: planner.Plan?,
+) {
+  require offered.size <= Size.max_items(), mirror.offers(used, offered, setter_count)
+  require mirror.has_goals(used, goals), mirror.poses(goals, offered, problem)
+  require are_priced(mirror.device, offered, setter_count, problem.moves)
+  require planner.is_unbeaten(answer, problem)
+  claim every rival: List<D.Command> {
+    if mirror.is_plan(used, rival) { planner.beats(answer, mirror.exact_price(used, rival)) }
+  } by {
+    plan_is_solution(mirror, used, goals, offered, setter_count, problem, rival)
+    unfold planner.is_unbeaten(answer, problem)
+  }
+}
