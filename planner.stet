@@ -48,6 +48,7 @@ pub fn stuck(problem: Problem) -> List<Size> {
   var left = problem
   loop {
     invariant left.is_valid() and every setting in left.stale { problem.stale.has(setting) }
+    decreases left.moves.size
 
     harmless = left.moves.filter(move => move.spoils.is_empty())
     if harmless.is_empty() { return left.stale }
@@ -60,12 +61,16 @@ type Search { solved: Map<Problem, Plan?> = Map() }
 
 fn Search.solve(edit self, problem: Problem) -> Plan? {
   proved require problem.is_valid()
+  decreases (problem.moves.size, 2)
+  claim terminates
   claim is_best(result, problem)
 
   var left = problem, plan = Plan {}
   proof same_problem(problem, problem)
   loop {
     invariant left.is_valid() and plan.reduces(problem, left)
+    invariant left.moves.size <= problem.moves.size
+    decreases left.moves.size
 
     if left.stale.is_empty() {
       proof reduces_to_end(problem, plan, left)
@@ -83,6 +88,7 @@ fn Search.solve(edit self, problem: Problem) -> Plan? {
     if not left.settle_obvious_moves(edit plan, proof_only(problem)) { break }
   }
 
+  // allow(deep-input): each level has fewer moves, so only a device's declaration sets the depth.
   rest = @solve_groups(left)
   proof best_of_rest(problem, plan, left, rest)
   plan.append(try rest)
@@ -91,6 +97,8 @@ fn Search.solve(edit self, problem: Problem) -> Plan? {
 
 fn Search.solve_groups(edit self, problem: Problem) -> Plan? {
   proved require problem.is_valid()
+  decreases (problem.moves.size, 1)
+  claim terminates
   claim is_best(result, problem)
 
   var plan = Plan {}
@@ -102,7 +110,6 @@ fn Search.solve_groups(edit self, problem: Problem) -> Plan? {
 
     proof splits_further(left, groups[at..])
 
-    // allow(may-not-terminate): each problem that's solved within this one has fewer moves.
     answer = if group.leaders() is some(leaders) {
       @solve_from_first(group, leaders)
     } else {
@@ -128,6 +135,8 @@ fn Search.solve_groups(edit self, problem: Problem) -> Plan? {
 // Either the plan begins with a leader, or it has none of them.
 fn Search.solve_from_first(edit self, problem: Problem, leaders: [Move]) -> Plan? {
   proved require problem.is_valid() and leaders.size > 0 and are_leaders(leaders, problem.moves)
+  decreases (problem.moves.size, 0)
+  claim terminates
   claim is_best(result, problem)
 
   followers = Problem {
@@ -135,6 +144,7 @@ fn Search.solve_from_first(edit self, problem: Problem, leaders: [Move]) -> Plan
     moves: problem.moves.filter(move => not leaders.has(move)),
   }
 
+  prove problem.moves.has(leaders[0]) and followers.moves.size < problem.moves.size
   proof fewer_moves(problem.moves, followers.moves)
   var best = @solve(followers)
   proof best_of_followers(problem, leaders, followers, best)
@@ -166,6 +176,8 @@ fn Search.solve_from_first(edit self, problem: Problem, leaders: [Move]) -> Plan
 // simple moves, and the moves before it needn't care about any setting that it touches.
 fn Search.solve_from_last(edit self, problem: Problem) -> Plan? {
   proved require problem.is_valid()
+  decreases (problem.moves.size, 0)
+  claim terminates
   claim is_best(result, problem)
 
   if @solved.get(problem) is some(known) { return known }

@@ -1,4 +1,5 @@
 // The package's claims are proved for the types that this file gives it. Users can't import it.
+import ./planner
 import ./shadow { Device, Effect, Shadow, after_commands, after_effects, touches }
 
 pub data Level { setting: Int, level: Int }
@@ -85,6 +86,15 @@ pub fn change_and_restore(
   mirror.save()
   mirror.want(value)
   mirror.restore()
+  mirror.prepare(used)
+}
+
+// `prepare` ends, and its check of the plan never fails. It can only panic if the stack runs out,
+// or a plan's cost is too large for an Int, which takes over two billion commands.
+pub fn prepare_ends(edit mirror: Shadow<AnyDevice>, used: [Int]) -> List<Command> {
+  claim terminates
+  claim never panics except [planner.Price.plus, "deep recursion"]
+
   mirror.prepare(used)
 }
 
@@ -185,6 +195,9 @@ pub fn send_to(
   claim if succeeds and used.has(real.setting) {
     (old mirror).wanted(real.setting)?.level == real.level
   }
+
+  claim terminates
+  claim never panics except [planner.Price.plus, "deep recursion"]
 
   spec device = mirror.declaration()
   spec before = mirror.known(real.setting)
