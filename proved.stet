@@ -31,6 +31,7 @@ pub type Step =
   | save
   | restore
   | prepare(List<Int>)
+  | send(List<Int>, Command)  // Delivery fails at this command, if the plan has it.
   | record(Command)
   | assume(Level)
   | failed(List<Command>)
@@ -87,6 +88,24 @@ pub fn change_and_restore(
   mirror.want(value)
   mirror.restore()
   mirror.prepare(used)
+}
+
+// A caller is never worse off than by sending a setter itself, whatever else the device offers.
+pub fn set_one(edit mirror: Shadow<AnyDevice>, value: Level, setter: Command) -> List<Command> {
+  claim if (old mirror).declaration().setters(value).has(setter)
+      and setter.effects.last() == :sets(value) {
+    succeeds
+      and mirror.known(value.setting) == value
+      and result.sum(command => Int(command.cost)) <= setter.cost
+  }
+
+  mirror.want(value)
+  prove if mirror.declaration().setters(value).has(setter)
+      and setter.effects.last() == :sets(value) {
+    mirror.is_plan([value.setting], [setter])
+  }
+
+  mirror.prepare([value.setting])
 }
 
 // `prepare` ends, and its check of the plan never fails. It can only panic if the stack runs out,
@@ -234,6 +253,11 @@ fn take_step(edit mirror: Shadow<AnyDevice>, step: Step) {
     :save => mirror.save()
     :restore => mirror.restore()
     :prepare(used) => _ = mirror.prepare(used) catch _ { return }
+    :send(used, jamming) => mirror.send(used, command => if command == jamming {
+      fail Jammed {}
+    }) catch _ {
+      return
+    }
     :record(command) => mirror.record(command)
     :assume(value) => mirror.assume(value)
     :failed(commands) => mirror.failed(commands)
