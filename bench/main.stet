@@ -11,10 +11,14 @@ type Shape =
   | banks  // Like pairs, with a reset for each eight settings.
   | overlap  // Like pairs, with resets for the first two thirds and for the last two.
   | tangle  // Every setter clobbers two of the later settings, at random.
-  | knot  // A cheap setter clobbers any two settings, and a dear one none. This is the hard case.
+  // The rest are the hard cases.
+  | knot  // A cheap setter clobbers any two settings, and a dear one none.
+  | ladder  // A cheap setter clobbers the next setting, and a dear one none.
+  | presets  // Like plain, with two presets for every five settings. Each sets a random quarter.
+  | more_presets  // The same, with three for every five.
 
 data Level { setting: Int, level: Int }
-type Command = set(Level) | set_carefully(Level) | clear(Int, Int)
+type Command = set(Level) | set_carefully(Level) | clear(Int, Int) | preset(Int)
 data Rack { shape: Shape, size: Size }
 
 Rack is Device {
@@ -29,11 +33,15 @@ Rack is Device {
   }
 
   fn setters(self, value: Level) -> List<Command> {
-    if @shape == :knot { [:set(value), :set_carefully(value)] } else { [:set(value)] }
+    if @shape is :knot | :ladder { [:set(value), :set_carefully(value)] } else { [:set(value)] }
   }
 
   fn cost(self, command: Command) -> u32 {
-    if command is :set(_) { 2 } else { 5 }
+    match command {
+      :set(_) => 2
+      :preset(_) => 3
+      :set_carefully(_) | :clear(_, _) => 5
+    }
   }
 
   fn resets(self) -> List<Command> {
@@ -46,6 +54,11 @@ Rack is Device {
       for start in 0..@size by 8 { resets.push(:clear(start, min(start + 8, @size))) }
     }
 
+    if @shape is :presets | :more_presets {
+      count = @size * (if @shape == :presets { 2 } else { 3 }) / 5
+      for number in 0..count { resets.push(:preset(number)) }
+    }
+
     resets
   }
 
@@ -53,6 +66,11 @@ Rack is Device {
     match command {
       :clear(start, end) =>
         List.filled_by(end - start, at => :sets(Level { setting: start + at, level: 0 }))
+      :preset(number) => {
+        var rng = random.new(u64(number)), settings = List.filled_by(@size, setting => setting)
+        rng.shuffle(edit settings)
+        settings[..@size / 4].map(setting => :sets(Level { setting, level: rng.below(2) }))
+      }
       :set_carefully(value) => [:sets(value)]
       :set(value) => {
         var effects: List<Effect<Int, Level>> =
@@ -67,10 +85,10 @@ Rack is Device {
 fn Rack.clobbered_by(self, setting: Int) -> List<Int> {
   later_count = @size - setting - 1
   match @shape {
-    :plain => []
+    :plain | :presets | :more_presets => []
     :pairs | :banks | :overlap => if setting % 2 == 0 { [setting + 1] } else { [] }
     :star => [0]
-    :chain => [setting + 1]
+    :chain | :ladder => [setting + 1]
     :tangle => {
       var rng = random.new(u64(setting))
       List.filled_by(min(2, later_count), _ => setting + 1 + rng.below(later_count))
