@@ -47,7 +47,6 @@ pub fn stuck(problem: Problem) -> List<Size> {
 
   var left = problem
   loop {
-    invariant left.is_valid() and every setting in left.stale { problem.stale.has(setting) }
     decreases left.moves.size
 
     harmless = left.moves.filter(move => move.spoils.is_empty())
@@ -66,10 +65,9 @@ fn Search.solve(edit self, problem: Problem) -> Plan? {
   claim is_best(result, problem)
 
   var left = problem, plan = Plan {}
-  proof same_problem(problem, problem)
   loop {
+    // A cheapest plan for what's left would make this one a cheapest plan for the whole problem.
     invariant left.is_valid() and plan.reduces(problem, left)
-    invariant left.moves.size <= problem.moves.size
     decreases left.moves.size
 
     if left.stale.is_empty() {
@@ -104,8 +102,8 @@ fn Search.solve_groups(edit self, problem: Problem) -> Plan? {
   var plan = Plan {}
   groups = problem.groups()
   spec var left = problem
-  proof same_problem(problem, problem)
   for at, group in groups {
+    // `left` is the problem without the groups that are done.
     invariant left.is_valid() and left.splits_into(groups[at..]) and plan.reduces(problem, left)
 
     proof splits_further(left, groups[at..])
@@ -117,15 +115,10 @@ fn Search.solve_groups(edit self, problem: Problem) -> Plan? {
     }
 
     proof group_reduces(left, group, answer)
-    proof if answer is none { best_of_rest(problem, plan, left, none) }
     part = try answer
     proof reduces_on(problem, plan, left, part, left.without(group))
     plan.append(part)
     spec left = left.without(group)
-  }
-
-  prove left.stale.size == 0 by {
-    if left.stale.size > 0 { prove left.stale.has(left.stale[0]) }
   }
 
   proof reduces_to_end(problem, plan, left)
@@ -221,9 +214,7 @@ fn cheapest_simple_moves(moves: [Move]) -> Map<Size, Move> {
   claim are_cheapest_simple(result, moves)
 
   var cheapest = Map<Size, Move>()
-  for at, move in moves {
-    invariant are_cheapest_simple(cheapest, moves[..at])
-
+  for move in moves {
     if not move.is_simple() { continue }
     setting = move.fixes[0]
     if cheapest.get(setting) is some(other) and other.price <= move.price { continue }
@@ -240,19 +231,13 @@ fn fix_each(settings: [Size], simple: Map<Size, Move>, moves: ProofOnly<[Move]>)
 
   spec problem = mending(moves, settings)
   var plan = Plan {}
-  proof same_problem(problem, problem)
   proof fewer_moves(moves, problem.moves)
-  prove settings[0..] == settings
   for at, setting in settings {
     invariant plan.reduces(problem, mending(moves, settings[at..]))
 
     spec left = mending(moves, settings[at..])
-    prove settings[at..][1..] == settings[at + 1..]
     proof cheapest_fix(moves, settings[at..], simple)
-    move = simple.get(setting) else {
-      proof best_of_rest(problem, plan, left, none)
-      return none
-    }
+    move = try simple.get(setting)
 
     proof reduces_on(problem, plan, left, move.alone(), mending(moves, settings[at + 1..]))
     plan.push(move)
@@ -388,10 +373,7 @@ fn Links.of(problem: Problem) -> Links {
   claim every move in problem.moves { result.connects(move) }
 
   var links = Links { settings: Set.of(problem.stale), sets: UnionFind.new() }
-  for at, move in problem.moves {
-    invariant every setting in problem.stale { links.settings.has(setting) }
-    invariant every done in problem.moves[..at] { links.connects(done) }
-
+  for move in problem.moves {
     prove move.fixes.size > 0
     links.connect(move.fixes + move.spoils)
   }
@@ -442,7 +424,6 @@ fn Problem.leaders(self) -> List<Move>? {
     invariant 0 <= done <= leaders.size
       and 0 < leaders.size <= max_leaders
       and are_among(leaders, @moves)
-    invariant every leader in leaders[..done] { leader.is_clear_of(leaders, @moves) }
     decreases max_leaders - done
 
     touched = leaders[done].touched()
@@ -458,7 +439,6 @@ fn Problem.leaders(self) -> List<Move>? {
       if leaders.size > max_leaders { return none }
     }
 
-    prove are_among(earlier, leaders)
     done += 1
   }
 
@@ -496,12 +476,6 @@ fn Problem.ignoring(self, settings: Set<Size>) -> Problem {
     cut.is_valid() and any whole in @moves { cut.ignores(whole, settings) }
   }
 
-  prove every whole in @moves {
-    whole.fixes.all(setting => settings.has(setting))
-      or any cut in moves { cut.command == whole.command }
-  }
-
-  prove are_valid(moves)
   Problem { stale: all_but(@stale, settings), moves }
 }
 

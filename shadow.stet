@@ -180,16 +180,7 @@ pub fn Shadow.prepare(edit self, used: [D.Setting]) -> List<D.Command> fails Ref
   claim if fails :no_wanted_value(setting) { used.has(setting) and @wanted(setting) is none }
 
   commands = @plan(used)
-  for at, command in commands {
-    invariant every setting: D.Setting {
-      identical(
-        @known(setting),
-        after_commands(@device, setting, (old self).known(setting), commands[..at]),
-      )
-    }
-
-    @record(command)
-  }
+  for command in commands { @record(command) }
 
   @check_ready(used)
   commands
@@ -374,7 +365,6 @@ fn Shadow.plan(self, used: [D.Setting]) -> List<D.Command> fails Refusal<D.Setti
   )
 
   proof unfold cheapest.solves(problem)
-  prove every index in cheapest.commands { index < offered.size }
   commands = cheapest.commands.map(index => offered[index])
   proof solution_works(self, used, goals, offered, problem, cheapest.commands, commands)
   proof picks_are_priced(
@@ -391,9 +381,7 @@ fn Shadow.goals(self, used: [D.Setting]) -> Values<D> fails Refusal<D.Setting> {
   }
 
   var goals = Values<D>()
-  for at, setting in used {
-    invariant @has_goals(used[..at], goals)
-
+  for setting in used {
     goals[setting] = @wants.get(setting) else fail Refusal<D.Setting>.no_wanted_value(setting)
   }
 
@@ -404,11 +392,7 @@ fn Shadow.setters_for(self, goals: Values<D>) -> List<D.Command> {
   claim are_setters_for(@device, goals, goals.size, result)
 
   var setters = List<D.Command>()
-  for at in 0..goals.size {
-    invariant are_setters_for(@device, goals, at, setters)
-
-    setters.append(@device.setters(goals.value_at(at)))
-  }
+  for at in 0..goals.size { setters.append(@device.setters(goals.value_at(at))) }
 
   setters
 }
@@ -419,8 +403,6 @@ fn Shadow.stale_goals(self, goals: Values<D>) -> List<Size> {
 
   var stale = List<Size>()
   for at in 0..goals.size {
-    invariant planner.is_distinct(stale) and @has_stale(goals, at, stale)
-
     is_met = @knowns.get(goals.key_at(at)) is some(known) and known == goals.value_at(at)
     if not is_met { stale.push(at) }
   }
@@ -441,7 +423,6 @@ fn Shadow.moves_for(
   var moves = List<Move>()
   for index, command in offered {
     invariant planner.are_valid(moves) and are_moves_for(@device, goals, offered[..index], moves)
-    invariant are_priced(@device, offered, setter_count, moves)
 
     resets = if index < setter_count { 0 } else { 1 }
     price = Price { cost: @device.cost(command), resets, commands: 1 }

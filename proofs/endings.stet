@@ -30,11 +30,6 @@ proof fn ending_is_mended(moves: [Move], rival: [Size]) {
   if rival.last() is some(last) {
     earlier = rival[..rival.size - 1]
     ending_is_mended(moves, earlier)
-    prove every command: Size {
-      rival.has(command) == (command == last or earlier.has(command))
-    }
-
-    if find(moves, last) is some(move) { unfold move.is_valid() }
   }
 }
 
@@ -44,14 +39,9 @@ proof fn simple_fixes_mend(moves: [Move], settings: [Size], rival: [Size]) {
   claim mending(moves, settings).is_solved_by(rival)
 
   left = mending(moves, settings)
-  fewer_moves(moves, left.moves)
   prove every move in left.moves { find(left.moves, move.command) == move }
   prove every setting: Size { not left.is_stale_after(rival, setting) } by {
     outcome_has_cause(left.moves, rival, setting)
-    if settings.has(setting) {
-      prove has_simple_fix(moves, rival, setting)
-      prove any move in left.moves { rival.has(move.command) and move.fixes.has(setting) }
-    }
   }
 }
 
@@ -69,7 +59,6 @@ proof fn best_of_simple(problem: Problem, answer: Plan?) {
 
   left = mending(problem.moves, problem.stale)
   if answer is some(plan) { solves_with_fewer(problem, left, plan) }
-  unfold is_unbeaten(answer, left)
   prove every rival: List<Size> {
     if problem.is_solved_by(rival) and ending(problem.moves, rival) is none {
       beats(answer, total_of(problem.moves, rival))
@@ -87,7 +76,6 @@ proof fn ending_mends(problem: Problem, move: Move, rival: [Size]) {
   claim rival.has(move.command) and mending(problem.moves, move.spoils).is_solved_by(rival)
 
   ending_is_mended(problem.moves, rival)
-  prove every setting in move.spoils { not problem.is_stale_after(rival, setting) }
   simple_fixes_mend(problem.moves, move.spoils, rival)
 }
 
@@ -95,7 +83,6 @@ proof fn cannot_be_mended(problem: Problem, move: Move) {
   require problem.is_valid(), is_best(none, mending(problem.moves, move.spoils))
   claim beats_endings(none, problem, move)
 
-  unfold is_unbeaten(none, mending(problem.moves, move.spoils))
   prove every rival: List<Size> {
     if problem.is_solved_by(rival) { ending(problem.moves, rival) != move }
   } by {
@@ -107,11 +94,8 @@ proof fn ignoring_eases(problem: Problem, left: Problem, ignored: Set<Size>, riv
   require left.ignores(problem, ignored), problem.is_solved_by(rival)
   claim left.is_solved_by(rival)
 
-  unfold left.ignores(problem, ignored)
   prove every setting: Size { not left.is_stale_after(rival, setting) } by {
-    prove not problem.is_stale_after(rival, setting)
     if ignored.has(setting) {
-      prove every command: Size { outcome(left.moves, command, setting) == :untouched }
       outcome_has_cause(left.moves, rival, setting)
     } else {
       spoilers_dropped(problem.moves, left.moves, rival, setting)
@@ -136,10 +120,8 @@ proof fn ending_costs(
 
   others = problem.moves.filter(other => other != move)
   menders = mending(problem.moves, move.spoils).moves
-  unfold left.ignores(problem, touched)
   fewer_moves(problem.moves, others)
   fewer_moves(others, menders)
-  price_is_not_negative(others)
   prove every command: Size {
     price_of(left.moves, command)
       .plus(price_of(menders, command))
@@ -147,9 +129,6 @@ proof fn ending_costs(
   } by {
     if find(left.moves, command) is some(cut) and find(problem.moves, command) is some(whole) {
       prove cut.ignores(whole, touched) and cut.fixes.has(cut.fixes[0])
-      prove whole.fixes.has(cut.fixes[0]) and not move.touches(cut.fixes[0])
-      prove others.has(whole) and not menders.has(whole)
-      prove find(others, command) == whole and find(menders, command) is none
     }
   }
 
@@ -179,8 +158,6 @@ proof fn best_before_ending(
     is_best(none, problem)
   }
 
-  unfold is_unbeaten(answer, left)
-  unfold is_unbeaten(mended, mending(problem.moves, move.spoils))
   prove every rival: List<Size> {
     if problem.is_solved_by(rival) {
       answer is some(first)

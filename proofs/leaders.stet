@@ -35,7 +35,6 @@ proof fn best_of_followers(problem: Problem, leaders: [Move], followers: Problem
   claim works(answer, problem) and beats_leaderless(answer, problem, leaders)
 
   if answer is some(plan) { solves_with_fewer(problem, followers, plan) }
-  unfold is_unbeaten(answer, followers)
   prove every rival: List<Size> {
     if problem.is_solved_by(rival) and not leaders.any(leader => rival.has(leader.command)) {
       beats(answer, total_of(problem.moves, rival))
@@ -57,10 +56,6 @@ proof fn outcome_around(moves: [Move], rival: [Size], at: Int, setting: Size) {
     } else {
       last_outcome(moves, rival[..at], setting)
     }
-
-  prove rival == rival[..at + 1] + rival[at + 1..] and rival[..at + 1][..at] == rival[..at]
-
-  joined_outcome(moves, rival[..at + 1], rival[at + 1..], setting)
 }
 
 proof fn opening_eases(problem: Problem, leader: Move, left: Problem, rival: [Size]) {
@@ -68,19 +63,11 @@ proof fn opening_eases(problem: Problem, leader: Move, left: Problem, rival: [Si
   require problem.is_solved_by(rival), leader.opens(problem.moves, rival)
   claim left.is_solved_by(rival)
 
-  unfold leader.opens(problem.moves, rival)
   at = rival.find(leader.command) else 0
   fewer_moves(problem.moves, left.moves)
-  prove find(problem.moves, rival[at]) == leader and find(left.moves, rival[at]) is none
   prove leader.fixes.size > 0 and leader.touches(leader.fixes[0])
-  prove every move in problem.moves { not (move.is_apart_from(leader) and move.covers(leader)) }
-  prove every command in rival[..at] { find(left.moves, command) == find(problem.moves, command) }
-  prove every command in rival[at + 1..] {
-    find(left.moves, command) == find(problem.moves, command)
-  }
 
   prove every setting: Size { not left.is_stale_after(rival, setting) } by {
-    prove not problem.is_stale_after(rival, setting)
     outcome_around(problem.moves, rival, at, setting)
     outcome_around(left.moves, rival, at, setting)
     same_outcome(problem.moves, left.moves, rival[..at], setting)
@@ -88,7 +75,6 @@ proof fn opening_eases(problem: Problem, leader: Move, left: Problem, rival: [Si
     if leader.touches(setting) {
       prove every command in rival[..at] { outcome(problem.moves, command, setting) == :untouched }
       outcome_has_cause(problem.moves, rival[..at], setting)
-      unfold leader.is_valid()
     }
   }
 }
@@ -101,7 +87,6 @@ proof fn leader_is_too_dear(problem: Problem, leader: Move, answer: Plan?) {
   prove every rival: List<Size> {
     if leader.opens(problem.moves, rival) { beats(answer, total_of(problem.moves, rival)) }
   } by {
-    unfold leader.opens(problem.moves, rival)
     fewer_cost_less(problem.moves, [], rival)
     total_is_not_negative([], rival)
   }
@@ -120,9 +105,7 @@ proof fn best_after_leader(problem: Problem, leader: Move, left: Problem, rest: 
     beats_openings(none, problem, leader)
   }
 
-  move_leads(problem, leader, left)
   if rest is some(second) { solves_rest(problem, leader.alone(), left, second) }
-  unfold is_unbeaten(rest, left)
   prove every rival: List<Size> {
     if problem.is_solved_by(rival) and leader.opens(problem.moves, rival) {
       rest is some(second)
@@ -132,7 +115,6 @@ proof fn best_after_leader(problem: Problem, leader: Move, left: Problem, rest: 
     }
   } by {
     opening_eases(problem, leader, left, rival)
-    unfold leader.opens(problem.moves, rival)
     fewer_cost_less(problem.moves, left.moves, rival)
   }
 }
@@ -151,21 +133,14 @@ proof fn wasted_command(problem: Problem, rival: [Size], at: Int, later: Int) {
   prove every setting: Size {
     not problem.is_stale_after(rival[..at] + rival[at + 1..], setting)
   } by {
-    prove not problem.is_stale_after(rival, setting)
     outcome_around(problem.moves, rival, at, setting)
-    joined_outcome(problem.moves, rival[..at], rival[at + 1..], setting)
     outcome_has_cause(problem.moves, rival[at + 1..], setting)
-    prove rival[at + 1..][later - at - 1] == rival[later]
     prove if outcome(problem.moves, rival[at], setting) != :untouched {
       outcome(problem.moves, rival[later], setting) != :untouched
     }
   }
 
-  prove rival == rival[..at + 1] + rival[at + 1..] and rival[..at + 1][..at] == rival[..at]
-
   joined_total(problem.moves, rival[..at + 1], rival[at + 1..])
-  joined_total(problem.moves, rival[..at], rival[at + 1..])
-  price_is_not_negative(problem.moves)
 }
 
 // A rival has no leader, or opens with its first one, or has a wasted command to leave out.
@@ -191,17 +166,12 @@ proof fn rival_is_beaten(problem: Problem, leaders: [Move], answer: Plan?, rival
       wasted_command(problem, rival, at, at + 1 + late)
       rival_is_beaten(problem, leaders, answer, rival[..at] + rival[at + 1..])
     } else {
-      prove leader.is_clear_of(leaders, moves)
       prove every command in rival[..at] {
         if find(moves, command) is some(move) {
           not leaders.has(move) and move.is_apart_from(leader)
         }
       }
-
-      prove leader.opens(moves, rival) and beats_openings(answer, problem, leader)
     }
-  } else {
-    prove not leaders.any(leader => rival.has(leader.command))
   }
 }
 

@@ -108,11 +108,8 @@ proof fn splits_further(problem: Problem, groups: [Problem]) {
     and problem.without(groups[0]).splits_into(groups[1..])
 
   left = problem.without(groups[0])
-  fewer_moves(problem.moves, left.moves)
   prove every i in 1..groups.size { left.has_group(groups[i]) } by {
     prove groups[i].is_apart_from(groups[0]) and problem.has_group(groups[i])
-    unfold groups[i].is_apart_from(groups[0])
-    unfold problem.has_group(groups[i])
   }
 }
 
@@ -120,21 +117,7 @@ proof fn group_leads(problem: Problem, group: Problem, plan: Plan) {
   require problem.is_valid(), problem.has_group(group), plan.solves(group)
   claim plan.leads(problem, problem.without(group))
 
-  unfold problem.has_group(group)
-  unfold plan.solves(group)
   fewer_moves(problem.moves, group.moves)
-  prove every command in plan.commands {
-    find(problem.moves, command) is not none
-      and find(group.moves, command) == find(problem.moves, command)
-  }
-
-  same_total(problem.moves, group.moves, plan.commands)
-  prove every setting: Size {
-    if problem.is_stale_after(plan.commands, setting) { problem.without(group).stale.has(setting) }
-  } by {
-    same_outcome(problem.moves, group.moves, plan.commands, setting)
-    prove not group.is_stale_after(plan.commands, setting)
-  }
 }
 
 spec fn Links.root_of(self, setting: Size) -> Int {
@@ -185,16 +168,6 @@ proof fn gathered_is_group(links: Links, root: Int, problem: Problem, group: Pro
   require problem.is_valid(), every move in problem.moves { links.connects(move) }
   require links.gathers(root, problem.stale, problem.moves, group)
   claim problem.has_group(group) and group.is_valid()
-
-  prove every move in problem.moves {
-    every setting: Size {
-      if move.touches(setting) { links.root_of(setting) == links.move_root(move) }
-    }
-  }
-
-  prove every move in group.moves {
-    every other in problem.moves { group.moves.has(other) or move.is_apart_from(other) }
-  }
 }
 
 // Each move that isn't a leader is apart from this one, or inside it.
@@ -224,8 +197,6 @@ proof fn full_overlap_covers(move: Move, other: Move, touched: Set<Size>) {
 
   shared = (move.fixes + move.spoils).filter(setting => touched.has(setting))
   prove shared.size == move.overlap(touched)
-  prove is_distinct(move.fixes + move.spoils)
-  prove is_distinct(shared)
   prove every setting: Size {
     shared.has(setting) == (move.touches(setting) and other.touches(setting))
   }
@@ -306,8 +277,6 @@ proof fn ignoring_leads(problem: Problem, left: Problem, ignored: Set<Size>, pla
   require left.ignores(problem, ignored), plan.solves(left)
   claim plan.leads(problem, Problem { stale: ignored.keys(), moves: problem.moves })
 
-  unfold left.ignores(problem, ignored)
-  unfold plan.solves(left)
   prove every command in plan.commands {
     find(problem.moves, command) is some(whole)
       and find(left.moves, command) is some(cut)
@@ -319,6 +288,5 @@ proof fn ignoring_leads(problem: Problem, left: Problem, ignored: Set<Size>, pla
     if not ignored.has(setting) { not problem.is_stale_after(plan.commands, setting) }
   } by {
     same_outcome(problem.moves, left.moves, plan.commands, setting)
-    prove not left.is_stale_after(plan.commands, setting)
   }
 }

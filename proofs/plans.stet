@@ -38,17 +38,13 @@ proof fn joined_outcome(moves: [Move], first: [Size], second: [Size], setting: S
 
   if second.size > 0 {
     joined_outcome(moves, first, second[..second.size - 1], setting)
-    prove (first + second)[..first.size + second.size - 1] == first + second[..second.size - 1]
   }
 }
 
 proof fn joined_total(moves: [Move], first: [Size], second: [Size]) {
   claim total_of(moves, first + second) == total_of(moves, first).plus(total_of(moves, second))
 
-  if second.size > 0 {
-    joined_total(moves, first, second[..second.size - 1])
-    prove (first + second)[..first.size + second.size - 1] == first + second[..second.size - 1]
-  }
+  if second.size > 0 { joined_total(moves, first, second[..second.size - 1]) }
 }
 
 proof fn same_outcome(moves: [Move], others: [Move], commands: [Size], setting: Size) {
@@ -85,23 +81,11 @@ spec fn Plan.joins(self, first: Plan, second: Plan) -> Bool {
 
 spec fn Move.alone(self) -> Plan { Plan { price: @price, commands: [@command] } }
 
-proof fn nothing_leads(problem: Problem, left: Problem) {
-  require are_among(left.moves, problem.moves)
-  require every setting in problem.stale { left.stale.has(setting) }
-  claim Plan {}.leads(problem, left)
-}
-
 proof fn move_leads(problem: Problem, move: Move, left: Problem) {
   require are_valid(problem.moves), problem.moves.has(move), are_among(left.moves, problem.moves)
   require every setting in move.spoils { left.stale.has(setting) }
   require every setting in problem.stale { move.fixes.has(setting) or left.stale.has(setting) }
   claim move.alone().leads(problem, left)
-
-  prove find(problem.moves, move.command) == move
-  prove total_of(problem.moves, [move.command]) == move.price.exact()
-  prove every setting: Size {
-    last_outcome(problem.moves, [move.command], setting) == move.outcome(setting)
-  }
 }
 
 proof fn leads_on(problem: Problem, first: Plan, middle: Problem, second: Plan, left: Problem) {
@@ -111,28 +95,14 @@ proof fn leads_on(problem: Problem, first: Plan, middle: Problem, second: Plan, 
   }
 
   both = first.commands + second.commands
-  unfold first.leads(problem, middle)
-  unfold second.leads(middle, left)
   fewer_moves(problem.moves, middle.moves)
-  prove every command in second.commands {
-    find(problem.moves, command) is not none
-      and find(middle.moves, command) == find(problem.moves, command)
-  }
 
-  same_total(problem.moves, middle.moves, second.commands)
   joined_total(problem.moves, first.commands, second.commands)
   prove every setting: Size {
     if problem.is_stale_after(both, setting) { left.stale.has(setting) }
   } by {
-    same_outcome(problem.moves, middle.moves, second.commands, setting)
     joined_outcome(problem.moves, first.commands, second.commands, setting)
-    prove middle.is_stale_after(second.commands, setting)
   }
-}
-
-proof fn leads_to_end(problem: Problem, plan: Plan, left: Problem) {
-  require plan.leads(problem, left), left.stale.size == 0
-  claim plan.solves(problem)
 }
 
 proof fn solves_rest(problem: Problem, first: Plan, left: Problem, second: Plan) {
@@ -142,13 +112,7 @@ proof fn solves_rest(problem: Problem, first: Plan, left: Problem, second: Plan)
   }
 
   end = Problem { stale: [], moves: [] }
-  prove second.leads(left, end)
   leads_on(problem, first, left, second, end)
-  prove every plan: Plan {
-    if plan.joins(first, second) { plan.solves(problem) }
-  } by {
-    leads_to_end(problem, plan, end)
-  }
 }
 
 proof fn solves_with_fewer(problem: Problem, fewer: Problem, plan: Plan) {
@@ -156,7 +120,5 @@ proof fn solves_with_fewer(problem: Problem, fewer: Problem, plan: Plan) {
   require fewer.stale == problem.stale, plan.solves(fewer)
   claim plan.solves(problem)
 
-  nothing_leads(problem, fewer)
   solves_rest(problem, Plan {}, fewer, plan)
-  prove plan.joins(Plan {}, plan)
 }

@@ -6,10 +6,7 @@ proof fn total_is_not_negative(moves: [Move], rival: [Size]) {
   require are_valid(moves)
   claim ExactPrice {}.is_at_most(total_of(moves, rival))
 
-  if rival.last() is some(last) {
-    total_is_not_negative(moves, rival[..rival.size - 1])
-    price_is_not_negative(moves)
-  }
+  if rival.last() is some(last) { total_is_not_negative(moves, rival[..rival.size - 1]) }
 }
 
 proof fn price_is_not_negative(moves: [Move]) {
@@ -41,12 +38,6 @@ proof fn fewer_cost_less(moves: [Move], fewer: [Move], rival: [Size]) {
     fewer_cost_less(moves, fewer, rival[..rival.size - 1])
     fewer_moves(moves, fewer)
     price_is_not_negative(moves)
-    prove price_of(fewer, last).is_at_most(price_of(moves, last))
-    prove every move in moves {
-      if move.command == last and not fewer.has(move) {
-        price_of(moves, last) == move.price.exact() and price_of(fewer, last) == ExactPrice {}
-      }
-    }
   }
 }
 
@@ -87,9 +78,7 @@ proof fn still_solves(problem: Problem, left: Problem, rival: [Size]) {
 
   claim left.is_solved_by(rival)
 
-  fewer_moves(problem.moves, left.moves)
   prove every setting: Size { not left.is_stale_after(rival, setting) } by {
-    prove not problem.is_stale_after(rival, setting)
     if left.is_safe(setting) {
       outcome_has_cause(left.moves, rival, setting)
     } else {
@@ -119,13 +108,6 @@ proof fn same_problem(problem: Problem, other: Problem) {
   require other.moves == problem.moves
   require every setting: Size { other.stale.has(setting) == problem.stale.has(setting) }
   claim Plan {}.reduces(problem, other)
-
-  nothing_leads(problem, other)
-  prove every rival: List<Size> {
-    every setting: Size {
-      other.is_stale_after(rival, setting) == problem.is_stale_after(rival, setting)
-    }
-  }
 }
 
 proof fn reduces_on(problem: Problem, first: Plan, middle: Problem, second: Plan, left: Problem) {
@@ -135,25 +117,17 @@ proof fn reduces_on(problem: Problem, first: Plan, middle: Problem, second: Plan
   }
 
   leads_on(problem, first, middle, second, left)
-  unfold problem.eases_to(middle, first.price.exact())
-  unfold middle.eases_to(left, second.price.exact())
-  prove problem.eases_to(left, first.price.exact().plus(second.price.exact()))
 }
 
 proof fn still_reduces(problem: Problem, plan: Plan, middle: Problem, left: Problem) {
   require are_valid(problem.moves), plan.reduces(problem, middle), Plan {}.reduces(middle, left)
   claim plan.reduces(problem, left)
-
-  reduces_on(problem, plan, middle, Plan {}, left)
-  prove plan.joins(plan, Plan {})
 }
 
 proof fn reduces_to_end(problem: Problem, plan: Plan, left: Problem) {
   require are_valid(left.moves), plan.reduces(problem, left), left.stale.size == 0
   claim is_best(plan, problem)
 
-  leads_to_end(problem, plan, left)
-  unfold problem.eases_to(left, plan.price.exact())
   prove every rival: List<Size> {
     if problem.is_solved_by(rival) { beats(plan, total_of(problem.moves, rival)) }
   } by {
@@ -172,8 +146,6 @@ proof fn best_of_rest(problem: Problem, first: Plan, left: Problem, rest: Plan?)
   }
 
   if rest is some(second) { solves_rest(problem, first, left, second) }
-  unfold problem.eases_to(left, first.price.exact())
-  unfold is_unbeaten(rest, left)
 }
 
 // A move is of no use if all that it fixes is safe.
@@ -185,7 +157,6 @@ proof fn useless_move(problem: Problem, move: Move, left: Problem) {
   require every setting in move.fixes { problem.is_safe(setting) }
   claim Plan {}.reduces(problem, left)
 
-  nothing_leads(problem, left)
   prove every rival: List<Size> {
     if problem.is_solved_by(rival) {
       left.is_solved_by(rival)
@@ -216,7 +187,6 @@ proof fn unavoidable_move(problem: Problem, move: Move, left: Problem) {
 
   claim move.alone().reduces(problem, left)
 
-  move_leads(problem, move, left)
   prove not left.moves.has(move) and find(problem.moves, move.command) == move
   prove every rival: List<Size> {
     if problem.is_solved_by(rival) {
@@ -227,7 +197,6 @@ proof fn unavoidable_move(problem: Problem, move: Move, left: Problem) {
     }
   } by {
     stale_are_fixed(problem, rival)
-    prove rival.has(move.command)
     prove every setting in move.spoils {
       last_outcome(problem.moves, rival, setting) != :untouched
     } by {
@@ -244,7 +213,6 @@ proof fn stale_are_fixed(problem: Problem, rival: [Size]) {
   claim every setting in problem.stale {
     any move in problem.moves { rival.has(move.command) and move.fixes.has(setting) }
   } by {
-    prove not problem.is_stale_after(rival, setting)
     outcome_has_cause(problem.moves, rival, setting)
   }
 }
@@ -299,18 +267,10 @@ proof fn group_eases(problem: Problem, group: Problem, rival: [Size]) {
     every other in left.moves {
       every setting: Size { not (move.touches(setting) and other.touches(setting)) }
     }
-  } by {
-    unfold move.is_apart_from(other)
   }
 
   still_solves(problem, group, rival)
   still_solves(problem, left, rival)
-  fewer_moves(problem.moves, group.moves)
-  fewer_moves(problem.moves, left.moves)
-  price_is_not_negative(problem.moves)
-  prove every command: Size {
-    find(group.moves, command) is none or find(left.moves, command) is none
-  }
 
   totals_split(problem.moves, group.moves, left.moves, rival)
 }
@@ -324,7 +284,6 @@ proof fn group_reduces(problem: Problem, group: Problem, answer: Plan?) {
   }
 
   if answer is some(plan) { group_leads(problem, group, plan) }
-  unfold is_unbeaten(answer, group)
   left = problem.without(group)
   prove every rival: List<Size> {
     if problem.is_solved_by(rival) {

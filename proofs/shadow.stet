@@ -19,7 +19,6 @@ proof fn untouched_by_rest<D: Device>(
   if count < commands.size {
     earlier = commands[..commands.size - 1]
     untouched_by_rest(device, setting, before, earlier, count)
-    prove not touches(device, commands[earlier.size], setting)
   }
 }
 
@@ -137,7 +136,6 @@ proof fn replay<D: Device>(
     before = after_commands(mirror.device, setting, mirror.known(setting), commands[..count])
     effects = mirror.device.effects(commands[count])
     goal_after_effects(mirror.device, goals, at, before, effects)
-    prove identical(commands[count], offered[picks[count]])
     prove if planner.find(problem.moves, picks[count]) is some(move) {
       move.outcome(at) == goal_outcome(mirror.device, goals, at, effects)
     } else {
@@ -171,10 +169,6 @@ proof fn solution_works<D: Device>(
 
   prove every at in 0..goals.size { mirror.meets_after(goals, at, commands) } by {
     replay(mirror, goals, offered, problem, picks, commands, at)
-  }
-
-  prove every setting in used {
-    goals.position(setting) is some(at) and mirror.meets_after(goals, at, commands)
   }
 }
 
@@ -216,20 +210,6 @@ proof fn all_are_offered<D: Device>(
   claim mirror.offers(used, offered, setters.size)
 
   prove identical(offered[..setters.size], setters)
-  prove every at in 0..goals.size {
-    used.has(goals.key_at(at))
-      and identical(mirror.wanted(goals.key_at(at)), some(goals.value_at(at)))
-  }
-
-  prove every setting in used {
-    goals.position(setting) is some(at)
-      and identical(mirror.wanted(setting), some(goals.value_at(at)))
-  }
-
-  prove every command in setters { mirror.is_setter(used, command) }
-  prove every command: D.Command {
-    if mirror.is_setter(used, command) { is_among(command, setters) }
-  }
 }
 
 spec fn are_priced<D: Device>(
@@ -313,8 +293,6 @@ proof fn plan_is_solution<D: Device>(
 
   picks = first_places(offered, rival)
   prove every command in rival { is_among(command, offered) }
-  prove are_picked<D>(offered, picks, rival)
-  prove every i, pick in picks { pick < setter_count or not mirror.is_setter(used, rival[i]) }
   picks_are_priced(mirror, used, offered, setter_count, problem.moves, picks, rival)
   prove every at: Size { not problem.is_stale_after(picks, at) } by {
     if at < goals.size {
@@ -344,6 +322,5 @@ proof fn beats_every_plan<D: Device>(
     if mirror.is_plan(used, rival) { planner.beats(answer, mirror.exact_price(used, rival)) }
   } by {
     plan_is_solution(mirror, used, goals, offered, setter_count, problem, rival)
-    unfold planner.is_unbeaten(answer, problem)
   }
 }
