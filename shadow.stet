@@ -193,6 +193,13 @@ pub fn Shadow.send<D: Device, E>(edit self, used: [D.Setting], deliver: fn(D.Com
   claim identical(self, Shadow { ..old self, knowns: @knowns })
   claim if succeeds { @is_ready(used) }
   claim if (old self).is_ready(used) { succeeds and hand_over never called }
+
+  // It gets one plan from `prepare`, whose claims therefore hold of it too.
+  claim Shadow.prepare.calls.size == 1
+  claim before Shadow<D>.prepare(asked, settings) {
+    identical(asked, old self) and settings == used
+  }
+
   claim if Shadow.prepare failed {
     fails and identical(self, old self) and hand_over never called
   }
