@@ -75,21 +75,37 @@ demo/ has a longer example, for an ANSI terminal: `stet run demo/main.stet`.
 
 A plan is made from the `setters` of the used settings' wanted values, and the `resets`. List any other command that may help among the `resets`. If two plans cost the same, the one with fewer resets wins, and then the shorter one. A plan may disturb settings that the action doesn't use, and those are set again when an action does use them.
 
-`prepare` and `send` fail with `:no_wanted_value(setting)` for a setting that has no default and was never wanted, and with `:unreachable(settings)` if no plan exists.
+`prepare` and `send` fail with `:no_wanted_value(setting)` for a setting that has no default and was never wanted, and with `:unreachable(settings)` if no plan exists. That names the used settings that no plan could set even if the others were right already.
 
 ## Speed
-An action that needs nothing takes about 15 ns for each setting that it uses. One that needs a plan takes 2 to 25 µs with 10 settings, and under 0.4 ms with 100. A save copies the wanted values. bench/main.stet measures the actions.
+An action that needs nothing takes about 15 ns for each setting that it uses. On an ordinary target, one that needs a plan takes 2 to 25 µs with 10 settings, and under 0.4 ms with 100. A save copies the wanted values. bench/main.stet measures the actions.
 
-The search is exact, so two kinds of target are slow. If each setter clobbers the next in one long chain, the time is quadratic: 30 ms for 1,000 settings. If many settings have rival setters that clobber each other in cycles, it's exponential: 0.6 ms for 10 such settings in one action, 0.1 s for 20 and 30 s for 35.
+The search is exact and has no time limit. **It can be slow whenever many commands each touch several of an action's settings, and partly overlap,** even if nothing is clobbered. These are the slow kinds that have been measured, for an action that uses every setting. There may be others, so time your own target if it's like them.
+
+| Target | Shape in bench/ | One action takes |
+|-|-|-|
+| Each setter clobbers the next setting, in one long chain | `chain` | 30 ms with 1,000 settings. It's quadratic. |
+| The same, but each setting also has a dearer setter that clobbers nothing | `ladder` | 12 ms with 20 settings, 1.5 s with 100 and 16 s with 200 |
+| Rival setters clobber each other in cycles | `knot` | 0.6 ms with 10 settings, 0.1 s with 20 and 30 s with 35. It's exponential. |
+| 40 on/off settings, and presets that each set a random 10 of them | `presets`, `more_presets` | 0.6 s with 16 presets and 9 s with 24. It's exponential. |
 
 ## What's proved
-All of this supposes that the target does what its `Device` declares. The laws about several calls are in proved.stet, and are proved for any declaration whose settings and levels are integers.
-- If the shadow wasn't wrong about the target before `prepare`, it isn't wrong once the commands have run. Nor is it if they break off and the rest are passed to `failed`.
-- If the settings that an action uses are known to be right, `prepare` returns nothing, even after one was changed and restored.
+- **The plan works.** After the commands that `prepare` returns, each setting that the action uses has its wanted value.
+- **It's the cheapest.** It has only the wanted values' setters and the resets, and no sequence of those that works costs less. Ties go to fewer resets, and then to the shorter plan.
+- **A refusal means that no such sequence exists,** and it changes nothing.
+- **`prepare` and `send` end, and don't panic,** unless the search runs out of stack or memory, or a plan of over two billion commands overflows its cost. Nothing is proved about how long they take.
+- If the settings that an action uses are known to be right, nothing is sent, even after one was changed and restored.
+- `send` delivers `prepare`'s plan in order, and stops at a failure. Whatever the failed command and the unsent ones touch is then unknown.
+- If the shadow wasn't wrong about the target before `prepare` or `send`, it isn't wrong once the commands have run. Nor is it if `send` fails, or if a plan breaks off and the rest is passed to `failed`.
 - A restore brings back what was wanted at its save, however many saves nest inside it, and so does the end of `scoped`. `want`, `save` and `restore` don't change what's known.
-- `forget`, `forget_all` and `failed` make just the affected settings unknown.
-- A refused `prepare` changes nothing.
+- `forget`, `forget_all` and `failed` make just the affected settings unknown. `assume` and `record` change just what they report.
+- At first nothing is known and the defaults are wanted. The later of two defaults counts.
 
-**Checked on every call:** after a plan's commands, each setting that the action uses has its wanted value. `prepare` plays the plan's declared effects, and would panic sooner than return a wrong plan.
+### Where the proofs stop
+- **Types.** Every line above, whether it's about one call or several, is proved for the device in proved.stet. That stands for any declaration whose settings and levels are integers. The claims on a call in shadow.stet are also proved for the devices in demo/ and bench/, if they make that call. None is proved for your own types, though the search in planner.stet doesn't depend on them, and is proved for all of its inputs. To prove a rule for your device, claim it on a function of yours that calls the package, and run `stet prove`.
+- **Closures.** `send` and `scoped` are proved for the closures in proved.stet. Those deliver commands or make the shadow's other calls, and may fail partway. They don't panic, and a scope's body there doesn't open another scope.
+- **Your side.** The proofs suppose that your `Device`'s functions return, that the target does what they declare, and that you report each failure and interference.
 
-**Only tested:** that the plan is the cheapest, that one is found whenever one exists, and that the search ends. Plans are compared with a full search on thousands of random targets. `send`, the defaults, and which settings a refusal names are only tested too.
+**Checked on every call,** with any types: `prepare` plays the plan's declared effects, and would panic sooner than return a plan that leaves a used setting wrong.
+
+**Only tested:** which settings `:unreachable` names, and the failures' messages; that `scoped` runs its body at depth 0, passes its failure on, keeps what became known in it, and nests; and settings and values of other types, such as text, floats and NaN. tests/model.tests makes every call in random orders on random targets that fail and are interfered with, and compares each plan and refusal with a full search.

@@ -1,4 +1,6 @@
-// The package's claims are proved for the types that this file gives it. Users can't import it.
+// A generic claim is only proved for the types and closures that it's given. This file makes every
+// call with a device that stands for any with integer settings and levels, and states the laws
+// about several calls. Users can't import it.
 import ./planner
 import ./shadow { Device, Effect, Shadow, after_commands, after_effects, touches }
 

@@ -29,6 +29,7 @@ test "a restore without a save is refused, and changes nothing" {
   var plotter = Shadow.new(Plotter {})
   plotter.want(:pen(2))
   expect plotter.restore() fails NothingSaved {}
+  expect "{NothingSaved {}}" == "there's no save to restore"
   expect plotter.wanted(:pen) == :pen(2)
 }
 
