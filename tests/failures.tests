@@ -75,3 +75,18 @@ test "a failed send doesn't trust the commands that it never got to" {
   expect plotter.known(:pen) == :pen(1)
   expect plotter.prepare([:speed, :label]) == [:set_speed(20), :write_label("north")]
 }
+
+test "a setting that a failed send never got to needs nothing once it's restored" {
+  var plotter = reset_plotter(), tried = List<Command>()
+  plotter.save()
+  plotter.want(:speed(20))
+  plotter.want(:dashed(true))
+  expect plotter.send(drawing, command => {
+    tried.push(command)
+    fail Jammed {}
+  }) fails Jammed {}
+
+  expect tried == [:set_speed(20)]
+  plotter.restore()
+  expect plotter.prepare([:dashed]) == []
+}
