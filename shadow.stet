@@ -212,7 +212,7 @@ pub fn Shadow.send<D: Device, E>(edit self, used: [D.Setting], deliver: fn(D.Com
       and identical(command, plan[hand_over.calls.size])
   }
 
-  // What's known is just what the commands that worked have left, and the others don't touch.
+  // What's known is just what the commands that worked have left, and a failed one doesn't touch.
   claim every Shadow<D>.prepare returned plan {
     fails == (hand_over failed)
       and if succeeds {
@@ -222,7 +222,7 @@ pub fn Shadow.send<D: Device, E>(edit self, used: [D.Setting], deliver: fn(D.Com
       }
       and every setting: D.Setting {
         run_count = hand_over.calls.size - if fails { 1 } else { 0 }
-        if plan[run_count..].any(command => touches(@device, command, setting)) {
+        if fails and touches(@device, plan[run_count], setting) {
           @known(setting) is none
         } else {
           identical(

@@ -262,7 +262,7 @@ fn World.act(edit self, edit mirror: Shadow<Machine>, caller: Caller, used: [Int
   expect lowest == price and @target.is_sure_of(used, @wanted)
 }
 
-// One of the plan's commands fails, if it has any, and leaves junk along with the later ones.
+// One of the plan's commands fails, if it has any, and leaves junk.
 fn World.act_and_fail(
   edit self,
   edit mirror: Shadow<Machine>,
@@ -281,17 +281,20 @@ fn World.act_and_fail(
 
   commands = twin.prepare(used) catch :unreachable(_) { return }
   broken = working % max(commands.size, 1)
-  for at, command in commands { @run(command, at < broken) }
   match caller {
+    // This caller sends the whole plan at once, so the later commands leave junk too.
     :preparing => {
       expect mirror.prepare(used) == commands
+      for at, command in commands { @run(command, at < broken) }
       mirror.failed(commands[broken..])
     }
     :sending => {
       var tried = List<Int>(), has_failed = false
       mirror.send(used, command => {
         tried.push(command)
-        if tried.size > broken { fail Jammed {} }
+        works = tried.size <= broken
+        @run(command, works)
+        if not works { fail Jammed {} }
       }) catch Jammed(_) {
         has_failed = true
       }
