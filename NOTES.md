@@ -26,4 +26,3 @@
 - If two defaults are for one setting, the later one counts.
 - A setting that's listed twice in an action counts once.
 - A wanted value that doesn't equal itself, such as NaN, is refused as unreachable.
-- When `send` fails, whatever the unsent commands touch becomes unknown too.

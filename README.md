@@ -35,7 +35,7 @@ Plotter is Device {
 }
 
 fn draw(edit plotter: Shadow<Plotter>, shape: Str) {
-  // If the closure fails, the settings that were at stake become unknown.
+  // If the closure fails, the settings that its command touches become unknown.
   plotter.send([:pen, :speed], command => Console.print("  {command}"))
   Console.print(shape)
 }
@@ -68,7 +68,7 @@ demo/ has a longer example, for an ANSI terminal: `stet run demo/main.stet`.
 | `scoped(body)` | Runs `body` and then undoes its wants, even if it fails. The body starts at depth 0, so it can't restore an outer save. |
 | `prepare(used)` | Returns the commands to send before an action that uses these settings, and counts them as sent. |
 | `failed(commands)` | Makes all that these commands touch unknown. Pass the command that failed **and all that came after it**, or the whole plan. |
-| `send(used, deliver)` | Calls `prepare`, passes each command to `deliver`, and calls `failed` for you. |
+| `send(used, deliver)` | Plans as `prepare` does, and passes each command to `deliver`. If one fails, it stops, and calls `failed` for that one. A command counts as run once `deliver` returns, so if you buffer them, pass any that are lost later to `failed` yourself. |
 | `forget(setting)`, `forget_all()` | Report outside interference. |
 | `assume(value)`, `record(command)` | Report a value that you read back or that your action left behind, or a command that you sent yourself. |
 | `wanted(setting)`, `known(setting)`, `is_ready(used)`, `depth()` | Read the state. |
@@ -95,7 +95,7 @@ The search is exact and has no time limit. **It can be slow whenever many comman
 - **A refusal means that no such sequence exists,** and it changes nothing.
 - **`prepare` and `send` end, and don't panic,** unless the search runs out of stack or memory, or a plan of over two billion commands overflows its cost. Nothing is proved about how long they take.
 - If the settings that an action uses are known to be right, nothing is sent, even after one was changed and restored.
-- `send` delivers `prepare`'s plan in order, and stops at a failure. Whatever the failed command and the unsent ones touch is then unknown.
+- `send` delivers such a plan in order, and stops at a failure. Whatever the failed command touches is then unknown, and the unsent ones change nothing.
 - If the shadow wasn't wrong about the target before `prepare` or `send`, it isn't wrong once the commands have run. Nor is it if `send` fails, or if a plan breaks off and the rest is passed to `failed`.
 - A restore brings back what was wanted at its save, however many saves nest inside it, and so does the end of `scoped`. `want`, `save` and `restore` don't change what's known.
 - `forget`, `forget_all` and `failed` make just the affected settings unknown. `assume` and `record` change just what they report.
@@ -106,6 +106,6 @@ The search is exact and has no time limit. **It can be slow whenever many comman
 - **Closures.** `send` and `scoped` are proved for the closures in proved.stet. Those deliver commands or make the shadow's other calls, and may fail partway. They don't panic, and a scope's body there doesn't open another scope.
 - **Your side.** The proofs suppose that your `Device`'s functions return, that the target does what they declare, and that you report each failure and interference.
 
-**Checked on every call,** with any types: `prepare` plays the plan's declared effects, and would panic sooner than return a plan that leaves a used setting wrong.
+**Checked on every call,** with any types: `prepare` and `send` play the plan's declared effects, and would panic sooner than return with a used setting wrong.
 
 **Only tested:** which settings `:unreachable` names, and the failures' messages; that `scoped` runs its body at depth 0, passes its failure on, keeps what became known in it, and nests; and settings and values of other types, such as text, floats and NaN. tests/model.tests makes every call in random orders on random targets that fail and are interfered with, and compares each plan and refusal with a full search.

@@ -186,34 +186,31 @@ pub fn Shadow.prepare(edit self, used: [D.Setting]) -> List<D.Command> fails Ref
   commands
 }
 
-// Prepares an action, and passes each command to `deliver`. If that fails, it stops, tells `failed`
-// and passes the failure on.
+// Plans an action as `prepare` does, and passes each command to `deliver`. If that fails, it stops,
+// tells `failed` of that one command and passes the failure on.
 pub fn Shadow.send<D: Device, E>(edit self, used: [D.Setting], deliver: fn(D.Command) fails E)
     fails Refusal<D.Setting> | E {
   claim identical(self, Shadow { ..old self, knowns: @knowns })
   claim if succeeds { @is_ready(used) }
   claim if (old self).is_ready(used) { succeeds and hand_over never called }
 
-  // It gets one plan from `prepare`, whose claims therefore hold of it too.
-  claim Shadow.prepare.calls.size == 1
-  claim before Shadow<D>.prepare(asked, settings) {
-    identical(asked, old self) and settings == used
-  }
-
-  claim if Shadow.prepare failed {
+  // It gets one plan from `plan`, whose claims therefore hold of it too.
+  claim Shadow.plan.calls.size == 1
+  claim before Shadow<D>.plan(asked, settings) { identical(asked, old self) and settings == used }
+  claim if Shadow.plan failed {
     fails and identical(self, old self) and hand_over never called
   }
 
   // The plan's commands are delivered in order, and none after one that failed.
   claim before hand_over<D.Command>(command) {
     hand_over never failed
-      and last Shadow<D>.prepare returned plan
+      and last Shadow<D>.plan returned plan
       and hand_over.calls.size < plan.size
       and identical(command, plan[hand_over.calls.size])
   }
 
   // What's known is just what the commands that worked have left, and a failed one doesn't touch.
-  claim every Shadow<D>.prepare returned plan {
+  claim every Shadow<D>.plan returned plan {
     fails == (hand_over failed)
       and if succeeds {
         hand_over.calls.size == plan.size
@@ -233,26 +230,25 @@ pub fn Shadow.send<D: Device, E>(edit self, used: [D.Setting], deliver: fn(D.Com
       }
   }
 
-  commands = @prepare(used)
+  commands = @plan(used)
   for at, command in commands {
     invariant hand_over.calls.size == at
+    invariant every setting: D.Setting {
+      identical(
+        @known(setting),
+        after_commands(@device, setting, (old self).known(setting), commands[..at]),
+      )
+    }
 
     hand_over(command, deliver) catch e {
-      @failed(commands[at..])
-      prove every setting: D.Setting {
-        if not commands[at..].any(each => touches(@device, each, setting)) {
-          identical(
-            @known(setting),
-            after_commands(@device, setting, (old self).known(setting), commands[..at]),
-          )
-        }
-      } by {
-        untouched_by_rest(@device, setting, (old self).known(setting), commands, at)
-      }
-
+      @failed([command])
       fail e
     }
+
+    @record(command)
   }
+
+  @check_ready(used)
 }
 
 // A claim can't name the calls of a closure, but it can name this function's.

@@ -66,7 +66,7 @@ test "send stops at a failure, and a second try sends only what's left" {
   expect sent == [:initialize, :select(2), :set_speed(10)]
 }
 
-test "a failed send doesn't trust the commands that it never got to" {
+test "a failed send doesn't count the commands that it never got to as sent" {
   var plotter = reset_plotter()
   plotter.want(:speed(20))
   plotter.want(:label("north"))
