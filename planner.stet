@@ -108,8 +108,8 @@ fn Search.solve_groups(edit self, problem: Problem) -> Plan? {
 
     proof splits_further(left, groups[at..])
 
-    answer = if group.leaders() is some(leaders) {
-      @solve_from_first(group, leaders)
+    answer = if group.lineup() is some(lineup) {
+      @solve_from_first(group, lineup)
     } else {
       @solve_from_last(group)
     }
@@ -126,18 +126,14 @@ fn Search.solve_groups(edit self, problem: Problem) -> Plan? {
 }
 
 // Either the plan begins with a leader, or it has none of them.
-fn Search.solve_from_first(edit self, problem: Problem, leaders: [Move]) -> Plan? {
-  proved require problem.is_valid() and leaders.size > 0 and are_leaders(leaders, problem.moves)
+fn Search.solve_from_first(edit self, problem: Problem, take lineup: Lineup) -> Plan? {
+  proved require problem.is_valid() and lineup.divides(problem.moves)
   decreases (problem.moves.size, 0)
   claim terminates
   claim is_best(result, problem)
 
-  followers = Problem {
-    stale: problem.stale,
-    moves: problem.moves.filter(move => not leaders.has(move)),
-  }
-
-  prove problem.moves.has(leaders[0]) and followers.moves.size < problem.moves.size
+  leaders = lineup.leaders
+  followers = Problem { stale: problem.stale, moves: take lineup.followers }
   proof fewer_moves(problem.moves, followers.moves)
   var best = @solve(followers)
   proof best_of_followers(problem, leaders, followers, best)
@@ -150,7 +146,8 @@ fn Search.solve_from_first(edit self, problem: Problem, leaders: [Move]) -> Plan
       continue
     }
 
-    left = problem.after(leader)
+    later = if lineup.are_alternatives { followers.moves[..] } else { problem.moves[..] }
+    left = problem.after(leader, later)
     answer = @solve(left)
     proof best_after_leader(problem, leader, left, answer)
     rest = answer else continue
@@ -412,6 +409,41 @@ fn Links.position(self, setting: Size) -> Size {
   @settings.position(setting) else panic("every setting was added before it's looked up")
 }
 
+// A problem's moves, divided into those that can come before all the others, and the rest. The
+// leaders are alternatives if they all touch the same settings, so that a plan needs at most one.
+type Lineup { leaders: List<Move>, followers: List<Move>, are_alternatives: Bool }
+
+fn Problem.lineup(self) -> Lineup? {
+  proved require @is_valid()
+  claim if result is some(found) { found.divides(@moves) }
+
+  leaders = try @leaders()
+  if leaders.size > 1 {
+    followers = @moves.filter(move => not leaders.has(move))
+    return Lineup { leaders, followers, are_alternatives: false }
+  }
+
+  // A lone leader's alternatives lead with it. Otherwise the search would go a level deeper for
+  // each of a bank's presets, and keep a copy of the bank at every level.
+  widest = leaders[0]
+  touched = widest.touched()
+  prove every move in @moves {
+    (move.overlap(touched) >= touched.size) == move.covers(widest)
+  } by {
+    full_overlap_covers(move, widest, touched)
+  }
+
+  lineup = Lineup {
+    leaders: @moves.filter(move => move.overlap(touched) >= touched.size),
+    followers: @moves.filter(move => move.overlap(touched) < touched.size),
+    are_alternatives: true,
+  }
+
+  prove @moves.has(widest) and widest.covers(widest)
+  proof alternatives_lead(@moves, leaders, lineup.leaders)
+  lineup
+}
+
 // Finds moves that can come before all the others: the widest one, and any that reach partly
 // outside a leader. Every other move is either apart from a leader, so that their order doesn't
 // matter, or inside it, and wasted if it comes first. Returns none if there are no moves, or too
@@ -446,9 +478,12 @@ fn Problem.leaders(self) -> List<Move>? {
 }
 
 // What's left of the problem once a move is sent. A later move that touched all of its settings
-// would make it a waste, so those are left out, as is the move itself.
-fn Problem.after(self, sent: Move) -> Problem {
-  proved require @is_valid() and @moves.has(sent)
+// would make it a waste, so those are left out, as is the move itself. `later` is the problem's
+// moves, though it may lack some of those already.
+fn Problem.after(self, sent: Move, later: [Move]) -> Problem {
+  proved require @is_valid() and @moves.has(sent) and are_among(later, @moves)
+  proved require every move in @moves { later.has(move) or move.covers(sent) }
+  proved require later == @moves or later.size < @moves.size
   claim result.is_valid() and result.is_after(self, sent) and result.moves.size < @moves.size
 
   touched = sent.touched()
@@ -459,7 +494,7 @@ fn Problem.after(self, sent: Move) -> Problem {
   prove sent.covers(sent)
   Problem {
     stale: all_but(@stale, touched) + sent.spoils,
-    moves: @moves.filter(move => move.overlap(touched) < touched.size),
+    moves: later.filter(move => move.overlap(touched) < touched.size),
   }
 }
 

@@ -31,7 +31,8 @@ spec fn beats_leaderless(answer: Plan?, problem: Problem, leaders: [Move]) -> Bo
 
 proof fn best_of_followers(problem: Problem, leaders: [Move], followers: Problem, answer: Plan?) {
   require problem.is_valid(), is_best(answer, followers), followers.stale == problem.stale
-  require followers.moves == problem.moves.filter(move => not leaders.has(move))
+  require are_among(followers.moves, problem.moves)
+  require every move in problem.moves { leaders.has(move) or followers.moves.has(move) }
   claim works(answer, problem) and beats_leaderless(answer, problem, leaders)
 
   if answer is some(plan) { solves_with_fewer(problem, followers, plan) }

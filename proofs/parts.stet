@@ -181,6 +181,31 @@ spec fn are_leaders(leaders: [Move], moves: [Move]) -> Bool {
   are_among(leaders, moves) and every leader in leaders { leader.is_clear_of(leaders, moves) }
 }
 
+spec fn Lineup.divides(self, moves: [Move]) -> Bool {
+  are_leaders(@leaders, moves)
+    and are_among(@followers, moves)
+    and @followers.size < moves.size
+    and (every move in moves { @leaders.has(move) or @followers.has(move) })
+    and if @are_alternatives { cover_each_other(@leaders) }
+}
+
+spec fn cover_each_other(moves: [Move]) -> Bool {
+  every move in moves {
+    every other in moves { move.covers(other) }
+  }
+}
+
+// A move that covers a lone leader is also inside it, so it can lead too.
+proof fn alternatives_lead(moves: [Move], leaders: [Move], alternatives: [Move]) {
+  require are_valid(moves), leaders.size == 1, are_leaders(leaders, moves)
+  require every move in alternatives { moves.has(move) and move.covers(leaders[0]) }
+  claim are_leaders(alternatives, moves) and cover_each_other(alternatives)
+
+  widest = leaders[0]
+  prove widest.fixes.size > 0 and widest.touches(widest.fixes[0])
+  prove every move in alternatives { widest.covers(move) }
+}
+
 spec fn Move.has_touched(self, settings: Set<Size>) -> Bool {
   every setting: Size { settings.has(setting) == @touches(setting) }
 }
