@@ -96,16 +96,16 @@ The search is exact and has no time limit. **It can be slow whenever many comman
 - **`prepare` and `send` end, and don't panic,** unless the search runs out of stack or memory, or a plan of over two billion commands overflows its cost. Nothing is proved about how long they take.
 - If the settings that an action uses are known to be right, nothing is sent, even after one was changed and restored.
 - `send` delivers such a plan in order, and stops at a failure. Whatever the failed command touches is then unknown, and the unsent ones change nothing.
-- If the shadow wasn't wrong about the target before `prepare` or `send`, it isn't wrong once the commands have run. Nor is it if `send` fails, or if a plan breaks off and the rest is passed to `failed`.
+- If the shadow wasn't wrong about the target before `prepare` or `send`, it isn't wrong once the commands have run. Nor is it if `send` fails, or is called inside scopes, or if a plan breaks off and the rest is passed to `failed`.
 - A restore brings back what was wanted at its save, however many saves nest inside it, and so does the end of `scoped`. `want`, `save` and `restore` don't change what's known.
 - `forget`, `forget_all` and `failed` make just the affected settings unknown. `assume` and `record` change just what they report.
 - At first nothing is known and the defaults are wanted. The later of two defaults counts.
 
 ### Where the proofs stop
 - **Types.** Every line above, whether it's about one call or several, is proved for the device in proved.stet. That stands for any declaration whose settings and levels are integers. The claims on a call in shadow.stet are also proved for the devices in demo/ and bench/, if they make that call. None is proved for your own types, though the search in planner.stet doesn't depend on them, and is proved for all of its inputs. To prove a rule for your device, claim it on a function of yours that calls the package, and run `stet prove`.
-- **Closures.** `send` and `scoped` are proved for the closures in proved.stet. Those deliver commands or make the shadow's other calls, and may fail partway. They don't panic, and a scope's body there doesn't open another scope.
+- **Closures.** `send` and `scoped` are proved for the closures in proved.stet. Those deliver commands or make the shadow's other calls, and may fail partway. They don't panic, and their scopes nest two deep at most.
 - **Your side.** The proofs suppose that your `Device`'s functions return, that the target does what they declare, and that you report each failure and interference.
 
 **Checked on every call,** with any types: `prepare` and `send` play the plan's declared effects, and would panic sooner than return with a used setting wrong.
 
-**Only tested:** which settings `:unreachable` names, and the failures' messages; that `scoped` runs its body at depth 0, passes its failure on, keeps what became known in it, and nests; and settings and values of other types, such as text, floats and NaN. tests/model.tests makes every call in random orders on random targets that fail and are interfered with, and compares each plan and refusal with a full search.
+**Only tested:** which settings `:unreachable` names, and the failures' messages; that `scoped` runs its body at depth 0, and nests any deeper; and settings and values of other types, such as text, floats and NaN. tests/model.tests makes every call in random orders on random targets that fail and are interfered with, and compares each plan and refusal with a full search.

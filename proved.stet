@@ -210,11 +210,16 @@ pub fn send_to(
   run_count: Size,
   leaves_junk: Bool,
 ) {
-  proved require real.fits(mirror.known(real.setting))
+  spec was_right = (old real).fits((old mirror).known(old real.setting))
 
-  claim real.fits(mirror.known(real.setting))
-  claim if succeeds and used.has(real.setting) {
+  claim real.setting == old real.setting
+  claim if was_right { real.fits(mirror.known(real.setting)) }
+  claim if was_right and succeeds and used.has(real.setting) {
     (old mirror).wanted(real.setting)?.level == real.level
+  }
+
+  claim if succeeds and used.has(real.setting) {
+    mirror.known(real.setting) == (old mirror).wanted(real.setting)
   }
 
   claim terminates
@@ -226,7 +231,9 @@ pub fn send_to(
   var count = 0
   mirror.send(used, command => {
     invariant real.setting == old real.setting
-      and real.fits(after_commands(device, real.setting, before, delivered))
+      and if was_right {
+        real.fits(after_commands(device, real.setting, before, delivered))
+      }
 
     spec delivered = delivered + [command]
     if count == run_count {
@@ -239,6 +246,29 @@ pub fn send_to(
 
     count += 1
     real.run(command)
+  })
+}
+
+// Nor is it wrong after scopes that nest, whether or not the action inside them fails. What became
+// known there stays known.
+pub fn send_in_scopes(
+  edit mirror: Shadow<AnyDevice>,
+  edit real: RealSetting,
+  value: Level,
+  used: [Int],
+  run_count: Size,
+  leaves_junk: Bool,
+) {
+  proved require real.fits(mirror.known(real.setting))
+
+  claim real.fits(mirror.known(real.setting))
+  claim if succeeds and used.has(real.setting) and value.setting == real.setting {
+    real.level == value.level and mirror.known(real.setting) == value
+  }
+
+  mirror.scoped((edit outer) => {
+    outer.want(value)
+    outer.scoped((edit inner) => send_to(edit inner, edit real, used, run_count, leaves_junk))
   })
 }
 
