@@ -92,7 +92,7 @@ The search is exact and has no time limit. **It can be slow whenever many comman
 ## What's proved
 - **The plan works.** After the commands that `prepare` returns, each setting that the action uses has its wanted value.
 - **It's the cheapest.** It has only the wanted values' setters and the resets, and no sequence of those that works costs less. Ties go to fewer resets, and then to the shorter plan.
-- **A refusal means that no such sequence exists,** and it changes nothing.
+- **A refusal means that no such sequence exists,** and it changes nothing. It's `:no_wanted_value` just when a used setting has none, and it never names a setting that's unused or known to be right.
 - **`prepare` and `send` end, and don't panic,** unless the search runs out of stack or memory, or a plan of over two billion commands overflows its cost. Nothing is proved about how long they take.
 - If the settings that an action uses are known to be right, nothing is sent, even after one was changed and restored.
 - `send` delivers such a plan in order, and stops at a failure. Whatever the failed command touches is then unknown, and the unsent ones change nothing.
@@ -108,4 +108,4 @@ The search is exact and has no time limit. **It can be slow whenever many comman
 
 **Checked on every call,** with any types: `prepare` and `send` play the plan's declared effects, and would panic sooner than return with a used setting wrong.
 
-**Only tested:** which settings `:unreachable` names, and the failures' messages; that `scoped` runs its body at depth 0, and nests any deeper; and settings and values of other types, such as text, floats and NaN. tests/model.tests makes every call in random orders on random targets that fail and are interfered with, and compares each plan and refusal with a full search.
+**Only tested:** which of the wrong or unknown settings `:unreachable` names, and the failures' messages; that `scoped` runs its body at depth 0, and nests any deeper; and settings and values of other types, such as text, floats and NaN. tests/model.tests makes every call in random orders on random targets that fail and are interfered with, and compares each plan and refusal with a full search.

@@ -178,6 +178,7 @@ pub fn Shadow.prepare(edit self, used: [D.Setting]) -> List<D.Command> fails Ref
   }
 
   claim if fails :no_wanted_value(setting) { used.has(setting) and @wanted(setting) is none }
+  claim if fails :unreachable(named) { @may_blame(used, named) }
 
   commands = @plan(used)
   for command in commands { @record(command) }
@@ -348,6 +349,7 @@ fn Shadow.plan(self, used: [D.Setting]) -> List<D.Command> fails Refusal<D.Setti
   }
 
   claim if fails :no_wanted_value(setting) { used.has(setting) and @wanted(setting) is none }
+  claim if fails :unreachable(named) { @may_blame(used, named) }
 
   if @is_ready(used) { return [] }
 
@@ -517,6 +519,12 @@ pub spec fn Shadow.price(self, used: [D.Setting], commands: [D.Command]) -> (Int
     commands.count(command => not @is_setter(used, command)),
     commands.size,
   )
+}
+
+// Each used setting has a wanted value, and each named one is used and isn't known to be right.
+pub spec fn Shadow.may_blame(self, used: [D.Setting], named: [D.Setting]) -> Bool {
+  (every setting in used { @wanted(setting) is not none })
+    and every setting in named { used.has(setting) and @known(setting) != @wanted(setting) }
 }
 
 // The last of these values that's for this setting.
