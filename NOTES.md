@@ -8,8 +8,8 @@
   only side effects, so a command is taken to do the same thing whenever it's sent.
 - Should there be a limit on the search? SPEC.md gives none, so a plan is always the cheapest, and a
   target with many commands that partly overlap is slow to plan for. Two dozen presets can take
-  seconds. SPEC.md only asks for "a cheaper plan", so a limit could settle for one that works, but
-  rule 5 would have to allow that.
+  seconds, and so can the row and column resets of an 8 by 8 grid. SPEC.md only asks for "a cheaper
+  plan", so a limit could settle for one that works, but rule 5 would have to allow that.
 
 ## Rules that must always hold
 1. Once I've sent the commands that I was given, every setting that my action uses has the value

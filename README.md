@@ -80,6 +80,8 @@ A plan is made from the `setters` of the used settings' wanted values, and the `
 ## Speed
 An action that needs nothing takes about 15 ns for each setting that it uses. On an ordinary target, one that needs a plan takes 2 to 25 µs with 10 settings, and under 0.4 ms with 100. A save copies the wanted values. bench/main.stet measures the actions.
 
+Presets that all set the same settings are quick to choose among: 2,000 of them for 9 settings take about 2 ms. A command is weighed once for each value that it's a setter of, so list one that sets hundreds of values among the `resets` instead.
+
 The search is exact and has no time limit. **It can be slow whenever many commands each touch several of an action's settings, and partly overlap,** even if nothing is clobbered. These are the slow kinds that have been measured, for an action that uses every setting. There may be others, so time your own target if it's like them.
 
 | Target | Shape in bench/ | One action takes |
@@ -88,6 +90,9 @@ The search is exact and has no time limit. **It can be slow whenever many comman
 | The same, but each setting also has a dearer setter that clobbers nothing | `ladder` | 12 ms with 20 settings, 1.5 s with 100 and 16 s with 200 |
 | Rival setters clobber each other in cycles | `knot` | 0.6 ms with 10 settings, 0.1 s with 20 and 30 s with 35. It's exponential. |
 | 40 on/off settings, and presets that each set a random 10 of them | `presets`, `more_presets` | 0.6 s with 16 presets and 9 s with 24. It's exponential. |
+| A square of settings, with a reset for each row and each column | `grid` | If nothing is known, 0.15 s for 6 by 6 and 4 s for 8 by 8. It's exponential. |
+
+Memory has no limit either, and the last two take about 200 MB at those sizes.
 
 ## What's proved
 - **The plan works.** After the commands that `prepare` returns, each setting that the action uses has its wanted value.

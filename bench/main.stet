@@ -16,9 +16,10 @@ type Shape =
   | ladder  // A cheap setter clobbers the next setting, and a dear one none.
   | presets  // Like plain, with two presets for every five settings. Each sets a random quarter.
   | more_presets  // The same, with three for every five.
+  | grid  // Like plain, with the settings in a square, and a reset for each row and each column.
 
 data Level { setting: Int, level: Int }
-type Command = set(Level) | set_carefully(Level) | clear(Int, Int) | preset(Int)
+type Command = set(Level) | set_carefully(Level) | clear(Int, Int) | clear_column(Int) | preset(Int)
 data Rack { shape: Shape, size: Size }
 
 Rack is Device {
@@ -40,7 +41,7 @@ Rack is Device {
     match command {
       :set(_) => 2
       :preset(_) => 3
-      :set_carefully(_) | :clear(_, _) => 5
+      :set_carefully(_) | :clear(_, _) | :clear_column(_) => 5
     }
   }
 
@@ -59,6 +60,13 @@ Rack is Device {
       for number in 0..count { resets.push(:preset(number)) }
     }
 
+    if @shape == :grid {
+      side = @size.isqrt()
+      for at in 0..side {
+        resets.extend([:clear(at * side, (at + 1) * side), :clear_column(at)])
+      }
+    }
+
     resets
   }
 
@@ -66,6 +74,10 @@ Rack is Device {
     match command {
       :clear(start, end) =>
         List.filled_by(end - start, at => :sets(Level { setting: start + at, level: 0 }))
+      :clear_column(column) => {
+        side = @size.isqrt()
+        List.filled_by(side, row => :sets(Level { setting: row * side + column, level: 0 }))
+      }
       :preset(number) => {
         var rng = random.new(u64(number)), settings = List.filled_by(@size, setting => setting)
         rng.shuffle(edit settings)
@@ -85,7 +97,7 @@ Rack is Device {
 fn Rack.clobbered_by(self, setting: Int) -> List<Int> {
   later_count = @size - setting - 1
   match @shape {
-    :plain | :presets | :more_presets => []
+    :plain | :presets | :more_presets | :grid => []
     :pairs | :banks | :overlap => if setting % 2 == 0 { [setting + 1] } else { [] }
     :star => [0]
     :chain | :ladder => [setting + 1]
@@ -118,6 +130,14 @@ fn time_action(rack: Rack, change_count: Size) -> Duration {
   (Clock.monotonic() - start) / count
 }
 
+// Returns the time of an action that uses every setting when none is known.
+fn time_first_action(rack: Rack) -> Duration {
+  var mirror = Shadow.new(rack)
+  start = Clock.monotonic()
+  _ = mirror.prepare(List.filled_by(rack.size, setting => setting))
+  Clock.monotonic() - start
+}
+
 // Takes the numbers of settings to try, and optionally the names of the shapes.
 fn main() {
   named = Env.args().filter_map(arg => Shape.from_name(arg))
@@ -126,6 +146,7 @@ fn main() {
       if not named.is_empty() and not named.has(shape) { continue }
       rack = Rack { shape, size }
       times = [0, 2, size].map(change_count => "{time_action(rack, change_count)}")
+      Console.print("{size} {shape.name}, at first: {time_first_action(rack)}")
       Console.print("{size} {shape.name}, after 0, 2 and {size} changes: {times.join(", ")}")
       _ = Stdout.flush()
     }
