@@ -3,13 +3,17 @@
 ## Open questions
 - Should a plan look ahead? SPEC.md asks for "a cheaper plan" before each action, so each plan is
   the cheapest for that action alone. A reset may clear a setting that a later action has to set
-  again.
+  again. If no command sets that value, as with a pen that was fitted by hand, the later action is
+  refused. A plan could instead spare such values whenever it can, at a higher cost.
 - Can a command depend on the target's state, as a toggle or a relative move does? SPEC.md names
   only side effects, so a command is taken to do the same thing whenever it's sent.
 - Should there be a limit on the search? SPEC.md gives none, so a plan is always the cheapest, and a
   target with many commands that partly overlap is slow to plan for. Two dozen presets can take
   seconds, and so can the row and column resets of an 8 by 8 grid. SPEC.md only asks for "a cheaper
   plan", so a limit could settle for one that works, but rule 5 would have to allow that.
+- Should a shadow be copyable? It's `unique`, so that no copy or rollback can go out of date. But
+  then it can't be kept in a web page's var or in term_ui's state, though SPEC.md names drawing
+  contexts and terminals. If it were copyable, callers would have to `forget_all` after a panic.
 
 ## Rules that must always hold
 1. Once I've sent the commands that I was given, every setting that my action uses has the value
@@ -25,4 +29,6 @@
 ## Other rules
 - If two defaults are for one setting, the later one counts.
 - A setting that's listed twice in an action counts once.
+- Values are compared with `==`, so nothing is sent to change 0.0 to -0.0.
 - A wanted value that doesn't equal itself, such as NaN, is refused as unreachable.
+- A command that's both a reset and one of an action's setters counts as a setter in a tie.

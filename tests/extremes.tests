@@ -56,3 +56,10 @@ test "a value that doesn't equal itself is refused" {
   mixer.want(Knob { name: "bass", level: 0.0 / 0.0 })
   expect mixer.prepare(["bass"]) fails :unreachable(["bass"])
 }
+
+test "values that are equal count as the same, even if they can be told apart" {
+  var mixer = Shadow.new(Mixer { names: ["bass"] })
+  mixer.record(:zero_all)
+  mixer.want(Knob { name: "bass", level: -0.0 })
+  expect mixer.prepare(["bass"]) == []
+}
