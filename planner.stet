@@ -78,7 +78,6 @@ fn Search.solve(edit self, problem: Problem) -> Plan? {
     if left.moves.all(move => move.is_simple()) {
       rest = fix_each(left.stale, cheapest_simple_moves(left.moves), proof_only(left.moves))
       proof best_of_only_simple(left, rest)
-      proof best_of_rest(problem, plan, left, rest)
       plan.append(try rest)
       return plan
     }
@@ -134,10 +133,10 @@ fn Search.solve_from_first(edit self, problem: Problem, take lineup: Lineup) -> 
 
   leaders = lineup.leaders
   followers = Problem { stale: problem.stale, moves: take lineup.followers }
-  proof fewer_moves(problem.moves, followers.moves)
   var best = @solve(followers)
   proof best_of_followers(problem, leaders, followers, best)
   for at, leader in leaders {
+    // `best` beats each plan that has no leader, or begins with one that's been tried.
     invariant works(best, problem) and beats_leaderless(best, problem, leaders)
     invariant every done in leaders[..at] { beats_openings(best, problem, done) }
 

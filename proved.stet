@@ -230,6 +230,7 @@ pub fn send_to(
   spec var delivered = List<Command>()
   var count = 0
   mirror.send(used, command => {
+    // The target has whatever the commands so far are declared to leave.
     invariant real.setting == old real.setting
       and if was_right {
         real.fits(after_commands(device, real.setting, before, delivered))

@@ -121,15 +121,10 @@ proof fn ending_costs(
   others = problem.moves.filter(other => other != move)
   menders = mending(problem.moves, move.spoils).moves
   fewer_moves(problem.moves, others)
-  fewer_moves(others, menders)
   prove every command: Size {
     price_of(left.moves, command)
       .plus(price_of(menders, command))
       .is_at_most(price_of(others, command))
-  } by {
-    if find(left.moves, command) is some(cut) and find(problem.moves, command) is some(whole) {
-      prove cut.ignores(whole, touched) and cut.fixes.has(cut.fixes[0])
-    }
   }
 
   totals_split(others, left.moves, menders, rival)

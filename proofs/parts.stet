@@ -203,7 +203,6 @@ proof fn alternatives_lead(moves: [Move], leaders: [Move], alternatives: [Move])
 
   widest = leaders[0]
   prove widest.fixes.size > 0 and widest.touches(widest.fixes[0])
-  prove every move in alternatives { widest.covers(move) }
 }
 
 spec fn Move.has_touched(self, settings: Set<Size>) -> Bool {
@@ -308,7 +307,6 @@ proof fn ignoring_leads(problem: Problem, left: Problem, ignored: Set<Size>, pla
       and cut.ignores(whole, ignored)
   }
 
-  same_total(problem.moves, left.moves, plan.commands)
   prove every setting: Size {
     if not ignored.has(setting) { not problem.is_stale_after(plan.commands, setting) }
   } by {

@@ -59,13 +59,6 @@ proof fn same_outcome(moves: [Move], others: [Move], commands: [Size], setting: 
   }
 }
 
-proof fn same_total(moves: [Move], others: [Move], commands: [Size]) {
-  require every command in commands { price_of(moves, command) == price_of(others, command) }
-  claim total_of(moves, commands) == total_of(others, commands)
-
-  if commands.size > 0 { same_total(moves, others, commands[..commands.size - 1]) }
-}
-
 // Once the plan is sent, solving `left` solves `problem`.
 spec fn Plan.leads(self, problem: Problem, left: Problem) -> Bool {
   opaque

@@ -212,8 +212,6 @@ proof fn stale_are_fixed(problem: Problem, rival: [Size]) {
   require problem.is_solved_by(rival)
   claim every setting in problem.stale {
     any move in problem.moves { rival.has(move.command) and move.fixes.has(setting) }
-  } by {
-    outcome_has_cause(problem.moves, rival, setting)
   }
 }
 
