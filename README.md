@@ -107,9 +107,9 @@ Memory has no limit either, and the last two take about 200 MB at those sizes.
 - At first nothing is known and the defaults are wanted. The later of two defaults counts.
 
 ### Where the proofs stop
-- **Types.** Every line above, whether it's about one call or several, is proved for the device in proved.stet. That stands for any declaration whose settings and levels are integers. The claims on a call in shadow.stet are also proved for the devices in demo/ and bench/, if they make that call. None is proved for your own types, though the search in planner.stet doesn't depend on them, and is proved for all of its inputs. To prove a rule for your device, claim it on a function of yours that calls the package, and run `stet prove`.
+- **Types.** Every line above, whether it's about one call or several, is proved for the device in proved.stet. That stands for any declaration whose settings and levels are integers. The claims on a call in shadow.stet are also proved for the device in demo/, if it makes that call. None is proved for your own types, though the search in planner.stet doesn't depend on them, and is proved for all of its inputs. To prove a rule for your device, claim it on a function of yours that calls the package, and run `stet prove`.
 - **Closures.** `send` and `scoped` are proved for the closures in proved.stet. Those deliver commands or make the shadow's other calls, and may fail partway. They don't panic, and their scopes nest two deep at most.
-- **Your side.** The proofs suppose that your `Device`'s functions return, that the target does what they declare, and that you report each failure and interference.
+- **Your side.** The proofs suppose that your `Device`'s functions return, even for a command that it never offers, that the target does what they declare, and that you report each failure and interference.
 
 **Checked on every call,** with any types: `prepare` and `send` play the plan's declared effects, and would panic sooner than return with a used setting wrong.
 
