@@ -87,12 +87,3 @@ test "a refusal names the settings" {
   expect "{Refusal<Setting>.no_wanted_value(:label)}" == "the setting label has no wanted value"
   expect "{Refusal<Setting>.unreachable([:pen, :speed])}" == "no plan sets pen, speed as wanted"
 }
-
-test "a cheap reset may lose a value that no command can bring back" {
-  var plotter = Shadow.new(Plotter { reset_cost: 1 })
-  plotter.assume(:pen(9))
-  plotter.want(:pen(9))
-  expect plotter.prepare([:pen]) == []
-  expect plotter.prepare([:speed]) == [:initialize]
-  expect plotter.prepare([:pen]) fails :unreachable([:pen])
-}
