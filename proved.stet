@@ -92,13 +92,16 @@ pub fn change_and_restore(
   mirror.prepare(used)
 }
 
-// A caller is never worse off than by sending a setter itself, whatever else the device offers.
+// A caller is never worse off than by sending a setter itself, whatever else the device offers. It
+// only pays more to keep a value that the setter would have lost for good.
 pub fn set_one(edit mirror: Shadow<AnyDevice>, value: Level, setter: Command) -> List<Command> {
   claim if (old mirror).declaration().setters(value).has(setter)
       and setter.effects.last() == :sets(value) {
     succeeds
       and mirror.known(value.setting) == value
-      and result.sum(command => Int(command.cost)) <= setter.cost
+      and (result.sum(command => Int(command.cost)) <= setter.cost
+        or (old mirror).spares([value.setting], result)
+          and not (old mirror).spares([value.setting], [setter]))
   }
 
   mirror.want(value)
@@ -108,6 +111,23 @@ pub fn set_one(edit mirror: Shadow<AnyDevice>, value: Level, setter: Command) ->
   }
 
   mirror.prepare([value.setting])
+}
+
+// If a setter would do and touches nothing else, its action never loses a value that no setter or
+// reset so much as mentions, such as a pen that was fitted by hand.
+pub fn set_beside(edit mirror: Shadow<AnyDevice>, value: Level, setter: Command, fitted: Level) {
+  spec device = (old mirror).declaration()
+
+  claim if device.setters(value).has(setter)
+      and setter.effects == [:sets(value)]
+      and fitted.setting != value.setting
+      and device.setters(fitted).is_empty()
+      and device.resets.all(reset => not reset.effects.has(:sets(fitted))) {
+    succeeds and mirror.known(fitted.setting) == fitted
+  }
+
+  mirror.assume(fitted)
+  _ = set_one(edit mirror, value, setter)
 }
 
 // `prepare` ends, and its check of the plan never fails. It can only panic if the stack runs out,

@@ -169,12 +169,10 @@ pub fn Shadow.prepare(edit self, used: [D.Setting]) -> List<D.Command> fails Ref
     }
   }
 
-  // The result is a plan, and none is cheaper. There's a refusal only if no plan exists.
+  // The result is a plan, and none is better. There's a refusal only if no plan exists.
   claim if succeeds { (old self).is_plan(used, result) }
   claim every rival: List<D.Command> {
-    if (old self).is_plan(used, rival) {
-      succeeds and (old self).price(used, result) <= (old self).price(used, rival)
-    }
+    if (old self).is_plan(used, rival) { succeeds and (old self).beats(used, result, rival) }
   }
 
   claim if fails :no_wanted_value(setting) { used.has(setting) and @wanted(setting) is none }
@@ -345,7 +343,7 @@ fn Shadow.plan(self, used: [D.Setting]) -> List<D.Command> fails Refusal<D.Setti
   claim if @is_ready(used) { succeeds and result.is_empty() }
   claim if succeeds { @is_plan(used, result) }
   claim every rival: List<D.Command> {
-    if @is_plan(used, rival) { succeeds and @price(used, result) <= @price(used, rival) }
+    if @is_plan(used, rival) { succeeds and @beats(used, result, rival) }
   }
 
   claim if fails :no_wanted_value(setting) { used.has(setting) and @wanted(setting) is none }
@@ -519,6 +517,30 @@ pub spec fn Shadow.price(self, used: [D.Setting], commands: [D.Command]) -> (Int
     commands.count(command => not @is_setter(used, command)),
     commands.size,
   )
+}
+
+// The value has no setter, and no reset leaves its setting with it.
+pub spec fn is_irreplaceable<D: Device>(device: D, setting: D.Setting, value: D.Value) -> Bool {
+  device.setters(value).size == 0 and every reset in device.resets() {
+    after_effects(device, setting, none, device.effects(reset)) != some(value)
+  }
+}
+
+// After these commands, each unused setting that has an irreplaceable value is still known to.
+pub spec fn Shadow.spares(self, used: [D.Setting], commands: [D.Command]) -> Bool {
+  every setting: D.Setting {
+    if not used.has(setting)
+        and @known(setting) is some(value)
+        and is_irreplaceable(@device, setting, value) {
+      after_commands(@device, setting, value, commands) == some(value)
+    }
+  }
+}
+
+// A plan that spares beats one that doesn't. Otherwise the lower price wins, and so does a tie.
+pub spec fn Shadow.beats(self, used: [D.Setting], plan: [D.Command], rival: [D.Command]) -> Bool {
+  if @spares(used, plan) != @spares(used, rival) { return @spares(used, plan) }
+  @price(used, plan) <= @price(used, rival)
 }
 
 // Each used setting has a wanted value, and each named one is used and isn't known to be right.

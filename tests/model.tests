@@ -46,8 +46,10 @@ fn random_effects(edit rng: random.Rng, count: Size) -> List<Effect<Int, Level>>
 }
 
 fn random_machine(edit rng: random.Rng) -> Machine {
+  // With the smaller number, about a third of the values have no setter.
+  setter_count = if rng.below(2) == 0 { 30 } else { 12 }
   var opcodes = List<Opcode>()
-  for _ in 0..30 {
+  for _ in 0..setter_count {
     value = random_level(edit rng)
     side_effect_count = rng.below(3)
     var effects = random_effects(edit rng, side_effect_count)
@@ -89,6 +91,24 @@ fn Target.is_sure_of(self, used: [Int], wanted: [Int]) -> Bool {
   used.all(register => @trusted[register] and @real[register] == wanted[register])
 }
 
+// What the target is sure to have in the unused registers, and no setter or reset would bring back.
+fn Target.irreplaceable(self, machine: Machine, used: [Int]) -> List<Level> {
+  var rng = random.new(0)
+  levels = List.filled_by(register_count, register => Level { register, level: @real[register] })
+  levels.filter(value => {
+    @has(value) and not used.has(value.register) and not machine.opcodes.any(opcode => {
+      if opcode.setter_for is some(own) { return own == value }
+      var blank = Target { real: @real, trusted: List.filled(register_count, false) }
+      blank.run(opcode, true, edit rng)
+      blank.has(value)
+    })
+  })
+}
+
+fn Target.has(self, value: Level) -> Bool {
+  @trusted[value.register] and @real[value.register] == value.level
+}
+
 // A plan's cost, its number of resets and its length, which compare in that order.
 type Price = (Int, Int, Int)
 
@@ -96,8 +116,15 @@ fn price_after(price: Price, opcode: Opcode) -> Price {
   (price.0 + opcode.cost, price.1 + if opcode.setter_for is none { 1 } else { 0 }, price.2 + 1)
 }
 
-// Tries every offered command from every set of registers that are sure to be right.
-fn lowest_price(machine: Machine, start: Target, used: [Int], wanted: [Int]) -> Price? {
+// Tries every offered command from every set of registers that are sure to be right. A plan has to
+// end with the values in `kept` too.
+fn lowest_price(
+  machine: Machine,
+  start: Target,
+  used: [Int],
+  wanted: [Int],
+  kept: [Level] = [],
+) -> Price? {
   offered = machine.opcodes.filter(opcode => {
     value = opcode.setter_for else return true
     used.has(value.register) and wanted[value.register] == value.level
@@ -107,6 +134,7 @@ fn lowest_price(machine: Machine, start: Target, used: [Int], wanted: [Int]) -> 
   open.push_back((start, (0, 0, 0)))
   while open.pop_front() is some((target, price)) {
     right = used.map(register => target.is_sure_of([register], wanted))
+      + kept.map(value => target.has(value))
     if lowest.get(right) is some(other) and other <= price { continue }
     lowest[right] = price
     for opcode in offered {
@@ -116,7 +144,7 @@ fn lowest_price(machine: Machine, start: Target, used: [Int], wanted: [Int]) -> 
     }
   }
 
-  lowest.get(List.filled(used.size, true))
+  lowest.get(List.filled(used.size + kept.size, true))
 }
 
 // The used registers that no plan could set, even if all of the others were right already.
@@ -240,7 +268,9 @@ fn World.run(edit self, command: Int, works: Bool) {
 }
 
 fn World.act(edit self, edit mirror: Shadow<Machine>, caller: Caller, used: [Int]) {
-  lowest = lowest_price(@machine, @target, used, @wanted)
+  irreplaceable = @target.irreplaceable(@machine, used)
+  lowest_sparing = lowest_price(@machine, @target, used, @wanted, irreplaceable)
+  lowest = lowest_sparing else lowest_price(@machine, @target, used, @wanted)
   var commands = List<Int>()
   match caller {
     :sending => mirror.send(used, command => commands.push(command))
@@ -259,6 +289,7 @@ fn World.act(edit self, edit mirror: Shadow<Machine>, caller: Caller, used: [Int
     @run(command, true)
   }
 
+  if lowest_sparing is not none { expect irreplaceable.all(value => @target.has(value)) }
   expect lowest == price and @target.is_sure_of(used, @wanted)
 }
 
@@ -308,4 +339,16 @@ test "the shadow agrees with a real target, whatever happens" (seed: u64, steps:
   var world = World.new(seed)
   var mirror = Shadow.new(world.machine)
   world.take_steps(edit mirror, steps)
+}
+
+// Random steps seldom leave several irreplaceable values known at once.
+test "an action on a target whose every register is known spares what it can" {
+  for seed in 0..2_000 {
+    var world = World.new(u64(seed))
+    var mirror = Shadow.new(world.machine)
+    var steps = List<Step>.filled_by(register_count, at => :read_back(Register(at)))
+    caller: Caller = if seed % 2 == 0 { :sending } else { :preparing }
+    steps.extend([:act(caller, [0]), :act(caller, [1, 2])])
+    world.take_steps(edit mirror, steps)
+  }
 }
