@@ -1,10 +1,6 @@
 # Notes
 
 ## Open questions
-- Should a plan look ahead? SPEC.md asks for "a cheaper plan" before each action, so each plan is
-  the cheapest for that action alone. A reset may clear a setting that a later action has to set
-  again. If no command sets that value, as with a pen that was fitted by hand, the later action is
-  refused. A plan could instead spare such values whenever it can, at a higher cost.
 - Can a command depend on the target's state, as a toggle or a relative move does? SPEC.md names
   only side effects, so a command is taken to do the same thing whenever it's sent.
 - Should there be a limit on the search? SPEC.md gives none, so a plan is always the cheapest, and a
@@ -23,12 +19,16 @@
 3. A restore brings back exactly what I wanted at the matching save, however deep the nesting.
 4. After interference or a failed command, the affected settings aren't trusted until they're set
    again.
-5. I get the cheapest plan that my action's setters and the resets allow, with a reset if that's cheaper.
-6. I'm refused only if no such plan exists, and a refusal changes nothing.
+5. I get the cheapest plan that my action's setters and the resets allow, with a reset if that's
+   cheaper. If any plan keeps rule 7's values, only those that do count.
+6. I'm refused only if no plan exists, and a refusal changes nothing.
+7. I never lose a value that can't be set again, on a setting that my action doesn't use, if some
+   plan would have kept all such values.
 
 ## Other rules
 - If two defaults are for one setting, the later one counts.
 - A setting that's listed twice in an action counts once.
 - Values are compared with `==`, so nothing is sent to change 0.0 to -0.0.
 - A wanted value that doesn't equal itself, such as NaN, is refused as unreachable.
+- A known value that doesn't equal itself is spared by a plan that leaves its setting alone.
 - A command that's both a reset and one of an action's setters counts as a setter in a tie.

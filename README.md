@@ -77,6 +77,11 @@ A plan is made from the `setters` of the used settings' wanted values, and the `
 
 `prepare` and `send` fail with `:no_wanted_value(setting)` for a setting that has no default and was never wanted, and with `:unreachable(settings)` if no plan exists. That names the used settings that no plan could set even if the others were right already.
 
+### Values that can't be set again
+A known value is *irreplaceable* if it has no setter and no reset leaves it set, like a pen that you fitted by hand and reported with `assume`. It needn't be wanted just now. A plan *spares* if every setting that the action doesn't use, and that has such a value, is still known to have it afterwards. If any plan spares, you get the cheapest of those that do.
+
+**Sparing is all or nothing.** If no plan keeps every irreplaceable value, you get the cheapest plan, which may lose them all, even those that another plan would have kept. Sparing never causes a refusal, and apart from it, a plan doesn't look ahead to later actions.
+
 ## Speed
 An action that needs nothing takes about 15 ns for each setting that it uses. On an ordinary target, one that needs a plan takes 2 to 25 µs with 10 settings, and under 0.4 ms with 100. A save copies the wanted values. bench/main.stet measures the actions.
 

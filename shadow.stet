@@ -154,8 +154,9 @@ fn Shadow.is_right(self, setting: D.Setting) -> Bool {
   @wants.get(setting) is some(wanted) and @knowns.get(setting) is some(known) and known == wanted
 }
 
-// Returns the cheapest commands that give each setting in `used` its wanted value. They count as
-// sent from now on, so send them all, in order, or else tell `failed`.
+// Returns the cheapest commands that give each setting in `used` its wanted value. If they can,
+// they spare the other settings' values that nothing could set again. They count as sent from now
+// on, so send them all, in order, or else tell `failed`.
 pub fn Shadow.prepare(edit self, used: [D.Setting]) -> List<D.Command> fails Refusal<D.Setting> {
   claim identical(self, Shadow { ..old self, knowns: @knowns })
   claim if (old self).is_ready(used) { succeeds and result.is_empty() }
@@ -351,29 +352,72 @@ fn Shadow.plan(self, used: [D.Setting]) -> List<D.Command> fails Refusal<D.Setti
 
   if @is_ready(used) { return [] }
 
-  // The planner knows a setting by its position in `goals`, and a command by its place in
-  // `offered`.
   goals = @goals(used)
+  stale = @stale_goals(goals)
   var offered = @setters_for(goals)
   setter_count = offered.size
   spec setters = offered
   offered.append(@device.resets())
   proof all_are_offered(self, used, goals, setters, offered)
 
-  problem = Problem { stale: @stale_goals(goals), moves: @moves_for(goals, offered, setter_count) }
+  // Most plans spare as they are, so only what this one would disturb is looked at first.
+  cheapest = @plan_for(goals, stale, offered, setter_count, proof_only(used))
+  if @at_stake(goals, cheapest).is_empty() { return cheapest }
+
+  // A value to spare is one more goal, which is met already.
+  var sparing = copy goals
+  for setting, value in @at_stake(goals, offered) { sparing[setting] = value }
+  @plan_for(sparing, stale, offered, setter_count, proof_only(used)) catch :unreachable(_) {
+    cheapest
+  }
+}
+
+// The planner knows a setting by its position in `goals`, and a command by its place in `offered`.
+fn Shadow.plan_for(
+  self,
+  goals: Values<D>,
+  stale: [Size],
+  offered: [D.Command],
+  setter_count: Size,
+  used: ProofOnly<[D.Setting]>,
+) -> List<D.Command> fails Refusal<D.Setting> {
+  problem = Problem { stale, moves: @moves_for(goals, offered, setter_count) }
   answer = planner.cheapest_plan(problem)
-  proof beats_every_plan(self, used, goals, offered, setter_count, problem, answer)
   cheapest = answer else fail Refusal<D.Setting>.unreachable(
     planner.stuck(problem).map(at => copy goals.key_at(at))
   )
 
-  proof unfold cheapest.solves(problem)
-  commands = cheapest.commands.map(index => offered[index])
-  proof solution_works(self, used, goals, offered, problem, cheapest.commands, commands)
-  proof picks_are_priced(
-    self, used, offered, setter_count, problem.moves, cheapest.commands, commands,
-  )
-  commands
+  cheapest.commands.map(index => offered[index])
+}
+
+// The irreplaceable values that these commands may change, on the settings that have no goal.
+fn Shadow.at_stake(self, goals: Values<D>, commands: [D.Command]) -> Values<D> {
+  var values = @disturbed(goals, commands)
+  values.retain((_, value) => @device.setters(value).is_empty())
+  if values.is_empty() { return values }
+
+  var restored = Set<D.Setting>()
+  for reset in @device.resets() {
+    for at in @fixes_and_spoils(reset, values).0 { restored.add(values.key_at(at)) }
+  }
+
+  values.retain((setting, _) => not restored.has(setting))
+  values
+}
+
+// The known values that these commands may change, on the settings that have no goal.
+fn Shadow.disturbed(self, goals: Values<D>, commands: [D.Command]) -> Values<D> {
+  var values = Values<D>()
+  for command in commands {
+    for effect in @device.effects(command) {
+      setting = @setting_touched(effect)
+      if goals.has(setting) { continue }
+      known = @knowns.get(setting) else continue
+      if not (effect is :sets(value) and value == known) { values[setting] = known }
+    }
+  }
+
+  values
 }
 
 // The wanted value of each used setting.

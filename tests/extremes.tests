@@ -3,7 +3,9 @@ import shadow { Device, Effect, Shadow }
 
 data Knob { name: Text, level: F64 }
 type Command = turn(Knob) | zero_all
-data Mixer { names: List<Text>, cost: u32 = 1 }
+
+// The knobs in `by_hand` have no setters.
+data Mixer { names: List<Text>, cost: u32 = 1, by_hand: List<Text> = [] }
 
 Mixer is Device {
   Setting = Text
@@ -12,7 +14,11 @@ Mixer is Device {
 
   fn setting_of(self, knob: Knob) -> Text { knob.name }
   fn defaults(self) -> List<Knob> { @names.map(name => Knob { name, level: 0.0 }) }
-  fn setters(self, knob: Knob) -> List<Command> { [:turn(knob)] }
+
+  fn setters(self, knob: Knob) -> List<Command> {
+    if @by_hand.has(knob.name) { [] } else { [:turn(knob)] }
+  }
+
   fn resets(self) -> List<Command> { [:zero_all] }
   fn cost(self, _command: Command) -> u32 { @cost }
 
@@ -62,4 +68,14 @@ test "values that are equal count as the same, even if they can be told apart" {
   mixer.record(:zero_all)
   mixer.want(Knob { name: "bass", level: -0.0 })
   expect mixer.prepare(["bass"]) == []
+}
+
+test "a known value that doesn't equal itself is spared, and so are those beside it" {
+  var mixer =
+    Shadow.new(Mixer { names: ["bass", "treble", "gain", "pan"], by_hand: ["gain", "pan"] })
+  mixer.assume(Knob { name: "gain", level: 0.0 / 0.0 })
+  mixer.assume(Knob { name: "pan", level: 0.5 })
+  expect mixer.prepare(["bass", "treble"]).size == 2
+  expect mixer.known("gain") is some(gain) and gain.level.is_nan()
+  expect mixer.known("pan")?.level == 0.5
 }
