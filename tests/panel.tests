@@ -4,7 +4,7 @@ import tasks
 
 const side = 10
 
-// Tests aren't optimized, so they get longer than the second that test/hard_targets.stet allows.
+// Tests aren't optimized, so they get longer than the second that test/hard_targets.sh allows.
 const limits = tasks.Limits { cpu: :total(10s), memory: 100 << 20 }
 
 type Setting = cell(Int) | lens

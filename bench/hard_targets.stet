@@ -1,0 +1,196 @@
+// Draws targets with 200 settings and 1,000 commands that overlap in many ways, and holds each
+// action to a second and 100 MB. Each target is built around a plan, so the right answer is known.
+// Takes the number of targets to draw.
+import random
+import shadow { Device, Effect, Shadow }
+import tasks
+
+const limits = tasks.Limits { cpu: :total(1s), memory: 100 << 20 }
+const command_count = 1_000
+
+// The action uses all but the last setting, and wants level 0 of each.
+const used_count = 199
+
+// The last setting has a value that no command sets.
+const lens = Level { setting: used_count, level: 7 }
+
+data Level { setting: Int, level: Int }
+data Command { effects: List<Effect<Int, Level>>, cost: u32 }
+data Rig { setters: Map<Level, List<Command>> = Map(), resets: List<Command> = [] }
+
+Rig is Device {
+  Setting = Int
+  Value = Level
+  Command = Command
+
+  fn setting_of(self, value: Level) -> Int { value.setting }
+  fn defaults(self) -> List<Level> { used_settings().map(right) }
+  fn setters(self, value: Level) -> List<Command> { @setters.get(value) else [] }
+  fn resets(self) -> List<Command> { @resets }
+  fn effects(self, command: Command) -> List<Effect<Int, Level>> { command.effects }
+  fn cost(self, command: Command) -> u32 { command.cost }
+}
+
+// What stands in the way of the plan that a target is built around.
+type Obstacle =
+  | nothing
+  | lens      // Whatever sets one of the settings clobbers the lens, so no plan spares.
+  | dead_end  // Nothing sets one of the settings, so there's no plan.
+
+data Shape {
+  obstacle: Obstacle,
+  // Otherwise each setter clobbers some of the later settings, and so they have to go in order.
+  has_careful_setters: Bool,
+  // How many settings each preset touches.
+  width: Int,
+  // How many in a hundred of those it gives the wrong level.
+  percent_wrong: Int,
+  // How many in a hundred of the used settings are known to be right at first.
+  percent_known: Int,
+  max_preset_cost: Int,
+}
+
+fn pick<T: Copy>(edit rng: random.Rng, choices: [T]) -> T { choices[rng.below(choices.size)] }
+
+fn random_shape(edit rng: random.Rng) -> Shape {
+  Shape {
+    obstacle: pick(edit rng, Obstacle.all),
+    has_careful_setters: rng.below(2) == 0,
+    width: pick(edit rng, [2, 3, 5, 10, 30, 100, 150, 190, used_count]),
+    percent_wrong: pick(edit rng, [0, 2, 50, 95]),
+    percent_known: pick(edit rng, [0, 0, 50, 95]),
+    max_preset_cost: pick(edit rng, [0, 5, 100, 10_000]),
+  }
+}
+
+fn right(setting: Int) -> Level { Level { setting, level: 0 } }
+
+fn used_settings() -> List<Int> { List.filled_by(used_count, setting => setting) }
+
+fn random_device(edit rng: random.Rng, shape: Shape) -> Rig {
+  var device = Rig {}
+  for setting in 0..used_count {
+    var effects: List<Effect<Int, Level>> = [:sets(right(setting))]
+    for later in setting + 1..used_count {
+      if not shape.has_careful_setters and (later == setting + 1 or rng.below(200) < shape.width) {
+        effects.push(:clobbers(later))
+      }
+    }
+
+    device.setters[right(setting)] = [Command { effects, cost: u32(1 + rng.below(4)) }]
+  }
+
+  for _ in used_count..command_count {
+    var settings = used_settings()
+    rng.shuffle(edit settings)
+    var effects: List<Effect<Int, Level>> = settings[..shape.width].map(setting => {
+      :sets(Level { setting, level: if rng.below(100) < shape.percent_wrong { 1 } else { 0 } })
+    })
+
+    if rng.below(2) == 0 { effects.push(:clobbers(lens.setting)) }
+    device.resets.push(Command { effects, cost: u32(rng.below(shape.max_preset_cost + 1)) })
+  }
+
+  for edit command in device.setters[right(0)] { command.obstruct(shape.obstacle) }
+  for edit command in device.resets { command.obstruct(shape.obstacle) }
+  device
+}
+
+// An obstacle is always at setting 0.
+fn Command.obstruct(edit self, obstacle: Obstacle) {
+  if not @effects.has(:sets(right(0))) { return }
+  match obstacle {
+    :nothing => {}
+    :lens => @effects.push(:clobbers(lens.setting))
+    :dead_end => @effects.push(:clobbers(0))
+  }
+}
+
+// Each setting's level after these commands, or none if that's unknown.
+fn levels_after(start: [Int?], commands: [Command]) -> List<Int?> {
+  var levels = copy start
+  for effect in commands.flat_map(command => command.effects) {
+    match effect {
+      :sets(value) => levels[value.setting] = value.level
+      :clobbers(setting) => levels[setting] = none
+    }
+  }
+
+  levels
+}
+
+// What careful setters cost after these commands, or none if those lose the lens.
+fn cost_after(device: Rig, start: [Int?], first: [Command]) -> Int? {
+  levels = levels_after(start, first)
+  if levels[lens.setting] != lens.level { return none }
+  wrong = used_settings().filter(setting => levels[setting] != 0)
+  total_cost(first) + wrong.sum(setting => total_cost(device.setters[right(setting)]))
+}
+
+fn total_cost(commands: [Command]) -> Int { commands.sum(command => Int(command.cost)) }
+
+type Answer = planned(List<Command>) | refused(List<Int>)
+
+fn act(device: Rig, start: [Int?]) -> Answer {
+  var mirror = Shadow.new(device)
+  for setting, known in start {
+    if known is some(level) { mirror.assume(Level { setting, level }) }
+  }
+
+  :planned(mirror.prepare(used_settings()) catch :unreachable(named) { return :refused(named) })
+}
+
+// Says what's wrong with the answer, if anything is.
+fn fault(device: Rig, shape: Shape, start: [Int?], answer: Answer) -> Str? {
+  if shape.obstacle == :dead_end {
+    return if answer == :refused([0]) { none } else { "it didn't refuse just setting 0" }
+  }
+
+  :planned(plan) = answer else return "it was refused"
+  offered = device.setters.values().flat_map(setters => setters) + device.resets
+  if not plan.all(command => offered.has(command)) { return "a command wasn't on offer" }
+  levels = levels_after(start, plan)
+  if levels[..used_count].any(level => level != 0) { return "a setting was left wrong" }
+  if shape.obstacle == :lens { return none }
+  if levels[lens.setting] != lens.level { return "the lens was lost" }
+  if not shape.has_careful_setters { return none }
+
+  var openings: List<List<Command>> = device.resets.map(reset => [reset])
+  openings.push([])
+  if openings.any(
+    first => cost_after(device, start, first) is some(cost) and cost < total_cost(plan)
+  ) {
+    return "the setters would be cheaper, alone or after one reset"
+  }
+
+  none
+}
+
+fn main() -> u8 {
+  count = Env.args().first()?.to_int() else 60
+  var slowest = 0s
+  for seed in 0..count {
+    var rng = random.new(u64(seed))
+    shape = random_shape(edit rng)
+    device = random_device(edit rng, shape)
+    var start = List<Int?>.filled_by(used_count, setting => {
+      if setting > 0 and rng.below(100) < shape.percent_known { 0 } else { none }
+    })
+
+    start.push(lens.level)
+    began = Clock.monotonic()
+    answer = tasks.isolated(limits, () => act(device, start)) catch tasks.StopReport(report) {
+      Log.line("seed {seed}, {shape}: {report}")
+      return 1
+    }
+
+    slowest = max(slowest, Clock.monotonic() - began)
+    if fault(device, shape, start, answer) is some(words) {
+      Log.line("seed {seed}, {shape}: {words}")
+      return 1
+    }
+  }
+
+  Console.print("The slowest of {count} actions took {slowest}.")
+  0
+}
