@@ -7,8 +7,9 @@
 // apart instead: it settles the commands that leave no choice, decides about the widest ones, and
 // then plans separately for the groups of settings that no remaining command connects.
 
-part proofs/plans, proofs/parts, proofs/rivals, proofs/leaders, proofs/endings
+part greedy, proofs/plans, proofs/parts, proofs/rivals, proofs/leaders, proofs/endings
 
+import bitset { BitSet }
 import graph { UnionFind }
 
 // Trying every order of more leaders than this is slower than searching from the end. It has no

@@ -93,6 +93,17 @@ fn random_problem(seed: u64) -> Problem {
   Problem { stale, moves }
 }
 
+// Returns none if the plan leaves a setting stale.
+fn total_if_solved(problem: Problem, plan: Plan) -> Total? {
+  var stale = bits(problem.stale), total: Total = (0, 0, 0)
+  for command in plan.commands {
+    stale = stale_after(stale, problem.moves[command])
+    total = total_after(total, problem.moves[command])
+  }
+
+  if stale == 0 { total } else { none }
+}
+
 test "a plan is found whenever one exists, and it works, and none is cheaper" {
   for seed in 0..5_000 {
     problem = random_problem(u64(seed))
@@ -101,12 +112,35 @@ test "a plan is found whenever one exists, and it works, and none is cheaper" {
       continue
     }
 
-    var stale = bits(problem.stale), total: Total = (0, 0, 0)
-    for command in plan.commands {
-      stale = stale_after(stale, problem.moves[command])
-      total = total_after(total, problem.moves[command])
+    expect total_if_solved(problem, plan) is some(total) and lowest_total(problem) == total
+  }
+}
+
+test "a quick plan is found whenever one exists, and one move and simple ones cost no less" {
+  for seed in 0..5_000 {
+    problem = random_problem(u64(seed))
+    plan = quick_plan(problem) else {
+      expect lowest_total(problem) is none
+      continue
     }
 
-    expect stale == 0 and lowest_total(problem) == total
+    total = total_if_solved(problem, plan) else panic("the plan for seed {seed} doesn't work")
+    simple = problem.moves.filter(move => move.fixes.size == 1 and move.spoils.is_empty())
+    if lowest_total(Problem { stale: problem.stale, moves: simple }) is some(alone) {
+      expect total <= alone
+    }
+
+    for first in problem.moves {
+      stale = problem.stale.filter(setting => not first.fixes.has(setting)) + first.spoils
+      rest = lowest_total(Problem { stale: Set.of(stale).keys(), moves: simple }) else continue
+      expect total <= total_after(rest, first)
+    }
   }
+}
+
+test "a quick plan uses several wide moves, and mends what they spoil" {
+  var moves: List<Move> = [move(0, 3, [0, 1, 2], [3]), move(1, 3, [4, 5, 6], [7])]
+  for setting in 0..8 { moves.push(move(moves.size, 2, [setting])) }
+
+  expect quick_plan(Problem { stale: [0, 1, 2, 4, 5, 6, 7], moves })?.price.cost == 10
 }
