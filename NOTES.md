@@ -3,10 +3,6 @@
 ## Open questions
 - Can a command depend on the target's state, as a toggle or a relative move does? SPEC.md names
   only side effects, so a command is taken to do the same thing whenever it's sent.
-- Should there be a limit on the search? SPEC.md gives none, so a plan is always the cheapest, and a
-  target with many commands that partly overlap is slow to plan for. Two dozen presets can take
-  seconds, and so can the row and column resets of an 8 by 8 grid. SPEC.md only asks for "a cheaper
-  plan", so a limit could settle for one that works, but rule 5 would have to allow that.
 - Should a shadow be copyable? It's `unique`, so that no copy or rollback can go out of date. But
   then it can't be kept in a web page's var or in term_ui's state, though SPEC.md names drawing
   contexts and terminals. If it were copyable, callers would have to `forget_all` after a panic.
@@ -20,10 +16,15 @@
 4. After interference or a failed command, the affected settings aren't trusted until they're set
    again.
 5. I get the cheapest plan that my action's setters and the resets allow, with a reset if that's
-   cheaper. If any plan keeps rule 7's values, only those that do count.
-6. I'm refused only if no plan exists, and a refusal changes nothing.
+   cheaper, unless the search was cut short. If any plan keeps rule 7's values, only those count.
+6. However hard the search, my plan works, and I'm refused only if no plan exists. A refusal changes
+   nothing.
 7. I never lose a value that can't be set again, on a setting that my action doesn't use, if some
    plan would have kept all such values.
+8. With up to 200 settings and 1,000 setters and resets on offer, an action or a refusal takes under
+   a second and 100 MB. The same calls always give the same plans.
+9. If each wanted value has a setter that touches nothing else, my plan costs no more than those
+   alone, or than those after any one reset that sparing allows.
 
 ## Other rules
 - If two defaults are for one setting, the later one counts.

@@ -5,7 +5,8 @@
 //
 // The problem includes set cover, so no exact search is fast on every input. This one takes it
 // apart instead: it settles the commands that leave no choice, decides about the widest ones, and
-// then plans separately for the groups of settings that no remaining command connects.
+// then plans separately for the groups of settings that no remaining command connects. If that's
+// still too much work, it gives up, and greedy.stet makes the plan.
 
 part greedy, proofs/plans, proofs/parts, proofs/rivals, proofs/leaders, proofs/endings
 
@@ -15,6 +16,14 @@ import graph { UnionFind }
 // Trying every order of more leaders than this is slower than searching from the end. It has no
 // effect on a plan's price.
 const max_leaders = 4
+
+// The search counts its work by the `weight` of each problem that it goes through. A move takes
+// about as long to handle as this many of the settings that it lists.
+const move_weight = 4
+
+// Splitting a problem counts as this many passes. It's slower than the other steps, and its copies
+// stay in memory while the search goes deeper, so this is what limits the memory.
+const passes_to_split = 10
 
 // Prices compare field by field. So of two plans that cost the same, the one with fewer resets
 // wins, since a reset also disturbs the settings that this action doesn't use.
@@ -30,12 +39,25 @@ pub data Problem { stale: List<Size>, moves: List<Move> }
 
 pub data Plan { price: Price = Price {}, commands: List<Size> = [] }
 
-// Returns none if no sequence of the moves leaves every setting right.
-pub fn cheapest_plan(problem: Problem) -> Plan? {
-  proved require problem.is_valid()
-  claim is_best(result, problem)
+// There's no plan only if no sequence of the moves leaves every setting right. It's the cheapest
+// unless the search was cut short.
+pub data Answer { plan: Plan?, is_cut_short: Bool }
 
-  var search = Search {}
+pub fn answer(problem: Problem) -> Answer {
+  plan = cheapest_plan(problem) catch OutOfWork(_) {
+    return Answer { plan: quick_plan(problem), is_cut_short: true }
+  }
+
+  Answer { plan, is_cut_short: false }
+}
+
+type OutOfWork {}
+
+fn cheapest_plan(problem: Problem) -> Plan? fails OutOfWork {
+  proved require problem.is_valid()
+  claim if succeeds { is_best(result, problem) }
+
+  var search = Search { work_left: problem.work_limit() }
   search.solve(problem)
 }
 
@@ -56,14 +78,28 @@ pub fn stuck(problem: Problem) -> List<Size> {
   }
 }
 
-type Search { solved: Map<Problem, Plan?> = Map() }
+type Search { work_left: i128, solved: Map<Problem, Plan?> = Map() }
   claim every problem, answer in @solved { is_best(answer, problem) }
 
-fn Search.solve(edit self, problem: Problem) -> Plan? {
+// The first part is enough for README's chain of 1,000 settings, which needs up to 7 million. The
+// rest lets a large problem that needs little search finish too, whether its moves are many or
+// wide.
+fn Problem.work_limit(self) -> i128 { 8_000_000 + 500 * i128(@moves.size) + 12 * @weight() }
+
+fn Search.spend(edit self, work: i128) fails OutOfWork {
+  if work > @work_left { fail OutOfWork {} }
+  @work_left -= work
+}
+
+fn Problem.weight(self) -> i128 {
+  @stale.size + @moves.sum(move => i128(move_weight + move.width()))
+}
+
+fn Search.solve(edit self, problem: Problem) -> Plan? fails OutOfWork {
   proved require problem.is_valid()
   decreases (problem.moves.size, 2)
   claim terminates
-  claim is_best(result, problem)
+  claim if succeeds { is_best(result, problem) }
 
   var left = problem, plan = Plan {}
   loop {
@@ -76,6 +112,7 @@ fn Search.solve(edit self, problem: Problem) -> Plan? {
       return plan
     }
 
+    @spend(left.weight())
     if left.moves.all(move => move.is_simple()) {
       rest = fix_each(left.stale, cheapest_simple_moves(left.moves), proof_only(left.moves))
       proof best_of_only_simple(left, rest)
@@ -93,12 +130,13 @@ fn Search.solve(edit self, problem: Problem) -> Plan? {
   plan
 }
 
-fn Search.solve_groups(edit self, problem: Problem) -> Plan? {
+fn Search.solve_groups(edit self, problem: Problem) -> Plan? fails OutOfWork {
   proved require problem.is_valid()
   decreases (problem.moves.size, 1)
   claim terminates
-  claim is_best(result, problem)
+  claim if succeeds { is_best(result, problem) }
 
+  @spend(passes_to_split * problem.weight())
   var plan = Plan {}
   groups = problem.groups()
   spec var left = problem
@@ -126,11 +164,12 @@ fn Search.solve_groups(edit self, problem: Problem) -> Plan? {
 }
 
 // Either the plan begins with a leader, or it has none of them.
-fn Search.solve_from_first(edit self, problem: Problem, take lineup: Lineup) -> Plan? {
+fn Search.solve_from_first(edit self, problem: Problem, take lineup: Lineup) -> Plan?
+    fails OutOfWork {
   proved require problem.is_valid() and lineup.divides(problem.moves)
   decreases (problem.moves.size, 0)
   claim terminates
-  claim is_best(result, problem)
+  claim if succeeds { is_best(result, problem) }
 
   leaders = lineup.leaders
   followers = Problem { stale: problem.stale, moves: take lineup.followers }
@@ -164,11 +203,11 @@ fn Search.solve_from_first(edit self, problem: Problem, take lineup: Lineup) -> 
 
 // Tries each move with side effects as the last of its kind. Whatever it spoils has to be mended by
 // simple moves, and the moves before it needn't care about any setting that it touches.
-fn Search.solve_from_last(edit self, problem: Problem) -> Plan? {
+fn Search.solve_from_last(edit self, problem: Problem) -> Plan? fails OutOfWork {
   proved require problem.is_valid()
   decreases (problem.moves.size, 0)
   claim terminates
-  claim is_best(result, problem)
+  claim if succeeds { is_best(result, problem) }
 
   if @solved.get(problem) is some(known) { return known }
 
@@ -189,6 +228,7 @@ fn Search.solve_from_last(edit self, problem: Problem) -> Plan? {
     }
 
     // Leaving settings out never makes a problem harder, so if this has no plan, nothing has.
+    @spend(problem.weight())
     touched = move.touched()
     left = problem.ignoring(touched)
     answer = @solve(left)

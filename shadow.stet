@@ -69,10 +69,15 @@ pub unique type Shadow<D: Device> {
   wants: Values<D>,
   saves: List<Values<D>>,
   knowns: Values<D>,
+  is_cut_short: Bool = false,
 }
+
+// `is_cut_short` says that the search reached its limit, so a cheaper plan may exist.
+type Plan<Command> { commands: List<Command>, is_cut_short: Bool }
 
 // Nothing is known at first, so the first action sets all that it uses.
 pub fn Shadow.new(take device: D) -> Shadow<D> {
+  claim not result.was_cut_short()
   claim result.depth() == 0 and every setting: D.Setting { result.known(setting) is none }
   claim every setting: D.Setting {
     identical(result.wanted(setting), last_value(device, setting, device.defaults()))
@@ -150,6 +155,10 @@ pub fn Shadow.is_ready(self, used: [D.Setting]) -> Bool {
   used.all(setting => @is_right(setting))
 }
 
+// Whether the latest plan from `prepare` or `send` was cut short by the limit on the search. Such a
+// plan works and spares like any other, but a cheaper one may exist. A refusal isn't a plan.
+pub fn Shadow.was_cut_short(self) -> Bool { @is_cut_short }
+
 fn Shadow.is_right(self, setting: D.Setting) -> Bool {
   @wants.get(setting) is some(wanted) and @knowns.get(setting) is some(known) and known == wanted
 }
@@ -158,8 +167,8 @@ fn Shadow.is_right(self, setting: D.Setting) -> Bool {
 // they spare the other settings' values that nothing could set again. They count as sent from now
 // on, so send them all, in order, or else tell `failed`.
 pub fn Shadow.prepare(edit self, used: [D.Setting]) -> List<D.Command> fails Refusal<D.Setting> {
-  claim identical(self, Shadow { ..old self, knowns: @knowns })
-  claim if (old self).is_ready(used) { succeeds and result.is_empty() }
+  claim identical(self, Shadow { ..old self, knowns: @knowns, is_cut_short: @is_cut_short })
+  claim if (old self).is_ready(used) { succeeds and result.is_empty() and not @was_cut_short() }
   claim if fails { identical(self, old self) } else { @is_ready(used) }
   claim if succeeds {
     every setting: D.Setting {
@@ -170,16 +179,22 @@ pub fn Shadow.prepare(edit self, used: [D.Setting]) -> List<D.Command> fails Ref
     }
   }
 
-  // The result is a plan, and none is better. There's a refusal only if no plan exists.
+  // The result is a plan, which spares if any does, and none is better unless it was cut short.
+  // There's a refusal only if no plan exists.
   claim if succeeds { (old self).is_plan(used, result) }
   claim every rival: List<D.Command> {
-    if (old self).is_plan(used, rival) { succeeds and (old self).beats(used, result, rival) }
+    if (old self).is_plan(used, rival) {
+      succeeds
+        and (if (old self).spares(used, rival) { (old self).spares(used, result) })
+        and (@was_cut_short() or (old self).beats(used, result, rival))
+    }
   }
 
   claim if fails :no_wanted_value(setting) { used.has(setting) and @wanted(setting) is none }
   claim if fails :unreachable(named) { @may_blame(used, named) }
 
-  commands = @plan(used)
+  Plan { commands, is_cut_short } = @plan(used)
+  @is_cut_short = is_cut_short
   for command in commands { @record(command) }
 
   @check_ready(used)
@@ -190,13 +205,14 @@ pub fn Shadow.prepare(edit self, used: [D.Setting]) -> List<D.Command> fails Ref
 // tells `failed` of that one command and passes the failure on.
 pub fn Shadow.send<D: Device, E>(edit self, used: [D.Setting], deliver: fn(D.Command) fails E)
     fails Refusal<D.Setting> | E {
-  claim identical(self, Shadow { ..old self, knowns: @knowns })
+  claim identical(self, Shadow { ..old self, knowns: @knowns, is_cut_short: @is_cut_short })
   claim if succeeds { @is_ready(used) }
   claim if (old self).is_ready(used) { succeeds and hand_over never called }
 
   // It gets one plan from `plan`, whose claims therefore hold of it too.
   claim Shadow.plan.calls.size == 1
   claim before Shadow<D>.plan(asked, settings) { identical(asked, old self) and settings == used }
+  claim every Shadow<D>.plan returned plan { @was_cut_short() == plan.is_cut_short }
   claim if Shadow.plan failed {
     fails and identical(self, old self) and hand_over never called
   }
@@ -205,32 +221,33 @@ pub fn Shadow.send<D: Device, E>(edit self, used: [D.Setting], deliver: fn(D.Com
   claim before hand_over<D.Command>(command) {
     hand_over never failed
       and last Shadow<D>.plan returned plan
-      and hand_over.calls.size < plan.size
-      and identical(command, plan[hand_over.calls.size])
+      and hand_over.calls.size < plan.commands.size
+      and identical(command, plan.commands[hand_over.calls.size])
   }
 
   // What's known is just what the commands that worked have left, and a failed one doesn't touch.
   claim every Shadow<D>.plan returned plan {
     fails == (hand_over failed)
       and if succeeds {
-        hand_over.calls.size == plan.size
+        hand_over.calls.size == plan.commands.size
       } else {
-        0 < hand_over.calls.size <= plan.size
+        0 < hand_over.calls.size <= plan.commands.size
       }
       and every setting: D.Setting {
         run_count = hand_over.calls.size - if fails { 1 } else { 0 }
-        if fails and touches(@device, plan[run_count], setting) {
+        if fails and touches(@device, plan.commands[run_count], setting) {
           @known(setting) is none
         } else {
           identical(
             @known(setting),
-            after_commands(@device, setting, (old self).known(setting), plan[..run_count]),
+            after_commands(@device, setting, (old self).known(setting), plan.commands[..run_count]),
           )
         }
       }
   }
 
-  commands = @plan(used)
+  Plan { commands, is_cut_short } = @plan(used)
+  @is_cut_short = is_cut_short
   for at, command in commands {
     invariant hand_over.calls.size == at
     invariant every setting: D.Setting {
@@ -340,17 +357,24 @@ fn Shadow.check_ready(self, used: [D.Setting]) {
   if not @is_ready(used) { panic("a plan left a setting without its wanted value") }
 }
 
-fn Shadow.plan(self, used: [D.Setting]) -> List<D.Command> fails Refusal<D.Setting> {
-  claim if @is_ready(used) { succeeds and result.is_empty() }
-  claim if succeeds { @is_plan(used, result) }
+fn Shadow.plan(self, used: [D.Setting]) -> Plan<D.Command> fails Refusal<D.Setting> {
+  claim if @is_ready(used) {
+    succeeds and result.commands.is_empty() and not result.is_cut_short
+  }
+
+  claim if succeeds { @is_plan(used, result.commands) }
   claim every rival: List<D.Command> {
-    if @is_plan(used, rival) { succeeds and @beats(used, result, rival) }
+    if @is_plan(used, rival) {
+      succeeds
+        and (if @spares(used, rival) { @spares(used, result.commands) })
+        and (result.is_cut_short or @beats(used, result.commands, rival))
+    }
   }
 
   claim if fails :no_wanted_value(setting) { used.has(setting) and @wanted(setting) is none }
   claim if fails :unreachable(named) { @may_blame(used, named) }
 
-  if @is_ready(used) { return [] }
+  if @is_ready(used) { return Plan { commands: [], is_cut_short: false } }
 
   goals = @goals(used)
   stale = @stale_goals(goals)
@@ -362,7 +386,7 @@ fn Shadow.plan(self, used: [D.Setting]) -> List<D.Command> fails Refusal<D.Setti
 
   // Most plans spare as they are, so only what this one would disturb is looked at first.
   cheapest = @plan_for(goals, stale, offered, setter_count, proof_only(used))
-  if @at_stake(goals, cheapest).is_empty() { return cheapest }
+  if @at_stake(goals, cheapest.commands).is_empty() { return cheapest }
 
   // A value to spare is one more goal, which is met already.
   var sparing = copy goals
@@ -380,14 +404,14 @@ fn Shadow.plan_for(
   offered: [D.Command],
   setter_count: Size,
   used: ProofOnly<[D.Setting]>,
-) -> List<D.Command> fails Refusal<D.Setting> {
+) -> Plan<D.Command> fails Refusal<D.Setting> {
   problem = Problem { stale, moves: @moves_for(goals, offered, setter_count) }
-  answer = planner.cheapest_plan(problem)
-  cheapest = answer else fail Refusal<D.Setting>.unreachable(
+  answer = planner.answer(problem)
+  found = answer.plan else fail Refusal<D.Setting>.unreachable(
     planner.stuck(problem).map(at => copy goals.key_at(at))
   )
 
-  cheapest.commands.map(index => offered[index])
+  Plan { commands: found.commands.map(index => offered[index]), is_cut_short: answer.is_cut_short }
 }
 
 // The irreplaceable values that these commands may change, on the settings that have no goal.

@@ -36,7 +36,7 @@ test "ten thousand settings get a short plan, at the lowest and highest costs" {
   mixer.record(:zero_all)
   loud = Knob { name: "knob 77", level: 1.0 }
   mixer.want(loud)
-  expect mixer.prepare(names) == [:turn(loud)]
+  expect mixer.prepare(names) == [:turn(loud)] and not mixer.was_cut_short()
 }
 
 test "the highest costs add up without overflow" {

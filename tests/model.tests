@@ -282,7 +282,7 @@ fn World.act(edit self, edit mirror: Shadow<Machine>, caller: Caller, used: [Int
     return
   }
 
-  expect commands.is_empty() == @target.is_sure_of(used, @wanted)
+  expect commands.is_empty() == @target.is_sure_of(used, @wanted) and not mirror.was_cut_short()
   var price: Price = (0, 0, 0)
   for command in commands {
     price = price_after(price, @machine.opcodes[command])

@@ -89,3 +89,30 @@ test "a cell that can't blink is refused by name" {
     expect all_cells().all(cell => panel.known(cell) is none)
   })
 }
+
+type Caller = preparing | sending | failing
+type Jammed {}
+
+test "a caller can tell whether its latest plan was cut short" {
+  var panel = Shadow.new(Panel {})
+  expect not panel.was_cut_short()
+  match each(Caller.all) {
+    :preparing => _ = panel.prepare(all_cells())
+    :sending => panel.send(all_cells(), _ => {})
+    :failing => expect panel.send(all_cells(), _ => fail Jammed {}) fails Jammed {}
+  }
+
+  expect panel.was_cut_short()
+  expect panel.prepare([:lens]) fails :no_wanted_value(:lens)
+  expect panel.was_cut_short()
+
+  // The next plan is either empty or easy.
+  panel.want(:cell(0, :on))
+  _ = panel.prepare(all_cells()[..each(0, 1)])
+  expect not panel.was_cut_short()
+}
+
+test "the same calls give the same plan, even if it's cut short" {
+  var first = Shadow.new(Panel {}), second = Shadow.new(Panel {})
+  expect first.prepare(all_cells()) == second.prepare(all_cells()) and first.was_cut_short()
+}

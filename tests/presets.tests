@@ -60,7 +60,9 @@ fn Preset.knobs(self) -> List<Knob> {
 fn first_plan(synth: Synth) -> List<Command> {
   tasks.isolated(limits, () => {
     var mirror = Shadow.new(synth)
-    mirror.prepare(List.filled_by(synth.knob_count, number => number))
+    plan = mirror.prepare(List.filled_by(synth.knob_count, number => number))
+    expect not mirror.was_cut_short()
+    plan
   })
 }
 
