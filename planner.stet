@@ -8,7 +8,13 @@
 // then plans separately for the groups of settings that no remaining command connects. If that's
 // still too much work, it gives up, and greedy.stet makes the plan.
 
-part greedy, proofs/plans, proofs/parts, proofs/rivals, proofs/leaders, proofs/endings
+part greedy
+part proofs/plans
+part proofs/parts
+part proofs/rivals
+part proofs/leaders
+part proofs/endings
+part proofs/greedy
 
 import bitset { BitSet }
 import graph { UnionFind }
@@ -44,6 +50,10 @@ pub data Plan { price: Price = Price {}, commands: List<Size> = [] }
 pub data Answer { plan: Plan?, is_cut_short: Bool }
 
 pub fn answer(problem: Problem) -> Answer {
+  proved require problem.is_valid()
+  claim is_good(result.plan, problem)
+  claim result.is_cut_short or is_unbeaten(result.plan, problem)
+
   plan = cheapest_plan(problem) catch OutOfWork(_) {
     return Answer { plan: quick_plan(problem), is_cut_short: true }
   }
@@ -237,7 +247,6 @@ fn Search.solve_from_last(edit self, problem: Problem) -> Plan? fails OutOfWork 
     proof ends_with(problem, left, touched, plan, move, mended)
     plan.push(move)
     plan.append(mended)
-    prove plan.solves(problem) and beats_endings(plan, problem, move)
     best = cheaper(best, plan)
   }
 
@@ -265,6 +274,7 @@ fn fix_each(settings: [Size], simple: Map<Size, Move>, moves: ProofOnly<[Move]>)
   proved require moves.size <= Size.max_items() and are_valid(moves)
   proved require is_distinct(settings) and are_cheapest_simple(simple, moves)
   claim is_best(result, mending(moves, settings))
+  claim if every setting in settings { simple.has(setting) } { result is not none }
 
   spec problem = mending(moves, settings)
   var plan = Plan {}
@@ -744,4 +754,30 @@ pub spec fn is_unbeaten(answer: Plan?, problem: Problem) -> Bool {
 
 pub spec fn is_best(answer: Plan?, problem: Problem) -> Bool {
   works(answer, problem) and is_unbeaten(answer, problem)
+}
+
+pub spec fn Problem.has_no_plan(self) -> Bool {
+  every rival: List<Size> { not @is_solved_by(rival) }
+}
+
+// Only the first command may have side effects.
+pub spec fn is_plain(moves: [Move], commands: [Size]) -> Bool {
+  every at in 1..commands.size {
+    if find(moves, commands[at]) is some(move) { move.is_simple() }
+  }
+}
+
+pub spec fn beats_plain_rivals(answer: Plan?, problem: Problem) -> Bool {
+  every rival: List<Size> {
+    if problem.is_solved_by(rival) and is_plain(problem.moves, rival) {
+      beats(answer, total_of(problem.moves, rival))
+    }
+  }
+}
+
+// What holds of an answer even if the search was cut short.
+pub spec fn is_good(answer: Plan?, problem: Problem) -> Bool {
+  works(answer, problem)
+    and (answer is not none or problem.has_no_plan())
+    and beats_plain_rivals(answer, problem)
 }

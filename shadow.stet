@@ -405,6 +405,8 @@ fn Shadow.plan_for(
   setter_count: Size,
   used: ProofOnly<[D.Setting]>,
 ) -> Plan<D.Command> fails Refusal<D.Setting> {
+  proved require planner.is_distinct(stale)
+
   problem = Problem { stale, moves: @moves_for(goals, offered, setter_count) }
   answer = planner.answer(problem)
   found = answer.plan else fail Refusal<D.Setting>.unreachable(
