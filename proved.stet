@@ -127,7 +127,26 @@ pub fn set_beside(edit mirror: Shadow<AnyDevice>, value: Level, setter: Command,
   }
 
   mirror.assume(fitted)
-  _ = set_one(edit mirror, value, setter)
+  mirror.want(value)
+  prove if device.setters(value).has(setter) and setter.effects == [:sets(value)] {
+    mirror.is_plan([value.setting], [setter]) and mirror.spares([value.setting], [setter])
+  }
+
+  prove every reset in device.resets {
+    if shadow.leaves(device, reset, fitted.setting, fitted) { reset.effects.has(:sets(fitted)) }
+  } by {
+    value_was_set(device, fitted, reset.effects)
+  }
+
+  _ = mirror.prepare([value.setting])
+}
+
+proof fn value_was_set(device: AnyDevice, value: Level, effects: [Effect<Int, Level>]) {
+  claim if after_effects(device, value.setting, none, effects) == value {
+    effects.has(:sets(value))
+  }
+
+  if effects.size > 0 { value_was_set(device, value, effects[..effects.size - 1]) }
 }
 
 // `prepare` ends, and its check of the plan never fails. It can only panic if the stack runs out,

@@ -3,7 +3,7 @@
 
 pub module
 
-part proofs/shadow
+part proofs/shadow, proofs/sparing
 
 import ./planner { ExactPrice, Move, Outcome, Price, Problem }
 
@@ -179,14 +179,16 @@ pub fn Shadow.prepare(edit self, used: [D.Setting]) -> List<D.Command> fails Ref
     }
   }
 
-  // The result is a plan, which spares if any does, and none is better unless it was cut short.
-  // There's a refusal only if no plan exists.
+  // The result is a plan, which spares if any does. None is better unless it was cut short, and
+  // even then no plain one is. There's a refusal only if no plan exists.
   claim if succeeds { (old self).is_plan(used, result) }
   claim every rival: List<D.Command> {
     if (old self).is_plan(used, rival) {
       succeeds
         and (if (old self).spares(used, rival) { (old self).spares(used, result) })
-        and (@was_cut_short() or (old self).beats(used, result, rival))
+        and if not @was_cut_short() or is_plain(@device, rival) {
+          (old self).beats(used, result, rival)
+        }
     }
   }
 
@@ -367,7 +369,9 @@ fn Shadow.plan(self, used: [D.Setting]) -> Plan<D.Command> fails Refusal<D.Setti
     if @is_plan(used, rival) {
       succeeds
         and (if @spares(used, rival) { @spares(used, result.commands) })
-        and (result.is_cut_short or @beats(used, result.commands, rival))
+        and if not result.is_cut_short or is_plain(@device, rival) {
+          @beats(used, result.commands, rival)
+        }
     }
   }
 
@@ -384,13 +388,19 @@ fn Shadow.plan(self, used: [D.Setting]) -> Plan<D.Command> fails Refusal<D.Setti
   offered.append(@device.resets())
   proof all_are_offered(self, used, goals, setters, offered)
 
+  proof goals_mean_ready(self, used, goals)
+
   // Most plans spare as they are, so only what this one would disturb is looked at first.
   cheapest = @plan_for(goals, stale, offered, setter_count, proof_only(used))
-  if @at_stake(goals, cheapest.commands).is_empty() { return cheapest }
+  threatened = @at_stake(goals, cheapest.commands)
+  proof sparing_keeps(self, used, goals, cheapest.commands, threatened, cheapest.commands)
+  if threatened.is_empty() { return cheapest }
 
   // A value to spare is one more goal, which is met already.
-  var sparing = copy goals
-  for setting, value in @at_stake(goals, offered) { sparing[setting] = value }
+  kept = @at_stake(goals, offered)
+  sparing = joined<D>(goals, kept)
+  proof goals_mean_sparing(self, used, goals, offered, setter_count, kept, sparing)
+  proof nothing_more_is_stale(self, goals, offered, kept, sparing, stale)
   @plan_for(sparing, stale, offered, setter_count, proof_only(used)) catch :unreachable(_) {
     cheapest
   }
@@ -405,37 +415,138 @@ fn Shadow.plan_for(
   setter_count: Size,
   used: ProofOnly<[D.Setting]>,
 ) -> Plan<D.Command> fails Refusal<D.Setting> {
-  proved require planner.is_distinct(stale)
+  proved require planner.is_distinct(stale) and @has_stale(goals, goals.size, stale)
+  proved require offered.size <= Size.max_items() and @offers(used, offered, setter_count)
+  claim if succeeds { @is_plan_for(used, goals, result.commands) }
+  claim every rival: List<D.Command> {
+    if @is_plan_for(used, goals, rival) {
+      succeeds
+        and if not result.is_cut_short or is_plain(@device, rival) {
+          @price(used, result.commands) <= @price(used, rival)
+        }
+    }
+  }
+
+  claim if fails {
+    fails :unreachable(named)
+      and every setting in named { goals.has(setting) and @known(setting) != goals.get(setting) }
+  }
 
   problem = Problem { stale, moves: @moves_for(goals, offered, setter_count) }
   answer = planner.answer(problem)
+  proof beats_every_plan(self, used, goals, offered, setter_count, problem, answer)
   found = answer.plan else fail Refusal<D.Setting>.unreachable(
     planner.stuck(problem).map(at => copy goals.key_at(at))
   )
 
-  Plan { commands: found.commands.map(index => offered[index]), is_cut_short: answer.is_cut_short }
+  proof unfold found.solves(problem)
+  commands = found.commands.map(index => offered[index])
+  proof solution_works(self, goals, offered, problem, found.commands, commands)
+  proof picks_are_priced(self, used, offered, setter_count, problem.moves, found.commands, commands)
+  Plan { commands, is_cut_short: answer.is_cut_short }
+}
+
+// The goals keep their positions.
+fn joined<D: Device>(goals: Values<D>, more: Values<D>) -> Values<D> {
+  proved require every setting, _ in more { not goals.has(setting) }
+  claim are_joined<D>(goals, more, result)
+
+  var all = copy goals
+  for setting, value in more {
+    invariant starts_with<D>(all, goals)
+    invariant every other: D.Setting {
+      identical(
+        all.get(other),
+        if more.has(other) and not _rest.has(other) { more.get(other) } else { goals.get(other) },
+      )
+    }
+
+    all[setting] = value
+  }
+
+  all
 }
 
 // The irreplaceable values that these commands may change, on the settings that have no goal.
 fn Shadow.at_stake(self, goals: Values<D>, commands: [D.Command]) -> Values<D> {
+  claim @are_at_stake(goals, commands, result)
+
   var values = @disturbed(goals, commands)
   values.retain((_, value) => @device.setters(value).is_empty())
   if values.is_empty() { return values }
 
-  var restored = Set<D.Setting>()
-  for reset in @device.resets() {
-    for at in @fixes_and_spoils(reset, values).0 { restored.add(values.key_at(at)) }
+  restorable = @left_by_resets(values)
+  values.retain((setting, _) => not restorable.has(setting))
+  values
+}
+
+// The settings that some reset leaves with these values.
+fn Shadow.left_by_resets(self, values: Values<D>) -> Set<D.Setting> {
+  claim every setting, value in values {
+    result.has(setting) == any reset in @device.resets() { leaves(@device, reset, setting, value) }
   }
 
-  values.retain((setting, _) => not restored.has(setting))
-  values
+  var settings = Set<D.Setting>()
+  resets = @device.resets()
+  for done, reset in resets {
+    invariant every setting, value in values {
+      settings.has(setting)
+        == any earlier in resets[..done] { leaves(@device, earlier, setting, value) }
+    }
+
+    (fixes, _) = @fixes_and_spoils(reset, values)
+    prove every at in 0..values.size {
+      fixes.has(at) == leaves(@device, reset, values.key_at(at), values.value_at(at))
+    } by {
+      goal_after_effects(@device, values, at, none, @device.effects(reset))
+    }
+
+    settings.extend(fixes.map(at => copy values.key_at(at)))
+  }
+
+  settings
 }
 
 // The known values that these commands may change, on the settings that have no goal.
 fn Shadow.disturbed(self, goals: Values<D>, commands: [D.Command]) -> Values<D> {
+  claim every setting: D.Setting {
+    identical(
+      result.get(setting),
+      if not goals.has(setting) and @is_disturbed(setting, commands) {
+        @known(setting)
+      } else {
+        none
+      },
+    )
+  }
+
   var values = Values<D>()
-  for command in commands {
-    for effect in @device.effects(command) {
+  for done, command in commands {
+    invariant every setting: D.Setting {
+      identical(
+        values.get(setting),
+        if not goals.has(setting) and @is_disturbed(setting, commands[..done]) {
+          @known(setting)
+        } else {
+          none
+        },
+      )
+    }
+
+    effects = @device.effects(command)
+    spec before = values
+    for at, effect in effects {
+      invariant every setting: D.Setting {
+        identical(
+          values.get(setting),
+          if not goals.has(setting) and @is_changed(setting, effects[..at]) {
+            @known(setting)
+          } else {
+            before.get(setting)
+          },
+        )
+      }
+
       setting = @setting_touched(effect)
       if goals.has(setting) { continue }
       known = @knowns.get(setting) else continue
@@ -564,8 +675,33 @@ pub spec fn Shadow.would_be_ready(self, used: [D.Setting], commands: [D.Command]
 
 // A plan makes the used settings right, with their wanted values' setters and the resets.
 pub spec fn Shadow.is_plan(self, used: [D.Setting], commands: [D.Command]) -> Bool {
-  @would_be_ready(used, commands) and every command in commands {
+  @would_be_ready(used, commands) and @are_on_offer(used, commands)
+}
+
+pub spec fn Shadow.are_on_offer(self, used: [D.Setting], commands: [D.Command]) -> Bool {
+  every command in commands {
     @is_setter(used, command) or is_among(command, @device.resets())
+  }
+}
+
+// No command but the first touches more than one setting, as in a reset and then careful setters.
+pub spec fn is_plain<D: Device>(device: D, commands: [D.Command]) -> Bool {
+  every at in 1..commands.size { are_on_one_setting(device, device.effects(commands[at])) }
+}
+
+pub spec fn are_on_one_setting<D: Device>(
+  device: D,
+  effects: [Effect<D.Setting, D.Value>],
+) -> Bool {
+  every effect in effects {
+    setting_under(device, effect) == setting_under(device, effects[0])
+  }
+}
+
+pub spec fn setting_under<D: Device>(device: D, effect: Effect<D.Setting, D.Value>) -> D.Setting {
+  match effect {
+    :sets(value) => device.setting_of(value)
+    :clobbers(setting) => setting
   }
 }
 
@@ -591,9 +727,17 @@ pub spec fn Shadow.price(self, used: [D.Setting], commands: [D.Command]) -> (Int
 
 // The value has no setter, and no reset leaves its setting with it.
 pub spec fn is_irreplaceable<D: Device>(device: D, setting: D.Setting, value: D.Value) -> Bool {
-  device.setters(value).size == 0 and every reset in device.resets() {
-    after_effects(device, setting, none, device.effects(reset)) != some(value)
-  }
+  device.setters(value).size == 0
+    and not any reset in device.resets() { leaves(device, reset, setting, value) }
+}
+
+pub spec fn leaves<D: Device>(
+  device: D,
+  command: D.Command,
+  setting: D.Setting,
+  value: D.Value,
+) -> Bool {
+  after_effects(device, setting, none, device.effects(command)) == some(value)
 }
 
 // After these commands, each unused setting that has an irreplaceable value is still known to.

@@ -132,19 +132,59 @@ spec fn Shadow.meets_after(self, goals: Values<D>, at: Size, commands: [D.Comman
     )
 }
 
+spec fn Shadow.meets_all(self, goals: Values<D>, commands: [D.Command]) -> Bool {
+  opaque
+  every at in 0..goals.size { @meets_after(goals, at, commands) }
+}
+
+spec fn Shadow.is_plan_for(
+  self,
+  used: [D.Setting],
+  goals: Values<D>,
+  commands: [D.Command],
+) -> Bool {
+  @meets_all(goals, commands) and @are_on_offer(used, commands)
+}
+
+// After these commands, the target would be known to have these values.
+spec fn Shadow.ends_with(self, values: Values<D>, commands: [D.Command]) -> Bool {
+  every setting, value in values {
+    after_commands(@device, setting, @known(setting), commands) == some(value)
+  }
+}
+
+proof fn meets_by_setting<D: Device>(mirror: Shadow<D>, goals: Values<D>, commands: [D.Command]) {
+  claim mirror.meets_all(goals, commands) == mirror.ends_with(goals, commands)
+
+  unfold mirror.meets_all(goals, commands)
+  prove every at in 0..goals.size {
+    mirror.meets_after(goals, at, commands)
+      == (after_commands(mirror.device, goals.key_at(at), mirror.known(goals.key_at(at)), commands)
+        == some(goals.value_at(at)))
+  }
+}
+
+proof fn goals_mean_ready<D: Device>(mirror: Shadow<D>, used: [D.Setting], goals: Values<D>) {
+  require mirror.has_goals(used, goals)
+  claim every commands: List<D.Command> {
+    mirror.meets_all(goals, commands) == mirror.would_be_ready(used, commands)
+  } by {
+    meets_by_setting(mirror, goals, commands)
+  }
+}
+
 proof fn solution_works<D: Device>(
   mirror: Shadow<D>,
-  used: [D.Setting],
   goals: Values<D>,
   offered: [D.Command],
   problem: Problem,
   picks: [Size],
   commands: [D.Command],
 ) {
-  require mirror.has_goals(used, goals), mirror.poses(goals, offered, problem)
+  require mirror.poses(goals, offered, problem)
   require are_picked<D>(offered, picks, commands), problem.is_solved_by(picks)
   require every pick in picks { planner.find(problem.moves, pick) is not none }
-  claim mirror.would_be_ready(used, commands)
+  claim mirror.meets_all(goals, commands)
 
   prove every at in 0..goals.size { mirror.meets_after(goals, at, commands) } by {
     replay(mirror, goals, offered, problem, picks, commands, at)
@@ -263,9 +303,13 @@ proof fn plan_is_solution<D: Device>(
   rival: [D.Command],
 ) {
   require offered.size <= Size.max_items(), mirror.offers(used, offered, setter_count)
-  require mirror.has_goals(used, goals), mirror.poses(goals, offered, problem)
+  require problem.is_valid(), mirror.poses(goals, offered, problem)
   require are_priced(mirror.device, offered, setter_count, problem.moves),
-    mirror.is_plan(used, rival)
+    mirror.is_plan_for(used, goals, rival)
+  claim if is_plain(mirror.device, rival) {
+    planner.is_plain(problem.moves, first_places(offered, rival))
+  }
+
   claim problem.is_solved_by(first_places(offered, rival))
   claim planner.total_of(problem.moves, first_places(offered, rival))
     .is_at_most(mirror.exact_price(used, rival))
@@ -276,12 +320,54 @@ proof fn plan_is_solution<D: Device>(
   prove every at: Size { not problem.is_stale_after(picks, at) } by {
     if at < goals.size {
       replay(mirror, goals, offered, problem, picks, rival, at)
-      prove used.has(goals.key_at(at))
-        and identical(mirror.wanted(goals.key_at(at)), some(goals.value_at(at)))
+      prove mirror.meets_after(goals, at, rival)
     } else {
       planner.outcome_has_cause(problem.moves, picks, at)
     }
   }
+
+  prove every at, pick in picks {
+    if are_on_one_setting(mirror.device, mirror.device.effects(rival[at]))
+        and planner.find(problem.moves, pick) is some(move) {
+      move.fixes.size == 1 and move.spoils.size == 0
+    }
+  } by {
+    if planner.find(problem.moves, pick) is some(move) {
+      prove identical(rival[at], offered[move.command])
+      one_setting_is_simple(mirror.device, goals, mirror.device.effects(rival[at]), move)
+    }
+  }
+}
+
+proof fn outcome_has_effect<D: Device>(
+  device: D,
+  goals: Values<D>,
+  at: Size,
+  effects: [Effect<D.Setting, D.Value>],
+) {
+  claim if goal_outcome(device, goals, at, effects) != :untouched {
+    at < goals.size and any effect in effects { setting_under(device, effect) == goals.key_at(at) }
+  }
+
+  if effects.size > 0 {
+    outcome_has_effect(device, goals, at, effects[..effects.size - 1])
+  }
+}
+
+proof fn one_setting_is_simple<D: Device>(
+  device: D,
+  goals: Values<D>,
+  effects: [Effect<D.Setting, D.Value>],
+  move: Move,
+) {
+  require move.is_valid(), are_on_one_setting(device, effects)
+  require every at: Size { move.outcome(at) == goal_outcome(device, goals, at, effects) }
+  claim move.fixes.size == 1 and move.spoils.size == 0
+
+  unfold move.is_valid()
+  outcome_has_effect(device, goals, move.fixes[0], effects)
+  if move.fixes.size > 1 { outcome_has_effect(device, goals, move.fixes[1], effects) }
+  if move.spoils.size > 0 { outcome_has_effect(device, goals, move.spoils[0], effects) }
 }
 
 proof fn beats_every_plan<D: Device>(
@@ -291,14 +377,20 @@ proof fn beats_every_plan<D: Device>(
   offered: [D.Command],
   setter_count: Size,
   problem: Problem,
-  answer: planner.Plan?,
+  answer: planner.Answer,
 ) {
   require offered.size <= Size.max_items(), mirror.offers(used, offered, setter_count)
-  require mirror.has_goals(used, goals), mirror.poses(goals, offered, problem)
+  require problem.is_valid(), mirror.poses(goals, offered, problem)
   require are_priced(mirror.device, offered, setter_count, problem.moves)
-  require planner.is_unbeaten(answer, problem)
+  require planner.is_good(answer.plan, problem)
+  require answer.is_cut_short or planner.is_unbeaten(answer.plan, problem)
   claim every rival: List<D.Command> {
-    if mirror.is_plan(used, rival) { planner.beats(answer, mirror.exact_price(used, rival)) }
+    if mirror.is_plan_for(used, goals, rival) {
+      answer.plan is not none
+        and if not answer.is_cut_short or is_plain(mirror.device, rival) {
+          planner.beats(answer.plan, mirror.exact_price(used, rival))
+        }
+    }
   } by {
     plan_is_solution(mirror, used, goals, offered, setter_count, problem, rival)
   }
