@@ -117,12 +117,12 @@ fn Search.solve(edit self, problem: Problem) -> Plan? fails OutOfWork {
     invariant left.is_valid() and plan.reduces(problem, left)
     decreases left.moves.size
 
+    @spend(left.weight())
     if left.stale.is_empty() {
       proof reduces_to_end(problem, plan, left)
       return plan
     }
 
-    @spend(left.weight())
     if left.moves.all(move => move.is_simple()) {
       rest = fix_each(left.stale, cheapest_simple_moves(left.moves), proof_only(left.moves))
       proof best_of_only_simple(left, rest)

@@ -38,16 +38,16 @@ type Obstacle =
   | dead_end  // Nothing sets one of the settings, so there's no plan.
 
 data Shape {
-  obstacle: Obstacle,
+  obstacle: Obstacle = :nothing,
   // Otherwise each setter clobbers some of the later settings, and so they have to go in order.
-  has_careful_setters: Bool,
+  has_careful_setters: Bool = true,
   // How many settings each preset touches.
-  width: Int,
+  width: Int = used_count,
   // How many in a hundred of those it gives the wrong level.
-  percent_wrong: Int,
+  percent_wrong: Int = 0,
   // How many in a hundred of the used settings are known to be right at first.
-  percent_known: Int,
-  max_preset_cost: Int,
+  percent_known: Int = 0,
+  max_preset_cost: Int = 0,
 }
 
 fn pick<T: Copy>(edit rng: random.Rng, choices: [T]) -> T { choices[rng.below(choices.size)] }
@@ -166,31 +166,63 @@ fn fault(device: Rig, shape: Shape, start: [Int?], answer: Answer) -> Str? {
   none
 }
 
-fn main() -> u8 {
-  count = Env.args().first()?.to_int() else 60
-  var slowest = 0s
-  for seed in 0..count {
-    var rng = random.new(u64(seed))
-    shape = random_shape(edit rng)
-    device = random_device(edit rng, shape)
-    var start = List<Int?>.filled_by(used_count, setting => {
-      if setting > 0 and rng.below(100) < shape.percent_known { 0 } else { none }
-    })
-
-    start.push(lens.level)
-    began = Clock.monotonic()
-    answer = tasks.isolated(limits, () => act(device, start)) catch tasks.StopReport(report) {
-      Log.line("seed {seed}, {shape}: {report}")
-      return 1
-    }
-
-    slowest = max(slowest, Clock.monotonic() - began)
-    if fault(device, shape, start, answer) is some(words) {
-      Log.line("seed {seed}, {shape}: {words}")
-      return 1
-    }
+// Three banks, one inside another. Each of the middle bank's presets is a whole plan, and is
+// cheaper than the one before, so the search tries them all after each of the outer bank's.
+fn nested_banks() -> Rig {
+  var device = Rig {}
+  for setting in 0..used_count {
+    device.setters[right(setting)] = [Command { effects: [:sets(right(setting))], cost: 9_000 }]
   }
 
-  Console.print("The slowest of {count} actions took {slowest}.")
-  0
+  for at in 0..(command_count - used_count) / 3 {
+    var outer = preset(used_count, 0)
+    outer.effects.push(:clobbers(0))
+    device.resets.extend([
+      outer,
+      preset(used_count - 1, u32(1_000 - at)),
+      preset(used_count - 2, 2_000),
+    ])
+  }
+
+  device
+}
+
+fn preset(width: Size, cost: u32) -> Command {
+  Command { effects: List.filled_by(width, setting => :sets(right(setting))), cost }
+}
+
+type Faulty { shape: Shape, words: Text }
+
+Faulty is Shown {
+  fn text(self) -> Text { "{@words}, for {@shape}" }
+}
+
+// Returns how long the action took.
+fn try_action(edit rng: random.Rng, device: Rig, shape: Shape) -> Duration {
+  var start = List<Int?>.filled_by(used_count, setting => {
+    if setting > 0 and rng.below(100) < shape.percent_known { 0 } else { none }
+  })
+
+  start.push(lens.level)
+  began = Clock.monotonic()
+  answer = tasks.isolated(limits, () => act(device, start)) catch tasks.StopReport(report) {
+    fail Faulty { shape, words: "{report}" }
+  }
+
+  taken = Clock.monotonic() - began
+  if fault(device, shape, start, answer) is some(words) { fail Faulty { shape, words } }
+  taken
+}
+
+fn main() {
+  count = Env.args().first()?.to_int() else 60
+  var rng = random.new(0)
+  var slowest = try_action(edit rng, nested_banks(), Shape {})
+  for _ in 0..count {
+    shape = random_shape(edit rng)
+    device = random_device(edit rng, shape)
+    slowest = max(slowest, try_action(edit rng, device, shape))
+  }
+
+  Console.print("The slowest action took {slowest}.")
 }
