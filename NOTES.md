@@ -1,11 +1,9 @@
 # Notes
 
 ## Open questions
-- Can a command depend on the target's state, as a toggle or a relative move does? SPEC.md names
-  only side effects, so a command is taken to do the same thing whenever it's sent.
-- Should a shadow be copyable? It's `unique`, so that no copy or rollback can go out of date. But
-  then it can't be kept in a web page's var or in term_ui's state, though SPEC.md names drawing
-  contexts and terminals. If it were copyable, callers would have to `forget_all` after a panic.
+- Does a command that's a setter of many values count once toward rule 8's 1,000? Commands can't be
+  compared, so it's taken to count once for each value that lists it. 1,000 presets that are each a
+  setter of all 200 settings are then a larger target, which needs more time and memory.
 
 ## Rules that must always hold
 1. Once I've sent the commands that I was given, every setting that my action uses has the value

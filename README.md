@@ -1,5 +1,5 @@
 # shadow
-Mirrors the settings of a target that's slow to reconfigure, such as a terminal, a plotter or a drawing context. You say what you want as often as you like, with nested saves and restores. Just before an action, you get the cheapest commands that make the settings it uses right, with a reset if that's cheaper.
+Mirrors the settings of a target that's slow to reconfigure, such as a terminal, a plotter or a drawing context. You say what you want as often as you like, with nested saves and restores. Just before an action, you get the cheapest commands that make the settings it uses right, with a reset if that's cheaper. If those would take too long to find, you get others that work.
 
 Add it to your project with `stet add PATH_TO_THIS_FOLDER local/shadow`. Then declare your target as a `Device`:
 
@@ -69,11 +69,14 @@ demo/ has a longer example, for an ANSI terminal: `stet run demo/main.stet`.
 | `prepare(used)` | Returns the commands to send before an action that uses these settings, and counts them as sent. |
 | `failed(commands)` | Makes all that these commands touch unknown. Pass the command that failed **and all that came after it**, or the whole plan. |
 | `send(used, deliver)` | Plans as `prepare` does, and passes each command to `deliver`. If one fails, it stops, and calls `failed` for that one. A command counts as run once `deliver` returns, so if you buffer them, pass any that are lost later to `failed` yourself. |
+| `was_cut_short()` | Whether the latest plan reached the [limit on the search](#speed), so that a cheaper one may exist. A refusal leaves this as it was. |
 | `forget(setting)`, `forget_all()` | Report outside interference. |
 | `assume(value)`, `record(command)` | Report a value that you read back or that your action left behind, or a command that you sent yourself. |
 | `wanted(setting)`, `known(setting)`, `is_ready(used)`, `depth()` | Read the state. |
 
 A plan is made from the `setters` of the used settings' wanted values, and the `resets`. List any other command that may help among the `resets`. If two plans cost the same, the one with fewer resets wins, and then the shorter one. A plan may disturb settings that the action doesn't use, and those are set again when an action does use them.
+
+A command has to do the same thing whenever it's sent, so **toggles and relative moves can't be declared.** Send those yourself, and report what they left with `assume` or `forget`.
 
 `prepare` and `send` fail with `:no_wanted_value(setting)` for a setting that has no default and was never wanted, and with `:unreachable(settings)` if no plan exists. That names the used settings that no plan could set even if the others were right already.
 
@@ -82,27 +85,36 @@ A known value is *irreplaceable* if it has no setter and no reset leaves it set,
 
 **Sparing is all or nothing.** If no plan keeps every irreplaceable value, you get the cheapest plan, which may lose them all, even those that another plan would have kept. Sparing never causes a refusal, and apart from it, a plan doesn't look ahead to later actions.
 
+### Where to keep a shadow
+A shadow can't be copied, because a stale copy would silently skip commands. So it can't be stored where state has to be copyable, and nor can a record that holds one.
+- **In a full-screen terminal program,** it can't be in the state that you give term_ui's `run`, which copies that to undo a panic. Keep it in a local `var` and call `run_without_undo`, whose view can edit what it captures. A panic then ends the program.
+- **In a web page,** it can't be in one of the page's vars. Keep what you want drawn there, and keep the shadow in a local `var` of the task that draws, such as a canvas's `on.mount` loop. Or make a new one for each drawing, which only costs sending each used setting once more.
+
 ## Speed
 An action that needs nothing takes about 15 ns for each setting that it uses. On an ordinary target, one that needs a plan takes 2 to 25 µs with 10 settings, and under 0.4 ms with 100. A save copies the wanted values. bench/main.stet measures the actions.
 
 Presets that all set the same settings are quick to choose among: 2,000 of them for 9 settings take about 2 ms. A command is weighed once for each value that it's a setter of, so list one that sets hundreds of values among the `resets` instead.
 
-The search is exact and has no time limit. **It can be slow whenever many commands each touch several of an action's settings, and partly overlap,** even if nothing is clobbered. These are the slow kinds that have been measured, for an action that uses every setting. There may be others, so time your own target if it's like them.
+**The search has a limit.** It counts work and not time, so the same calls always give the same plans. With up to 200 settings and 1,000 setters and resets on offer, an action or a refusal takes under a second and 100 MB, however the commands overlap. The slowest that's been measured took 0.25 s. That leaves out the time in your `Device`'s functions, and a command counts once for each time that it's listed. A larger target gets a limit in proportion to its size, and its time grows with the square of that size at worst.
 
-| Target | Shape in bench/ | One action takes |
-|-|-|-|
-| Each setter clobbers the next setting, in one long chain | `chain` | 30 ms with 1,000 settings. It's quadratic. |
-| The same, but each setting also has a dearer setter that clobbers nothing | `ladder` | 12 ms with 20 settings, 1.5 s with 100 and 16 s with 200 |
-| Rival setters clobber each other in cycles | `knot` | 0.6 ms with 10 settings, 0.1 s with 20 and 30 s with 35. It's exponential. |
-| 40 on/off settings, and presets that each set a random 10 of them | `presets`, `more_presets` | 0.6 s with 16 presets and 9 s with 24. It's exponential. |
-| A square of settings, with a reset for each row and each column | `grid` | If nothing is known, 0.15 s for 6 by 6 and 4 s for 8 by 8. It's exponential. |
+A search that reaches the limit is *cut short*, and `was_cut_short()` says so. The plan is then chosen greedily, so a cheaper one may exist. It still works, is made of the same commands, and spares if any plan does, and the limit never causes a refusal. If each wanted value has a setter that touches nothing else, it costs no more than the cheapest of those alone, or after any one reset that sparing allows.
 
-Memory has no limit either, and the last two take about 200 MB at those sizes.
+That can happen when many commands each touch several of an action's settings and partly overlap, even if nothing is clobbered. These kinds have been measured, for an action that uses every setting. One that's cut short takes 30 to 50 ms at these sizes.
+
+| Target | Shape in bench/ | Searched in full | Can be cut short |
+|-|-|-|-|
+| Each setter clobbers the next setting, in one long chain | `chain` | 1,000 settings, in 30 ms | 2,000 |
+| The same, but each setting also has a dearer setter that clobbers nothing | `ladder` | 20 settings, in 12 ms | 100 |
+| Rival setters clobber each other in cycles | `knot` | 10 settings, in 0.6 ms | 20 |
+| On/off settings, and presets that each set a random quarter of them | `presets`, `more_presets` | 20 settings and 8 presets, in 5 ms | 40 settings and 16 presets |
+| A square of settings, with a reset for each row and each column | `grid` | 5 by 5, in 15 ms | 6 by 6 |
 
 ## What's proved
-- **The plan works.** After the commands that `prepare` returns, each setting that the action uses has its wanted value.
-- **It's the cheapest.** It has only the wanted values' setters and the resets, and no sequence of those that works costs less. Ties go to fewer resets, and then to the shorter plan.
-- **A refusal means that no such sequence exists,** and it changes nothing. It's `:no_wanted_value` just when a used setting has none, and it never names a setting that's unused or known to be right.
+- **The plan works,** even if it was cut short. After the commands that `prepare` returns, each setting that the action uses has its wanted value.
+- **It spares if any plan does.** A plan is any sequence of the wanted values' setters and the resets that works, and you only ever get one of those.
+- **It's the cheapest, unless it was cut short.** No plan costs less, apart from those that don't spare when yours does. Ties go to fewer resets, and then to the shorter plan.
+- **If it was cut short,** that still holds against each plan in which only the first command touches more than one setting. That covers setters that touch nothing else, alone or after any one reset.
+- **A refusal means that no plan exists,** however hard the search, and it changes nothing. It's `:no_wanted_value` just when a used setting has none, and it never names a setting that's unused or known to be right.
 - **`prepare` and `send` end, and don't panic,** unless the search runs out of stack or memory, or a plan of over two billion commands overflows its cost. Nothing is proved about how long they take.
 - If the settings that an action uses are known to be right, nothing is sent, even after one was changed and restored.
 - `send` delivers such a plan in order, and stops at a failure. Whatever the failed command touches is then unknown, and the unsent ones change nothing.
@@ -112,10 +124,10 @@ Memory has no limit either, and the last two take about 200 MB at those sizes.
 - At first nothing is known and the defaults are wanted. The later of two defaults counts.
 
 ### Where the proofs stop
-- **Types.** Every line above, whether it's about one call or several, is proved for the device in proved.stet. That stands for any declaration whose settings and levels are integers. The claims on a call in shadow.stet are also proved for the device in demo/, if it makes that call. None is proved for your own types, though the search in planner.stet doesn't depend on them, and is proved for all of its inputs. To prove a rule for your device, claim it on a function of yours that calls the package, and run `stet prove`.
+- **Types.** Every line above, whether it's about one call or several, is proved for the device in proved.stet. That stands for any declaration whose settings and levels are integers. The claims on a call in shadow.stet are also proved for the device in demo/, if it makes that call. None is proved for your own types, though planner.stet and greedy.stet don't depend on them, and are proved for all of their inputs. To prove a rule for your device, claim it on a function of yours that calls the package, and run `stet prove`.
 - **Closures.** `send` and `scoped` are proved for the closures in proved.stet. Those deliver commands or make the shadow's other calls, and may fail partway. They don't panic, and their scopes nest two deep at most.
 - **Your side.** The proofs suppose that your `Device`'s functions return, even for a command that it never offers, that the target does what they declare, and that you report each failure and interference.
 
 **Checked on every call,** with any types: `prepare` and `send` play the plan's declared effects, and would panic sooner than return with a used setting wrong.
 
-**Only tested:** which of the wrong or unknown settings `:unreachable` names, and the failures' messages; that `scoped` runs its body at depth 0, and nests any deeper; and settings and values of other types, such as text, floats and NaN. tests/model.tests makes every call in random orders on random targets that fail and are interfered with, and compares each plan and refusal with a full search.
+**Only tested:** the limits on time and memory, and which searches finish within the limit (it's only proved that an action that needs nothing isn't cut short); which of the wrong or unknown settings `:unreachable` names, and the failures' messages; that `scoped` runs its body at depth 0, and nests any deeper; and settings and values of other types, such as text, floats and NaN. tests/model.tests makes every call in random orders on random targets that fail and are interfered with, and compares each plan and refusal with a full search. test/hard_targets.sh draws targets with 200 settings and 1,000 commands, and holds each action to a second and 100 MB.

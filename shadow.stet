@@ -163,7 +163,8 @@ fn Shadow.is_right(self, setting: D.Setting) -> Bool {
   @wants.get(setting) is some(wanted) and @knowns.get(setting) is some(known) and known == wanted
 }
 
-// Returns the cheapest commands that give each setting in `used` its wanted value. If they can,
+// Returns the cheapest commands that give each setting in `used` its wanted value, unless
+// `was_cut_short` then says otherwise. If they can,
 // they spare the other settings' values that nothing could set again. They count as sent from now
 // on, so send them all, in order, or else tell `failed`.
 pub fn Shadow.prepare(edit self, used: [D.Setting]) -> List<D.Command> fails Refusal<D.Setting> {
@@ -387,7 +388,6 @@ fn Shadow.plan(self, used: [D.Setting]) -> Plan<D.Command> fails Refusal<D.Setti
   spec setters = offered
   offered.append(@device.resets())
   proof all_are_offered(self, used, goals, setters, offered)
-
   proof goals_mean_ready(self, used, goals)
 
   // Most plans spare as they are, so only what this one would disturb is looked at first.

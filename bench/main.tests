@@ -22,6 +22,16 @@ test "nor any of the harder ones that README says are searched in full" {
   expect not is_ever_cut_short(Rack { shape: :chain, size: 1_000 }, 6)
   expect not is_ever_cut_short(Rack { shape: :ladder, size: 20 }, 20)
   expect not is_ever_cut_short(Rack { shape: :knot, size: 10 }, 20)
+  expect not is_ever_cut_short(Rack { shape: :presets, size: 20 }, 20)
+  expect not is_ever_cut_short(Rack { shape: :grid, size: 25 }, 20)
+}
+
+test "the search is cut short on the targets that README says it can be" {
+  expect is_ever_cut_short(Rack { shape: :chain, size: 2_000 }, 2)
+  expect is_ever_cut_short(Rack { shape: :ladder, size: 100 }, 2)
+  expect is_ever_cut_short(Rack { shape: :knot, size: 20 }, 2)
+  expect is_ever_cut_short(Rack { shape: :presets, size: 40 }, 2)
+  expect is_ever_cut_short(Rack { shape: :grid, size: 36 }, 2)
 }
 
 test "a large target isn't cut short for its size alone" {
