@@ -12,7 +12,6 @@ fn quick_plan(problem: Problem) -> Plan? {
   var best = problem.plan_from(greedy, simple)
   if problem.plan_from([], simple) is some(plan) { best = cheaper(best, plan) }
   for at, move in problem.moves {
-    invariant best is not none and works(best, problem) and beats_mendings(best, problem, [])
     invariant every done in problem.moves[..at] {
       done.is_simple() or beats_mendings(best, problem, [done])
     }
@@ -87,7 +86,6 @@ fn Problem.choose_greedily(self, simple: Map<Size, Move>) -> List<Move>? {
   var ending = Ending { open: BitSet.of(@stale), free: BitSet.of(simple.keys()) }
   var unchosen = copy @moves, chosen = List<Move>()
   while ending.open.first_from(0) is some(open) {
-    invariant are_among(unchosen, @moves) and are_among(chosen, @moves)
     invariant ending.describes(self, chosen, simple)
     invariant every move in @moves {
       unchosen.has(move) or every setting in move.fixes { ending.touched.has(setting) }
@@ -102,15 +100,8 @@ fn Problem.choose_greedily(self, simple: Map<Size, Move>) -> List<Move>? {
     }
 
     move = unchosen.remove(at)
-    spec later = chosen
     ending.add(move)
     chosen.insert(0, move)
-    prove every setting: Size {
-      every is_stale: Bool {
-        ends_stale(is_stale, chosen, setting)
-          == ends_stale(chosen[0].leaves_stale(is_stale, setting), later, setting)
-      }
-    }
   }
 
   chosen

@@ -134,19 +134,9 @@ pub fn set_beside(edit mirror: Shadow<AnyDevice>, value: Level, setter: Command,
 
   prove every reset in device.resets {
     if shadow.leaves(device, reset, fitted.setting, fitted) { reset.effects.has(:sets(fitted)) }
-  } by {
-    value_was_set(device, fitted, reset.effects)
   }
 
   _ = mirror.prepare([value.setting])
-}
-
-proof fn value_was_set(device: AnyDevice, value: Level, effects: [Effect<Int, Level>]) {
-  claim if after_effects(device, value.setting, none, effects) == value {
-    effects.has(:sets(value))
-  }
-
-  if effects.size > 0 { value_was_set(device, value, effects[..effects.size - 1]) }
 }
 
 // `prepare` ends, and its check of the plan never fails. It can only panic if the stack runs out,

@@ -439,7 +439,6 @@ fn Shadow.plan_for(
     planner.stuck(problem).map(at => copy goals.key_at(at))
   )
 
-  proof unfold found.solves(problem)
   commands = found.commands.map(index => offered[index])
   proof solution_works(self, goals, offered, problem, found.commands, commands)
   proof picks_are_priced(self, used, offered, setter_count, problem.moves, found.commands, commands)
@@ -453,7 +452,6 @@ fn joined<D: Device>(goals: Values<D>, more: Values<D>) -> Values<D> {
 
   var all = copy goals
   for setting, value in more {
-    invariant starts_with<D>(all, goals)
     invariant every other: D.Setting {
       identical(
         all.get(other),

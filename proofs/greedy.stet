@@ -57,15 +57,7 @@ proof fn dead_end_stays_stale(ending: Ending, problem: Problem, start: Size, riv
     if find(problem.moves, last) is some(move)
         and move.spoils.first_where(setting => not ending.free.has(setting)) is some(spoiled) {
       prove problem.is_stale_after(rival, spoiled)
-    } else {
-      prove every setting: Size {
-        if not ending.free.has(setting) and problem.is_stale_after(earlier, setting) {
-          problem.is_stale_after(rival, setting)
-        }
-      }
     }
-  } else {
-    prove problem.is_stale_after(rival, start)
   }
 }
 
@@ -142,7 +134,6 @@ proof fn plain_is_mended(problem: Problem, rival: [Size]) {
         has_simple_fix(problem.moves, rival, setting)
       }
     } by {
-      outcome_around(problem.moves, rival, 0, setting)
       outcome_has_cause(problem.moves, rival[1..], setting)
     }
   } else {

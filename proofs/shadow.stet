@@ -115,11 +115,6 @@ proof fn replay<D: Device>(
     before = after_commands(mirror.device, setting, mirror.known(setting), commands[..count])
     effects = mirror.device.effects(commands[count])
     goal_after_effects(mirror.device, goals, at, before, effects)
-    prove if planner.find(problem.moves, picks[count]) is some(move) {
-      move.outcome(at) == goal_outcome(mirror.device, goals, at, effects)
-    } else {
-      goal_outcome(mirror.device, goals, at, effects) != :fixed
-    }
   }
 }
 
@@ -153,23 +148,10 @@ spec fn Shadow.ends_with(self, values: Values<D>, commands: [D.Command]) -> Bool
   }
 }
 
-proof fn meets_by_setting<D: Device>(mirror: Shadow<D>, goals: Values<D>, commands: [D.Command]) {
-  claim mirror.meets_all(goals, commands) == mirror.ends_with(goals, commands)
-
-  unfold mirror.meets_all(goals, commands)
-  prove every at in 0..goals.size {
-    mirror.meets_after(goals, at, commands)
-      == (after_commands(mirror.device, goals.key_at(at), mirror.known(goals.key_at(at)), commands)
-        == some(goals.value_at(at)))
-  }
-}
-
 proof fn goals_mean_ready<D: Device>(mirror: Shadow<D>, used: [D.Setting], goals: Values<D>) {
   require mirror.has_goals(used, goals)
   claim every commands: List<D.Command> {
     mirror.meets_all(goals, commands) == mirror.would_be_ready(used, commands)
-  } by {
-    meets_by_setting(mirror, goals, commands)
   }
 }
 
@@ -227,8 +209,6 @@ proof fn all_are_offered<D: Device>(
   require offered.size <= Size.max_items(), identical(offered, setters + mirror.device.resets())
   require mirror.has_goals(used, goals), are_setters_for(mirror.device, goals, goals.size, setters)
   claim mirror.offers(used, offered, setters.size)
-
-  prove identical(offered[..setters.size], setters)
 }
 
 spec fn are_priced<D: Device>(
@@ -277,12 +257,6 @@ proof fn picks_are_priced<D: Device>(
     count = picks.size - 1
     picks_are_priced(mirror, used, offered, setter_count, moves, picks[..count], commands[..count])
     prove identical(commands[count], offered[picks[count]])
-    prove mirror.exact_price(used, commands)
-      == mirror.exact_price(used, commands[..count]).plus(ExactPrice {
-        cost: mirror.device.cost(commands[count]),
-        resets: if mirror.is_setter(used, commands[count]) { 0 } else { 1 },
-        commands: 1,
-      })
   }
 }
 
@@ -364,10 +338,8 @@ proof fn one_setting_is_simple<D: Device>(
   require every at: Size { move.outcome(at) == goal_outcome(device, goals, at, effects) }
   claim move.fixes.size == 1 and move.spoils.size == 0
 
-  unfold move.is_valid()
   outcome_has_effect(device, goals, move.fixes[0], effects)
   if move.fixes.size > 1 { outcome_has_effect(device, goals, move.fixes[1], effects) }
-  if move.spoils.size > 0 { outcome_has_effect(device, goals, move.spoils[0], effects) }
 }
 
 proof fn beats_every_plan<D: Device>(

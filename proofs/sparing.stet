@@ -34,20 +34,6 @@ spec fn Shadow.are_at_stake(
   }
 }
 
-proof fn unchanged_stays<D: Device>(
-  mirror: Shadow<D>,
-  setting: D.Setting,
-  effects: [Effect<D.Setting, D.Value>],
-) {
-  require mirror.known(setting) is not none, not mirror.is_changed(setting, effects)
-  claim after_effects(mirror.device, setting, mirror.known(setting), effects)
-    == mirror.known(setting)
-
-  if effects.size > 0 {
-    unchanged_stays(mirror, setting, effects[..effects.size - 1])
-  }
-}
-
 proof fn undisturbed_stays<D: Device>(
   mirror: Shadow<D>,
   setting: D.Setting,
@@ -59,7 +45,6 @@ proof fn undisturbed_stays<D: Device>(
 
   if commands.last() is some(last) {
     undisturbed_stays(mirror, setting, commands[..commands.size - 1])
-    unchanged_stays(mirror, setting, mirror.device.effects(last))
   }
 }
 
@@ -115,10 +100,7 @@ proof fn goals_mean_sparing<D: Device>(
         == (mirror.meets_all(goals, plan) and mirror.spares(used, plan))
     }
   } by {
-    prove every command in plan { is_among(command, offered) }
     sparing_keeps(mirror, used, goals, offered, kept, plan)
-    meets_by_setting(mirror, goals, plan)
-    meets_by_setting(mirror, sparing, plan)
     prove mirror.ends_with(sparing, plan)
       == (mirror.ends_with(goals, plan) and mirror.ends_with(kept, plan))
   }
@@ -135,14 +117,4 @@ proof fn nothing_more_is_stale<D: Device>(
   require mirror.are_at_stake(goals, offered, kept), are_joined<D>(goals, kept, sparing)
   require mirror.has_stale(goals, goals.size, stale)
   claim mirror.has_stale(sparing, sparing.size, stale)
-
-  prove every at in 0..goals.size { identical(sparing.value_at(at), goals.value_at(at)) } by {
-    prove identical(sparing.get(sparing.key_at(at)), goals.get(goals.key_at(at)))
-  }
-
-  prove every at in goals.size..sparing.size { kept.has(sparing.key_at(at)) } by {
-    if goals.position(sparing.key_at(at)) is some(first) {
-      prove sparing.key_at(first) == sparing.key_at(at)
-    }
-  }
 }
