@@ -34,6 +34,10 @@ pub trait Device: Owned {
 
   // The price of sending a command, in any unit, such as bytes or milliseconds.
   cost(self, command: Self.Command) -> u32 uses nothing
+
+  // The values that have to hold when a command is sent, such as the bank that a write goes to. If
+  // two are for the same setting, the later one counts.
+  needs(self, _command: Self.Command) -> List<Self.Value> uses nothing { [] }
 }
 
 // A command either gives a setting a value, or leaves it with one that can't be predicted.
@@ -83,8 +87,16 @@ pub fn Shadow.new(take device: D) -> Shadow<D> {
     identical(result.wanted(setting), last_value(device, setting, device.defaults()))
   }
 
-  wants = Map.of(device.defaults(), value => (device.setting_of(value), value))
+  wants = by_setting(device, device.defaults())
   Shadow { device, wants, saves: [], knowns: Map() }
+}
+
+fn by_setting<D: Device>(device: D, values: [D.Value]) -> Values<D> {
+  claim every setting: D.Setting {
+    identical(result.get(setting), last_value(device, setting, values))
+  }
+
+  Map.of(values, value => (device.setting_of(value), value))
 }
 
 // Asks for a value, in place of the one that was wanted for its setting. Nothing is sent yet.
@@ -198,14 +210,14 @@ pub fn Shadow.prepare(edit self, used: [D.Setting]) -> List<D.Command> fails Ref
 
   Plan { commands, is_cut_short } = @plan(used)
   @is_cut_short = is_cut_short
-  for command in commands { @record(command) }
+  for command in commands { @apply(command) }
 
   @check_ready(used)
   commands
 }
 
 // Plans an action as `prepare` does, and passes each command to `deliver`. If that fails, it stops,
-// tells `failed` of that one command and passes the failure on.
+// forgets what that one command touches and passes the failure on.
 pub fn Shadow.send<D: Device, E>(edit self, used: [D.Setting], deliver: fn(D.Command) fails E)
     fails Refusal<D.Setting> | E {
   claim identical(self, Shadow { ..old self, knowns: @knowns, is_cut_short: @is_cut_short })
@@ -261,11 +273,11 @@ pub fn Shadow.send<D: Device, E>(edit self, used: [D.Setting], deliver: fn(D.Com
     }
 
     hand_over(command, deliver) catch e {
-      @failed([command])
+      @forget_touched([command])
       fail e
     }
 
-    @record(command)
+    @apply(command)
   }
 
   @check_ready(used)
@@ -277,8 +289,24 @@ fn hand_over<Command, E>(command: Command, deliver: fn(Command) fails E) fails E
 }
 
 // Reports commands that may have run fully, in part or not at all. Whatever they touch becomes
-// unknown. Pass the one that failed and all that came after it, or the whole plan if in doubt.
+// unknown, and so does everything else if one of their needs then isn't known to hold. Pass the one
+// that failed and all that came after it, or the whole plan if in doubt.
 pub fn Shadow.failed(edit self, commands: [D.Command]) {
+  claim identical(self, Shadow { ..old self, knowns: @knowns })
+  claim every setting: D.Setting {
+    if (old self).may_have_strayed(commands)
+        or commands.any(command => touches(@device, command, setting)) {
+      @known(setting) is none
+    } else {
+      identical(@known(setting), (old self).known(setting))
+    }
+  }
+
+  @forget_touched(commands)
+  if not commands.all(command => @has_needs_of(command)) { @forget_all() }
+}
+
+fn Shadow.forget_touched(edit self, commands: [D.Command]) {
   claim identical(self, Shadow { ..old self, knowns: @knowns })
   claim every setting: D.Setting {
     if commands.any(command => touches(@device, command, setting)) {
@@ -329,8 +357,32 @@ pub fn Shadow.assume(edit self, take value: D.Value) {
   @knowns[@device.setting_of(value)] = value
 }
 
-// Takes note of a command that you sent by yourself, and that worked.
+// Takes note of a command that you sent by yourself, and that worked. If its needs weren't known to
+// hold, it could have changed anything, so everything becomes unknown.
 pub fn Shadow.record(edit self, command: D.Command) {
+  claim identical(self, Shadow { ..old self, knowns: @knowns })
+  claim every setting: D.Setting {
+    if (old self).may_send([], command) {
+      identical(
+        @known(setting),
+        after_effects(@device, setting, (old self).known(setting), @device.effects(command)),
+      )
+    } else {
+      @known(setting) is none
+    }
+  }
+
+  if @has_needs_of(command) { @apply(command) } else { @forget_all() }
+}
+
+fn Shadow.has_needs_of(self, command: D.Command) -> Bool {
+  claim result == @may_send([], command)
+
+  needs = by_setting(@device, @device.needs(command))
+  needs.all((setting, value) => @knowns.get(setting) is some(known) and known == value)
+}
+
+fn Shadow.apply(edit self, command: D.Command) {
   claim identical(self, Shadow { ..old self, knowns: @knowns })
   claim every setting: D.Setting {
     identical(
@@ -679,6 +731,31 @@ pub spec fn Shadow.is_plan(self, used: [D.Setting], commands: [D.Command]) -> Bo
 pub spec fn Shadow.are_on_offer(self, used: [D.Setting], commands: [D.Command]) -> Bool {
   every command in commands {
     @is_setter(used, command) or is_among(command, @device.resets())
+  }
+}
+
+// The value that a command needs a setting to have, if any.
+pub spec fn need<D: Device>(device: D, command: D.Command, setting: D.Setting) -> D.Value? {
+  last_value(device, setting, device.needs(command))
+}
+
+// After the earlier commands, all that this one needs would be known to hold.
+pub spec fn Shadow.may_send(self, earlier: [D.Command], command: D.Command) -> Bool {
+  every setting: D.Setting {
+    if need(@device, command, setting) is some(value) {
+      after_commands(@device, setting, @known(setting), earlier) == some(value)
+    }
+  }
+}
+
+// One of these commands has a need that isn't known to hold, or that one of them touches.
+pub spec fn Shadow.may_have_strayed(self, commands: [D.Command]) -> Bool {
+  any command in commands {
+    any setting: D.Setting {
+      need(@device, command, setting) is some(value)
+        and (@known(setting) != some(value)
+          or commands.any(other => touches(@device, other, setting)))
+    }
   }
 }
 
