@@ -604,7 +604,7 @@ fn Move.overlap(self, settings: Set<Size>) -> Int {
   @fixes.count(setting => settings.has(setting)) + @spoils.count(setting => settings.has(setting))
 }
 
-fn Price.plus(self, other: Price) -> Price {
+pub fn Price.plus(self, other: Price) -> Price {
   Price {
     cost: @cost + other.cost,
     resets: @resets + other.resets,

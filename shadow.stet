@@ -3,6 +3,7 @@
 
 pub module
 
+part needs
 part proofs/shadow, proofs/sparing
 
 import ./planner { ExactPrice, Move, Outcome, Price, Problem }
@@ -210,7 +211,10 @@ pub fn Shadow.prepare(edit self, used: [D.Setting]) -> List<D.Command> fails Ref
 
   Plan { commands, is_cut_short } = @plan(used)
   @is_cut_short = is_cut_short
-  for command in commands { @apply(command) }
+  for command in commands {
+    @check_needs(command)
+    apply(@device, command, edit @knowns)
+  }
 
   @check_ready(used)
   commands
@@ -272,12 +276,13 @@ pub fn Shadow.send<D: Device, E>(edit self, used: [D.Setting], deliver: fn(D.Com
       )
     }
 
+    @check_needs(command)
     hand_over(command, deliver) catch e {
       @forget_touched([command])
       fail e
     }
 
-    @apply(command)
+    apply(@device, command, edit @knowns)
   }
 
   @check_ready(used)
@@ -317,7 +322,7 @@ fn Shadow.forget_touched(edit self, commands: [D.Command]) {
   }
 
   for command in commands {
-    for effect in @device.effects(command) { @forget(@setting_touched(effect)) }
+    for effect in @device.effects(command) { @forget(setting_touched(@device, effect)) }
   }
 }
 
@@ -372,42 +377,44 @@ pub fn Shadow.record(edit self, command: D.Command) {
     }
   }
 
-  if @has_needs_of(command) { @apply(command) } else { @forget_all() }
+  if @has_needs_of(command) { apply(@device, command, edit @knowns) } else { @forget_all() }
 }
 
 fn Shadow.has_needs_of(self, command: D.Command) -> Bool {
   claim result == @may_send([], command)
 
-  needs = by_setting(@device, @device.needs(command))
-  needs.all((setting, value) => @knowns.get(setting) is some(known) and known == value)
+  needs_of(@device, command).all((_, value) => holds(@device, @knowns, value))
 }
 
-fn Shadow.apply(edit self, command: D.Command) {
-  claim identical(self, Shadow { ..old self, knowns: @knowns })
+fn apply<D: Device>(device: D, command: D.Command, edit knowns: Values<D>) {
   claim every setting: D.Setting {
     identical(
-      @known(setting),
-      after_effects(@device, setting, (old self).known(setting), @device.effects(command)),
+      knowns.get(setting),
+      after_effects(device, setting, (old knowns).get(setting), device.effects(command)),
     )
   }
 
-  effects = @device.effects(command)
+  effects = device.effects(command)
   for at, effect in effects {
     invariant every setting: D.Setting {
       identical(
-        @known(setting),
-        after_effects(@device, setting, (old self).known(setting), effects[..at]),
+        knowns.get(setting),
+        after_effects(device, setting, (old knowns).get(setting), effects[..at]),
       )
     }
 
     match effect {
-      :sets(value) => @assume(value)
-      :clobbers(setting) => @forget(setting)
+      :sets(value) => knowns[device.setting_of(value)] = value
+      :clobbers(setting) => knowns.swap_remove(setting)
     }
   }
 }
 
-// `plan` is proved to pass this check, but only for the types that this package gives it.
+// `plan` is proved to pass these two checks, but only for the types that this package gives it.
+fn Shadow.check_needs(self, command: D.Command) {
+  if not @has_needs_of(command) { panic("a plan had a command without its needs") }
+}
+
 fn Shadow.check_ready(self, used: [D.Setting]) {
   if not @is_ready(used) { panic("a plan left a setting without its wanted value") }
 }
@@ -435,40 +442,33 @@ fn Shadow.plan(self, used: [D.Setting]) -> Plan<D.Command> fails Refusal<D.Setti
 
   goals = @goals(used)
   stale = @stale_goals(goals)
-  var offered = @setters_for(goals)
-  setter_count = offered.size
-  spec setters = offered
-  offered.append(@device.resets())
-  proof all_are_offered(self, used, goals, setters, offered)
+  offer = @offer(goals)
   proof goals_mean_ready(self, used, goals)
 
   // Most plans spare as they are, so only what this one would disturb is looked at first.
-  cheapest = @plan_for(goals, stale, offered, setter_count, proof_only(used))
-  threatened = @at_stake(goals, cheapest.commands)
+  cheapest = @plan_for(goals, stale, offer, proof_only(used))
+  threatened = @at_stake(goals, offer, cheapest.commands)
   proof sparing_keeps(self, used, goals, cheapest.commands, threatened, cheapest.commands)
   if threatened.is_empty() { return cheapest }
 
   // A value to spare is one more goal, which is met already.
-  kept = @at_stake(goals, offered)
+  kept = @at_stake(goals, offer, offer.commands)
   sparing = joined<D>(goals, kept)
-  proof goals_mean_sparing(self, used, goals, offered, setter_count, kept, sparing)
-  proof nothing_more_is_stale(self, goals, offered, kept, sparing, stale)
-  @plan_for(sparing, stale, offered, setter_count, proof_only(used)) catch :unreachable(_) {
-    cheapest
-  }
+  proof goals_mean_sparing(self, used, goals, offer.commands, offer.setter_count, kept, sparing)
+  proof nothing_more_is_stale(self, goals, offer.commands, kept, sparing, stale)
+  @plan_for(sparing, stale, offer, proof_only(used)) catch :unreachable(_) { cheapest }
 }
 
-// The planner knows a setting by its position in `goals`, and a command by its place in `offered`.
+// The planner knows a setting by its position in `goals`, and a command by its place in the offer.
 fn Shadow.plan_for(
   self,
   goals: Values<D>,
   stale: [Size],
-  offered: [D.Command],
-  setter_count: Size,
+  offer: Offer<D>,
   used: ProofOnly<[D.Setting]>,
 ) -> Plan<D.Command> fails Refusal<D.Setting> {
   proved require planner.is_distinct(stale) and @has_stale(goals, goals.size, stale)
-  proved require offered.size <= Size.max_items() and @offers(used, offered, setter_count)
+  proved require @offers(used, offer.commands, offer.setter_count)
   claim if succeeds { @is_plan_for(used, goals, result.commands) }
   claim every rival: List<D.Command> {
     if @is_plan_for(used, goals, rival) {
@@ -484,16 +484,23 @@ fn Shadow.plan_for(
       and every setting in named { goals.has(setting) and @known(setting) != goals.get(setting) }
   }
 
-  problem = Problem { stale, moves: @moves_for(goals, offered, setter_count) }
+  problem = Problem { stale, moves: @moves_for(goals, offer) }
   answer = planner.answer(problem)
-  proof beats_every_plan(self, used, goals, offered, setter_count, problem, answer)
+  proof beats_every_plan(self, used, goals, offer.commands, offer.setter_count, problem, answer)
   found = answer.plan else fail Refusal<D.Setting>.unreachable(
     planner.stuck(problem).map(at => copy goals.key_at(at))
   )
 
-  commands = found.commands.map(index => offered[index])
-  proof solution_works(self, goals, offered, problem, found.commands, commands)
-  proof picks_are_priced(self, used, offered, setter_count, problem.moves, found.commands, commands)
+  // The glued commands were priced as if none of their needs held, so a cheaper plan may exist.
+  if offer.has_needs() {
+    return Plan { commands: @draft(offer, found.commands).commands, is_cut_short: true }
+  }
+
+  commands = found.commands.map(index => offer.commands[index])
+  proof solution_works(self, goals, offer.commands, problem, found.commands, commands)
+  proof picks_are_priced(
+    self, used, offer.commands, offer.setter_count, problem.moves, found.commands, commands,
+  )
   Plan { commands, is_cut_short: answer.is_cut_short }
 }
 
@@ -518,33 +525,35 @@ fn joined<D: Device>(goals: Values<D>, more: Values<D>) -> Values<D> {
 }
 
 // The irreplaceable values that these commands may change, on the settings that have no goal.
-fn Shadow.at_stake(self, goals: Values<D>, commands: [D.Command]) -> Values<D> {
+fn Shadow.at_stake(self, goals: Values<D>, offer: Offer<D>, commands: [D.Command]) -> Values<D> {
   claim @are_at_stake(goals, commands, result)
 
   var values = @disturbed(goals, commands)
-  values.retain((_, value) => @device.setters(value).is_empty())
+  values.retain((_, value) => {
+    not @device.setters(value).any(setter => offer.suppliers.can_serve(@device, setter))
+  })
+
   if values.is_empty() { return values }
 
-  restorable = @left_by_resets(values)
+  restorable = @left_by(offer.commands[offer.setter_count..], values)
   values.retain((setting, _) => not restorable.has(setting))
   values
 }
 
-// The settings that some reset leaves with these values.
-fn Shadow.left_by_resets(self, values: Values<D>) -> Set<D.Setting> {
+// The settings that one of these resets leaves with these values.
+fn Shadow.left_by(self, resets: [D.Command], values: Values<D>) -> Set<D.Setting> {
   claim every setting, value in values {
-    result.has(setting) == any reset in @device.resets() { leaves(@device, reset, setting, value) }
+    result.has(setting) == any reset in resets { leaves(@device, reset, setting, value) }
   }
 
   var settings = Set<D.Setting>()
-  resets = @device.resets()
   for done, reset in resets {
     invariant every setting, value in values {
       settings.has(setting)
         == any earlier in resets[..done] { leaves(@device, earlier, setting, value) }
     }
 
-    (fixes, _) = @fixes_and_spoils(reset, values)
+    (fixes, _) = @fixes_and_spoils(@device.effects(reset), values)
     prove every at in 0..values.size {
       fixes.has(at) == leaves(@device, reset, values.key_at(at), values.value_at(at))
     } by {
@@ -597,7 +606,7 @@ fn Shadow.disturbed(self, goals: Values<D>, commands: [D.Command]) -> Values<D> 
         )
       }
 
-      setting = @setting_touched(effect)
+      setting = setting_touched(@device, effect)
       if goals.has(setting) { continue }
       known = @knowns.get(setting) else continue
       if not (effect is :sets(value) and value == known) { values[setting] = known }
@@ -644,46 +653,45 @@ fn Shadow.stale_goals(self, goals: Values<D>) -> List<Size> {
   stale
 }
 
-// The commands that meet some goal. Those after the first `setter_count` are resets.
-fn Shadow.moves_for(
-  self,
-  goals: Values<D>,
-  offered: [D.Command],
-  setter_count: Size,
-) -> List<Move> {
+// The commands that meet some goal when they're glued.
+fn Shadow.moves_for(self, goals: Values<D>, offer: Offer<D>) -> List<Move> {
+  spec offered = offer.commands
+
   claim planner.are_valid(result) and are_moves_for(@device, goals, offered, result)
-  claim are_priced(@device, offered, setter_count, result)
+  claim are_priced(@device, offered, offer.setter_count, result)
 
   var moves = List<Move>()
-  for index, command in offered {
+  for index, command in offer.commands {
     invariant planner.are_valid(moves) and are_moves_for(@device, goals, offered[..index], moves)
 
-    resets = if index < setter_count { 0 } else { 1 }
-    price = Price { cost: @device.cost(command), resets, commands: 1 }
-    (fixes, spoils) = @fixes_and_spoils(command, goals)
+    price = offer.glued_price(@device, index)
+    (fixes, spoils) = @fixes_and_spoils(glued_effects(@device, command), goals)
     if not fixes.is_empty() { moves.push(Move { command: index, price, fixes, spoils }) }
   }
 
   moves
 }
 
-// The positions of the goals that a command meets, and of those that it may undo.
-fn Shadow.fixes_and_spoils(self, command: D.Command, goals: Values<D>) -> (List<Size>, List<Size>) {
+// The positions of the goals that some effects meet, and of those that they may undo.
+fn Shadow.fixes_and_spoils(
+  self,
+  effects: [Effect<D.Setting, D.Value>],
+  goals: Values<D>,
+) -> (List<Size>, List<Size>) {
   claim planner.is_distinct(result.0) and planner.is_distinct(result.1)
   claim every at: Size {
-    outcome = goal_outcome(@device, goals, at, @device.effects(command))
+    outcome = goal_outcome(@device, goals, at, effects)
     result.0.has(at) == (outcome == :fixed) and result.1.has(at) == (outcome == :spoiled)
   }
 
   var is_met = Map<Size, Bool>()
-  effects = @device.effects(command)
   for done, effect in effects {
     invariant every at: Size {
       outcome = goal_outcome(@device, goals, at, effects[..done])
       is_met.get(at) == if outcome == :untouched { none } else { some(outcome == :fixed) }
     }
 
-    at = goals.position(@setting_touched(effect)) else continue
+    at = goals.position(setting_touched(@device, effect)) else continue
     is_met[at] = effect is :sets(value) and value == goals.value_at(at)
   }
 
@@ -701,9 +709,9 @@ fn Shadow.fixes_and_spoils(self, command: D.Command, goals: Values<D>) -> (List<
   (fixes, spoils)
 }
 
-fn Shadow.setting_touched(self, effect: Effect<D.Setting, D.Value>) -> D.Setting {
+fn setting_touched<D: Device>(device: D, effect: Effect<D.Setting, D.Value>) -> D.Setting {
   match effect {
-    :sets(value) => @device.setting_of(value)
+    :sets(value) => device.setting_of(value)
     :clobbers(setting) => setting
   }
 }

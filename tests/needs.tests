@@ -1,0 +1,95 @@
+// Plans for a chip whose commands need a bank.
+import shadow { Shadow }
+import ./chip { Chip, Command, Setting, a, all_five, b, c, d, test_bank, unknown, zeroed }
+
+type Jammed {}
+
+fn wanting_c() -> Shadow<Chip> {
+  var mirror = zeroed()
+  mirror.want(:register(c, 5))
+  mirror
+}
+
+test "a bank that the action doesn't use stays as the plan left it, and isn't wanted" {
+  var mirror = wanting_c()
+  expect mirror.prepare([:register(c)]) == [:select(1), :write(c, 5)]
+  expect mirror.known(:bank) == :bank(1) and mirror.wanted(:bank) == :bank(0)
+}
+
+test "a bank that the action uses ends with its wanted value" {
+  var mirror = wanting_c()
+  expect mirror.prepare([:register(c), :bank]) == [:select(1), :write(c, 5), :select(0)]
+}
+
+fn in_test_bank(chip: Chip) -> Shadow<Chip> {
+  var mirror = Shadow.new(chip)
+  mirror.assume(:bank(test_bank))
+  mirror
+}
+
+test "a bank that nothing selects is lost only if every plan loses it" {
+  var mirror = in_test_bank(Chip {})
+  mirror.want(:register(a, 5))
+  expect mirror.prepare([:register(a)]) == [:select(0), :write(a, 5)]
+
+  mirror = in_test_bank(Chip { can_poke: true })
+  mirror.want(:register(a, 5))
+  expect mirror.prepare([:register(a)]) == [:poke(a, 5)]
+  expect mirror.known(:bank) == :bank(test_bank)
+}
+
+test "a command that isn't usable is never planned, though it can be recorded" {
+  var mirror = in_test_bank(Chip { d_needs: [:bank(test_bank)] })
+  mirror.want(:register(d, 5))
+  expect mirror.prepare([:register(d)]) fails :unreachable([:register(d)])
+  mirror.record(:write(d, 5))
+  expect mirror.known(:bank) == :bank(test_bank) and mirror.prepare([:register(d)]).is_empty()
+}
+
+test "a setter that has needs of its own doesn't make a command usable" {
+  var mirror = zeroed(Chip { d_needs: [:register(a, 0)] })
+  mirror.want(:register(d, 5))
+  expect mirror.prepare([:register(d)]) fails :unreachable([:register(d)])
+}
+
+test "a need that a later one overrides is neither met nor asked for" {
+  var mirror = zeroed(Chip { d_needs: [:bank(test_bank), :bank(1)] })
+  mirror.want(:register(d, 5))
+  expect mirror.prepare([:register(d)]) == [:select(1), :write(d, 5)]
+}
+
+test "a value that only an unusable setter sets is spared" {
+  var mirror = Shadow.new(Chip { reset_needs: [], d_needs: [:bank(test_bank)] })
+  mirror.assume(:register(d, 5))
+  expect mirror.prepare([:register(a), :register(b)]) == [:select(0), :write(a, 0), :write(b, 0)]
+}
+
+fn fail_at(edit mirror: Shadow<Chip>, used: [Setting], jamming: Command) {
+  expect mirror.send(used, command => if command == jamming { fail Jammed {} }) fails Jammed {}
+}
+
+test "a send that fails at a select loses only the bank" {
+  var mirror = wanting_c()
+  fail_at(edit mirror, [:register(c)], :select(1))
+  expect unknown(mirror) == [:bank]
+}
+
+test "a send that fails at a write loses only its register" {
+  var mirror = wanting_c()
+  fail_at(edit mirror, [:register(c)], :write(c, 5))
+  expect unknown(mirror) == [:register(c)] and mirror.known(:bank) == :bank(1)
+}
+
+test "nothing is known once a whole plan is reported as failed" {
+  var mirror = wanting_c()
+  commands = mirror.prepare([:register(c)])
+  mirror.failed(commands)
+  expect unknown(mirror) == all_five
+}
+
+test "only its register is lost if just the write is reported as failed" {
+  var mirror = wanting_c()
+  _ = mirror.prepare([:register(c)])
+  mirror.failed([:write(c, 5)])
+  expect unknown(mirror) == [:register(c)]
+}
