@@ -117,8 +117,33 @@ fn direct_value<D: Device>(device: D, command: D.Command) -> D.Value? {
   if effects.all(effect => setting_touched(device, effect) == setting) { value } else { none }
 }
 
+// The planner priced these picks as if none of their needs ever held, so this looks for better.
+fn Shadow.sequenced(
+  self,
+  goals: Values<D>,
+  stale: [Size],
+  offer: Offer<D>,
+  picks: [Size],
+) -> Plan<D.Command> {
+  first = @draft(offer, picks)
+  answer = sequencer.improve(@puzzle(goals, stale, offer), first.price)
+  order = answer.commands
+    else return Plan { commands: first.commands, is_cut_short: answer.is_cut_short }
+
+  // The sequencer isn't proved, so its order is checked. If that's wrong, the first plan still
+  // keeps every promise of one that was cut short.
+  if order.all(place => place < offer.commands.size) {
+    second = @draft(offer, order)
+    if second.price <= first.price and second.meets(goals) {
+      return Plan { commands: second.commands, is_cut_short: answer.is_cut_short }
+    }
+  }
+
+  Plan { commands: first.commands, is_cut_short: true }
+}
+
 // The start of a plan, and what would be known after it.
-type Draft<D: Device> { commands: List<D.Command> = [], knowns: Values<D> }
+type Draft<D: Device> { commands: List<D.Command> = [], price: Price = Price {}, knowns: Values<D> }
 
 // The picked commands, each after those of its needs' direct setters that it can't do without.
 fn Shadow.draft(self, offer: Offer<D>, picks: [Size]) -> Draft<D> {
@@ -137,8 +162,75 @@ fn Draft.add(edit self, device: D, offer: Offer<D>, place: Size) {
   if direct_value(device, command) is some(value) and holds(device, @knowns, value) { return }
   apply(device, command, edit @knowns)
   @commands.push(command)
+  @price = @price.plus(offer.price(device, place))
+}
+
+// A value to spare may not equal itself, and then there's nothing to compare.
+fn Draft.meets(self, goals: Values<D>) -> Bool {
+  goals.all(
+    (setting, goal) => @knowns.get(setting) is some(known) and (known == goal or goal != goal)
+  )
 }
 
 fn holds<D: Device>(device: D, knowns: Values<D>, value: D.Value) -> Bool {
   knowns.get(device.setting_of(value)) is some(known) and known == value
+}
+
+fn Shadow.puzzle(self, goals: Values<D>, stale: [Size], offer: Offer<D>) -> Puzzle {
+  var numbering = Numbering<D> { values: Map() }
+  for setting, goal in goals { numbering.values[setting] = [goal] }
+
+  var needs = List<Need>()
+  for place, supplier in offer.suppliers.commands {
+    value = direct_value(@device, supplier) else panic("a supplier is a direct setter")
+    needs.push(Need { fact: numbering.add(@device, value), price: offer.price(@device, place) })
+  }
+
+  var steps = List<Step>()
+  for place in needs.size..offer.commands.size {
+    steps.push(Step {
+      command: place,
+      price: offer.price(@device, place),
+      needs: offer.supplies[place].map(supply => needs[supply]),
+      leaves: numbering.facts_after(@device, offer.commands[place]),
+    })
+  }
+
+  // A value to spare is never stale, even if it doesn't equal itself.
+  is_stale = Set.of(stale)
+  start = List<Size>.filled_by(numbering.values.size, at => {
+    if at < goals.size and not is_stale.has(at) { return sequencer.goal_level }
+    known = @knowns.get(numbering.values.key_at(at)) else return sequencer.no_level
+    numbering.level_of(at, known)
+  })
+
+  Puzzle { start, goal_count: goals.size, steps }
+}
+
+// The sequencer knows a setting by its position here, and a value by its place in the setting's
+// list, counting from 1. The goals come first.
+type Numbering<D: Device> { values: Map<D.Setting, List<D.Value>> }
+
+fn Numbering.add(edit self, device: D, value: D.Value) -> Fact {
+  setting = @values.position_or_insert(device.setting_of(value), [])
+  @values.value_at(setting).push_unique(value)
+  Fact { setting, level: @level_of(setting, value) }
+}
+
+fn Numbering.level_of(self, setting: Size, value: D.Value) -> Size {
+  if @values.value_at(setting).find(value) is some(at) { at + 1 } else { sequencer.no_level }
+}
+
+// What a command leaves in the numbered settings that it touches.
+fn Numbering.facts_after(self, device: D, command: D.Command) -> List<Fact> {
+  var levels = Map<Size, Size>()
+  for effect in device.effects(command) {
+    setting = @values.position(setting_touched(device, effect)) else continue
+    levels[setting] = match effect {
+      :sets(value) => @level_of(setting, value)
+      :clobbers(_) => sequencer.no_level
+    }
+  }
+
+  levels.map((setting, level) => Fact { setting, level })
 }

@@ -7,6 +7,7 @@ part needs
 part proofs/shadow, proofs/sparing
 
 import ./planner { ExactPrice, Move, Outcome, Price, Problem }
+import ./sequencer { Fact, Need, Puzzle, Step }
 
 // Declares a kind of target. Each function has to give the same answer every time it's asked.
 pub trait Device: Owned {
@@ -491,10 +492,7 @@ fn Shadow.plan_for(
     planner.stuck(problem).map(at => copy goals.key_at(at))
   )
 
-  // The glued commands were priced as if none of their needs held, so a cheaper plan may exist.
-  if offer.has_needs() {
-    return Plan { commands: @draft(offer, found.commands).commands, is_cut_short: true }
-  }
+  if offer.has_needs() { return @sequenced(goals, stale, offer, found.commands) }
 
   commands = found.commands.map(index => offer.commands[index])
   proof solution_works(self, goals, offer.commands, problem, found.commands, commands)

@@ -10,6 +10,31 @@ fn wanting_c() -> Shadow<Chip> {
   mirror
 }
 
+const registers: List<Setting> = [:register(a), :register(b), :register(c), :register(d)]
+
+test "each bank is selected once, and followed by its writes" {
+  var mirror = Shadow.new(Chip {})
+  commands = mirror.prepare(registers)
+  low: List<Command> = [:select(0), :write(a, 0), :write(b, 0)]
+  high: List<Command> = [:select(1), :write(c, 0), :write(d, 0)]
+  expect commands == low + high or commands == high + low
+  expect not mirror.was_cut_short() and mirror.prepare(registers).is_empty()
+}
+
+test "the bank that's selected already is written first" {
+  var mirror = zeroed()
+  mirror.assume(:bank(1))
+  mirror.want(:register(a, 5))
+  mirror.want(:register(c, 5))
+  expect mirror.prepare([:register(a), :register(c)]) == [:write(c, 5), :select(0), :write(a, 5)]
+}
+
+test "a reset gets its own need, and meets a write's" {
+  var mirror = Shadow.new(Chip { reset_needs: [:bank(1)] })
+  mirror.want(:register(a, 5))
+  expect mirror.prepare(registers) == [:select(1), :reset, :write(a, 5)]
+}
+
 test "a bank that the action doesn't use stays as the plan left it, and isn't wanted" {
   var mirror = wanting_c()
   expect mirror.prepare([:register(c)]) == [:select(1), :write(c, 5)]
@@ -78,6 +103,13 @@ test "a send that fails at a write loses only its register" {
   var mirror = wanting_c()
   fail_at(edit mirror, [:register(c)], :write(c, 5))
   expect unknown(mirror) == [:register(c)] and mirror.known(:bank) == :bank(1)
+}
+
+test "a send that fails at a command that touches what it needs loses only what it touches" {
+  var mirror = zeroed(Chip { can_poke: true, d_needs: [:register(d, 0)] })
+  mirror.want(:register(d, 5))
+  fail_at(edit mirror, [:register(d)], :write(d, 5))
+  expect unknown(mirror) == [:register(d)]
 }
 
 test "nothing is known once a whole plan is reported as failed" {

@@ -1,0 +1,136 @@
+// Finds the cheapest order of commands that need other settings first.
+//
+// The planner can't, since it has forgotten the values, and what a command costs here depends on
+// the values that the earlier ones left. So this is a search through the settings' states. A direct
+// setter can always wait until just before it's needed, so those aren't steps of their own.
+//
+// It only ever improves on a plan that the planner found, and its answer is checked. So nothing is
+// proved of it, except that it ends and doesn't panic.
+
+import ./planner { Price }
+
+// A setting with one of its values, both as numbers.
+pub data Fact { setting: Size, level: Size }
+
+// The level of a setting that's unknown, or has a value that's neither a goal nor needed.
+pub const no_level = 0
+
+pub const goal_level = 1
+
+// The price is that of the fact's cheapest direct setter.
+pub data Need { fact: Fact, price: Price }
+
+// A command, as the search sees it. Neither list has a setting twice.
+pub data Step { command: Size, price: Price, needs: List<Need>, leaves: List<Fact> }
+
+// `start` has each setting's level. The first `goal_count` settings have to end at `goal_level`.
+pub data Puzzle { start: List<Size>, goal_count: Size, steps: List<Step> }
+
+// The commands leave out the direct setters of needs. There are none if no order was found that
+// beats the given price, and then there's no such order unless the search was cut short.
+pub data Answer { commands: List<Size>?, is_cut_short: Bool }
+
+// A route that's kept takes about this many words of memory, besides its lists' items.
+const route_weight = 32
+
+pub fn improve(puzzle: Puzzle, to_beat: Price) -> Answer {
+  var search = Search { work_left: puzzle.work_limit(), to_beat }
+  search.run(puzzle) catch OutOfWork(_) {
+    return Answer { commands: search.best, is_cut_short: true }
+  }
+
+  Answer { commands: search.best, is_cut_short: false }
+}
+
+// A unit of work keeps at most a word of memory. A small puzzle has under 55,000 states, and under
+// 300,000 steps to try from them, so it can't reach its limit.
+fn Puzzle.work_limit(self) -> i128 {
+  if @is_small() { return 1_000_000_000 }
+  4_000_000
+}
+
+// Whether it could come from a target with 6 settings and 30 commands on offer. Each needed value
+// that isn't a goal stands for a direct setter.
+fn Puzzle.is_small(self) -> Bool {
+  if @start.size > 6 or @steps.size > 30 { return false }
+  needed = Set.of(@steps.flat_map(step => step.needs.map(need => need.fact)))
+  @steps.size + needed.count(fact => not @is_goal(fact)) <= 30
+}
+
+fn Puzzle.is_goal(self, fact: Fact) -> Bool {
+  fact.setting < @goal_count and fact.level == goal_level
+}
+
+fn Puzzle.is_solved_by(self, route: Route) -> Bool {
+  route.levels[..@goal_count].all(level => level == goal_level)
+}
+
+// Some steps from the start, with the levels that they leave and their price, needs included.
+type Route { levels: List<Size>, price: Price = Price {}, commands: List<Size> = [] }
+
+fn Route.has(self, fact: Fact) -> Bool { @levels[fact.setting] == fact.level }
+
+fn Route.gains_from(self, step: Step) -> Bool {
+  step.leaves.any(fact => fact.level != no_level and not @has(fact))
+}
+
+fn Route.add(edit self, step: Step) {
+  for need in step.needs {
+    if not @has(need.fact) { @price = @price.plus(need.price) }
+    @levels[need.fact.setting] = need.fact.level
+  }
+
+  for fact in step.leaves { @levels[fact.setting] = fact.level }
+  @price = @price.plus(step.price)
+  @commands.push(step.command)
+}
+
+fn Step.width(self) -> Int { @needs.size + @leaves.size }
+
+type OutOfWork {}
+
+type Search {
+  work_left: i128,
+  // The price of `best`, or else the one that was given.
+  to_beat: Price,
+  best: List<Size>? = none,
+  open: Heap<Route> = Heap(),
+  // The lowest price at which each state has been reached.
+  lowest: Map<List<Size>, Price> = Map(),
+}
+
+fn is_cheaper(route: Route, other: Route) -> Bool { route.price < other.price }
+
+fn Search.run(edit self, puzzle: Puzzle) fails OutOfWork {
+  @consider(puzzle, Route { levels: puzzle.start })
+  while @open.pop(is_cheaper) is some(route) {
+    if route.price >= @to_beat { return }
+    if @lowest.get(route.levels) is some(price) and price < route.price { continue }
+    for step in puzzle.steps {
+      @spend(1 + step.width())
+      if not route.gains_from(step) { continue }
+      var next = copy route
+      next.add(step)
+      @consider(puzzle, next)
+    }
+  }
+}
+
+// Keeps a route if it may lead to a better plan.
+fn Search.consider(edit self, puzzle: Puzzle, take route: Route) fails OutOfWork {
+  @spend(route_weight + 2 * route.levels.size + 2 * route.commands.size)
+  if route.price >= @to_beat { return }
+  if puzzle.is_solved_by(route) {
+    (@to_beat, @best) = (route.price, route.commands)
+    return
+  }
+
+  if @lowest.get(route.levels) is some(price) and price <= route.price { return }
+  @lowest[route.levels] = route.price
+  @open.push(route, is_cheaper)
+}
+
+fn Search.spend(edit self, work: i128) fails OutOfWork {
+  if work > @work_left { fail OutOfWork {} }
+  @work_left -= work
+}
