@@ -7,7 +7,13 @@ const register_count = 4
 const level_count = 3
 
 data Level { register: Int, level: Int }
-data Opcode { effects: List<Effect<Int, Level>>, cost: u32, setter_for: Level? }
+
+data Opcode {
+  effects: List<Effect<Int, Level>>,
+  cost: u32,
+  setter_for: Level?,
+  needs: List<Level> = [],
+}
 
 // A command is an index into `opcodes`.
 data Machine { opcodes: List<Opcode> }
@@ -27,6 +33,44 @@ Machine is Device {
   fn resets(self) -> List<Int> { @commands_for(none) }
   fn effects(self, command: Int) -> List<Effect<Int, Level>> { @opcodes[command].effects }
   fn cost(self, command: Int) -> u32 { @opcodes[command].cost }
+  fn needs(self, command: Int) -> List<Level> { @opcodes[command].needs }
+}
+
+// The needs that no later one overrides.
+fn Opcode.true_needs(self) -> List<Level> {
+  List
+    .filled_by(register_count, register => register)
+    .filter_map(register => @needs.last_where(need => need.register == register))
+}
+
+fn Opcode.is_direct_for(self, value: Level) -> Bool {
+  @setter_for == value
+    and @needs.is_empty()
+    and @effects.last() == :sets(value)
+    and @effects.all(effect => register_of(effect) == value.register)
+}
+
+fn register_of(effect: Effect<Int, Level>) -> Int {
+  match effect {
+    :sets(value) => value.register
+    :clobbers(register) => register
+  }
+}
+
+fn Machine.usable(self) -> List<Opcode> {
+  @opcodes.filter(opcode => {
+    opcode.true_needs().all(need => @opcodes.any(other => other.is_direct_for(need)))
+  })
+}
+
+fn Machine.offered(self, used: [Int], wanted: [Int]) -> List<Opcode> {
+  own = @usable().filter(opcode => {
+    value = opcode.setter_for else return true
+    used.has(value.register) and wanted[value.register] == value.level
+  })
+
+  needed = own.flat_map(opcode => opcode.true_needs())
+  own + @opcodes.filter(opcode => needed.any(need => opcode.is_direct_for(need)))
 }
 
 fn Machine.commands_for(self, value: Level?) -> List<Int> {
@@ -68,11 +112,36 @@ fn random_machine(edit rng: random.Rng) -> Machine {
   Machine { opcodes }
 }
 
+// Gives about half of the commands needs, which may name a register twice. Some values get one more
+// setter, which is direct, and dear enough that a side effect is often the better way to set them.
+fn Machine.add_needs(edit self, edit rng: random.Rng) {
+  for edit opcode in @opcodes {
+    if rng.below(2) == 0 { continue }
+    opcode.needs = List.filled_by(1 + rng.below(3), _ => random_level(edit rng))
+  }
+
+  for _ in 0..rng.below(16) {
+    value = random_level(edit rng)
+    @opcodes.push(Opcode { effects: [:sets(value)], cost: u32(rng.below(12)), setter_for: value })
+  }
+}
+
 // `trusted` says which of the real levels a careful caller could be sure of.
 data Target { real: List<Int>, trusted: List<Bool> }
 
-// A command that fails has each of its effects or doesn't, or leaves junk.
+// A command that may not have its needs can do anything.
 fn Target.run(edit self, opcode: Opcode, works: Bool, edit rng: random.Rng) {
+  if @has_needs_of(opcode) { @feel(opcode, works, edit rng) } else { @disturb_all(edit rng) }
+}
+
+fn Target.has_needs_of(self, opcode: Opcode) -> Bool { opcode.true_needs().all(need => @has(need)) }
+
+fn Target.disturb_all(edit self, edit rng: random.Rng) {
+  for register in 0..register_count { @disturb(register, edit rng) }
+}
+
+// A command that fails has each of its effects or doesn't, or leaves junk.
+fn Target.feel(edit self, opcode: Opcode, works: Bool, edit rng: random.Rng) {
   for effect in opcode.effects {
     match effect {
       :sets(value) if works =>
@@ -91,15 +160,15 @@ fn Target.is_sure_of(self, used: [Int], wanted: [Int]) -> Bool {
   used.all(register => @trusted[register] and @real[register] == wanted[register])
 }
 
-// What the target is sure to have in the unused registers, and no setter or reset would bring back.
+// What the target is sure to have in the unused registers, and no usable command would bring back.
 fn Target.irreplaceable(self, machine: Machine, used: [Int]) -> List<Level> {
   var rng = random.new(0)
   levels = List.filled_by(register_count, register => Level { register, level: @real[register] })
   levels.filter(value => {
-    @has(value) and not used.has(value.register) and not machine.opcodes.any(opcode => {
+    @has(value) and not used.has(value.register) and not machine.usable().any(opcode => {
       if opcode.setter_for is some(own) { return own == value }
       var blank = Target { real: @real, trusted: List.filled(register_count, false) }
-      blank.run(opcode, true, edit rng)
+      blank.feel(opcode, true, edit rng)
       blank.has(value)
     })
   })
@@ -116,7 +185,7 @@ fn price_after(price: Price, opcode: Opcode) -> Price {
   (price.0 + opcode.cost, price.1 + if opcode.setter_for is none { 1 } else { 0 }, price.2 + 1)
 }
 
-// Tries every offered command from every set of registers that are sure to be right. A plan has to
+// Tries every offered command from every state in which its needs are sure to hold. A plan has to
 // end with the values in `kept` too.
 fn lowest_price(
   machine: Machine,
@@ -125,26 +194,24 @@ fn lowest_price(
   wanted: [Int],
   kept: [Level] = [],
 ) -> Price? {
-  offered = machine.opcodes.filter(opcode => {
-    value = opcode.setter_for else return true
-    used.has(value.register) and wanted[value.register] == value.level
-  })
-
+  offered = machine.offered(used, wanted)
+  goals = used.map(register => Level { register, level: wanted[register] }) + kept
+  that_matter = goals + Set.of(offered.flat_map(opcode => opcode.needs)).keys()
   var lowest = Map<List<Bool>, Price>(), open = Deque<(Target, Price)>(), rng = random.new(0)
   open.push_back((start, (0, 0, 0)))
   while open.pop_front() is some((target, price)) {
-    right = used.map(register => target.is_sure_of([register], wanted))
-      + kept.map(value => target.has(value))
-    if lowest.get(right) is some(other) and other <= price { continue }
-    lowest[right] = price
+    holding = that_matter.map(value => target.has(value))
+    if lowest.get(holding) is some(other) and other <= price { continue }
+    lowest[holding] = price
     for opcode in offered {
+      if not target.has_needs_of(opcode) { continue }
       var next = copy target
-      next.run(opcode, true, edit rng)
+      next.feel(opcode, true, edit rng)
       open.push_back((next, price_after(price, opcode)))
     }
   }
 
-  lowest.get(List.filled(used.size + kept.size, true))
+  lowest.filter((holding, _) => not holding[..goals.size].has(false)).values().min()
 }
 
 // The used registers that no plan could set, even if all of the others were right already.
@@ -185,9 +252,10 @@ type World {
   rng: random.Rng,
 }
 
-fn World.new(seed: u64) -> World {
+fn World.new(seed: u64, has_needs: Bool) -> World {
   var rng = random.new(seed)
-  machine = random_machine(edit rng)
+  var machine = random_machine(edit rng)
+  if has_needs { machine.add_needs(edit rng) }
   target = Target {
     real: List.filled_by(register_count, _ => rng.below(level_count)),
     trusted: List.filled(register_count, false),
@@ -245,7 +313,7 @@ fn World.take_step(edit self, edit mirror: Shadow<Machine>, step: Step) {
       mirror.forget(register)
     }
     :interfere_with_all => {
-      for register in 0..register_count { @target.disturb(register, edit @rng) }
+      @target.disturb_all(edit @rng)
       mirror.forget_all()
     }
     :read_back(register) => {
@@ -284,8 +352,11 @@ fn World.act(edit self, edit mirror: Shadow<Machine>, caller: Caller, used: [Int
 
   expect commands.is_empty() == @target.is_sure_of(used, @wanted) and not mirror.was_cut_short()
   var price: Price = (0, 0, 0)
+  offered = @machine.offered(used, @wanted)
   for command in commands {
-    price = price_after(price, @machine.opcodes[command])
+    opcode = @machine.opcodes[command]
+    expect offered.has(opcode) and @target.has_needs_of(opcode)
+    price = price_after(price, opcode)
     @run(command, true)
   }
 
@@ -316,7 +387,12 @@ fn World.act_and_fail(
     // This caller sends the whole plan at once, so the later commands leave junk too.
     :preparing => {
       expect mirror.prepare(used) == commands
-      for at, command in commands { @run(command, at < broken) }
+      for command in commands[..broken] { @run(command, true) }
+
+      // They may have run in any order, so a need is only sure if none of them touches it.
+      rest = commands[broken..].map(command => @machine.opcodes[command])
+      for opcode in rest { @target.feel(opcode, false, edit @rng) }
+      if not rest.all(opcode => @target.has_needs_of(opcode)) { @target.disturb_all(edit @rng) }
       mirror.failed(commands[broken..])
     }
     :sending => {
@@ -336,19 +412,40 @@ fn World.act_and_fail(
 }
 
 test "the shadow agrees with a real target, whatever happens" (seed: u64, steps: List<Step>) {
-  var world = World.new(seed)
+  var world = World.new(seed, has_needs: false)
+  var mirror = Shadow.new(world.machine)
+  world.take_steps(edit mirror, steps)
+}
+
+test "it does so when commands have needs" (seed: u64, steps: List<Step>) {
+  var world = World.new(seed, has_needs: true)
   var mirror = Shadow.new(world.machine)
   world.take_steps(edit mirror, steps)
 }
 
 // Random steps seldom leave several irreplaceable values known at once.
 test "an action on a target whose every register is known spares what it can" {
+  set_time_limit(120s)
+  has_needs = each(false, true)
   for seed in 0..2_000 {
-    var world = World.new(u64(seed))
+    var world = World.new(u64(seed), has_needs)
     var mirror = Shadow.new(world.machine)
     var steps = List<Step>.filled_by(register_count, at => :read_back(Register(at)))
     caller: Caller = if seed % 2 == 0 { :sending } else { :preparing }
     steps.extend([:act(caller, [0]), :act(caller, [1, 2])])
     world.take_steps(edit mirror, steps)
+  }
+}
+
+// Nor do they often ask for much at once.
+test "an action on every register gets the cheapest plan that meets its needs" {
+  set_time_limit(120s)
+  for seed in 0..1_000 {
+    var world = World.new(u64(seed), has_needs: true)
+    var mirror = Shadow.new(world.machine)
+    changes =
+      List<Step>.filled_by(register_count, at => :want(Register(at), u8(world.rng.below(3))))
+    act: Step = :act(:preparing, [0, 1, 2, 3])
+    world.take_steps(edit mirror, [act].list() + changes + [act])
   }
 }
