@@ -7,6 +7,8 @@
 // It only ever improves on a plan that the planner found, and its answer is checked. So nothing is
 // proved of it, except that it ends and doesn't panic.
 
+part guide
+
 import ./planner { Price }
 
 // A setting with one of its values, both as numbers.
@@ -35,7 +37,7 @@ const route_weight = 32
 
 pub fn improve(puzzle: Puzzle, to_beat: Price) -> Answer {
   var search = Search { work_left: puzzle.work_limit(), to_beat }
-  search.run(puzzle) catch OutOfWork(_) {
+  search.run(puzzle, Guide.of(puzzle)) catch OutOfWork(_) {
     return Answer { commands: search.best, is_cut_short: true }
   }
 
@@ -85,6 +87,12 @@ fn Route.add(edit self, step: Step) {
   @commands.push(step.command)
 }
 
+fn Route.after(self, step: Step) -> Route {
+  var next = self
+  next.add(step)
+  next
+}
+
 fn Step.width(self) -> Int { @needs.size + @leaves.size }
 
 type OutOfWork {}
@@ -94,40 +102,51 @@ type Search {
   // The price of `best`, or else the one that was given.
   to_beat: Price,
   best: List<Size>? = none,
-  open: Heap<Route> = Heap(),
+  open: Heap<Prospect> = Heap(),
   // The lowest price at which each state has been reached.
   lowest: Map<List<Size>, Price> = Map(),
 }
 
-fn is_cheaper(route: Route, other: Route) -> Bool { route.price < other.price }
+type Prospect { route: Route, estimate: Price }
 
-fn Search.run(edit self, puzzle: Puzzle) fails OutOfWork {
-  @consider(puzzle, Route { levels: puzzle.start })
-  while @open.pop(is_cheaper) is some(route) {
-    if route.price >= @to_beat { return }
+// In a tie, the route that's further along goes first.
+fn is_before(one: Prospect, other: Prospect) -> Bool {
+  (one.estimate, other.route.price) < (other.estimate, one.route.price)
+}
+
+fn Search.run(edit self, puzzle: Puzzle, guide: Guide) fails OutOfWork {
+  start = Route { levels: puzzle.start }
+  @consider(puzzle, guide, start)
+  for opener in guide.openers { @consider(puzzle, guide, start.after(opener)) }
+
+  while @open.pop(is_before) is some(Prospect { route, estimate }) {
+    if estimate >= @to_beat { return }
     if @lowest.get(route.levels) is some(price) and price < route.price { continue }
-    for step in puzzle.steps {
+    for step in guide.steps {
       @spend(1 + step.width())
-      if not route.gains_from(step) { continue }
-      var next = copy route
-      next.add(step)
-      @consider(puzzle, next)
+      if route.gains_from(step) { @consider(puzzle, guide, route.after(step)) }
     }
   }
 }
 
 // Keeps a route if it may lead to a better plan.
-fn Search.consider(edit self, puzzle: Puzzle, take route: Route) fails OutOfWork {
-  @spend(route_weight + 2 * route.levels.size + 2 * route.commands.size)
-  if route.price >= @to_beat { return }
+fn Search.consider(edit self, puzzle: Puzzle, guide: Guide, take first: Route) fails OutOfWork {
+  var route = first
+  for step in guide.loners {
+    if route.gains_from(step) and step.needs.all(need => route.has(need.fact)) { route.add(step) }
+  }
+
+  @spend(route_weight + 2 * i128(route.levels.size) + 2 * i128(route.commands.size) + guide.weight)
+  if @lowest.get(route.levels) is some(price) and price <= route.price { return }
+  estimate = guide.estimate(puzzle, route) else return
+  if estimate >= @to_beat { return }
   if puzzle.is_solved_by(route) {
     (@to_beat, @best) = (route.price, route.commands)
     return
   }
 
-  if @lowest.get(route.levels) is some(price) and price <= route.price { return }
   @lowest[route.levels] = route.price
-  @open.push(route, is_cheaper)
+  @open.push(Prospect { route, estimate }, is_before)
 }
 
 fn Search.spend(edit self, work: i128) fails OutOfWork {
