@@ -6,8 +6,10 @@ type Guide {
   openers: List<Step>,
   // The rest of the steps. The fields below are about these alone.
   steps: List<Step>,
-  // Those that meet a goal and touch nothing else, on a setting that no other touches or needs.
-  // One of these may as well be sent as soon as its needs hold.
+  // For each goal, the cheapest that meets it and touches nothing else, if any does.
+  simple: List<Step>,
+  // The simple ones whose setting no other step touches or needs. Such a step may as well be sent
+  // as soon as its needs hold.
   loners: List<Step>,
   // For each fact that can be set, a price that can't be avoided in setting it.
   shares: Map<Fact, Price>,
@@ -26,10 +28,11 @@ fn Guide.of(puzzle: Puzzle) -> Guide {
     if step.is_opener(gains, served) { openers.push(step) } else { steps.push(step) }
   }
 
-  loners = loners_among(puzzle, steps)
+  simple = simple_among(puzzle, steps)
+  loners = loners_among(simple, steps)
   sure_needs = sure_needs_of(puzzle, steps)
   weight = sure_needs.values().sum(facts => 2 * i128(1 + facts.size))
-  Guide { openers, loners, shares: shares_of(steps), sure_needs, weight, steps }
+  Guide { openers, simple, loners, shares: shares_of(steps), sure_needs, weight, steps }
 }
 
 // The goals and needed values that a step sets.
@@ -45,7 +48,18 @@ fn Step.is_opener(self, gains: Set<Fact>, served: Set<Size>) -> Bool {
     and @leaves.count(fact => served.has(fact.setting)) == served.size
 }
 
-fn loners_among(puzzle: Puzzle, steps: [Step]) -> List<Step> {
+fn simple_among(puzzle: Puzzle, steps: [Step]) -> List<Step> {
+  var cheapest = Map<Fact, Step>()
+  for step in steps {
+    [fact] = step.leaves else continue
+    if cheapest.get(fact) is some(other) and other.price <= step.price { continue }
+    if puzzle.is_goal(fact) { cheapest[fact] = step }
+  }
+
+  cheapest.values()
+}
+
+fn loners_among(simple: [Step], steps: [Step]) -> List<Step> {
   var mentioned = Set<Size>(), shared = Set<Size>()
   for step in steps {
     for need in step.needs { shared.add(need.fact.setting) }
@@ -54,9 +68,7 @@ fn loners_among(puzzle: Puzzle, steps: [Step]) -> List<Step> {
     }
   }
 
-  steps.filter(
-    step => step.leaves is [fact] and puzzle.is_goal(fact) and not shared.has(fact.setting)
-  )
+  simple.filter(step => not step.leaves.any(fact => shared.has(fact.setting)))
 }
 
 // A step that sets several facts divides its cost among them.

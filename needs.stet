@@ -126,7 +126,7 @@ fn Shadow.sequenced(
   picks: [Size],
 ) -> Plan<D.Command> {
   first = @draft(offer, picks)
-  answer = sequencer.improve(@puzzle(goals, stale, offer), first.price)
+  answer = sequencer.improve(@puzzle(goals, stale, offer), picks, first.price)
   order = answer.commands
     else return Plan { commands: first.commands, is_cut_short: answer.is_cut_short }
 

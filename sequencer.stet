@@ -35,9 +35,13 @@ pub data Answer { commands: List<Size>?, is_cut_short: Bool }
 // A route that's kept takes about this many words of memory, besides its lists' items.
 const route_weight = 32
 
-pub fn improve(puzzle: Puzzle, to_beat: Price) -> Answer {
+// Sorting a step counts as this many passes over it.
+const passes_to_sort = 8
+
+// `hint` is the commands of a plan that works, and `to_beat` is its price.
+pub fn improve(puzzle: Puzzle, hint: [Size], to_beat: Price) -> Answer {
   var search = Search { work_left: puzzle.work_limit(), to_beat }
-  search.run(puzzle, Guide.of(puzzle)) catch OutOfWork(_) {
+  search.run(puzzle, Guide.of(puzzle), hint) catch OutOfWork(_) {
     return Answer { commands: search.best, is_cut_short: true }
   }
 
@@ -48,7 +52,7 @@ pub fn improve(puzzle: Puzzle, to_beat: Price) -> Answer {
 // 300,000 steps to try from them, so it can't reach its limit.
 fn Puzzle.work_limit(self) -> i128 {
   if @is_small() { return 1_000_000_000 }
-  4_000_000
+  4_000_000 + 100 * (i128(@start.size) + @steps.size)
 }
 
 // Whether it could come from a target with 6 settings and 30 commands on offer. Each needed value
@@ -93,6 +97,23 @@ fn Route.after(self, step: Step) -> Route {
   next
 }
 
+// Sends those of these steps that gain something, grouped by their needs. On each needed setting,
+// the value that holds goes first, and the goal last. The steps with no needs come after them all.
+fn Route.add_grouped(edit self, puzzle: Puzzle, steps: [Step]) {
+  var ranked = steps.map(step => {
+    ranks = step.needs.map(need => {
+      (need.fact.setting, not @has(need.fact), puzzle.is_goal(need.fact), need.fact.level)
+    })
+
+    ((ranks.is_empty(), ranks.sorted()), step)
+  })
+
+  ranked.sort_with((one, other) => one.0 < other.0)
+  for (_, step) in ranked {
+    if @gains_from(step) { @add(step) }
+  }
+}
+
 fn Step.width(self) -> Int { @needs.size + @leaves.size }
 
 type OutOfWork {}
@@ -114,18 +135,49 @@ fn is_before(one: Prospect, other: Prospect) -> Bool {
   (one.estimate, other.route.price) < (other.estimate, one.route.price)
 }
 
-fn Search.run(edit self, puzzle: Puzzle, guide: Guide) fails OutOfWork {
+fn Search.run(edit self, puzzle: Puzzle, guide: Guide, hint: [Size]) fails OutOfWork {
   start = Route { levels: puzzle.start }
+  @regroup(puzzle, guide, start, hint)
   @consider(puzzle, guide, start)
   for opener in guide.openers { @consider(puzzle, guide, start.after(opener)) }
 
   while @open.pop(is_before) is some(Prospect { route, estimate }) {
     if estimate >= @to_beat { return }
     if @lowest.get(route.levels) is some(price) and price < route.price { continue }
+
+    // On a banked target, this meets the estimate at once.
+    @finish(puzzle, guide, route)
+    if estimate >= @to_beat { return }
+
     for step in guide.steps {
       @spend(1 + step.width())
       if route.gains_from(step) { @consider(puzzle, guide, route.after(step)) }
     }
+  }
+}
+
+// Tries the hint's steps that have side effects, both as they come and grouped, before simple ones.
+// This is most of what a search that's cut short has to show.
+fn Search.regroup(edit self, puzzle: Puzzle, guide: Guide, start: Route, hint: [Size])
+    fails OutOfWork {
+  wide = Map.of(puzzle.steps.filter(step => step.leaves.size > 1), step => (step.command, step))
+  steps = hint.filter_map(command => copy wide.get(command))
+  var route = start
+  for step in steps { route.add(step) }
+  @finish(puzzle, guide, route)
+
+  route = start
+  route.add_grouped(puzzle, steps)
+  @finish(puzzle, guide, route)
+}
+
+// Tries to meet the goals that a route has left by simple steps alone.
+fn Search.finish(edit self, puzzle: Puzzle, guide: Guide, first: Route) fails OutOfWork {
+  @spend(passes_to_sort * guide.simple.sum(step => i128(1 + step.width())))
+  var route = first
+  route.add_grouped(puzzle, guide.simple)
+  if puzzle.is_solved_by(route) and route.price < @to_beat {
+    (@to_beat, @best) = (route.price, route.commands)
   }
 }
 
@@ -140,11 +192,6 @@ fn Search.consider(edit self, puzzle: Puzzle, guide: Guide, take first: Route) f
   if @lowest.get(route.levels) is some(price) and price <= route.price { return }
   estimate = guide.estimate(puzzle, route) else return
   if estimate >= @to_beat { return }
-  if puzzle.is_solved_by(route) {
-    (@to_beat, @best) = (route.price, route.commands)
-    return
-  }
-
   @lowest[route.levels] = route.price
   @open.push(Prospect { route, estimate }, is_before)
 }

@@ -95,7 +95,7 @@ test "an order is found whenever one exists, and it works, and none is cheaper" 
   set_time_limit(120s)
   for seed in 0..3_000 {
     puzzle = random_puzzle(u64(seed))
-    answer = improve(puzzle, no_limit)
+    answer = improve(puzzle, [], no_limit)
     expect not answer.is_cut_short
     commands = answer.commands else {
       expect lowest_price(puzzle) is none
@@ -104,6 +104,6 @@ test "an order is found whenever one exists, and it works, and none is cheaper" 
 
     price = price_if_solved(puzzle, commands) else panic("the order for seed {seed} doesn't work")
     expect lowest_price(puzzle) == price
-    expect improve(puzzle, price) == Answer { commands: none, is_cut_short: false }
+    expect improve(puzzle, [], price) == Answer { commands: none, is_cut_short: false }
   }
 }
