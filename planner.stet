@@ -68,7 +68,18 @@ fn cheapest_plan(problem: Problem) -> Plan? fails OutOfWork {
   claim if succeeds { is_best(result, problem) }
 
   var search = Search { work_left: problem.work_limit() }
-  search.solve(problem)
+  search.solve(problem) catch OutOfWork(e) {
+    if not problem.is_small() { fail e }
+
+    // A search from the end leaves out at least two settings at each level, so here it's three
+    // levels deep at most. That's under a thousand problems, and under half of this much work.
+    search = Search { work_left: 50_000_000, tries_leaders: false }
+    search.solve(problem)
+  }
+}
+
+fn Problem.is_small(self) -> Bool {
+  @moves.size <= 30 and Set.of(@stale + @moves.flat_map(move => move.fixes + move.spoils)).size <= 6
 }
 
 // The stale settings that are to blame when a problem has no plan. A move that spoils nothing can
@@ -88,7 +99,7 @@ pub fn stuck(problem: Problem) -> List<Size> {
   }
 }
 
-type Search { work_left: i128, solved: Map<Problem, Plan?> = Map() }
+type Search { work_left: i128, tries_leaders: Bool = true, solved: Map<Problem, Plan?> = Map() }
   claim every problem, answer in @solved { is_best(answer, problem) }
 
 // The first part is enough for README's chain of 1,000 settings, which needs up to 7 million. The
@@ -156,7 +167,7 @@ fn Search.solve_groups(edit self, problem: Problem) -> Plan? fails OutOfWork {
 
     proof splits_further(left, groups[at..])
 
-    answer = if group.lineup() is some(lineup) {
+    answer = if @tries_leaders and group.lineup() is some(lineup) {
       @solve_from_first(group, lineup)
     } else {
       @solve_from_last(group)

@@ -144,3 +144,44 @@ test "a quick plan uses several wide moves, and mends what they spoil" {
 
   expect quick_plan(Problem { stale: [0, 1, 2, 4, 5, 6, 7], moves })?.price.cost == 10
 }
+
+// This was found by changing a problem's moves at random, and keeping the changes that added work.
+test "six settings and thirty moves aren't cut short, even if their leaders take too long" {
+  moves: List<Move> = [
+    move(0, 206, [2], [0, 3, 4, 1, 5]),
+    move(1, 28, [1, 5], [3, 2, 4]),
+    move(2, 5, [0, 5]),
+    move(3, 0, [4, 0], [3, 5]),
+    move(4, 9, [1, 2], [3, 5, 4]),
+    move(5, 2, [0, 5]),
+    move(6, 613, [1, 5], [3, 2, 4]),
+    move(7, 469, [0, 4]),
+    move(8, 701, [0, 2]),
+    move(9, 3, [0, 1], [2, 5, 4, 3]),
+    move(10, 531, [5, 0]),
+    move(11, 921, [3, 5], [1, 0]),
+    move(12, 612, [2, 0]),
+    move(13, 9, [5, 0]),
+    move(14, 5, [5, 0]),
+    move(15, 1, [2], [3, 0]),
+    move(16, 9, [5], [4, 1, 2, 0, 3]),
+    move(17, 380, [0, 1, 5], [4, 2, 3]),
+    move(18, 803, [0, 2]),
+    move(19, 912, [0, 5]),
+    move(20, 2, [0], [3, 2, 1, 5, 4]),
+    move(21, 610, [1, 0]),
+    move(22, 6, [1, 5], [4, 3, 2]),
+    move(23, 0, [1, 5], [2, 4, 3]),
+    move(24, 8, [1], [3, 5, 4, 0, 2]),
+    move(25, 7, [5, 1], [2, 3, 4]),
+    move(26, 6, [0, 2]),
+    move(27, 351, [1, 0], [2, 4]),
+    move(28, 6, [0, 2]),
+    move(29, 544, [0, 4], [5]),
+  ]
+
+  problem = Problem { stale: [0, 1, 2, 3, 4, 5], moves }
+  found = answer(problem)
+  expect not found.is_cut_short
+  expect found.plan is some(plan) and total_if_solved(problem, plan) == lowest_total(problem)
+}
