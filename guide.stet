@@ -21,8 +21,11 @@ type Guide {
 
 fn Guide.of(puzzle: Puzzle) -> Guide {
   gains = Set.of(puzzle.steps.flat_map(step => step.gains()))
-  indirect = puzzle.steps.filter(step => not step.is_direct())
-  served = Set.of(indirect.flat_map(step => step.gains().map(fact => fact.setting)))
+  var served = Set<Size>()
+  for step in puzzle.steps {
+    if not step.is_direct() { served.extend(step.gains().map(fact => fact.setting)) }
+  }
+
   var openers = List<Step>(), steps = List<Step>()
   for step in puzzle.steps {
     if step.is_opener(gains, served) { openers.push(step) } else { steps.push(step) }

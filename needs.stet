@@ -62,7 +62,7 @@ fn Suppliers.admit(edit self, device: D, take listed: List<D.Command>) -> List<D
   if listed.all(command => device.needs(command).is_empty()) { return listed }
 
   var usable = List<D.Command>()
-  for command in listed {
+  for command in take listed {
     if not @can_serve(device, command) { continue }
     for _, value in needs_of(device, command) { @add(device, value) }
     usable.push(command)

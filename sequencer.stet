@@ -160,10 +160,15 @@ fn Search.run(edit self, puzzle: Puzzle, guide: Guide, hint: [Size]) fails OutOf
 // This is most of what a search that's cut short has to show.
 fn Search.regroup(edit self, puzzle: Puzzle, guide: Guide, start: Route, hint: [Size])
     fails OutOfWork {
-  wide = Map.of(puzzle.steps.filter(step => step.leaves.size > 1), step => (step.command, step))
-  steps = hint.filter_map(command => copy wide.get(command))
+  steps = hint.filter_map(command => {
+    copy puzzle.steps.first_where(step => step.command == command and step.leaves.size > 1)
+  })
+
   var route = start
-  for step in steps { route.add(step) }
+  for step in steps {
+    if route.gains_from(step) { route.add(step) }
+  }
+
   @finish(puzzle, guide, route)
 
   route = start

@@ -107,3 +107,33 @@ test "an order is found whenever one exists, and it works, and none is cheaper" 
     expect improve(puzzle, [], price) == Answer { commands: none, is_cut_short: false }
   }
 }
+
+// Each of 21 values is needed by some of 9 steps, which undo one another, so estimates say little.
+fn tangled_puzzle(seed: u64) -> Puzzle {
+  var rng = random.new(seed)
+  steps = List.filled_by(9, command => {
+    var settings = List<Size>.filled_by(6, setting => setting)
+    rng.shuffle(edit settings)
+    needs = settings[..3].map(setting => {
+      level = 2 + rng.below(3 + setting % 2)
+      Need { fact: Fact { setting, level }, price: Price { cost: level, commands: 1 } }
+    })
+
+    var leaves = settings[3..3 + rng.below(3)].map(setting => goal_on(setting))
+    leaves.extend(needs[..1 + rng.below(3)].map(need => goal_on(need.fact.setting)))
+    Step { command, price: random_price(edit rng, 0), needs, leaves }
+  })
+
+  Puzzle { start: List.filled(6, no_level), goal_count: 6, steps }
+}
+
+test "six settings and thirty commands aren't cut short" {
+  set_time_limit(120s)
+  for seed in 0..20 {
+    puzzle = tangled_puzzle(u64(seed))
+    answer = improve(puzzle, [], no_limit)
+    expect puzzle.is_small() and not answer.is_cut_short
+    expect (if answer.commands is some(found) { price_if_solved(puzzle, found) } else { none })
+      == lowest_price(puzzle)
+  }
+}

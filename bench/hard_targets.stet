@@ -1,6 +1,6 @@
 // Draws targets with 200 settings and 1,000 commands that overlap in many ways, and holds each
 // action to a second and 100 MB. Each target is built around a plan, so the right answer is known.
-// Takes the number of targets to draw.
+// Takes the number of targets to draw, both without needs and with them.
 import random
 import shadow { Device, Effect, Shadow }
 import tasks
@@ -15,7 +15,7 @@ const used_count = 199
 const lens = Level { setting: used_count, level: 7 }
 
 data Level { setting: Int, level: Int }
-data Command { effects: List<Effect<Int, Level>>, cost: u32 }
+data Command { effects: List<Effect<Int, Level>>, cost: u32, needs: List<Level> = [] }
 data Rig { setters: Map<Level, List<Command>> = Map(), resets: List<Command> = [] }
 
 Rig is Device {
@@ -29,6 +29,7 @@ Rig is Device {
   fn resets(self) -> List<Command> { @resets }
   fn effects(self, command: Command) -> List<Effect<Int, Level>> { command.effects }
   fn cost(self, command: Command) -> u32 { command.cost }
+  fn needs(self, command: Command) -> List<Level> { command.needs }
 }
 
 // What stands in the way of the plan that a target is built around.
@@ -106,6 +107,44 @@ fn Command.obstruct(edit self, obstacle: Obstacle) {
   }
 }
 
+// Turns the settings from 1 up into gates, whose levels have direct setters, and has other commands
+// need those. Presets are dropped to make room, and some are listed as setters.
+fn Rig.add_needs(edit self, edit rng: random.Rng, shape: Shape) {
+  gate_count = pick(edit rng, [1, 2, 10, 100, used_count - 1])
+  level_count = min(pick(edit rng, [1, 2, 8, 500]), 1 + 600 / gate_count)
+  need_count = min(pick(edit rng, [1, 2, 10, used_count]), gate_count)
+  gates = List.filled_by(gate_count, at => at + 1)
+  @resets.truncate(@resets.size - gate_count * (level_count - 1))
+  for edit reset in @resets {
+    if rng.below(10) > 0 {
+      reset.needs = random_needs(edit rng, gates, need_count, level_count)
+    }
+  }
+
+  if not shape.has_careful_setters or rng.below(2) == 0 {
+    for _, edit setters in @setters {
+      setters[0].needs = random_needs(edit rng, gates, need_count, level_count)
+    }
+  }
+
+  for setting in gates {
+    for level in 0..level_count {
+      value = Level { setting, level }
+      @setters[value] = [Command { effects: [:sets(value)], cost: u32(1 + rng.below(4)) }]
+    }
+  }
+
+  for preset in @resets.split_off(pick(edit rng, [0, @resets.size / 2, @resets.size])) {
+    @setters[right(rng.below(used_count))].push(preset)
+  }
+}
+
+fn random_needs(edit rng: random.Rng, gates: [Int], count: Size, level_count: Size) -> List<Level> {
+  var settings = copy gates
+  rng.shuffle(edit settings)
+  settings[..count].map(setting => Level { setting, level: rng.below(level_count) })
+}
+
 // Each setting's level after these commands, or none if that's unknown.
 fn levels_after(start: [Int?], commands: [Command]) -> List<Int?> {
   var levels = copy start
@@ -124,7 +163,7 @@ fn cost_after(device: Rig, start: [Int?], first: [Command]) -> Int? {
   levels = levels_after(start, first)
   if levels[lens.setting] != lens.level { return none }
   wrong = used_settings().filter(setting => levels[setting] != 0)
-  total_cost(first) + wrong.sum(setting => total_cost(device.setters[right(setting)]))
+  total_cost(first) + wrong.sum(setting => Int(device.setters[right(setting)][0].cost))
 }
 
 fn total_cost(commands: [Command]) -> Int { commands.sum(command => Int(command.cost)) }
@@ -149,13 +188,25 @@ fn fault(device: Rig, shape: Shape, start: [Int?], answer: Answer) -> Str? {
   :planned(plan) = answer else return "it was refused"
   offered = device.setters.values().flat_map(setters => setters) + device.resets
   if not plan.all(command => offered.has(command)) { return "a command wasn't on offer" }
-  levels = levels_after(start, plan)
+  var levels = copy start
+  for command in plan {
+    if command.needs.any(need => levels[need.setting] != need.level) { return "a need wasn't met" }
+    after = levels_after(levels, [command])
+    if after == levels and command.needs.is_empty() {
+      return "a command with no needs changed nothing"
+    }
+
+    levels = after
+  }
+
   if levels[..used_count].any(level => level != 0) { return "a setting was left wrong" }
   if shape.obstacle == :lens { return none }
   if levels[lens.setting] != lens.level { return "the lens was lost" }
   if not shape.has_careful_setters { return none }
+  if device.setters.any((_, setters) => not setters[0].needs.is_empty()) { return none }
 
-  var openings: List<List<Command>> = device.resets.map(reset => [reset])
+  var openings: List<List<Command>> =
+    device.resets.filter(reset => reset.needs.is_empty()).map(reset => [reset])
   openings.push([])
   if openings.any(
     first => cost_after(device, start, first) is some(cost) and cost < total_cost(plan)
@@ -225,4 +276,14 @@ fn main() {
   }
 
   Console.print("The slowest action took {slowest}.")
+
+  slowest = 0s
+  for _ in 0..count {
+    shape = random_shape(edit rng)
+    var device = random_device(edit rng, shape)
+    device.add_needs(edit rng, shape)
+    slowest = max(slowest, try_action(edit rng, device, shape))
+  }
+
+  Console.print("With needs, the slowest took {slowest}.")
 }

@@ -4,6 +4,7 @@ import shadow { Device, Effect, Shadow }
 import ./chip { Chip, Setting }
 
 test "192 writes in 8 banks select each bank once" {
+  set_time_limit(1s)
   chip = Chip { bank_count: 8, bank_size: 24 }
   var mirror = Shadow.new(chip)
   commands = mirror.prepare(List<Setting>.filled_by(192, number => :register(number)))
