@@ -16,10 +16,13 @@ type Guide {
   // For each goal's setting, what's needed by every step that meets it, or part of that.
   sure_needs: Map<Size, List<Fact>>,
   // The work of sending a route's loners and making its estimate.
-  weight: i128,
+  weight: Work,
 }
 
 fn Guide.of(puzzle: Puzzle) -> Guide {
+  proved require puzzle.is_valid()
+  claim result.fits(puzzle)
+
   gains = Set.of(puzzle.steps.flat_map(step => step.gains()))
   var served = Set<Size>()
   for step in puzzle.steps {
@@ -52,6 +55,8 @@ fn Step.is_opener(self, gains: Set<Fact>, served: Set<Size>) -> Bool {
 }
 
 fn simple_among(puzzle: Puzzle, steps: [Step]) -> List<Step> {
+  claim every step in result { steps.has(step) }
+
   var cheapest = Map<Fact, Step>()
   for step in steps {
     [fact] = step.leaves else continue
@@ -63,6 +68,8 @@ fn simple_among(puzzle: Puzzle, steps: [Step]) -> List<Step> {
 }
 
 fn loners_among(simple: [Step], steps: [Step]) -> List<Step> {
+  claim every step in result { simple.has(step) }
+
   var mentioned = Set<Size>(), shared = Set<Size>()
   for step in steps {
     for need in step.needs { shared.add(need.fact.setting) }
@@ -101,6 +108,9 @@ fn lower(edit prices: Map<Fact, Price>, fact: Fact, price: Price) {
 // Only a goal that just one step meets is given any. If a goal is needed itself, then meeting that
 // need meets it too, but it has a direct step and so is given none.
 fn sure_needs_of(puzzle: Puzzle, steps: [Step]) -> Map<Size, List<Fact>> {
+  proved require all_fit(steps, puzzle.start.size)
+  claim needs_fit(result, puzzle.start.size)
+
   var needs = Map<Size, List<Fact>>()
   for step in steps {
     for fact in step.leaves {
@@ -117,6 +127,8 @@ fn sure_needs_of(puzzle: Puzzle, steps: [Step]) -> Map<Size, List<Fact>> {
 // It counts the facts that still have to be set. A step pays for each one that it takes off that
 // list, so an estimate never falls along a route, and the search goes through each state just once.
 fn Guide.estimate(self, puzzle: Puzzle, route: Route) -> Price? {
+  proved require @fits(puzzle) and route.levels.size == puzzle.start.size
+
   var missing = Set<Fact>()
   for setting in 0..puzzle.goal_count {
     if route.has(goal_on(setting)) { continue }
@@ -136,3 +148,19 @@ fn Guide.estimate(self, puzzle: Puzzle, route: Route) -> Price? {
 }
 
 fn goal_on(setting: Size) -> Fact { Fact { setting, level: goal_level } }
+
+spec fn needs_fit(needs: Map<Size, List<Fact>>, setting_count: Int) -> Bool {
+  every _, facts in needs {
+    every fact in facts { fact.setting < setting_count }
+  }
+}
+
+spec fn Guide.fits(self, puzzle: Puzzle) -> Bool {
+  count = puzzle.start.size
+  puzzle.is_valid()
+    and all_fit(@openers, count)
+    and all_fit(@steps, count)
+    and all_fit(@simple, count)
+    and all_fit(@loners, count)
+    and needs_fit(@sure_needs, count)
+}

@@ -12,21 +12,41 @@ type Offer<D: Device> {
   supplies: List<List<Size>>,
 }
 
-fn Shadow.offer(self, goals: Values<D>) -> Offer<D> {
+fn Shadow.offer(self, goals: Values<D>, used: ProofOnly<[D.Setting]>) -> Offer<D> {
+  proved require @has_goals(used, goals)
+  claim @is_offer(used, result)
+
   var suppliers = Suppliers<D> { commands: [], cheapest: Map() }
   setters = suppliers.admit(@device, @setters_for(goals))
   resets = suppliers.admit(@device, @device.resets())
+  prove every command: D.Command { is_among(command, setters) == @is_own_setter(used, command) }
+  prove every command: D.Command { is_among(command, resets) == is_reset(@device, command) }
+  proof suppliers_fit(self, used, suppliers, setters, resets)
+  spec own = (setters, resets)
   var commands = copy suppliers.commands
   commands.append(setters)
   setter_count = commands.size
   commands.append(resets)
-  supplies = commands.map(command => suppliers.places_for(@device, command))
+  proof all_are_offered(self, used, suppliers, own.0, own.1, commands, setter_count)
+  var supplies = List<List<Size>>()
+  for at, command in commands {
+    invariant supplies.size == at
+    invariant every done, places in supplies {
+      suppliers.are_places_for(@device, commands[done], places)
+    }
+
+    supplies.push(suppliers.places_for(@device, command))
+  }
+
   Offer { commands, setter_count, suppliers, supplies }
 }
 
 fn Offer.has_needs(self) -> Bool { not @suppliers.commands.is_empty() }
 
 fn Offer.price(self, device: D, place: Size) -> Price {
+  proved require place < @commands.size
+  claim result.exact() == @exact_price(device, place)
+
   resets = if place < @setter_count { 0 } else { 1 }
   Price { cost: device.cost(@commands[place]), resets, commands: 1 }
 }
@@ -34,12 +54,23 @@ fn Offer.price(self, device: D, place: Size) -> Price {
 // A command is *glued* if a direct setter for each of its needs is sent just before it. Gluing a
 // plan's commands doesn't change what they leave, so a plan exists just if a glued one does.
 fn Offer.glued_price(self, device: D, place: Size) -> Price {
+  proved require @is_supplied(device) and place < @commands.size
+  claim result.exact() == @exact_glued(device, place)
+
   var price = @price(device, place)
-  for supply in @supplies[place] { price = price.plus(@price(device, supply)) }
+  for at, supply in @supplies[place] {
+    invariant price.exact()
+      == @exact_price(device, place).plus(@total(device, @supplies[place][..at]))
+
+    price = price.plus(@price(device, supply))
+  }
+
   price
 }
 
 fn glued_effects<D: Device>(device: D, command: D.Command) -> List<Effect<D.Setting, D.Value>> {
+  claim identical(result[..], glued(device, command))
+
   needs = device.needs(command)
   if needs.is_empty() { return device.effects(command) }
   var effects: List<Effect<D.Setting, D.Value>> = needs.map(value => :sets(value))
@@ -59,34 +90,89 @@ type Supply<Value> { value: Value, place: Size }
 
 // Returns those of these commands that are usable, and adds the direct setters of their needs.
 fn Suppliers.admit(edit self, device: D, take listed: List<D.Command>) -> List<D.Command> {
+  proved require @is_valid(device)
+  claim @is_valid(device) and @adds_needs(device, old self, result)
+  claim every command: D.Command {
+    is_among(command, result) == (is_among(command, old listed) and is_usable(device, command))
+  }
+
   if listed.all(command => device.needs(command).is_empty()) { return listed }
 
   var usable = List<D.Command>()
-  for command in take listed {
+  for at, command in take listed {
+    invariant @is_valid(device) and @adds_needs(device, old self, usable)
+    invariant every other: D.Command {
+      is_among(other, usable) == (is_among(other, (old listed)[..at]) and is_usable(device, other))
+    }
+
     if not @can_serve(device, command) { continue }
-    for _, value in needs_of(device, command) { @add(device, value) }
+    @add_needs(device, command)
     usable.push(command)
   }
 
   usable
 }
 
+fn Suppliers.add_needs(edit self, device: D, command: D.Command) {
+  proved require @is_valid(device) and is_usable(device, command)
+  claim @is_valid(device)
+  claim every value: D.Value {
+    @has(device, value) == ((old self).has(device, value) or is_need(device, command, value))
+  }
+
+  needs = needs_of(device, command)
+  for _, value in needs {
+    invariant @is_valid(device)
+    invariant every other: D.Value {
+      @has(device, other)
+        == ((old self).has(device, other)
+          or is_need(device, command, other) and not _rest.has(device.setting_of(other)))
+    }
+
+    @add(device, value)
+  }
+}
+
 // Whether the command is usable.
 fn Suppliers.can_serve(self, device: D, command: D.Command) -> Bool {
+  claim if @is_valid(device) { result == is_usable(device, command) }
+
   needs_of(device, command).all((_, value) => {
     @place_of(device, value) is not none or not direct_setters(device, value).is_empty()
   })
 }
 
+// Whether the value has a usable setter.
+fn Suppliers.can_set(self, device: D, value: D.Value) -> Bool {
+  claim if @is_valid(device) {
+    result == any setter in device.setters(value) { is_usable(device, setter) }
+  }
+
+  device.setters(value).any(setter => @can_serve(device, setter))
+}
+
 fn Suppliers.add(edit self, device: D, value: D.Value) {
+  proved require @is_valid(device) and has_direct_setter(device, value)
+  claim @is_valid(device)
+  claim every other: D.Value {
+    @has(device, other) == ((old self).has(device, other) or other == value)
+  }
+
   if @place_of(device, value) is not none { return }
   setters = direct_setters(device, value)
   at = setters.find_min_by(setter => device.cost(setter))
     else panic("a usable command's need has a direct setter")
 
-  supply = Supply { value, place: @commands.size + at }
-  @cheapest.get_or_insert(device.setting_of(value), []).push(supply)
+  place = @commands.size + at
+  @cheapest.get_or_insert(device.setting_of(value), []).push(Supply { value, place })
+  spec added = setters
   @commands.append(setters)
+  prove every other: D.Value {
+    @place_of(device, other)
+      == if other == value { some(place) } else { (old self).place_of(device, other) }
+  }
+
+  proof still_valid(device, old self, self, value, added, place)
 }
 
 fn Suppliers.place_of(self, device: D, value: D.Value) -> Size? {
@@ -95,21 +181,36 @@ fn Suppliers.place_of(self, device: D, value: D.Value) -> Size? {
 }
 
 fn Suppliers.places_for(self, device: D, command: D.Command) -> List<Size> {
+  proved require @is_valid(device) and @serves(device, command)
+  claim @are_places_for(device, command, result)
+
   needs_of(device, command).map((_, value) => {
     @place_of(device, value) else panic("an admitted command's needs were added")
   })
 }
 
 fn needs_of<D: Device>(device: D, command: D.Command) -> Values<D> {
+  claim every setting: D.Setting {
+    identical(result.get(setting), need(device, command, setting))
+  }
+
   by_setting(device, device.needs(command))
 }
 
 fn direct_setters<D: Device>(device: D, value: D.Value) -> List<D.Command> {
+  claim every command: D.Command {
+    is_among(command, result) == is_direct_setter(device, command, value)
+  }
+
+  claim result.is_empty() != has_direct_setter(device, value)
+
   device.setters(value).filter(setter => direct_value(device, setter) == some(value))
 }
 
 // The value that a command leaves, if it needs nothing and touches no other setting.
 fn direct_value<D: Device>(device: D, command: D.Command) -> D.Value? {
+  claim every value: D.Value { (result == some(value)) == is_direct(device, command, value) }
+
   if not device.needs(command).is_empty() { return none }
   effects = device.effects(command)
   :sets(value) = try effects.last() else return none
@@ -124,8 +225,15 @@ fn Shadow.sequenced(
   stale: [Size],
   offer: Offer<D>,
   picks: [Size],
+  used: ProofOnly<[D.Setting]>,
 ) -> Plan<D.Command> {
-  first = @draft(offer, picks)
+  proved require @is_offer(used, offer) and are_places(offer.commands.size, picks)
+  proved require @glued_meet_all(goals, offer.commands, picks)
+  claim @is_plan_for(used, goals, result.commands) and @repeats_nothing(result.commands)
+  claim @exact_price(used, result.commands).is_at_most(offer.glued_total(@device, picks))
+
+  first = @draft(offer, picks, used)
+  prove @meets_all(goals, first.commands)
   answer = sequencer.improve(@puzzle(goals, stale, offer), picks, first.price)
   order = answer.commands
     else return Plan { commands: first.commands, is_cut_short: answer.is_cut_short }
@@ -133,7 +241,7 @@ fn Shadow.sequenced(
   // The sequencer isn't proved, so its order is checked. If that's wrong, the first plan still
   // keeps every promise of one that was cut short.
   if order.all(place => place < offer.commands.size) {
-    second = @draft(offer, order)
+    second = @draft(offer, order, used)
     if second.price <= first.price and second.meets(goals) {
       return Plan { commands: second.commands, is_cut_short: answer.is_cut_short }
     }
@@ -146,23 +254,104 @@ fn Shadow.sequenced(
 type Draft<D: Device> { commands: List<D.Command> = [], price: Price = Price {}, knowns: Values<D> }
 
 // The picked commands, each after those of its needs' direct setters that it can't do without.
-fn Shadow.draft(self, offer: Offer<D>, picks: [Size]) -> Draft<D> {
+fn Shadow.draft(self, offer: Offer<D>, picks: [Size], used: ProofOnly<[D.Setting]>) -> Draft<D> {
+  proved require @is_offer(used, offer) and are_places(offer.commands.size, picks)
+  claim @is_sound(used, result)
+    and result.price.exact().is_at_most(offer.glued_total(@device, picks))
+  claim every setting: D.Setting {
+    identical(result.knowns.get(setting), @after_glued(setting, offer.commands, picks))
+  }
+
   var draft = Draft<D> { knowns: @knowns }
-  for pick in picks {
-    for supply in offer.supplies[pick] { draft.add(@device, offer, supply) }
-    draft.add(@device, offer, pick)
+  for at, pick in picks {
+    invariant @is_sound(used, draft)
+    invariant draft.price.exact().is_at_most(offer.glued_total(@device, picks[..at]))
+    invariant every setting: D.Setting {
+      identical(draft.knowns.get(setting), @after_glued(setting, offer.commands, picks[..at]))
+    }
+
+    @add_supplies(edit draft, offer, pick, used)
+    @add_command(edit draft, offer, pick, used)
+    proof glue_comes_first(@device, offer.commands[pick])
   }
 
   draft
 }
 
+fn Shadow.add_supplies(
+  self,
+  edit draft: Draft<D>,
+  offer: Offer<D>,
+  pick: Size,
+  used: ProofOnly<[D.Setting]>,
+) {
+  proved require @is_offer(used, offer) and pick < offer.commands.size and @is_sound(used, draft)
+  claim @is_sound(used, draft)
+  claim draft.price.exact()
+    .is_at_most((old draft.price).exact().plus(offer.total(@device, offer.supplies[pick])))
+  claim every setting: D.Setting {
+    identical(
+      draft.knowns.get(setting),
+      need(@device, offer.commands[pick], setting) else (old draft.knowns).get(setting),
+    )
+  }
+
+  supplies = offer.supplies[pick]
+  for at, supply in supplies {
+    invariant @is_sound(used, draft)
+    invariant draft.price.exact()
+      .is_at_most((old draft.price).exact().plus(offer.total(@device, supplies[..at])))
+    invariant every setting: D.Setting {
+      if need(@device, offer.commands[pick], setting) is some(value) {
+        if offer.suppliers.has_direct(@device, supplies[..at], value) {
+          identical(draft.knowns.get(setting), some(value))
+        }
+      } else {
+        identical(draft.knowns.get(setting), (old draft.knowns).get(setting))
+      }
+    }
+
+    proof supply_meets_need(@device, offer, pick, supply)
+    @add_command(edit draft, offer, supply, used)
+  }
+}
+
 // Leaves out a direct setter whose value is known to hold.
-fn Draft.add(edit self, device: D, offer: Offer<D>, place: Size) {
+fn Shadow.add_command(
+  self,
+  edit draft: Draft<D>,
+  offer: Offer<D>,
+  place: Size,
+  used: ProofOnly<[D.Setting]>,
+) {
+  proved require @is_offer(used, offer) and place < offer.commands.size and @is_sound(used, draft)
+  proved require every setting: D.Setting {
+    if need(@device, offer.commands[place], setting) is some(value) {
+      draft.knowns.get(setting) == some(value)
+    }
+  }
+
+  claim @is_sound(used, draft)
+  claim draft.price.exact()
+    .is_at_most((old draft.price).exact().plus(offer.exact_price(@device, place)))
+  claim every setting: D.Setting {
+    effects = @device.effects(offer.commands[place])
+    identical(
+      draft.knowns.get(setting),
+      after_effects(@device, setting, (old draft.knowns).get(setting), effects),
+    )
+  }
+
   command = offer.commands[place]
-  if direct_value(device, command) is some(value) and holds(device, @knowns, value) { return }
-  apply(device, command, edit @knowns)
-  @commands.push(command)
-  @price = @price.plus(offer.price(device, place))
+  if direct_value(@device, command) is some(value) and holds(@device, draft.knowns, value) {
+    proof direct_sets_one(@device, command, value)
+    return
+  }
+
+  proof plan_grows(self, used, draft.commands, command)
+  apply(@device, command, edit draft.knowns)
+  draft.commands.push(command)
+  draft.price = draft.price.plus(offer.price(@device, place))
 }
 
 // A value to spare may not equal itself, and then there's nothing to compare.
@@ -177,17 +366,28 @@ fn holds<D: Device>(device: D, knowns: Values<D>, value: D.Value) -> Bool {
 }
 
 fn Shadow.puzzle(self, goals: Values<D>, stale: [Size], offer: Offer<D>) -> Puzzle {
+  proved require offer.is_supplied(@device) and offer.suppliers.is_valid(@device)
+  claim result.is_valid()
+
   var numbering = Numbering<D> { values: Map() }
   for setting, goal in goals { numbering.values[setting] = [goal] }
+  goal_count = numbering.values.size
 
   var needs = List<Need>()
   for place, supplier in offer.suppliers.commands {
+    invariant needs.size == place and goal_count <= numbering.values.size
+    invariant every need in needs { need.fact.setting < numbering.values.size }
+
+    prove is_among(supplier, offer.suppliers.commands)
     value = direct_value(@device, supplier) else panic("a supplier is a direct setter")
     needs.push(Need { fact: numbering.add(@device, value), price: offer.price(@device, place) })
   }
 
   var steps = List<Step>()
   for place in needs.size..offer.commands.size {
+    invariant sequencer.all_fit(steps, numbering.values.size)
+
+    prove offer.suppliers.are_places_for(@device, offer.commands[place], offer.supplies[place])
     steps.push(Step {
       command: place,
       price: offer.price(@device, place),
@@ -199,12 +399,12 @@ fn Shadow.puzzle(self, goals: Values<D>, stale: [Size], offer: Offer<D>) -> Puzz
   // A value to spare is never stale, even if it doesn't equal itself.
   is_stale = Set.of(stale)
   start = List<Size>.filled_by(numbering.values.size, at => {
-    if at < goals.size and not is_stale.has(at) { return sequencer.goal_level }
+    if at < goal_count and not is_stale.has(at) { return sequencer.goal_level }
     known = @knowns.get(numbering.values.key_at(at)) else return sequencer.no_level
     numbering.level_of(at, known)
   })
 
-  Puzzle { start, goal_count: goals.size, steps }
+  Puzzle { start, goal_count, steps }
 }
 
 // The sequencer knows a setting by its position here, and a value by its place in the setting's
@@ -212,6 +412,8 @@ fn Shadow.puzzle(self, goals: Values<D>, stale: [Size], offer: Offer<D>) -> Puzz
 type Numbering<D: Device> { values: Map<D.Setting, List<D.Value>> }
 
 fn Numbering.add(edit self, device: D, value: D.Value) -> Fact {
+  claim result.setting < @values.size and old @values.size <= @values.size
+
   setting = @values.position_or_insert(device.setting_of(value), [])
   @values.value_at(setting).push_unique(value)
   Fact { setting, level: @level_of(setting, value) }
@@ -223,6 +425,8 @@ fn Numbering.level_of(self, setting: Size, value: D.Value) -> Size {
 
 // What a command leaves in the numbered settings that it touches.
 fn Numbering.facts_after(self, device: D, command: D.Command) -> List<Fact> {
+  claim every fact in result { fact.setting < @values.size }
+
   var levels = Map<Size, Size>()
   for effect in device.effects(command) {
     setting = @values.position(setting_touched(device, effect)) else continue

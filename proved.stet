@@ -6,8 +6,9 @@ import ./shadow { Device, Effect, Shadow, after_commands, after_effects, touches
 
 pub data Level { setting: Int, level: Int }
 
-// A command carries its own effects, so the proofs cover every declaration with these types.
-pub data Command { effects: List<Effect<Int, Level>>, cost: u32 }
+// A command carries its own effects and needs, so the proofs cover every declaration with these
+// types.
+pub data Command { effects: List<Effect<Int, Level>>, cost: u32, needs: List<Level> = [] }
 
 pub data AnyDevice {
   defaults: List<Level>,
@@ -26,6 +27,7 @@ pub AnyDevice is Device {
   fn resets(self) -> List<Command> { @resets }
   fn effects(self, command: Command) -> List<Effect<Int, Level>> { command.effects }
   fn cost(self, command: Command) -> u32 { command.cost }
+  fn needs(self, command: Command) -> List<Level> { command.needs }
 }
 
 pub type Step =
@@ -92,10 +94,11 @@ pub fn change_and_restore(
   mirror.prepare(used)
 }
 
-// A caller is never worse off than by sending a setter itself, whatever else the device offers. It
-// only pays more to keep a value that the setter would have lost for good.
+// A caller is never worse off than by sending a setter that needs nothing, whatever else the device
+// offers. It only pays more to keep a value that the setter would have lost for good.
 pub fn set_one(edit mirror: Shadow<AnyDevice>, value: Level, setter: Command) -> List<Command> {
   claim if (old mirror).declaration().setters(value).has(setter)
+      and setter.needs.is_empty()
       and setter.effects.last() == :sets(value) {
     succeeds
       and mirror.known(value.setting) == value
@@ -106,6 +109,7 @@ pub fn set_one(edit mirror: Shadow<AnyDevice>, value: Level, setter: Command) ->
 
   mirror.want(value)
   prove if mirror.declaration().setters(value).has(setter)
+      and setter.needs.is_empty()
       and setter.effects.last() == :sets(value) {
     mirror.is_plan([value.setting], [setter])
   }
@@ -113,12 +117,13 @@ pub fn set_one(edit mirror: Shadow<AnyDevice>, value: Level, setter: Command) ->
   mirror.prepare([value.setting])
 }
 
-// If a setter would do and touches nothing else, its action never loses a value that no setter or
+// If a direct setter would do, its action never loses a value that no setter or
 // reset so much as mentions, such as a pen that was fitted by hand.
 pub fn set_beside(edit mirror: Shadow<AnyDevice>, value: Level, setter: Command, fitted: Level) {
   spec device = (old mirror).declaration()
 
   claim if device.setters(value).has(setter)
+      and setter.needs.is_empty()
       and setter.effects == [:sets(value)]
       and fitted.setting != value.setting
       and device.setters(fitted).is_empty()
@@ -128,7 +133,9 @@ pub fn set_beside(edit mirror: Shadow<AnyDevice>, value: Level, setter: Command,
 
   mirror.assume(fitted)
   mirror.want(value)
-  prove if device.setters(value).has(setter) and setter.effects == [:sets(value)] {
+  prove if device.setters(value).has(setter)
+      and setter.needs.is_empty()
+      and setter.effects == [:sets(value)] {
     mirror.is_plan([value.setting], [setter]) and mirror.spares([value.setting], [setter])
   }
 

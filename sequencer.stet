@@ -40,6 +40,8 @@ const passes_to_sort = 8
 
 // `hint` is the commands of a plan that works, and `to_beat` is its price.
 pub fn improve(puzzle: Puzzle, hint: [Size], to_beat: Price) -> Answer {
+  proved require puzzle.is_valid()
+
   var search = Search { work_left: puzzle.work_limit(), to_beat }
   search.run(puzzle, Guide.of(puzzle), hint) catch OutOfWork(_) {
     return Answer { commands: search.best, is_cut_short: true }
@@ -50,7 +52,7 @@ pub fn improve(puzzle: Puzzle, hint: [Size], to_beat: Price) -> Answer {
 
 // A unit of work keeps at most a word of memory. A small puzzle has under 55,000 states, and under
 // 300,000 steps to try from them, so it can't reach its limit.
-fn Puzzle.work_limit(self) -> i128 {
+fn Puzzle.work_limit(self) -> Work {
   if @is_small() { return 1_000_000_000 }
   4_000_000 + 100 * (i128(@start.size) + @steps.size)
 }
@@ -68,19 +70,30 @@ fn Puzzle.is_goal(self, fact: Fact) -> Bool {
 }
 
 fn Puzzle.is_solved_by(self, route: Route) -> Bool {
+  proved require @goal_count <= route.levels.size
+
   route.levels[..@goal_count].all(level => level == goal_level)
 }
 
 // Some steps from the start, with the levels that they leave and their price, needs included.
 type Route { levels: List<Size>, price: Price = Price {}, commands: List<Size> = [] }
 
-fn Route.has(self, fact: Fact) -> Bool { @levels[fact.setting] == fact.level }
+fn Route.has(self, fact: Fact) -> Bool {
+  proved require fact.setting < @levels.size
+
+  @levels[fact.setting] == fact.level
+}
 
 fn Route.gains_from(self, step: Step) -> Bool {
+  proved require step.fits(@levels.size)
+
   step.leaves.any(fact => fact.level != no_level and not @has(fact))
 }
 
 fn Route.add(edit self, step: Step) {
+  proved require step.fits(@levels.size)
+  claim @levels.size == old @levels.size
+
   for need in step.needs {
     if not @has(need.fact) { @price = @price.plus(need.price) }
     @levels[need.fact.setting] = need.fact.level
@@ -92,6 +105,9 @@ fn Route.add(edit self, step: Step) {
 }
 
 fn Route.after(self, step: Step) -> Route {
+  proved require step.fits(@levels.size)
+  claim result.levels.size == @levels.size
+
   var next = self
   next.add(step)
   next
@@ -100,6 +116,9 @@ fn Route.after(self, step: Step) -> Route {
 // Sends those of these steps that gain something, grouped by their needs. On each needed setting,
 // the value that holds goes first, and the goal last. The steps with no needs come after them all.
 fn Route.add_grouped(edit self, puzzle: Puzzle, steps: [Step]) {
+  proved require all_fit(steps, @levels.size)
+  claim @levels.size == old @levels.size
+
   var ranked = steps.map(step => {
     ranks = step.needs.map(need => {
       (need.fact.setting, not @has(need.fact), puzzle.is_goal(need.fact), need.fact.level)
@@ -116,10 +135,11 @@ fn Route.add_grouped(edit self, puzzle: Puzzle, steps: [Step]) {
 
 fn Step.width(self) -> Int { @needs.size + @leaves.size }
 
+type Work = i128 where it >= 0
 type OutOfWork {}
 
 type Search {
-  work_left: i128,
+  work_left: Work,
   // The price of `best`, or else the one that was given.
   to_beat: Price,
   best: List<Size>? = none,
@@ -136,12 +156,21 @@ fn is_before(one: Prospect, other: Prospect) -> Bool {
 }
 
 fn Search.run(edit self, puzzle: Puzzle, guide: Guide, hint: [Size]) fails OutOfWork {
+  proved require guide.fits(puzzle) and @fits(puzzle)
+
   start = Route { levels: puzzle.start }
   @regroup(puzzle, guide, start, hint)
   @consider(puzzle, guide, start)
-  for opener in guide.openers { @consider(puzzle, guide, start.after(opener)) }
+  for opener in guide.openers {
+    invariant @fits(puzzle)
+
+    @consider(puzzle, guide, start.after(opener))
+  }
 
   while @open.pop(is_before) is some(Prospect { route, estimate }) {
+    invariant @fits(puzzle)
+    decreases (@work_left, @open.size)
+
     if estimate >= @to_beat { return }
     if @lowest.get(route.levels) is some(price) and price < route.price { continue }
 
@@ -149,7 +178,10 @@ fn Search.run(edit self, puzzle: Puzzle, guide: Guide, hint: [Size]) fails OutOf
     @finish(puzzle, guide, route)
     if estimate >= @to_beat { return }
 
+    spec work_before = @work_left
     for step in guide.steps {
+      invariant @fits(puzzle) and @work_left <= work_before
+
       @spend(1 + step.width())
       if route.gains_from(step) { @consider(puzzle, guide, route.after(step)) }
     }
@@ -160,6 +192,9 @@ fn Search.run(edit self, puzzle: Puzzle, guide: Guide, hint: [Size]) fails OutOf
 // This is most of what a search that's cut short has to show.
 fn Search.regroup(edit self, puzzle: Puzzle, guide: Guide, start: Route, hint: [Size])
     fails OutOfWork {
+  proved require guide.fits(puzzle) and start.levels.size == puzzle.start.size
+  claim identical(@open, old @open)
+
   steps = hint.filter_map(command => {
     copy puzzle.steps.first_where(step => step.command == command and step.leaves.size > 1)
   })
@@ -178,7 +213,10 @@ fn Search.regroup(edit self, puzzle: Puzzle, guide: Guide, start: Route, hint: [
 
 // Tries to meet the goals that a route has left by simple steps alone.
 fn Search.finish(edit self, puzzle: Puzzle, guide: Guide, first: Route) fails OutOfWork {
-  @spend(passes_to_sort * guide.simple.sum(step => i128(1 + step.width())))
+  proved require guide.fits(puzzle) and first.levels.size == puzzle.start.size
+  claim identical(@open, old @open) and if succeeds { @work_left < old @work_left }
+
+  @spend(1 + passes_to_sort * guide.simple.sum(step => i128(1 + step.width())))
   var route = first
   route.add_grouped(puzzle, guide.simple)
   if puzzle.is_solved_by(route) and route.price < @to_beat {
@@ -188,12 +226,16 @@ fn Search.finish(edit self, puzzle: Puzzle, guide: Guide, first: Route) fails Ou
 
 // Keeps a route if it may lead to a better plan.
 fn Search.consider(edit self, puzzle: Puzzle, guide: Guide, take first: Route) fails OutOfWork {
+  proved require guide.fits(puzzle) and @fits(puzzle) and first.levels.size == puzzle.start.size
+  claim @fits(puzzle) and @work_left <= old @work_left
+
   var route = first
   for step in guide.loners {
     if route.gains_from(step) and step.needs.all(need => route.has(need.fact)) { route.add(step) }
   }
 
-  @spend(route_weight + 2 * i128(route.levels.size) + 2 * i128(route.commands.size) + guide.weight)
+  @spend(route_weight + 2 * i128(route.levels.size) + 2 * i128(route.commands.size))
+  @spend(guide.weight)
   if @lowest.get(route.levels) is some(price) and price <= route.price { return }
   estimate = guide.estimate(puzzle, route) else return
   if estimate >= @to_beat { return }
@@ -201,7 +243,26 @@ fn Search.consider(edit self, puzzle: Puzzle, guide: Guide, take first: Route) f
   @open.push(Prospect { route, estimate }, is_before)
 }
 
-fn Search.spend(edit self, work: i128) fails OutOfWork {
+fn Search.spend(edit self, work: Work) fails OutOfWork {
   if work > @work_left { fail OutOfWork {} }
   @work_left -= work
+}
+
+// The claims use the definitions below, which are never compiled.
+
+pub spec fn Step.fits(self, setting_count: Int) -> Bool {
+  (every need in @needs { need.fact.setting < setting_count })
+    and every fact in @leaves { fact.setting < setting_count }
+}
+
+pub spec fn all_fit(steps: [Step], setting_count: Int) -> Bool {
+  every step in steps { step.fits(setting_count) }
+}
+
+pub spec fn Puzzle.is_valid(self) -> Bool {
+  @goal_count <= @start.size and all_fit(@steps, @start.size)
+}
+
+spec fn Search.fits(self, puzzle: Puzzle) -> Bool {
+  every prospect in @open.items() { prospect.route.levels.size == puzzle.start.size }
 }

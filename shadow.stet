@@ -4,7 +4,7 @@
 pub module
 
 part needs
-part proofs/shadow, proofs/sparing
+part proofs/shadow, proofs/sparing, proofs/offers, proofs/glue
 
 import ./planner { ExactPrice, Move, Outcome, Price, Problem }
 import ./sequencer { Fact, Need, Puzzle, Step }
@@ -194,14 +194,15 @@ pub fn Shadow.prepare(edit self, used: [D.Setting]) -> List<D.Command> fails Ref
     }
   }
 
-  // The result is a plan, which spares if any does. None is better unless it was cut short, and
-  // even then no plain one is. There's a refusal only if no plan exists.
+  // The result is a plan, which spares if any does. No plain one is better, and nor is any other if
+  // nothing on offer has needs, unless it was cut short. There's a refusal only if no plan exists.
   claim if succeeds { (old self).is_plan(used, result) }
+  claim if succeeds and (old self).offers_needs(used) { (old self).repeats_nothing(result) }
   claim every rival: List<D.Command> {
     if (old self).is_plan(used, rival) {
       succeeds
         and (if (old self).spares(used, rival) { (old self).spares(used, result) })
-        and if not @was_cut_short() or is_plain(@device, rival) {
+        and if not (@was_cut_short() or (old self).offers_needs(used)) or is_plain(@device, rival) {
           (old self).beats(used, result, rival)
         }
     }
@@ -212,7 +213,14 @@ pub fn Shadow.prepare(edit self, used: [D.Setting]) -> List<D.Command> fails Ref
 
   Plan { commands, is_cut_short } = @plan(used)
   @is_cut_short = is_cut_short
-  for command in commands {
+  for at, command in commands {
+    invariant every setting: D.Setting {
+      identical(
+        @known(setting),
+        after_commands(@device, setting, (old self).known(setting), commands[..at]),
+      )
+    }
+
     @check_needs(command)
     apply(@device, command, edit @knowns)
   }
@@ -426,11 +434,12 @@ fn Shadow.plan(self, used: [D.Setting]) -> Plan<D.Command> fails Refusal<D.Setti
   }
 
   claim if succeeds { @is_plan(used, result.commands) }
+  claim if succeeds and @offers_needs(used) { @repeats_nothing(result.commands) }
   claim every rival: List<D.Command> {
     if @is_plan(used, rival) {
       succeeds
         and (if @spares(used, rival) { @spares(used, result.commands) })
-        and if not result.is_cut_short or is_plain(@device, rival) {
+        and if not (result.is_cut_short or @offers_needs(used)) or is_plain(@device, rival) {
           @beats(used, result.commands, rival)
         }
     }
@@ -443,7 +452,7 @@ fn Shadow.plan(self, used: [D.Setting]) -> Plan<D.Command> fails Refusal<D.Setti
 
   goals = @goals(used)
   stale = @stale_goals(goals)
-  offer = @offer(goals)
+  offer = @offer(goals, proof_only(used))
   proof goals_mean_ready(self, used, goals)
 
   // Most plans spare as they are, so only what this one would disturb is looked at first.
@@ -469,12 +478,13 @@ fn Shadow.plan_for(
   used: ProofOnly<[D.Setting]>,
 ) -> Plan<D.Command> fails Refusal<D.Setting> {
   proved require planner.is_distinct(stale) and @has_stale(goals, goals.size, stale)
-  proved require @offers(used, offer.commands, offer.setter_count)
+  proved require @is_offer(used, offer)
   claim if succeeds { @is_plan_for(used, goals, result.commands) }
+  claim if succeeds and @offers_needs(used) { @repeats_nothing(result.commands) }
   claim every rival: List<D.Command> {
     if @is_plan_for(used, goals, rival) {
       succeeds
-        and if not result.is_cut_short or is_plain(@device, rival) {
+        and if not (result.is_cut_short or @offers_needs(used)) or is_plain(@device, rival) {
           @price(used, result.commands) <= @price(used, rival)
         }
     }
@@ -487,18 +497,19 @@ fn Shadow.plan_for(
 
   problem = Problem { stale, moves: @moves_for(goals, offer) }
   answer = planner.answer(problem)
-  proof beats_every_plan(self, used, goals, offer.commands, offer.setter_count, problem, answer)
+  proof beats_every_plan(self, used, goals, offer, problem, answer)
   found = answer.plan else fail Refusal<D.Setting>.unreachable(
     planner.stuck(problem).map(at => copy goals.key_at(at))
   )
 
-  if offer.has_needs() { return @sequenced(goals, stale, offer, found.commands) }
+  proof solution_works(self, goals, offer.commands, problem, found.commands)
+  proof moves_are_glued(@device, offer, problem.moves, found.commands)
+  proof needs_show(self, used, offer)
+  if offer.has_needs() { return @sequenced(goals, stale, offer, found.commands, used) }
 
   commands = found.commands.map(index => offer.commands[index])
-  proof solution_works(self, goals, offer.commands, problem, found.commands, commands)
-  proof picks_are_priced(
-    self, used, offer.commands, offer.setter_count, problem.moves, found.commands, commands,
-  )
+  proof needless_picks_work(self, used, goals, offer, found.commands, commands)
+  proof picks_are_priced(self, used, offer, found.commands, commands)
   Plan { commands, is_cut_short: answer.is_cut_short }
 }
 
@@ -524,16 +535,22 @@ fn joined<D: Device>(goals: Values<D>, more: Values<D>) -> Values<D> {
 
 // The irreplaceable values that these commands may change, on the settings that have no goal.
 fn Shadow.at_stake(self, goals: Values<D>, offer: Offer<D>, commands: [D.Command]) -> Values<D> {
+  proved require offer.suppliers.is_valid(@device) and offer.has_resets_of(@device)
   claim @are_at_stake(goals, commands, result)
 
   var values = @disturbed(goals, commands)
-  values.retain((_, value) => {
-    not @device.setters(value).any(setter => offer.suppliers.can_serve(@device, setter))
-  })
-
+  values.retain((_, value) => not offer.suppliers.can_set(@device, value))
   if values.is_empty() { return values }
 
-  restorable = @left_by(offer.commands[offer.setter_count..], values)
+  resets = offer.commands[offer.setter_count..]
+  restorable = @left_by(resets, values)
+  prove every setting, value in values {
+    restorable.has(setting) != is_irreplaceable(@device, setting, value)
+  } by {
+    prove every reset in resets { is_among(reset, resets) }
+    prove every reset in @device.resets() { is_among(reset, @device.resets()) }
+  }
+
   values.retain((setting, _) => not restorable.has(setting))
   values
 }
@@ -653,14 +670,14 @@ fn Shadow.stale_goals(self, goals: Values<D>) -> List<Size> {
 
 // The commands that meet some goal when they're glued.
 fn Shadow.moves_for(self, goals: Values<D>, offer: Offer<D>) -> List<Move> {
-  spec offered = offer.commands
-
-  claim planner.are_valid(result) and are_moves_for(@device, goals, offered, result)
-  claim are_priced(@device, offered, offer.setter_count, result)
+  proved require offer.is_supplied(@device)
+  claim planner.are_valid(result) and are_moves_for(@device, goals, offer.commands, result)
+  claim are_priced(@device, offer, result)
 
   var moves = List<Move>()
   for index, command in offer.commands {
-    invariant planner.are_valid(moves) and are_moves_for(@device, goals, offered[..index], moves)
+    invariant planner.are_valid(moves) and are_priced(@device, offer, moves)
+    invariant are_moves_for(@device, goals, offer.commands[..index], moves)
 
     price = offer.glued_price(@device, index)
     (fixes, spoils) = @fixes_and_spoils(glued_effects(@device, command), goals)
@@ -729,15 +746,69 @@ pub spec fn Shadow.would_be_ready(self, used: [D.Setting], commands: [D.Command]
   }
 }
 
-// A plan makes the used settings right, with their wanted values' setters and the resets.
+// A plan makes the used settings right with the commands on offer, each after its needs are met.
 pub spec fn Shadow.is_plan(self, used: [D.Setting], commands: [D.Command]) -> Bool {
-  @would_be_ready(used, commands) and @are_on_offer(used, commands)
+  @would_be_ready(used, commands) and @are_on_offer(used, commands) and @meets_needs(commands)
+}
+
+pub spec fn Shadow.meets_needs(self, commands: [D.Command]) -> Bool {
+  every at, command in commands { @may_send(commands[..at], command) }
 }
 
 pub spec fn Shadow.are_on_offer(self, used: [D.Setting], commands: [D.Command]) -> Bool {
-  every command in commands {
-    @is_setter(used, command) or is_among(command, @device.resets())
+  every command in commands { @is_setter(used, command) or is_reset(@device, command) }
+}
+
+// Some usable setter of a wanted value, or some usable reset, needs something.
+pub spec fn Shadow.offers_needs(self, used: [D.Setting]) -> Bool {
+  opaque
+  any value: D.Value { @is_needed(used, value) }
+}
+
+// No command is a direct setter for a value that's known to hold when it's sent.
+pub spec fn Shadow.repeats_nothing(self, commands: [D.Command]) -> Bool {
+  every at, command in commands { not @repeats(commands[..at], command) }
+}
+
+pub spec fn Shadow.repeats(self, earlier: [D.Command], command: D.Command) -> Bool {
+  any value: D.Value {
+    setting = @device.setting_of(value)
+    is_direct(@device, command, value)
+      and after_commands(@device, setting, @known(setting), earlier) == some(value)
   }
+}
+
+// The command needs nothing, leaves this value set and touches no other setting.
+pub spec fn is_direct<D: Device>(device: D, command: D.Command, value: D.Value) -> Bool {
+  opaque
+  device.needs(command).size == 0
+    and leaves(device, command, device.setting_of(value), value)
+    and every effect in device.effects(command) {
+      setting_under(device, effect) == device.setting_of(value)
+    }
+}
+
+pub spec fn is_direct_setter<D: Device>(device: D, command: D.Command, value: D.Value) -> Bool {
+  is_among(command, device.setters(value)) and is_direct(device, command, value)
+}
+
+pub spec fn has_direct_setter<D: Device>(device: D, value: D.Value) -> Bool {
+  any setter in device.setters(value) { is_direct(device, setter, value) }
+}
+
+pub spec fn is_usable<D: Device>(device: D, command: D.Command) -> Bool {
+  opaque
+  every setting: D.Setting {
+    if need(device, command, setting) is some(value) { has_direct_setter(device, value) }
+  }
+}
+
+pub spec fn is_reset<D: Device>(device: D, command: D.Command) -> Bool {
+  is_among(command, device.resets()) and is_usable(device, command)
+}
+
+pub spec fn is_need<D: Device>(device: D, command: D.Command, value: D.Value) -> Bool {
+  need(device, command, device.setting_of(value)) == some(value)
 }
 
 // The value that a command needs a setting to have, if any.
@@ -765,9 +836,15 @@ pub spec fn Shadow.may_have_strayed(self, commands: [D.Command]) -> Bool {
   }
 }
 
-// No command but the first touches more than one setting, as in a reset and then careful setters.
+// No command needs anything, and none but the first touches more than one setting, as in a reset
+// and then direct setters.
 pub spec fn is_plain<D: Device>(device: D, commands: [D.Command]) -> Bool {
-  every at in 1..commands.size { are_on_one_setting(device, device.effects(commands[at])) }
+  need_nothing(device, commands)
+    and every at in 1..commands.size { are_on_one_setting(device, device.effects(commands[at])) }
+}
+
+pub spec fn need_nothing<D: Device>(device: D, commands: [D.Command]) -> Bool {
+  every command in commands { device.needs(command).size == 0 }
 }
 
 pub spec fn are_on_one_setting<D: Device>(
@@ -788,8 +865,24 @@ pub spec fn setting_under<D: Device>(device: D, effect: Effect<D.Setting, D.Valu
 
 pub spec fn Shadow.is_setter(self, used: [D.Setting], command: D.Command) -> Bool {
   opaque
-  any setting in used {
+  @is_own_setter(used, command) or any value: D.Value {
+    @is_needed(used, value) and is_direct_setter(@device, command, value)
+  }
+}
+
+// The command is a usable setter of a used setting's wanted value.
+pub spec fn Shadow.is_own_setter(self, used: [D.Setting], command: D.Command) -> Bool {
+  opaque
+  is_usable(@device, command) and any setting in used {
     @wanted(setting) is some(wanted) and is_among(command, @device.setters(wanted))
+  }
+}
+
+pub spec fn Shadow.is_needed(self, used: [D.Setting], value: D.Value) -> Bool {
+  opaque
+  any command: D.Command {
+    (@is_own_setter(used, command) or is_reset(@device, command))
+      and is_need(@device, command, value)
   }
 }
 
@@ -806,10 +899,12 @@ pub spec fn Shadow.price(self, used: [D.Setting], commands: [D.Command]) -> (Int
   )
 }
 
-// The value has no setter, and no reset leaves its setting with it.
+// The value has no usable setter, and no usable reset leaves its setting with it.
 pub spec fn is_irreplaceable<D: Device>(device: D, setting: D.Setting, value: D.Value) -> Bool {
-  device.setters(value).size == 0
-    and not any reset in device.resets() { leaves(device, reset, setting, value) }
+  (every setter in device.setters(value) { not is_usable(device, setter) })
+    and not any reset in device.resets() {
+      is_usable(device, reset) and leaves(device, reset, setting, value)
+    }
 }
 
 pub spec fn leaves<D: Device>(
@@ -846,6 +941,8 @@ pub spec fn Shadow.may_blame(self, used: [D.Setting], named: [D.Setting]) -> Boo
 
 // The last of these values that's for this setting.
 pub spec fn last_value<D: Device>(device: D, setting: D.Setting, values: [D.Value]) -> D.Value? {
+  claim if result is some(value) { device.setting_of(value) == setting }
+
   last = try values.last()
   if device.setting_of(last) == setting { return last }
   last_value(device, setting, values[..values.size - 1])

@@ -59,7 +59,8 @@ proof fn goal_after_effects<D: Device>(
   }
 }
 
-// Each move does to the goals what its command does, and a command that has no move meets none.
+// Each move does to the goals what its glued command does, and a command that has no move meets
+// none.
 spec fn are_moves_for<D: Device>(
   device: D,
   goals: Values<D>,
@@ -68,12 +69,12 @@ spec fn are_moves_for<D: Device>(
 ) -> Bool {
   (every move in moves {
     move.command < offered.size and every at: Size {
-      move.outcome(at) == goal_outcome(device, goals, at, device.effects(offered[move.command]))
+      move.outcome(at) == goal_outcome(device, goals, at, glued(device, offered[move.command]))
     }
   })
     and every index, command in offered {
       (any move in moves { move.command == index }) or every at: Size {
-        goal_outcome(device, goals, at, device.effects(command)) != :fixed
+        goal_outcome(device, goals, at, glued(device, command)) != :fixed
       }
     }
 }
@@ -90,30 +91,27 @@ spec fn are_picked<D: Device>(offered: [D.Command], picks: [Size], commands: [D.
   }
 }
 
-// The planner is right about whether a goal is met after some commands.
+// The planner is right about whether a goal is met after some glued commands.
 proof fn replay<D: Device>(
   mirror: Shadow<D>,
   goals: Values<D>,
   offered: [D.Command],
   problem: Problem,
   picks: [Size],
-  commands: [D.Command],
   at: Size,
 ) {
-  require at < goals.size, mirror.poses(goals, offered, problem)
-  require are_picked<D>(offered, picks, commands)
+  require at < goals.size, mirror.poses(goals, offered, problem), are_places(offered.size, picks)
   claim if problem.is_stale_after(picks, at) {
-    not mirror.meets_after(goals, at, commands)
+    not meets<D>(goals, at, mirror.after_glued(goals.key_at(at), offered, picks))
   } else if every pick in picks { planner.find(problem.moves, pick) is not none } {
-    mirror.meets_after(goals, at, commands)
+    meets<D>(goals, at, mirror.after_glued(goals.key_at(at), offered, picks))
   }
 
   if picks.size > 0 {
     count = picks.size - 1
-    setting = goals.key_at(at)
-    replay(mirror, goals, offered, problem, picks[..count], commands[..count], at)
-    before = after_commands(mirror.device, setting, mirror.known(setting), commands[..count])
-    effects = mirror.device.effects(commands[count])
+    replay(mirror, goals, offered, problem, picks[..count], at)
+    before = mirror.after_glued(goals.key_at(at), offered, picks[..count])
+    effects = glued(mirror.device, offered[picks[count]])
     goal_after_effects(mirror.device, goals, at, before, effects)
   }
 }
@@ -138,7 +136,7 @@ spec fn Shadow.is_plan_for(
   goals: Values<D>,
   commands: [D.Command],
 ) -> Bool {
-  @meets_all(goals, commands) and @are_on_offer(used, commands)
+  @meets_all(goals, commands) and @are_on_offer(used, commands) and @meets_needs(commands)
 }
 
 // After these commands, the target would be known to have these values.
@@ -161,15 +159,16 @@ proof fn solution_works<D: Device>(
   offered: [D.Command],
   problem: Problem,
   picks: [Size],
-  commands: [D.Command],
 ) {
-  require mirror.poses(goals, offered, problem)
-  require are_picked<D>(offered, picks, commands), problem.is_solved_by(picks)
+  require mirror.poses(goals, offered, problem), problem.is_solved_by(picks)
   require every pick in picks { planner.find(problem.moves, pick) is not none }
-  claim mirror.meets_all(goals, commands)
+  claim are_places(offered.size, picks) and mirror.glued_meet_all(goals, offered, picks)
 
-  prove every at in 0..goals.size { mirror.meets_after(goals, at, commands) } by {
-    replay(mirror, goals, offered, problem, picks, commands, at)
+  prove are_places(offered.size, picks)
+  prove every at in 0..goals.size {
+    meets<D>(goals, at, mirror.after_glued(goals.key_at(at), offered, picks))
+  } by {
+    replay(mirror, goals, offered, problem, picks, at)
   }
 }
 
@@ -189,39 +188,9 @@ spec fn are_setters_for<D: Device>(
     }
 }
 
-// `offered` has the used settings' setters, and then the resets.
-spec fn Shadow.offers(self, used: [D.Setting], offered: [D.Command], setter_count: Size) -> Bool {
-  setter_count <= offered.size
-    and identical(offered[setter_count..], @device.resets())
-    and (every at in 0..setter_count { @is_setter(used, offered[at]) })
-    and every command: D.Command {
-      if @is_setter(used, command) { is_among(command, offered[..setter_count]) }
-    }
-}
-
-proof fn all_are_offered<D: Device>(
-  mirror: Shadow<D>,
-  used: [D.Setting],
-  goals: Values<D>,
-  setters: [D.Command],
-  offered: [D.Command],
-) {
-  require offered.size <= Size.max_items(), identical(offered, setters + mirror.device.resets())
-  require mirror.has_goals(used, goals), are_setters_for(mirror.device, goals, goals.size, setters)
-  claim mirror.offers(used, offered, setters.size)
-}
-
-spec fn are_priced<D: Device>(
-  device: D,
-  offered: [D.Command],
-  setter_count: Size,
-  moves: [Move],
-) -> Bool {
+spec fn are_priced<D: Device>(device: D, offer: Offer<D>, moves: [Move]) -> Bool {
   every move in moves {
-    move.command < offered.size
-      and move.price.cost == device.cost(offered[move.command])
-      and move.price.resets == if move.command < setter_count { 0 } else { 1 }
-      and move.price.commands == 1
+    move.price.exact() == offer.exact_glued(device, move.command)
   }
 }
 
@@ -230,33 +199,29 @@ spec fn Shadow.exact_price(self, used: [D.Setting], commands: [D.Command]) -> Ex
   ExactPrice { cost, resets, commands: count }
 }
 
-// The planner's price is no lower than the true one if it has a move for each pick, and no higher
-// if no setter was picked from among the resets.
+// If the commands need nothing, their glued price is no lower than the true one, and no higher if
+// no setter was picked from among the resets.
 proof fn picks_are_priced<D: Device>(
   mirror: Shadow<D>,
   used: [D.Setting],
-  offered: [D.Command],
-  setter_count: Size,
-  moves: [Move],
+  offer: Offer<D>,
   picks: [Size],
   commands: [D.Command],
 ) {
-  require mirror.offers(used, offered, setter_count), are_picked<D>(offered, picks, commands)
-  require are_priced(mirror.device, offered, setter_count, moves)
-  claim if every pick in picks { planner.find(moves, pick) is not none } {
-    mirror.exact_price(used, commands).is_at_most(planner.total_of(moves, picks))
-  }
-
+  require mirror.is_offer(used, offer), are_picked<D>(offer.commands, picks, commands)
+  require need_nothing(mirror.device, commands)
+  claim mirror.exact_price(used, commands).is_at_most(offer.glued_total(mirror.device, picks))
   claim if every i, pick in picks {
-    pick < setter_count or not mirror.is_setter(used, commands[i])
+    pick < offer.setter_count or not mirror.is_setter(used, commands[i])
   } {
-    planner.total_of(moves, picks).is_at_most(mirror.exact_price(used, commands))
+    offer.glued_total(mirror.device, picks).is_at_most(mirror.exact_price(used, commands))
   }
 
   if picks.size > 0 {
     count = picks.size - 1
-    picks_are_priced(mirror, used, offered, setter_count, moves, picks[..count], commands[..count])
-    prove identical(commands[count], offered[picks[count]])
+    picks_are_priced(mirror, used, offer, picks[..count], commands[..count])
+    prove identical(commands[count], offer.commands[picks[count]])
+    needless_has_no_supplies(mirror.device, offer, picks[count])
   }
 }
 
@@ -271,29 +236,33 @@ proof fn plan_is_solution<D: Device>(
   mirror: Shadow<D>,
   used: [D.Setting],
   goals: Values<D>,
-  offered: [D.Command],
-  setter_count: Size,
+  offer: Offer<D>,
   problem: Problem,
   rival: [D.Command],
 ) {
-  require offered.size <= Size.max_items(), mirror.offers(used, offered, setter_count)
-  require problem.is_valid(), mirror.poses(goals, offered, problem)
-  require are_priced(mirror.device, offered, setter_count, problem.moves),
-    mirror.is_plan_for(used, goals, rival)
+  require mirror.is_offer(used, offer), problem.is_valid()
+  require mirror.poses(goals, offer.commands, problem), mirror.is_plan_for(used, goals, rival)
+  require are_priced(mirror.device, offer, problem.moves)
   claim if is_plain(mirror.device, rival) {
-    planner.is_plain(problem.moves, first_places(offered, rival))
+    planner.is_plain(problem.moves, first_places(offer.commands, rival))
   }
 
-  claim problem.is_solved_by(first_places(offered, rival))
-  claim planner.total_of(problem.moves, first_places(offered, rival))
-    .is_at_most(mirror.exact_price(used, rival))
+  claim problem.is_solved_by(first_places(offer.commands, rival))
+  claim if need_nothing(mirror.device, rival) {
+    planner.total_of(problem.moves, first_places(offer.commands, rival))
+      .is_at_most(mirror.exact_price(used, rival))
+  }
 
+  offered = offer.commands
   picks = first_places(offered, rival)
   prove every command in rival { is_among(command, offered) }
-  picks_are_priced(mirror, used, offered, setter_count, problem.moves, picks, rival)
+  prove are_picked<D>(offered, picks, rival)
+  moves_are_glued(mirror.device, offer, problem.moves, picks)
+  if need_nothing(mirror.device, rival) { picks_are_priced(mirror, used, offer, picks, rival) }
   prove every at: Size { not problem.is_stale_after(picks, at) } by {
     if at < goals.size {
-      replay(mirror, goals, offered, problem, picks, rival, at)
+      replay(mirror, goals, offered, problem, picks, at)
+      gluing_changes_nothing(mirror, goals.key_at(at), offered, picks, rival)
       prove mirror.meets_after(goals, at, rival)
     } else {
       planner.outcome_has_cause(problem.moves, picks, at)
@@ -301,13 +270,15 @@ proof fn plan_is_solution<D: Device>(
   }
 
   prove every at, pick in picks {
-    if are_on_one_setting(mirror.device, mirror.device.effects(rival[at]))
+    if mirror.device.needs(rival[at]).size == 0
+        and are_on_one_setting(mirror.device, mirror.device.effects(rival[at]))
         and planner.find(problem.moves, pick) is some(move) {
       move.fixes.size == 1 and move.spoils.size == 0
     }
   } by {
     if planner.find(problem.moves, pick) is some(move) {
       prove identical(rival[at], offered[move.command])
+      prove identical(glued(mirror.device, rival[at]), mirror.device.effects(rival[at])[..])
       one_setting_is_simple(mirror.device, goals, mirror.device.effects(rival[at]), move)
     }
   }
@@ -346,24 +317,24 @@ proof fn beats_every_plan<D: Device>(
   mirror: Shadow<D>,
   used: [D.Setting],
   goals: Values<D>,
-  offered: [D.Command],
-  setter_count: Size,
+  offer: Offer<D>,
   problem: Problem,
   answer: planner.Answer,
 ) {
-  require offered.size <= Size.max_items(), mirror.offers(used, offered, setter_count)
-  require problem.is_valid(), mirror.poses(goals, offered, problem)
-  require are_priced(mirror.device, offered, setter_count, problem.moves)
-  require planner.is_good(answer.plan, problem)
+  require mirror.is_offer(used, offer), problem.is_valid()
+  require mirror.poses(goals, offer.commands, problem)
+  require are_priced(mirror.device, offer, problem.moves), planner.is_good(answer.plan, problem)
   require answer.is_cut_short or planner.is_unbeaten(answer.plan, problem)
   claim every rival: List<D.Command> {
     if mirror.is_plan_for(used, goals, rival) {
       answer.plan is not none
-        and if not answer.is_cut_short or is_plain(mirror.device, rival) {
+        and if not (answer.is_cut_short or offer.has_needs()) or is_plain(mirror.device, rival) {
           planner.beats(answer.plan, mirror.exact_price(used, rival))
         }
     }
   } by {
-    plan_is_solution(mirror, used, goals, offered, setter_count, problem, rival)
+    plan_is_solution(mirror, used, goals, offer, problem, rival)
+    needs_show(mirror, used, offer)
+    prove every command in rival { is_among(command, offer.commands) }
   }
 }

@@ -1,0 +1,240 @@
+// Why planning with glued commands loses no plan, and why a draft does what they would for less.
+part of shadow
+
+spec fn glued<D: Device>(device: D, command: D.Command) -> [Effect<D.Setting, D.Value>] {
+  as_effects<D>(device.needs(command)) + device.effects(command)
+}
+
+spec fn as_effects<D: Device>(values: [D.Value]) -> [Effect<D.Setting, D.Value>] {
+  values.map(value => Effect<D.Setting, D.Value>.sets(value))
+}
+
+spec fn are_places(count: Int, picks: [Size]) -> Bool {
+  every pick in picks { pick < count }
+}
+
+// What would be known of a setting after the picked commands, if each were glued.
+spec fn Shadow.after_glued(
+  self,
+  setting: D.Setting,
+  offered: [D.Command],
+  picks: [Size],
+) -> D.Value? {
+  last = picks.last() else return @known(setting)
+  earlier = @after_glued(setting, offered, picks[..picks.size - 1])
+  if last >= offered.size { return earlier }
+  after_effects(@device, setting, earlier, glued(@device, offered[last]))
+}
+
+spec fn Shadow.glued_meet_all(self, goals: Values<D>, offered: [D.Command], picks: [Size]) -> Bool {
+  every at in 0..goals.size {
+    meets<D>(goals, at, @after_glued(goals.key_at(at), offered, picks))
+  }
+}
+
+proof fn values_come_first<D: Device>(
+  device: D,
+  setting: D.Setting,
+  before: D.Value?,
+  values: [D.Value],
+  effects: [Effect<D.Setting, D.Value>],
+) {
+  decreases values.size + effects.size
+  claim identical(
+    after_effects(device, setting, before, as_effects<D>(values) + effects),
+    after_effects(device, setting, last_value(device, setting, values) else before, effects),
+  )
+
+  if effects.size > 0 {
+    values_come_first(device, setting, before, values, effects[..effects.size - 1])
+  } else if values.size > 0 {
+    values_come_first(device, setting, before, values[..values.size - 1], effects)
+  }
+}
+
+proof fn glue_comes_first<D: Device>(device: D, command: D.Command) {
+  claim every setting: D.Setting {
+    every before: D.Value? {
+      identical(
+        after_effects(device, setting, before, glued(device, command)),
+        after_effects(
+          device,
+          setting,
+          need(device, command, setting) else before,
+          device.effects(command),
+        ),
+      )
+    }
+  } by {
+    values_come_first(device, setting, before, device.needs(command), device.effects(command))
+  }
+}
+
+// In a plan, a command's needs hold already.
+proof fn gluing_changes_nothing<D: Device>(
+  mirror: Shadow<D>,
+  setting: D.Setting,
+  offered: [D.Command],
+  picks: [Size],
+  commands: [D.Command],
+) {
+  require are_picked<D>(offered, picks, commands), mirror.meets_needs(commands)
+  claim identical(
+    mirror.after_glued(setting, offered, picks),
+    after_commands(mirror.device, setting, mirror.known(setting), commands),
+  )
+
+  if picks.size > 0 {
+    count = picks.size - 1
+    gluing_changes_nothing(mirror, setting, offered, picks[..count], commands[..count])
+    prove mirror.may_send(commands[..count], commands[count])
+    glue_comes_first(mirror.device, commands[count])
+  }
+}
+
+proof fn needless_picks_work<D: Device>(
+  mirror: Shadow<D>,
+  used: [D.Setting],
+  goals: Values<D>,
+  offer: Offer<D>,
+  picks: [Size],
+  commands: [D.Command],
+) {
+  require mirror.offers(used, offer.commands, offer.setter_count)
+  require are_picked<D>(offer.commands, picks, commands),
+    need_nothing(mirror.device, offer.commands)
+  require mirror.glued_meet_all(goals, offer.commands, picks)
+  claim need_nothing(mirror.device, commands) and mirror.is_plan_for(used, goals, commands)
+
+  prove need_nothing(mirror.device, commands)
+  prove mirror.meets_needs(commands)
+  prove every at in 0..goals.size { mirror.meets_after(goals, at, commands) } by {
+    gluing_changes_nothing(mirror, goals.key_at(at), offer.commands, picks, commands)
+  }
+}
+
+spec fn Offer.exact_price(self, device: D, place: Size) -> ExactPrice {
+  if place >= @commands.size { return ExactPrice {} }
+  resets = if place < @setter_count { 0 } else { 1 }
+  ExactPrice { cost: device.cost(@commands[place]), resets, commands: 1 }
+}
+
+spec fn Offer.total(self, device: D, places: [Size]) -> ExactPrice {
+  claim result.cost >= 0 and result.resets >= 0 and result.commands >= 0
+
+  last = places.last() else return ExactPrice {}
+  @total(device, places[..places.size - 1]).plus(@exact_price(device, last))
+}
+
+spec fn Offer.exact_glued(self, device: D, place: Size) -> ExactPrice {
+  if place >= @supplies.size { return ExactPrice {} }
+  @exact_price(device, place).plus(@total(device, @supplies[place]))
+}
+
+spec fn Offer.glued_total(self, device: D, picks: [Size]) -> ExactPrice {
+  last = picks.last() else return ExactPrice {}
+  @glued_total(device, picks[..picks.size - 1]).plus(@exact_glued(device, last))
+}
+
+// A pick that has no move is free to the planner.
+proof fn moves_are_glued<D: Device>(device: D, offer: Offer<D>, moves: [Move], picks: [Size]) {
+  require are_priced(device, offer, moves)
+  claim planner.total_of(moves, picks).is_at_most(offer.glued_total(device, picks))
+  claim if every pick in picks { planner.find(moves, pick) is not none } {
+    planner.total_of(moves, picks) == offer.glued_total(device, picks)
+  }
+
+  if picks.size > 0 {
+    moves_are_glued(device, offer, moves, picks[..picks.size - 1])
+  }
+}
+
+proof fn untouched_stays<D: Device>(
+  device: D,
+  setting: D.Setting,
+  before: D.Value?,
+  effects: [Effect<D.Setting, D.Value>],
+) {
+  claim if every effect in effects { setting_under(device, effect) != setting } {
+    identical(after_effects(device, setting, before, effects), before)
+  }
+
+  if effects.size > 0 {
+    untouched_stays(device, setting, before, effects[..effects.size - 1])
+  }
+}
+
+proof fn direct_sets_one<D: Device>(device: D, command: D.Command, value: D.Value) {
+  require is_direct(device, command, value)
+  claim device.needs(command).size == 0
+  claim every setting: D.Setting {
+    every before: D.Value? {
+      identical(
+        after_effects(device, setting, before, device.effects(command)),
+        if setting == device.setting_of(value) { some(value) } else { before },
+      )
+    }
+  } by {
+    untouched_stays(device, setting, before, device.effects(command))
+  }
+}
+
+// A supply sets one of its command's needs, and does nothing else.
+proof fn supply_meets_need<D: Device>(device: D, offer: Offer<D>, pick: Size, supply: Size) {
+  require offer.is_supplied(device), pick < offer.commands.size, offer.supplies[pick].has(supply)
+  claim supply < offer.suppliers.commands.size and device.needs(offer.commands[supply]).size == 0
+  claim every setting: D.Setting {
+    every before: D.Value? {
+      identical(
+        after_effects(device, setting, before, device.effects(offer.commands[supply])),
+        if need(device, offer.commands[pick], setting) is some(value)
+            and is_direct(device, offer.suppliers.commands[supply], value) {
+          some(value)
+        } else {
+          before
+        },
+      )
+    }
+  }
+
+  prove offer.suppliers.are_places_for(device, offer.commands[pick], offer.supplies[pick])
+
+  supplier = offer.suppliers.commands[supply]
+  prove identical(supplier, offer.commands[supply])
+  if direct_value(device, supplier) is some(value) {
+    direct_sets_one(device, supplier, value)
+    prove is_need(device, offer.commands[pick], value)
+  }
+}
+
+// All that a plan has to be, apart from meeting its goals.
+spec fn Shadow.is_orderly(self, used: [D.Setting], commands: [D.Command]) -> Bool {
+  opaque
+  @are_on_offer(used, commands) and @meets_needs(commands) and @repeats_nothing(commands)
+}
+
+spec fn Shadow.is_sound(self, used: [D.Setting], draft: Draft<D>) -> Bool {
+  @is_orderly(used, draft.commands)
+    and @exact_price(used, draft.commands).is_at_most(draft.price.exact())
+    and every setting: D.Setting {
+      identical(
+        draft.knowns.get(setting),
+        after_commands(@device, setting, @known(setting), draft.commands),
+      )
+    }
+}
+
+proof fn plan_grows<D: Device>(
+  mirror: Shadow<D>,
+  used: [D.Setting],
+  commands: [D.Command],
+  next: D.Command,
+) {
+  require mirror.is_orderly(used, commands)
+  require mirror.is_setter(used, next) or is_reset(mirror.device, next)
+  require mirror.may_send(commands, next), not mirror.repeats(commands, next)
+  claim mirror.is_orderly(used, commands + [next])
+
+  longer = commands + [next]
+  prove every at in 0..=commands.size { identical(longer[..at], commands[..at]) }
+}
