@@ -236,6 +236,104 @@ pub fn prepare_then_break_off(
   mirror.failed(broken)
 }
 
+// Whether this setting really has the level that the command needs of it, if it needs one.
+fn RealSetting.suits(self, command: Command) -> Bool {
+  claim every device: AnyDevice {
+    result == if shadow.need(device, command, @setting) is some(value) { value.level == @level }
+  }
+
+  var is_suited = true
+  for at, value in command.needs {
+    invariant every device: AnyDevice {
+      is_suited
+        == if shadow.last_value(device, @setting, command.needs[..at]) is some(last) {
+          last.level == @level
+        }
+    }
+
+    if value.setting == @setting { is_suited = value.level == @level }
+  }
+
+  is_suited
+}
+
+// No command of a plan reaches the target while a setting that it needs is really wrong. Returns
+// whether one did.
+pub fn prepare_then_watch(
+  edit mirror: Shadow<AnyDevice>,
+  edit real: RealSetting,
+  used: [Int],
+) -> Bool {
+  proved require real.fits(mirror.known(real.setting))
+
+  claim if succeeds { not result }
+
+  commands = mirror.prepare(used)
+  spec before = (old mirror).known(real.setting)
+  for at, command in commands {
+    invariant real.setting == old real.setting
+    invariant real.fits(after_commands(mirror.declaration(), real.setting, before, commands[..at]))
+
+    if not real.suits(command) { return true }
+    real.run(command)
+  }
+
+  false
+}
+
+// If a command that's recorded really lacked a need, nothing is trusted afterwards.
+pub fn record_stray(edit mirror: Shadow<AnyDevice>, real: RealSetting, command: Command) {
+  proved require real.fits(mirror.known(real.setting))
+
+  claim if not real.suits(command) {
+    every setting: Int { mirror.known(setting) is none }
+  }
+
+  mirror.record(command)
+}
+
+// Nor is anything trusted if a command lacked a need after its plan broke off. The commands in
+// `lost` leave junk in whatever they touch, and the others run. Returns whether one lacked a need.
+pub fn prepare_then_stray(
+  edit mirror: Shadow<AnyDevice>,
+  edit real: RealSetting,
+  used: [Int],
+  run_count: Size,
+  lost: Set<Int>,
+) -> Bool {
+  proved require real.fits(mirror.known(real.setting))
+
+  claim if succeeds and result {
+    every setting: Int { mirror.known(setting) is none }
+  }
+
+  commands = mirror.prepare(used)
+  spec device = mirror.declaration()
+  spec before = (old mirror).known(real.setting)
+  broken = commands[min(run_count, commands.size)..]
+  var has_strayed = false
+  for at, command in commands {
+    invariant real.setting == old real.setting
+    invariant at > run_count and broken.any(each => touches(device, each, real.setting))
+      or real.fits(after_commands(device, real.setting, before, commands[..at]))
+    invariant if has_strayed { mirror.may_have_strayed(broken) }
+
+    if not real.suits(command) {
+      prove at >= run_count and broken.has(command)
+      has_strayed = true
+    }
+
+    if at < run_count or not lost.has(at) {
+      real.run(command)
+    } else if command.effects.any(effect => is_on(effect, real.setting)) {
+      real.level = real.junk
+    }
+  }
+
+  mirror.failed(broken)
+  has_strayed
+}
+
 pub data Jammed {}
 
 // The same holds of `send`, whichever command fails.
