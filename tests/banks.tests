@@ -1,7 +1,7 @@
-// Banked targets, whose searches are never cut short.
+// Large targets with banks.
 import random
 import shadow { Device, Effect, Shadow }
-import ./chip { Chip, Setting }
+import ./chip { Chip, Setting, zeroed }
 
 test "192 writes in 8 banks select each bank once" {
   set_time_limit(1s)
@@ -10,6 +10,16 @@ test "192 writes in 8 banks select each bank once" {
   commands = mirror.prepare(List<Setting>.filled_by(192, number => :register(number)))
   expect commands.size == 200 and commands.sum(command => Int(chip.cost(command))) == 392
   expect not mirror.was_cut_short()
+}
+
+test "a plan that's cut short still selects each bank once" {
+  // Only a search could rule out a reset in the middle, since this one leaves what it needs.
+  var mirror = zeroed(Chip { bank_count: 8, bank_size: 24, reset_needs: [:bank(0)] })
+  for number in 0..192 by 2 { mirror.want(:register(number, 5)) }
+  for number in 1..192 by 2 { mirror.forget(:register(number)) }
+  commands = mirror.prepare(List<Setting>.filled_by(192, number => :register(number)))
+  expect commands[0] == :reset and commands.size == 1 + 7 + 96
+  expect commands.count(command => command is :select(_)) == 7 and mirror.was_cut_short()
 }
 
 const setting_count = 200

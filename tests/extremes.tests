@@ -4,8 +4,8 @@ import shadow { Device, Effect, Shadow }
 data Knob { name: Text, level: F64 }
 type Command = turn(Knob) | zero_all
 
-// The knobs in `by_hand` have no setters.
-data Mixer { names: List<Text>, cost: u32 = 1, by_hand: List<Text> = [] }
+// The knobs in `by_hand` have no setters. Turning any knob but the lock needs what's in `unlocked`.
+data Mixer { names: List<Text>, cost: u32 = 1, by_hand: List<Text> = [], unlocked: List<Knob> = [] }
 
 Mixer is Device {
   Setting = Text
@@ -21,6 +21,10 @@ Mixer is Device {
 
   fn resets(self) -> List<Command> { [:zero_all] }
   fn cost(self, _command: Command) -> u32 { @cost }
+
+  fn needs(self, command: Command) -> List<Knob> {
+    if command is :turn(knob) and knob.name != "lock" { @unlocked } else { [] }
+  }
 
   fn effects(self, command: Command) -> List<Effect<Text, Knob>> {
     match command {
@@ -78,4 +82,30 @@ test "a known value that doesn't equal itself is spared, and so are those beside
   expect mixer.prepare(["bass", "treble"]).size == 2
   expect mixer.known("gain") is some(gain) and gain.level.is_nan()
   expect mixer.known("pan")?.level == 0.5
+}
+
+test "it's spared by the cheapest plan when there are needs too" {
+  unlocked: List<Knob> = [Knob { name: "lock", level: 1.0 }]
+  var mixer = Shadow.new(Mixer { names: ["bass", "lock", "gain"], by_hand: ["gain"], unlocked })
+  mixer.assume(Knob { name: "gain", level: 0.0 / 0.0 })
+  expect mixer.prepare(["bass", "lock"]).size == 3 and not mixer.was_cut_short()
+  expect mixer.known("gain") is some(gain) and gain.level.is_nan()
+}
+
+test "a need that doesn't equal itself never holds" {
+  lock = Knob { name: "lock", level: 0.0 / 0.0 }
+  var mixer = Shadow.new(Mixer { names: ["bass"], unlocked: [lock] })
+  loud = Knob { name: "bass", level: 1.0 }
+  mixer.assume(lock)
+  mixer.want(loud)
+  expect mixer.prepare(["bass"]) fails :unreachable(["bass"])
+  mixer.record(:turn(loud))
+  expect mixer.known("bass") is none and mixer.known("lock") is none
+}
+
+test "ten thousand settings that need one more get it once" {
+  names = List.filled_by(10_000, number => "knob {number}")
+  var mixer = Shadow.new(Mixer { names, unlocked: [Knob { name: "lock", level: 1.0 }] })
+  for name in names { mixer.want(Knob { name, level: 1.0 }) }
+  expect mixer.prepare(names).size == 10_001 and not mixer.was_cut_short()
 }
