@@ -1,7 +1,9 @@
 # Notes
 
 ## Open questions
-None.
+- A few targets with 6 settings, 30 commands and no needs used to be cut short. Should they keep
+  their plans, as a device with no needs does, or follow rule 13? They're taken to follow rule 13, so
+  they now get the cheapest plan.
 
 ## Rules that must always hold
 1. Once I've sent the commands that I was given, every setting that my action uses has the value

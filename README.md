@@ -67,21 +67,69 @@ demo/ has a longer example, for an ANSI terminal: `stet run demo/main.stet`.
 | `save()`, `restore()` | Remember and bring back all that's wanted. A restore with no save fails with `NothingSaved`. |
 | `scoped(body)` | Runs `body` and then undoes its wants, even if it fails. The body starts at depth 0, so it can't restore an outer save. |
 | `prepare(used)` | Returns the commands to send before an action that uses these settings, and counts them as sent. |
-| `failed(commands)` | Makes all that these commands touch unknown. Pass the command that failed **and all that came after it**, or the whole plan. |
-| `send(used, deliver)` | Plans as `prepare` does, and passes each command to `deliver`. If one fails, it stops, and calls `failed` for that one. A command counts as run once `deliver` returns, so if you buffer them, pass any that are lost later to `failed` yourself. |
+| `failed(commands)` | Makes all that these commands touch unknown, or everything if they [may have lacked a need](#commands-sent-without-their-needs). Pass the command that failed **and all that came after it**, or the whole plan. |
+| `send(used, deliver)` | Plans as `prepare` does, and passes each command to `deliver`. If one fails, it stops, and what that one touches becomes unknown. A command counts as run once `deliver` returns, so if you buffer them, pass any that are lost later to `failed` yourself. |
 | `was_cut_short()` | Whether the latest plan reached the [limit on the search](#speed), so that a cheaper one may exist. A refusal leaves this as it was. |
 | `forget(setting)`, `forget_all()` | Report outside interference. |
 | `assume(value)`, `record(command)` | Report a value that you read back or that your action left behind, or a command that you sent yourself. |
 | `wanted(setting)`, `known(setting)`, `is_ready(used)`, `depth()` | Read the state. |
 
-A plan is made from the `setters` of the used settings' wanted values, and the `resets`. List any other command that may help among the `resets`. If two plans cost the same, the one with fewer resets wins, and then the shorter one. A plan may disturb settings that the action doesn't use, and those are set again when an action does use them.
+A plan is made from the `setters` of the used settings' wanted values, and the `resets`, along with what's sent to meet their [needs](#commands-that-need-other-settings-first). List any other command that may help among the `resets`. If two plans cost the same, the one with fewer resets wins, and then the shorter one. A plan may disturb settings that the action doesn't use, and those are set again when an action does use them.
 
 A command has to do the same thing whenever it's sent, so **toggles and relative moves can't be declared.** Send those yourself, and report what they left with `assume` or `forget`.
 
 `prepare` and `send` fail with `:no_wanted_value(setting)` for a setting that has no default and was never wanted, and with `:unreachable(settings)` if no plan exists. That names the used settings that no plan could set even if the others were right already.
 
+### Commands that need other settings first
+A chip's write goes to whichever bank is selected, and a plotter must lift its pen before changing it. Say so with `needs`, which a `Device` may leave out:
+
+```stet
+import local/shadow { Device, Effect, Shadow }
+
+type Setting = bank | register(Int)
+type Value = bank(Int) | register(Int, Int)
+data Chip {}
+
+Chip is Device {
+  Setting = Setting
+  Value = Value
+  Command = Value  // Each command sets one value.
+
+  fn setting_of(self, value: Value) -> Setting {
+    match value { :bank(_) => :bank; :register(number, _) => :register(number) }
+  }
+
+  fn defaults(self) -> List<Value> { List.filled_by(4, number => :register(number, 0)) }
+  fn setters(self, value: Value) -> List<Value> { [value] }
+  fn resets(self) -> List<Value> { [] }
+  fn effects(self, command: Value) -> List<Effect<Setting, Value>> { [:sets(command)] }
+  fn cost(self, _command: Value) -> u32 { 1 }
+
+  // The even registers are in bank 0, and the odd ones in bank 1.
+  fn needs(self, command: Value) -> List<Value> {
+    if command is :register(number, _) { [:bank(number % 2)] } else { [] }
+  }
+}
+
+fn main() {
+  var chip = Shadow.new(Chip {})
+
+  // bank(0), register(0, 0), register(2, 0), bank(1), register(1, 0), register(3, 0)
+  chip.send(List.filled_by(4, number => :register(number)), command => Console.print("{command}"))
+}
+```
+
+Each command comes when all its needs are known to hold, from before or through any earlier command. Of two needs for one setting, the later counts. The cheapest plan counts the cost of meeting them, so it groups the writes by bank. Needs never change what's wanted: a used setting still ends with its wanted value, and an unused one stays as the plan left it.
+
+**Needs go only one level deep.** A setter is *direct* if it needs nothing, leaves its value set and touches no other setting. A command is *usable* if every value that it needs has a direct setter. **No plan has any other command, even if its needs happen to be met,** so if selecting a bank has needs or side effects of its own, the writes that need it are never planned. You can still send one yourself, and `record` it.
+
+A plan is made of the action's usable setters, the usable resets, and the direct setters of what those need. Those are the commands *on offer*. The direct setters count as setters in a tie.
+
+### Commands sent without their needs
+A write to the wrong bank could change anything. So **everything becomes unknown** when you `record` a command whose needs aren't all known to hold. It also does when you call `failed`, and once what those commands touch is forgotten, one of them has a need that isn't known to hold. A failed `send` only forgets what the failed command touches, since its needs held.
+
 ### Values that can't be set again
-A known value is *irreplaceable* if it has no setter and no reset leaves it set, like a pen that you fitted by hand and reported with `assume`. It needn't be wanted just now. A plan *spares* if every setting that the action doesn't use, and that has such a value, is still known to have it afterwards. If any plan spares, you get the cheapest of those that do.
+A known value is *irreplaceable* if it has no usable setter and no usable reset leaves it set, like a pen that you fitted by hand and reported with `assume`. It needn't be wanted just now, and meeting a need can lose it. A plan *spares* if every setting that the action doesn't use, and that has such a value, is still known to have it afterwards. If any plan spares, you get the cheapest of those that do.
 
 **Sparing is all or nothing.** If no plan keeps every irreplaceable value, you get the cheapest plan, which may lose them all, even those that another plan would have kept. Sparing never causes a refusal, and apart from it, a plan doesn't look ahead to later actions.
 
@@ -91,15 +139,21 @@ A shadow can't be copied, because a stale copy would silently skip commands. So 
 - **In a web page,** it can't be in one of the page's vars. Keep what you want drawn there, and keep the shadow in a local `var` of the task that draws, such as a canvas's `on.mount` loop. Or make a new one for each drawing, which only costs sending each used setting once more.
 
 ## Speed
-An action that needs nothing takes about 15 ns for each setting that it uses. On an ordinary target, one that needs a plan takes 2 to 25 µs with 10 settings, and under 0.4 ms with 100. A save copies the wanted values. bench/main.stet measures the actions.
+An action with nothing to send takes about 15 ns for each setting that it uses. On an ordinary target, one that needs a plan takes 2 to 25 µs with 10 settings, and under 0.4 ms with 100. With needs, a plan for 192 registers in 8 banks takes about 0.2 ms. A save copies the wanted values. bench/main.stet measures the actions.
 
 Presets that all set the same settings are quick to choose among: 2,000 of them for 9 settings take about 2 ms. A command is weighed once for each value that it's a setter of, so list one that sets hundreds of values among the `resets` instead.
 
-**The search has a limit.** It counts work and not time, so the same calls always give the same plans. With up to 200 settings and 1,000 setters and resets on offer, an action or a refusal takes under a second and 100 MB, however the commands overlap. The slowest that's been measured took 0.25 s. That leaves out the time in your `Device`'s functions, and a command counts once for each time that it's listed. A larger target gets a limit in proportion to its size, and its time grows with the square of that size at worst.
+**The search has a limit.** It counts work and not time, so the same calls always give the same plans. With up to 200 settings and 1,000 commands on offer, an action or a refusal takes under a second and 100 MB, however the commands overlap and whatever they need. The slowest that's been measured took 0.25 s. That leaves out the time in your `Device`'s functions, and a command counts once for each time that it's listed. A larger target gets a limit in proportion to its size, and its time grows with the square of that size at worst.
 
-A search that reaches the limit is *cut short*, and `was_cut_short()` says so. The plan is then chosen greedily, so a cheaper one may exist. It still works, is made of the same commands, and spares if any plan does, and the limit never causes a refusal. If each wanted value has a setter that touches nothing else, it costs no more than the cheapest of those alone, or after any one reset that sparing allows.
+A search that reaches the limit is *cut short*, and `was_cut_short()` says so. The plan is then chosen greedily, so a cheaper one may exist. It still works, is made of the same commands, and spares if any plan does, and the limit never causes a refusal. It never sends a direct setter for a value that's known to hold at that point. If each wanted value has a direct setter, it costs no more than the cheapest of those alone, or after any one reset that needs nothing and that sparing allows.
 
-That can happen when many commands each touch several of an action's settings and partly overlap, even if nothing is clobbered. These kinds have been measured, for an action that uses every setting. One that's cut short takes 30 to 50 ms at these sizes.
+Two kinds of target are never cut short:
+- One with up to 6 settings and 30 commands on offer.
+- A *banked* one with up to 200 settings. There, each value has one setter, which touches nothing else and needs at most one value. The setters of needed settings are direct. There's at most one reset, which needs nothing and sets every setting.
+
+Other targets with needs can be, once a few dozen settings have to be set, as when each write needs both a page and a bank. The writes are then still grouped by what they need.
+
+Without needs, it can happen when many commands each touch several of an action's settings and partly overlap, even if nothing is clobbered. These kinds have been measured, for an action that uses every setting. One that's cut short takes 30 to 50 ms at these sizes.
 
 | Target | Shape in bench/ | Searched in full | Can be cut short |
 |-|-|-|-|
@@ -111,16 +165,19 @@ That can happen when many commands each touch several of an action's settings an
 
 ## What's proved
 - **The plan works,** even if it was cut short. After the commands that `prepare` returns, each setting that the action uses has its wanted value.
-- **It spares if any plan does.** A plan is any sequence of the wanted values' setters and the resets that works, and you only ever get one of those.
-- **It's the cheapest, unless it was cut short.** No plan costs less, apart from those that don't spare when yours does. Ties go to fewer resets, and then to the shorter plan.
-- **If it was cut short,** that still holds against each plan in which only the first command touches more than one setting. That covers setters that touch nothing else, alone or after any one reset.
+- **Each command's needs are known to hold** at its point in the plan. If the shadow wasn't wrong about the target, they really do.
+- **It spares if any plan does.** A plan is any sequence of the commands on offer that works and meets their needs, and you only ever get one of those.
+- **If nothing on offer has needs, it's the cheapest, unless it was cut short.** No plan costs less, apart from those that don't spare when yours does. Ties go to fewer resets, and then to the shorter plan. **Where there are needs, that's only tested.**
+- **With needs, or if it was cut short,** that's still proved against each plan in which no command needs anything and only the first touches more than one setting. That covers direct setters, alone or after any one reset that needs nothing.
+- Where there are needs, a plan never has a direct setter for a value that's known to hold at that point.
 - **A refusal means that no plan exists,** however hard the search, and it changes nothing. It's `:no_wanted_value` just when a used setting has none, and it never names a setting that's unused or known to be right.
 - **`prepare` and `send` end, and don't panic,** unless the search runs out of stack or memory, or a plan of over two billion commands overflows its cost. Nothing is proved about how long they take.
 - If the settings that an action uses are known to be right, nothing is sent, even after one was changed and restored.
 - `send` delivers such a plan in order, and stops at a failure. Whatever the failed command touches is then unknown, and the unsent ones change nothing.
 - If the shadow wasn't wrong about the target before `prepare` or `send`, it isn't wrong once the commands have run. Nor is it if `send` fails, or is called inside scopes, or if a plan breaks off and the rest is passed to `failed`.
 - A restore brings back what was wanted at its save, however many saves nest inside it, and so does the end of `scoped`. `want`, `save` and `restore` don't change what's known.
-- `forget`, `forget_all` and `failed` make just the affected settings unknown. `assume` and `record` change just what they report.
+- **Nothing is known after a command that may have lacked a need** is passed to `record` or `failed`. If the shadow wasn't wrong before, that covers each recorded command that really lacked one, and each that did after its plan broke off.
+- Otherwise `forget`, `forget_all` and `failed` make just the affected settings unknown, and `assume` and `record` change just what they report.
 - At first nothing is known and the defaults are wanted. The later of two defaults counts.
 
 ### Where the proofs stop
@@ -128,6 +185,6 @@ That can happen when many commands each touch several of an action's settings an
 - **Closures.** `send` and `scoped` are proved for the closures in proved.stet. Those deliver commands or make the shadow's other calls, and may fail partway. They don't panic, and their scopes nest two deep at most.
 - **Your side.** The proofs suppose that your `Device`'s functions return, even for a command that it never offers, that the target does what they declare, and that you report each failure and interference.
 
-**Checked on every call,** with any types: `prepare` and `send` play the plan's declared effects, and would panic sooner than return with a used setting wrong.
+**Checked on every call,** with any types: `prepare` and `send` play the plan's declared effects, and would panic sooner than give you a command without its needs, or return with a used setting wrong. Where there are needs, a proved plan comes first, and sequencer.stet searches for a cheaper order. That search is only proved to end without a panic, so its order is checked. If it didn't work or cost more, you'd get the first plan, marked as cut short.
 
-**Only tested:** the limits on time and memory, and which searches finish within the limit (it's only proved that an action that needs nothing isn't cut short); which of the wrong or unknown settings `:unreachable` names, and the failures' messages; that `scoped` runs its body at depth 0, and nests any deeper; and settings and values of other types, such as text, floats and NaN. tests/model.tests makes every call in random orders on random targets that fail and are interfered with, and compares each plan and refusal with a full search. test/hard_targets.sh draws targets with 200 settings and 1,000 commands, and holds each action to a second and 100 MB.
+**Only tested:** that a plan with needs is the cheapest; that one without needs has no direct setter for a value that holds; the limits on time and memory, and which searches finish within the limit, small and banked targets included (it's only proved that an action whose settings are known to be right isn't cut short); which of the wrong or unknown settings `:unreachable` names, and the failures' messages; that `scoped` runs its body at depth 0, and nests any deeper; and settings and values of other types, such as text, floats and NaN. tests/model.tests makes every call in random orders on random targets, with and without needs, that fail and are interfered with, and compares each plan and refusal with a full search. sequencer.tests does that for orders on up to 6 settings, and tests/banks.tests checks the cost on banked targets with 200. test/hard_targets.sh draws targets with 200 settings and 1,000 commands, with and without needs, and holds each action to a second and 100 MB.

@@ -179,8 +179,8 @@ fn Shadow.is_right(self, setting: D.Setting) -> Bool {
 
 // Returns commands that give each setting in `used` its wanted value, and if possible spare the
 // other settings' values that nothing could set again. They're the cheapest that do, unless
-// `was_cut_short` then says otherwise. They count as sent from now on, so send them all, in order,
-// or else tell `failed`.
+// `was_cut_short` then says otherwise, and each comes when its needs are known to hold. They count
+// as sent from now on, so send them all, in order, or else tell `failed`.
 pub fn Shadow.prepare(edit self, used: [D.Setting]) -> List<D.Command> fails Refusal<D.Setting> {
   claim identical(self, Shadow { ..old self, knowns: @knowns, is_cut_short: @is_cut_short })
   claim if (old self).is_ready(used) { succeeds and result.is_empty() and not @was_cut_short() }
