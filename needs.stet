@@ -20,7 +20,6 @@ fn Shadow.offer(self, goals: Values<D>, used: ProofOnly<[D.Setting]>) -> Offer<D
   setters = suppliers.admit(@device, @setters_for(goals))
   resets = suppliers.admit(@device, @device.resets())
   prove every command: D.Command { is_among(command, setters) == @is_own_setter(used, command) }
-  prove every command: D.Command { is_among(command, resets) == is_reset(@device, command) }
   proof suppliers_fit(self, used, suppliers, setters, resets)
   spec own = (setters, resets)
   var commands = copy suppliers.commands
@@ -31,9 +30,6 @@ fn Shadow.offer(self, goals: Values<D>, used: ProofOnly<[D.Setting]>) -> Offer<D
   var supplies = List<List<Size>>()
   for at, command in commands {
     invariant supplies.size == at
-    invariant every done, places in supplies {
-      suppliers.are_places_for(@device, commands[done], places)
-    }
 
     supplies.push(suppliers.places_for(@device, command))
   }
@@ -58,12 +54,7 @@ fn Offer.glued_price(self, device: D, place: Size) -> Price {
   claim result.exact() == @exact_glued(device, place)
 
   var price = @price(device, place)
-  for at, supply in @supplies[place] {
-    invariant price.exact()
-      == @exact_price(device, place).plus(@total(device, @supplies[place][..at]))
-
-    price = price.plus(@price(device, supply))
-  }
+  for supply in @supplies[place] { price = price.plus(@price(device, supply)) }
 
   price
 }
@@ -99,12 +90,7 @@ fn Suppliers.admit(edit self, device: D, take listed: List<D.Command>) -> List<D
   if listed.all(command => device.needs(command).is_empty()) { return listed }
 
   var usable = List<D.Command>()
-  for at, command in take listed {
-    invariant @is_valid(device) and @adds_needs(device, old self, usable)
-    invariant every other: D.Command {
-      is_among(other, usable) == (is_among(other, (old listed)[..at]) and is_usable(device, other))
-    }
-
+  for command in take listed {
     if not @can_serve(device, command) { continue }
     @add_needs(device, command)
     usable.push(command)
@@ -122,7 +108,6 @@ fn Suppliers.add_needs(edit self, device: D, command: D.Command) {
 
   needs = needs_of(device, command)
   for _, value in needs {
-    invariant @is_valid(device)
     invariant every other: D.Value {
       @has(device, other)
         == ((old self).has(device, other)
@@ -165,14 +150,11 @@ fn Suppliers.add(edit self, device: D, value: D.Value) {
 
   place = @commands.size + at
   @cheapest.get_or_insert(device.setting_of(value), []).push(Supply { value, place })
-  spec added = setters
   @commands.append(setters)
   prove every other: D.Value {
     @place_of(device, other)
       == if other == value { some(place) } else { (old self).place_of(device, other) }
   }
-
-  proof still_valid(device, old self, self, value, added, place)
 }
 
 fn Suppliers.place_of(self, device: D, value: D.Value) -> Size? {
@@ -233,7 +215,6 @@ fn Shadow.sequenced(
   claim @exact_price(used, result.commands).is_at_most(offer.glued_total(@device, picks))
 
   first = @draft(offer, picks, used)
-  prove @meets_all(goals, first.commands)
   answer = sequencer.improve(@puzzle(goals, stale, offer), picks, first.price)
   order = answer.commands
     else return Plan { commands: first.commands, is_cut_short: answer.is_cut_short }
@@ -298,7 +279,6 @@ fn Shadow.add_supplies(
 
   supplies = offer.supplies[pick]
   for at, supply in supplies {
-    invariant @is_sound(used, draft)
     invariant draft.price.exact()
       .is_at_most((old draft.price).exact().plus(offer.total(@device, supplies[..at])))
     invariant every setting: D.Setting {
@@ -378,16 +358,12 @@ fn Shadow.puzzle(self, goals: Values<D>, stale: [Size], offer: Offer<D>) -> Puzz
     invariant needs.size == place and goal_count <= numbering.values.size
     invariant every need in needs { need.fact.setting < numbering.values.size }
 
-    prove is_among(supplier, offer.suppliers.commands)
     value = direct_value(@device, supplier) else panic("a supplier is a direct setter")
     needs.push(Need { fact: numbering.add(@device, value), price: offer.price(@device, place) })
   }
 
   var steps = List<Step>()
   for place in needs.size..offer.commands.size {
-    invariant sequencer.all_fit(steps, numbering.values.size)
-
-    prove offer.suppliers.are_places_for(@device, offer.commands[place], offer.supplies[place])
     steps.push(Step {
       command: place,
       price: offer.price(@device, place),

@@ -226,6 +226,13 @@ pub fn prepare_then_break_off(
     invariant broken.any(each => touches(device, each, real.setting))
       or real.fits(after_commands(device, real.setting, before, commands[..at]))
 
+    // A command that isn't run either touches the setting, which `failed` forgets, or leaves it be.
+    prove at < run_count or broken.has(command)
+    prove every belief: Level? {
+      touches(device, command, real.setting)
+        or after_effects(device, real.setting, belief, command.effects) == belief
+    }
+
     if at < run_count {
       real.run(command)
     } else if leaves_junk and command.effects.any(effect => is_on(effect, real.setting)) {
@@ -243,14 +250,7 @@ fn RealSetting.suits(self, command: Command) -> Bool {
   }
 
   var is_suited = true
-  for at, value in command.needs {
-    invariant every device: AnyDevice {
-      is_suited
-        == if shadow.last_value(device, @setting, command.needs[..at]) is some(last) {
-          last.level == @level
-        }
-    }
-
+  for value in command.needs {
     if value.setting == @setting { is_suited = value.level == @level }
   }
 
@@ -271,7 +271,6 @@ pub fn prepare_then_watch(
   commands = mirror.prepare(used)
   spec before = (old mirror).known(real.setting)
   for at, command in commands {
-    invariant real.setting == old real.setting
     invariant real.fits(after_commands(mirror.declaration(), real.setting, before, commands[..at]))
 
     if not real.suits(command) { return true }
@@ -313,15 +312,11 @@ pub fn prepare_then_stray(
   broken = commands[min(run_count, commands.size)..]
   var has_strayed = false
   for at, command in commands {
-    invariant real.setting == old real.setting
     invariant at > run_count and broken.any(each => touches(device, each, real.setting))
       or real.fits(after_commands(device, real.setting, before, commands[..at]))
     invariant if has_strayed { mirror.may_have_strayed(broken) }
 
-    if not real.suits(command) {
-      prove at >= run_count and broken.has(command)
-      has_strayed = true
-    }
+    if not real.suits(command) { has_strayed = true }
 
     if at < run_count or not lost.has(at) {
       real.run(command)

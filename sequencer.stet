@@ -161,11 +161,7 @@ fn Search.run(edit self, puzzle: Puzzle, guide: Guide, hint: [Size]) fails OutOf
   start = Route { levels: puzzle.start }
   @regroup(puzzle, guide, start, hint)
   @consider(puzzle, guide, start)
-  for opener in guide.openers {
-    invariant @fits(puzzle)
-
-    @consider(puzzle, guide, start.after(opener))
-  }
+  for opener in guide.openers { @consider(puzzle, guide, start.after(opener)) }
 
   while @open.pop(is_before) is some(Prospect { route, estimate }) {
     invariant @fits(puzzle)
@@ -178,10 +174,7 @@ fn Search.run(edit self, puzzle: Puzzle, guide: Guide, hint: [Size]) fails OutOf
     @finish(puzzle, guide, route)
     if estimate >= @to_beat { return }
 
-    spec work_before = @work_left
     for step in guide.steps {
-      invariant @fits(puzzle) and @work_left <= work_before
-
       @spend(1 + step.width())
       if route.gains_from(step) { @consider(puzzle, guide, route.after(step)) }
     }

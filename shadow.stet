@@ -508,7 +508,6 @@ fn Shadow.plan_for(
   if offer.has_needs() { return @sequenced(goals, stale, offer, found.commands, used) }
 
   commands = found.commands.map(index => offer.commands[index])
-  proof needless_picks_work(self, used, goals, offer, found.commands, commands)
   proof picks_are_priced(self, used, offer, found.commands, commands)
   Plan { commands, is_cut_short: answer.is_cut_short }
 }
@@ -546,9 +545,6 @@ fn Shadow.at_stake(self, goals: Values<D>, offer: Offer<D>, commands: [D.Command
   restorable = @left_by(resets, values)
   prove every setting, value in values {
     restorable.has(setting) != is_irreplaceable(@device, setting, value)
-  } by {
-    prove every reset in resets { is_among(reset, resets) }
-    prove every reset in @device.resets() { is_among(reset, @device.resets()) }
   }
 
   values.retain((setting, _) => not restorable.has(setting))
@@ -676,7 +672,6 @@ fn Shadow.moves_for(self, goals: Values<D>, offer: Offer<D>) -> List<Move> {
 
   var moves = List<Move>()
   for index, command in offer.commands {
-    invariant planner.are_valid(moves) and are_priced(@device, offer, moves)
     invariant are_moves_for(@device, goals, offer.commands[..index], moves)
 
     price = offer.glued_price(@device, index)

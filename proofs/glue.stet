@@ -87,29 +87,7 @@ proof fn gluing_changes_nothing<D: Device>(
   if picks.size > 0 {
     count = picks.size - 1
     gluing_changes_nothing(mirror, setting, offered, picks[..count], commands[..count])
-    prove mirror.may_send(commands[..count], commands[count])
     glue_comes_first(mirror.device, commands[count])
-  }
-}
-
-proof fn needless_picks_work<D: Device>(
-  mirror: Shadow<D>,
-  used: [D.Setting],
-  goals: Values<D>,
-  offer: Offer<D>,
-  picks: [Size],
-  commands: [D.Command],
-) {
-  require mirror.offers(used, offer.commands, offer.setter_count)
-  require are_picked<D>(offer.commands, picks, commands),
-    need_nothing(mirror.device, offer.commands)
-  require mirror.glued_meet_all(goals, offer.commands, picks)
-  claim need_nothing(mirror.device, commands) and mirror.is_plan_for(used, goals, commands)
-
-  prove need_nothing(mirror.device, commands)
-  prove mirror.meets_needs(commands)
-  prove every at in 0..goals.size { mirror.meets_after(goals, at, commands) } by {
-    gluing_changes_nothing(mirror, goals.key_at(at), offer.commands, picks, commands)
   }
 }
 
@@ -149,21 +127,6 @@ proof fn moves_are_glued<D: Device>(device: D, offer: Offer<D>, moves: [Move], p
   }
 }
 
-proof fn untouched_stays<D: Device>(
-  device: D,
-  setting: D.Setting,
-  before: D.Value?,
-  effects: [Effect<D.Setting, D.Value>],
-) {
-  claim if every effect in effects { setting_under(device, effect) != setting } {
-    identical(after_effects(device, setting, before, effects), before)
-  }
-
-  if effects.size > 0 {
-    untouched_stays(device, setting, before, effects[..effects.size - 1])
-  }
-}
-
 proof fn direct_sets_one<D: Device>(device: D, command: D.Command, value: D.Value) {
   require is_direct(device, command, value)
   claim device.needs(command).size == 0
@@ -174,8 +137,6 @@ proof fn direct_sets_one<D: Device>(device: D, command: D.Command, value: D.Valu
         if setting == device.setting_of(value) { some(value) } else { before },
       )
     }
-  } by {
-    untouched_stays(device, setting, before, device.effects(command))
   }
 }
 
@@ -195,15 +156,6 @@ proof fn supply_meets_need<D: Device>(device: D, offer: Offer<D>, pick: Size, su
         },
       )
     }
-  }
-
-  prove offer.suppliers.are_places_for(device, offer.commands[pick], offer.supplies[pick])
-
-  supplier = offer.suppliers.commands[supply]
-  prove identical(supplier, offer.commands[supply])
-  if direct_value(device, supplier) is some(value) {
-    direct_sets_one(device, supplier, value)
-    prove is_need(device, offer.commands[pick], value)
   }
 }
 
@@ -234,7 +186,4 @@ proof fn plan_grows<D: Device>(
   require mirror.is_setter(used, next) or is_reset(mirror.device, next)
   require mirror.may_send(commands, next), not mirror.repeats(commands, next)
   claim mirror.is_orderly(used, commands + [next])
-
-  longer = commands + [next]
-  prove every at in 0..=commands.size { identical(longer[..at], commands[..at]) }
 }

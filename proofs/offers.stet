@@ -20,38 +20,6 @@ spec fn Suppliers.is_valid(self, device: D) -> Bool {
     }
 }
 
-proof fn still_valid<D: Device>(
-  device: D,
-  before: Suppliers<D>,
-  after: Suppliers<D>,
-  value: D.Value,
-  setters: [D.Command],
-  place: Size,
-) {
-  require before.is_valid(device), identical(after.commands[..], before.commands + setters)
-  require before.commands.size <= place < after.commands.size
-  require every command: D.Command {
-    is_among(command, setters) == is_direct_setter(device, command, value)
-  }
-
-  require every other: D.Value {
-    after.place_of(device, other)
-      == if other == value { some(place) } else { before.place_of(device, other) }
-  }
-
-  claim after.is_valid(device)
-
-  prove after.has(device, value) and is_among(after.commands[place], setters)
-  prove every other: D.Value {
-    after.has(device, other) == (before.has(device, other) or other == value)
-  }
-
-  prove every command: D.Command {
-    is_among(command, after.commands)
-      == (is_among(command, before.commands) or is_among(command, setters))
-  }
-}
-
 spec fn Suppliers.adds_needs(self, device: D, before: Suppliers<D>, commands: [D.Command]) -> Bool {
   every value: D.Value {
     @has(device, value)
@@ -141,9 +109,6 @@ proof fn suppliers_fit<D: Device>(
   }
 
   claim mirror.has_suppliers(used, suppliers)
-
-  prove every command in setters { is_among(command, setters) }
-  prove every command in resets { is_among(command, resets) }
 }
 
 proof fn all_are_offered<D: Device>(
@@ -160,18 +125,6 @@ proof fn all_are_offered<D: Device>(
   require setter_count == suppliers.commands.size + setters.size
   claim mirror.offers(used, offered, setter_count)
   claim every command in offered { suppliers.serves(mirror.device, command) }
-
-  prove every command: D.Command {
-    mirror.is_setter(used, command)
-      == (is_among(command, suppliers.commands) or is_among(command, setters))
-  }
-
-  prove every command in suppliers.commands { is_among(command, suppliers.commands) }
-  prove every command in setters { is_among(command, setters) }
-  prove every command in resets { is_among(command, resets) }
-  prove every command in suppliers.commands { mirror.device.needs(command).size == 0 }
-  prove every command in setters { suppliers.serves(mirror.device, command) }
-  prove every command in resets { suppliers.serves(mirror.device, command) }
 }
 
 // There are suppliers just if something is needed.
@@ -181,12 +134,9 @@ proof fn needs_show<D: Device>(mirror: Shadow<D>, used: [D.Setting], offer: Offe
   claim offer.has_needs() or need_nothing(mirror.device, offer.commands)
 
   device = mirror.device
-  if offer.has_needs() {
-    prove is_among(offer.suppliers.commands[0], offer.suppliers.commands)
-  } else {
+  if not offer.has_needs() {
     prove every at, command in offer.commands { device.needs(command).size == 0 } by {
       prove offer.suppliers.are_places_for(device, command, offer.supplies[at])
-      if device.needs(command).last() is some(value) { prove is_need(device, command, value) }
     }
   }
 }
@@ -195,8 +145,4 @@ proof fn needless_has_no_supplies<D: Device>(device: D, offer: Offer<D>, place: 
   require offer.is_supplied(device), place < offer.commands.size
   require device.needs(offer.commands[place]).size == 0
   claim offer.supplies[place].size == 0
-
-  prove offer.suppliers.are_places_for(device, offer.commands[place], offer.supplies[place])
-
-  if offer.supplies[place].size > 0 { prove offer.supplies[place].has(offer.supplies[place][0]) }
 }

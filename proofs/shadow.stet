@@ -164,7 +164,6 @@ proof fn solution_works<D: Device>(
   require every pick in picks { planner.find(problem.moves, pick) is not none }
   claim are_places(offered.size, picks) and mirror.glued_meet_all(goals, offered, picks)
 
-  prove are_places(offered.size, picks)
   prove every at in 0..goals.size {
     meets<D>(goals, at, mirror.after_glued(goals.key_at(at), offered, picks))
   } by {
@@ -220,7 +219,6 @@ proof fn picks_are_priced<D: Device>(
   if picks.size > 0 {
     count = picks.size - 1
     picks_are_priced(mirror, used, offer, picks[..count], commands[..count])
-    prove identical(commands[count], offer.commands[picks[count]])
     needless_has_no_supplies(mirror.device, offer, picks[count])
   }
 }
@@ -335,6 +333,5 @@ proof fn beats_every_plan<D: Device>(
   } by {
     plan_is_solution(mirror, used, goals, offer, problem, rival)
     needs_show(mirror, used, offer)
-    prove every command in rival { is_among(command, offer.commands) }
   }
 }
