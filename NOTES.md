@@ -1,13 +1,14 @@
 # Notes
 
 ## Open questions
-- A few targets with 6 settings, 30 commands and no needs used to be cut short. Should they keep
-  their plans, as a device with no needs does, or follow rule 13? They're taken to follow rule 13, so
-  they now get the cheapest plan.
+- Should a command that touches a setting that it needs be retried, such as a write that moves the
+  address that it's sent to? Once it has failed, that need is unknown (rule 4), so another try would
+  break rule 10. It's taken to get no retries, and delivery stops at its first failure. The other
+  way would be to send the need's direct setter again first, which isn't in the plan.
 
 ## Rules that must always hold
 1. Once I've sent the commands that I was given, every setting that my action uses has the value
-   that I want.
+   that I want. The same holds when a delivery succeeds, however many tries that took.
 2. Nothing is sent if the target is known to have what my action uses, even if I changed a setting
    and restored it in between.
 3. A restore brings back exactly what I wanted at the matching save, however deep the nesting.
@@ -26,11 +27,12 @@
 9. If each wanted value has a direct setter, my plan costs no more than those alone, or than those
    after any one reset that needs nothing and that sparing allows.
 10. I'm never given a command unless everything that it needs is known to hold at that point in the
-    plan, nor one that needs a value with no direct setter.
+    plan, even in a retry, nor one that needs a value with no direct setter.
 11. After a command that may have run without its needs, no setting is trusted until it's set again.
 12. A plan never sends a direct setter for a value that's known to hold at that point.
-13. The search is never cut short on a target with up to 6 settings and 30 commands on offer, or on
-    a banked target (see README.md) with up to 200 settings.
+13. The search is never cut short on a target with up to 6 settings and 30 commands on offer, with
+    or without needs, or on a banked target (see README.md) with up to 200 settings.
+14. No command is retried more often than I allow.
 
 ## Other rules
 - If two defaults are for one setting, the later one counts.
@@ -42,3 +44,4 @@
   as a setter in a tie.
 - A need that a later one overrides is ignored, so it doesn't have to have a direct setter.
 - A needed value that doesn't equal itself never holds, so its command isn't usable.
+- A command that comes twice in a plan gets its retries each time.
