@@ -66,6 +66,9 @@ NothingSaved is Shown {
   fn text(self) -> Text { "there's no save to restore" }
 }
 
+// How many more times a command may be tried after its first try fails.
+pub type Retries = Int where it >= 0
+
 type Values<D: Device> = Map<D.Setting, D.Value>
 
 // Tracks what's wanted of one target, and separately what it's known to have. It's unique because a
@@ -229,10 +232,15 @@ pub fn Shadow.prepare(edit self, used: [D.Setting]) -> List<D.Command> fails Ref
   commands
 }
 
-// Plans an action as `prepare` does, and passes each command to `deliver`. If that fails, it stops,
-// forgets what that one command touches and passes the failure on.
-pub fn Shadow.send<D: Device, E>(edit self, used: [D.Setting], deliver: fn(D.Command) fails E)
-    fails Refusal<D.Setting> | E {
+// Plans an action as `prepare` does, and passes each command to `deliver`. One that fails is tried
+// again at once, up to `retries` times, unless it touches a setting that it needs. If its last try
+// fails, `send` stops, forgets what that one command touches and passes that failure on.
+pub fn Shadow.send<D: Device, E>(
+  edit self,
+  used: [D.Setting],
+  deliver: fn(D.Command) fails E,
+  retries: Retries = 0,
+) fails Refusal<D.Setting> | E {
   claim identical(self, Shadow { ..old self, knowns: @knowns, is_cut_short: @is_cut_short })
   claim if succeeds { @is_ready(used) }
   claim if (old self).is_ready(used) { succeeds and hand_over never called }
@@ -286,15 +294,32 @@ pub fn Shadow.send<D: Device, E>(edit self, used: [D.Setting], deliver: fn(D.Com
     }
 
     @check_needs(command)
-    hand_over(command, deliver) catch e {
-      @forget_touched([command])
-      fail e
-    }
-
-    apply(@device, command, edit @knowns)
+    @carry_out(command, deliver, retries)
   }
 
   @check_ready(used)
+}
+
+// Tries one of a plan's commands until it works, or may not be tried again.
+fn Shadow.carry_out<D: Device, E>(
+  edit self,
+  command: D.Command,
+  deliver: fn(D.Command) fails E,
+  retries: Retries,
+) fails E {
+  var retries_left = retries
+  loop {
+    hand_over(command, deliver) catch e {
+      // A failed try may have changed what the command needs, and another could then do anything.
+      @forget_touched([command])
+      if retries_left == 0 or not @has_needs_of(command) { fail e }
+      retries_left -= 1
+      continue
+    }
+
+    apply(@device, command, edit @knowns)
+    return
+  }
 }
 
 // A claim can't name the calls of a closure, but it can name this function's.

@@ -112,6 +112,18 @@ test "a caller can tell whether its latest plan was cut short" {
   expect not panel.was_cut_short()
 }
 
+test "retries change neither the plan nor whether it's cut short" {
+  var first = Shadow.new(Panel {}), second = Shadow.new(Panel {})
+  var tried = List<Command>()
+  second.send(all_cells(), command => {
+    tried.push(command)
+    if tried.size % 2 == 1 { fail Jammed {} }
+  }, retries: 1)
+
+  expect tried == first.prepare(all_cells()).flat_map(command => [command, command])
+  expect second.was_cut_short()
+}
+
 test "the same calls give the same plan, even if it's cut short" {
   var first = Shadow.new(Panel {}), second = Shadow.new(Panel {})
   expect first.prepare(all_cells()) == second.prepare(all_cells()) and first.was_cut_short()

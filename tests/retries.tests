@@ -1,0 +1,118 @@
+// Delivers plans over a line that loses some commands.
+import shadow { Retries, Shadow }
+import ./chip { Chip, Command, Setting, a, all_five, c, d, unknown, zeroed }
+
+data Lost { why: Text }
+
+// Each fault fails one try of its command, in the order that they're listed.
+type Line { faults: List<(Command, Text)> = [], tried: List<Command> = [] }
+
+fn Line.deliver(edit self, command: Command) {
+  @tried.push(command)
+  at = @faults.find_where(fault => fault.0 == command) else return
+  fail Lost { why: @faults.remove(at).1 }
+}
+
+fn Line.send(edit self, edit mirror: Shadow<Chip>, used: [Setting], retries: Retries) {
+  @tried.clear()
+  mirror.send(used, command => @deliver(command), retries)
+}
+
+fn losing(commands: [Command]) -> Line {
+  Line { faults: commands.map(command => (command, "lost")) }
+}
+
+const a_and_c: List<Setting> = [:register(a), :register(c)]
+const plan: List<Command> = [:write(a, 5), :select(1), :write(c, 5)]
+
+fn wanting_a_and_c() -> Shadow<Chip> {
+  var mirror = zeroed()
+  mirror.want(:register(a, 5))
+  mirror.want(:register(c, 5))
+  mirror
+}
+
+test "each command is delivered once if nothing fails" {
+  var mirror = wanting_a_and_c(), line = Line {}
+  line.send(edit mirror, a_and_c, retries: 2)
+  expect line.tried == plan
+}
+
+test "a command that works the second time is known to have run" {
+  var mirror = wanting_a_and_c(), line = losing([:write(c, 5)])
+  line.send(edit mirror, a_and_c, retries: each(1, Int.max_value()))
+  expect line.tried == [:write(a, 5), :select(1), :write(c, 5), :write(c, 5)]
+  expect mirror.known(:register(a)) == :register(a, 5)
+  expect mirror.known(:register(c)) == :register(c, 5)
+  expect mirror.known(:bank) == :bank(1) and unknown(mirror).is_empty()
+
+  line.send(edit mirror, a_and_c, retries: 1)
+  expect line.tried.is_empty()
+}
+
+test "each command has retries of its own" {
+  var mirror = wanting_a_and_c(), line = losing(plan)
+  line.send(edit mirror, a_and_c, retries: 1)
+  expect line.tried
+    == [:write(a, 5), :write(a, 5), :select(1), :select(1), :write(c, 5), :write(c, 5)]
+}
+
+test "the last try's failure is passed on, and only what its command touches is lost" {
+  var mirror = wanting_a_and_c()
+  var line = Line { faults: [(:select(1), "first"), (:select(1), "second"), (:select(1), "third")] }
+  expect line.send(edit mirror, a_and_c, retries: 2) fails Lost { why: "third" }
+  expect line.tried == [:write(a, 5), :select(1), :select(1), :select(1)]
+  expect unknown(mirror) == [:bank]
+  expect mirror.known(:register(a)) == :register(a, 5)
+  expect mirror.known(:register(c)) == :register(c, 0)
+
+  line.send(edit mirror, a_and_c, retries: 2)
+  expect line.tried == [:select(1), :write(c, 5)]
+}
+
+test "the first failure stops a send that has no retries, or gives no number" {
+  var mirror = wanting_a_and_c(), line = losing([:write(c, 5)])
+  if each(true, false) {
+    expect line.send(edit mirror, a_and_c, retries: 0) fails Lost { why: "lost" }
+  } else {
+    expect mirror.send(a_and_c, command => line.deliver(command)) fails Lost { why: "lost" }
+  }
+
+  expect line.tried == plan
+  expect unknown(mirror) == [:register(c)] and mirror.known(:bank) == :bank(1)
+}
+
+test "a refusal delivers nothing and changes nothing, whatever the retries" {
+  var mirror = wanting_a_and_c(), line = Line {}
+  expect line.send(edit mirror, a_and_c + [:register(9)], retries: 3) fails :no_wanted_value(
+    :register(9)
+  )
+
+  expect line.tried.is_empty()
+  expect all_five.all(setting => mirror.known(setting) == zeroed().known(setting))
+}
+
+test "a command that touches what it needs isn't retried, though the others in its plan are" {
+  var mirror = zeroed(Chip { can_poke: true, d_needs: [:register(d, 0), :bank(1)] })
+  var line = losing([:select(1), :write(d, 5)])
+  mirror.want(:register(d, 5))
+  expect line.send(edit mirror, [:register(d)], retries: 3) fails Lost { why: "lost" }
+  expect line.tried == [:select(1), :select(1), :write(d, 5)]
+  expect unknown(mirror) == [:register(d)]
+}
+
+test "a command that comes twice in a plan has its retries each time" {
+  var mirror = zeroed(Chip { reset_needs: [:bank(1)] }), tried = List<Command>()
+  mirror.forget_all()
+  mirror.want(:register(c, 5))
+  mirror.send(all_five[1..], command => {
+    tried.push(command)
+    if command == :select(1) and tried.count(each => each == command) % 2 == 1 {
+      fail Lost { why: "lost" }
+    }
+  }, retries: 1)
+
+  expect tried == [:select(1), :select(1), :reset, :select(1), :select(1), :write(c, 5)]
+}
+
+expect Retries.of(-1) is none and Retries.of(0) == 0
