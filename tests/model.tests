@@ -240,6 +240,7 @@ type Step =
   | send_directly(u8)
   | act(Caller, List<Register>)
   | act_and_fail(Caller, List<Register>, u8)
+  | act_with_retries(List<Register>, u8)
 
 type Jammed {}
 
@@ -328,6 +329,8 @@ fn World.take_step(edit self, edit mirror: Shadow<Machine>, step: Step) {
     :act(caller, registers) => @act(edit mirror, caller, registers.map(each => Int(each)))
     :act_and_fail(caller, registers, working) =>
       @act_and_fail(edit mirror, caller, registers.map(each => Int(each)), working)
+    :act_with_retries(registers, retries) =>
+      @act_with_retries(edit mirror, registers.map(each => Int(each)), retries % 4)
   }
 }
 
@@ -364,15 +367,8 @@ fn World.act(edit self, edit mirror: Shadow<Machine>, caller: Caller, used: [Int
   expect lowest == price and @target.is_sure_of(used, @wanted)
 }
 
-// One of the plan's commands fails, if it has any, and leaves junk.
-fn World.act_and_fail(
-  edit self,
-  edit mirror: Shadow<Machine>,
-  caller: Caller,
-  used: [Int],
-  working: u8,
-) {
-  // A failed `send` doesn't show the rest of its plan, so a second shadow is asked for it.
+// A failed `send` doesn't show the rest of its plan, so a second shadow is asked for it.
+fn World.plan_for(self, used: [Int]) -> List<Int> {
   var twin = Shadow.new(@machine)
   for register in 0..register_count {
     twin.want(Level { register, level: @wanted[register] })
@@ -381,7 +377,18 @@ fn World.act_and_fail(
     }
   }
 
-  commands = twin.prepare(used) catch :unreachable(_) { return }
+  twin.prepare(used)
+}
+
+// One of the plan's commands fails, if it has any, and leaves junk.
+fn World.act_and_fail(
+  edit self,
+  edit mirror: Shadow<Machine>,
+  caller: Caller,
+  used: [Int],
+  working: u8,
+) {
+  commands = @plan_for(used) catch :unreachable(_) { return }
   broken = working % max(commands.size, 1)
   match caller {
     // This caller sends the whole plan at once, so the later commands leave junk too.
@@ -409,6 +416,50 @@ fn World.act_and_fail(
       expect tried == commands.first_items(broken + 1) and has_failed == not commands.is_empty()
     }
   }
+}
+
+data Lost { try_number: Int }
+
+fn Opcode.touches_own_need(self) -> Bool {
+  @needs.any(need => @effects.any(effect => register_of(effect) == need.register))
+}
+
+// Each of the plan's commands fails up to three times before it works, and leaves junk each time.
+fn World.act_with_retries(edit self, edit mirror: Shadow<Machine>, used: [Int], retries: Size) {
+  commands = @plan_for(used) catch :unreachable(named) {
+    expect mirror.send(used, _ => panic("a refusal was delivered"), retries) fails :unreachable(
+      named
+    )
+    return
+  }
+
+  // Each try's command, and whether it works.
+  var expected = List<(Int, Bool)>(), last_failure: Lost? = none
+  for command in commands {
+    failure_count = @rng.below(4)
+    allowed = if @machine.opcodes[command].touches_own_need() { 1 } else { 1 + retries }
+    expected.grow_by(min(failure_count, allowed), (command, false))
+    if failure_count >= allowed {
+      last_failure = Lost { try_number: expected.size }
+      break
+    }
+
+    expected.push((command, true))
+  }
+
+  var try_number = 0, failure: Lost? = none
+  mirror.send(used, command => {
+    (due, works) = expected[try_number]
+    expect command == due and @target.has_needs_of(@machine.opcodes[command])
+    try_number += 1
+    @run(command, works)
+    if not works { fail Lost { try_number } }
+  }, retries) catch Lost(lost) {
+    failure = lost
+  }
+
+  expect try_number == expected.size and failure == last_failure and not mirror.was_cut_short()
+  if failure is none { expect @target.is_sure_of(used, @wanted) }
 }
 
 test "the shadow agrees with a real target, whatever happens" (seed: u64, steps: List<Step>) {
@@ -447,5 +498,19 @@ test "an action on every register gets the cheapest plan that meets its needs" {
       List<Step>.filled_by(register_count, at => :want(Register(at), u8(world.rng.below(3))))
     act: Step = :act(:preparing, [0, 1, 2, 3])
     world.take_steps(edit mirror, [act].list() + changes + [act])
+  }
+}
+
+// Nor do they often retry the commands of a long plan.
+test "an action on every register is delivered over a noisy line, or stops where it should" {
+  set_time_limit(120s)
+  has_needs = each(false, true)
+  for seed in 0..500 {
+    var world = World.new(u64(seed), has_needs)
+    var mirror = Shadow.new(world.machine)
+    changes =
+      List<Step>.filled_by(register_count, at => :want(Register(at), u8(world.rng.below(3))))
+    acts = List<Step>.filled_by(4, retries => :act_with_retries([0, 1, 2, 3], u8(retries)))
+    world.take_steps(edit mirror, changes + acts)
   }
 }
