@@ -2,7 +2,7 @@
 // call with a device that stands for any with integer settings and levels, and states the laws
 // about several calls. Users can't import it.
 import ./planner
-import ./shadow { Device, Effect, Shadow, after_commands, after_effects, touches }
+import ./shadow { Device, Effect, Retries, Shadow, after_commands, after_effects, touches }
 
 pub data Level { setting: Int, level: Int }
 
@@ -35,7 +35,7 @@ pub type Step =
   | save
   | restore
   | prepare(List<Int>)
-  | send(List<Int>, Command)  // Delivery fails at this command, if the plan has it.
+  | send(List<Int>, Command, Retries)  // Delivery fails at this command, if the plan has it.
   | record(Command)
   | assume(Level)
   | failed(List<Command>)
@@ -379,6 +379,97 @@ pub fn send_to(
   })
 }
 
+// What becomes of one try on a noisy line.
+pub type Fate = works | is_lost | leaves_junk
+
+// The same holds with retries, whichever tries fail. Each takes its fate from the end of `fates`.
+pub fn send_with_retries(
+  edit mirror: Shadow<AnyDevice>,
+  edit real: RealSetting,
+  used: [Int],
+  retries: Retries,
+  edit fates: List<Fate>,
+  edit has_strayed: Bool,
+) {
+  proved require real.fits(mirror.known(real.setting))
+
+  claim real.fits(mirror.known(real.setting))
+  claim if succeeds and used.has(real.setting) {
+    (old mirror).wanted(real.setting)?.level == real.level
+  }
+
+  // No try reaches the target while a setting that it needs is really wrong.
+  claim has_strayed == old has_strayed
+  claim terminates
+  claim never panics except [planner.Price.plus, "deep recursion"]
+
+  spec device = mirror.declaration()
+  spec before = mirror.known(real.setting)
+  spec plan = mirror.planned(used)
+  spec var done = 0
+  mirror.send(used, command => {
+    invariant real.setting == old real.setting and has_strayed == old has_strayed
+    invariant real.is_partway(device, before, plan, done)
+
+    prove done < plan.size and command == plan[done]
+    prove if shadow.need(device, command, real.setting) is some(value) {
+      after_commands(device, real.setting, before, plan[..done]) == value
+    }
+
+    prove if shadow.need(device, command, real.setting) is not none {
+      not may_spoil(device, plan, done, real.setting)
+    }
+
+    if not real.suits(command) { has_strayed = true }
+
+    fate = fates.pop() else :works
+    if fate != :works {
+      if fate == :leaves_junk and command.effects.any(effect => is_on(effect, real.setting)) {
+        real.level = real.junk
+      }
+
+      fail Jammed {}
+    }
+
+    proof overwrites(device, real.setting, command.effects)
+    spec done += 1
+    real.run(command)
+  }, retries)
+}
+
+// The setting has whatever the commands that worked are declared to leave, unless a failed try of
+// the next one may have left junk in it.
+spec fn RealSetting.is_partway(
+  self,
+  device: AnyDevice,
+  before: Level?,
+  plan: [Command],
+  done: Int,
+) -> Bool {
+  0 <= done <= plan.size
+    and (may_spoil(device, plan, done, @setting)
+      or @fits(after_commands(device, @setting, before, plan[..done])))
+}
+
+// The command at this place touches the setting, and may be retried.
+spec fn may_spoil(device: AnyDevice, plan: [Command], at: Int, setting: Int) -> Bool {
+  plan.get(at) is some(command)
+    and touches(device, command, setting)
+    and not shadow.touches_own_need(device, command)
+}
+
+// Effects leave a setting that they touch the same, whatever junk it had.
+proof fn overwrites(device: AnyDevice, setting: Int, effects: [Effect<Int, Level>]) {
+  claim if any effect in effects { is_on(effect, setting) } {
+    every belief: Level? {
+      after_effects(device, setting, belief, effects)
+        == after_effects(device, setting, none, effects)
+    }
+  }
+
+  if effects.size > 0 { overwrites(device, setting, effects[..effects.size - 1]) }
+}
+
 // Nor is it wrong after scopes that nest, whether or not the action inside them fails. What became
 // known there stays known.
 pub fn send_in_scopes(
@@ -415,9 +506,11 @@ fn take_step(edit mirror: Shadow<AnyDevice>, step: Step) {
     :save => mirror.save()
     :restore => mirror.restore()
     :prepare(used) => _ = mirror.prepare(used) catch _ { return }
-    :send(used, jamming) => mirror.send(used, command => if command == jamming {
-      fail Jammed {}
-    }) catch _ {
+    :send(used, jamming, retries) => mirror.send(
+      used,
+      command => if command == jamming { fail Jammed {} },
+      retries,
+    ) catch _ {
       return
     }
     :record(command) => mirror.record(command)

@@ -253,24 +253,27 @@ pub fn Shadow.send<D: Device, E>(
     fails and identical(self, old self) and hand_over never called
   }
 
-  // The plan's commands are delivered in order, and none after one that failed.
-  claim before hand_over<D.Command>(command) {
-    hand_over never failed
+  // Only the plan's commands are delivered, in order, and none after one whose last try failed.
+  // Each has all of the retries, unless it touches a setting that it needs.
+  claim never uses hand_over except [keep_trying]
+  claim before keep_trying<D.Command>(command, _, allowed) {
+    keep_trying never failed
       and last Shadow<D>.plan returned plan
-      and hand_over.calls.size < plan.commands.size
-      and identical(command, plan.commands[hand_over.calls.size])
+      and keep_trying.calls.size < plan.commands.size
+      and identical(command, plan.commands[keep_trying.calls.size])
+      and allowed == if touches_own_need(old @device, command) { 0 } else { retries }
   }
 
   // What's known is just what the commands that worked have left, and a failed one doesn't touch.
   claim every Shadow<D>.plan returned plan {
-    fails == (hand_over failed)
+    fails == (keep_trying failed)
       and if succeeds {
-        hand_over.calls.size == plan.commands.size
+        keep_trying.calls.size == plan.commands.size
       } else {
-        0 < hand_over.calls.size <= plan.commands.size
+        0 < keep_trying.calls.size <= plan.commands.size
       }
       and every setting: D.Setting {
-        run_count = hand_over.calls.size - if fails { 1 } else { 0 }
+        run_count = keep_trying.calls.size - if fails { 1 } else { 0 }
         if fails and touches(@device, plan.commands[run_count], setting) {
           @known(setting) is none
         } else {
@@ -285,7 +288,7 @@ pub fn Shadow.send<D: Device, E>(
   Plan { commands, is_cut_short } = @plan(used)
   @is_cut_short = is_cut_short
   for at, command in commands {
-    invariant hand_over.calls.size == at
+    invariant keep_trying.calls.size == at
     invariant every setting: D.Setting {
       identical(
         @known(setting),
@@ -294,32 +297,46 @@ pub fn Shadow.send<D: Device, E>(
     }
 
     @check_needs(command)
-    @carry_out(command, deliver, retries)
+    allowed = if retries > 0 and can_repeat(@device, command) { retries } else { 0 }
+    keep_trying(command, deliver, allowed) catch e {
+      @forget_touched([command])
+      fail e
+    }
+
+    apply(@device, command, edit @knowns)
   }
 
   @check_ready(used)
 }
 
-// Tries one of a plan's commands until it works, or may not be tried again.
-fn Shadow.carry_out<D: Device, E>(
-  edit self,
-  command: D.Command,
-  deliver: fn(D.Command) fails E,
-  retries: Retries,
-) fails E {
-  var retries_left = retries
-  loop {
-    hand_over(command, deliver) catch e {
-      // A failed try may have changed what the command needs, and another could then do anything.
-      @forget_touched([command])
-      if retries_left == 0 or not @has_needs_of(command) { fail e }
-      retries_left -= 1
-      continue
-    }
+// A failed try may have changed whatever its command touches. If that includes one of its needs,
+// another try could change anything.
+fn can_repeat<D: Device>(device: D, command: D.Command) -> Bool {
+  claim result == not touches_own_need(device, command)
 
-    apply(@device, command, edit @knowns)
+  needs = needs_of(device, command)
+  not device.effects(command).any(effect => needs.has(setting_touched(device, effect)))
+}
+
+fn keep_trying<Command, E>(command: Command, deliver: fn(Command) fails E, retries: Retries)
+    fails E {
+  // Only this command is tried, never after it has worked, and at most once more than `retries`.
+  claim before hand_over<Command>(given) {
+    identical(given, command) and hand_over never returned _ and hand_over.calls.size <= retries
+  }
+
+  // It's given up just when all of those tries have failed.
+  claim succeeds == (hand_over returned _)
+  claim if fails { hand_over.calls.size == 1 + retries }
+
+  for failed_count in 0..retries {
+    invariant hand_over.calls.size == failed_count and hand_over never returned _
+
+    hand_over(command, deliver) catch _ { continue }
     return
   }
+
+  hand_over(command, deliver)
 }
 
 // A claim can't name the calls of a closure, but it can name this function's.
@@ -757,6 +774,12 @@ pub spec fn Shadow.declaration(self) -> D { @device }
 
 pub spec fn Shadow.saved(self) -> [Map<D.Setting, D.Value>] { @saves }
 
+// The commands that an action would be given now, or none of them if it would be refused.
+internal spec fn Shadow.planned(self, used: [D.Setting]) -> [D.Command] {
+  plan = @plan(used) catch _ { return [] }
+  plan.commands
+}
+
 // After these commands, each used setting would be known to have its wanted value.
 pub spec fn Shadow.would_be_ready(self, used: [D.Setting], commands: [D.Command]) -> Bool {
   every setting in used {
@@ -999,4 +1022,10 @@ pub spec fn touches<D: Device>(device: D, command: D.Command, setting: D.Setting
     :sets(value) => device.setting_of(value) == setting
     :clobbers(other) => other == setting
   })
+}
+
+pub spec fn touches_own_need<D: Device>(device: D, command: D.Command) -> Bool {
+  any setting: D.Setting {
+    need(device, command, setting) is not none and touches(device, command, setting)
+  }
 }
