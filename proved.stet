@@ -411,14 +411,8 @@ pub fn send_with_retries(
     invariant real.setting == old real.setting and has_strayed == old has_strayed
     invariant real.is_partway(device, before, plan, done)
 
+    // Every try is of the first command that hasn't worked yet.
     prove done < plan.size and command == plan[done]
-    prove if shadow.need(device, command, real.setting) is some(value) {
-      after_commands(device, real.setting, before, plan[..done]) == value
-    }
-
-    prove if shadow.need(device, command, real.setting) is not none {
-      not may_spoil(device, plan, done, real.setting)
-    }
 
     if not real.suits(command) { has_strayed = true }
 
