@@ -68,7 +68,7 @@ demo/ has a longer example, for an ANSI terminal: `stet run demo/main.stet`.
 | `scoped(body)` | Runs `body` and then undoes its wants, even if it fails. The body starts at depth 0, so it can't restore an outer save. |
 | `prepare(used)` | Returns the commands to send before an action that uses these settings, and counts them as sent. |
 | `failed(commands)` | Makes all that these commands touch unknown, or everything if they [may have lacked a need](#commands-sent-without-their-needs). Pass the command that failed **and all that came after it**, or the whole plan. |
-| `send(used, deliver)` | Plans as `prepare` does, and passes each command to `deliver`. If one fails, it stops, and what that one touches becomes unknown. A command counts as run once `deliver` returns, so if you buffer them, pass any that are lost later to `failed` yourself. |
+| `send(used, deliver, retries: 0)` | Plans as `prepare` does, and passes each command to `deliver`. If one fails and has no [retries](#trying-a-failed-command-again) left, it stops, and what that one touches becomes unknown. A command counts as run once `deliver` returns, so if you buffer them, pass any that are lost later to `failed` yourself. |
 | `was_cut_short()` | Whether the latest plan reached the [limit on the search](#speed), so that a cheaper one may exist. A refusal leaves this as it was. |
 | `forget(setting)`, `forget_all()` | Report outside interference. |
 | `assume(value)`, `record(command)` | Report a value that you read back or that your action left behind, or a command that you sent yourself. |
@@ -79,6 +79,20 @@ A plan is made from the `setters` of the used settings' wanted values, and the `
 A command has to do the same thing whenever it's sent, so **toggles and relative moves can't be declared.** Send those yourself, and report what they left with `assume` or `forget`.
 
 `prepare` and `send` fail with `:no_wanted_value(setting)` for a setting that has no default and was never wanted, and with `:unreachable(settings)` if no plan exists. That names the used settings that no plan could set even if the others were right already.
+
+### Trying a failed command again
+On a noisy line, tell `send` how many retries to allow:
+
+```stet fragment
+// Each command is tried up to three times.
+plotter.send([:pen, :speed], command => serial.write(command), retries: 2)
+```
+
+A command whose delivery fails is tried again with no pause, whatever the failure was, and each command of the plan has that many retries of its own. Once it works, the plan goes on, and the shadow knows just what it would have if nothing had failed. If its last try fails, `send` stops and passes that last failure on, and what the command touches is unknown. A refusal isn't retried, and retries don't affect the plan or `was_cut_short()`.
+
+The number is a `Retries`, which is any Int from 0 up, and is 0 if you leave it out. A negative constant doesn't compile, and one that's worked out at run time panics before anything is sent. To check one from outside, use `Retries.of(number)`.
+
+**A command that touches a setting that it [needs](#commands-that-need-other-settings-first) is never retried,** such as a write that moves the address that it's sent to. Its failed try may have changed that setting, so a second could land anywhere. `send` stops at its first failure. If you call `send` again, the new plan meets the need first.
 
 ### Commands that need other settings first
 A chip's write goes to whichever bank is selected, and a plotter must lift its pen before changing it. Say so with `needs`, which a `Device` may leave out:
@@ -143,7 +157,7 @@ An action with nothing to send takes about 15 ns for each setting that it uses. 
 
 Presets that all set the same settings are quick to choose among: 2,000 of them for 9 settings take about 2 ms. A command is weighed once for each value that it's a setter of, so list one that sets hundreds of values among the `resets` instead.
 
-**The search has a limit.** It counts work and not time, so the same calls always give the same plans. With up to 200 settings and 1,000 commands on offer, an action or a refusal takes under a second and 100 MB, however the commands overlap and whatever they need. The slowest that's been measured took 0.25 s. That leaves out the time in your `Device`'s functions, and a command counts once for each time that it's listed. A larger target gets a limit in proportion to its size, and its time grows with the square of that size at worst.
+**The search has a limit.** It counts work and not time, so the same calls always give the same plans. With up to 200 settings and 1,000 commands on offer, an action or a refusal takes under a second and 100 MB, however the commands overlap and whatever they need. The slowest that's been measured took 0.25 s. That leaves out the time in your `Device`'s functions and in delivering and retrying, and a command counts once for each time that it's listed. A larger target gets a limit in proportion to its size, and its time grows with the square of that size at worst.
 
 A search that reaches the limit is *cut short*, and `was_cut_short()` says so. The plan is then chosen greedily, so a cheaper one may exist. It still works, is made of the same commands, and spares if any plan does, and the limit never causes a refusal. It never sends a direct setter for a value that's known to hold at that point. If each wanted value has a direct setter, it costs no more than the cheapest of those alone, or after any one reset that needs nothing and that sparing allows.
 
@@ -173,8 +187,11 @@ Without needs, it can happen when many commands each touch several of an action'
 - **A refusal means that no plan exists,** however hard the search, and it changes nothing. It's `:no_wanted_value` just when a used setting has none, and it never names a setting that's unused or known to be right.
 - **`prepare` and `send` end, and don't panic,** unless the search runs out of stack or memory, or a plan of over two billion commands overflows its cost. Nothing is proved about how long they take.
 - If the settings that an action uses are known to be right, nothing is sent, even after one was changed and restored.
-- `send` delivers such a plan in order, and stops at a failure. Whatever the failed command touches is then unknown, and the unsent ones change nothing.
-- If the shadow wasn't wrong about the target before `prepare` or `send`, it isn't wrong once the commands have run. Nor is it if `send` fails, or is called inside scopes, or if a plan breaks off and the rest is passed to `failed`.
+- `send` delivers such a plan in order, and stops when a command's last try fails. Whatever that command touches is then unknown, and the unsent ones change nothing.
+- **No command is retried more often than you allow,** nor once it has worked. `send` only gives up on one after all of its retries, or after its first try if it touches a setting that it needs.
+- **If `send` succeeds, each used setting has its wanted value, however many tries that took,** even if the failed ones left junk in whatever their commands touch. The shadow then knows just what it would have if nothing had failed. If it wasn't wrong before, no try reaches the target without its needs.
+- Retries don't affect the plan, or whether it's cut short. A refusal delivers nothing.
+- If the shadow wasn't wrong about the target before `prepare` or `send`, it isn't wrong once the commands have run. Nor is it if `send` retries or fails, or is called inside scopes with no retries, or if a plan breaks off and the rest is passed to `failed`.
 - A restore brings back what was wanted at its save, however many saves nest inside it, and so does the end of `scoped`. `want`, `save` and `restore` don't change what's known.
 - **Nothing is known after a command that may have lacked a need** is passed to `record` or `failed`. If the shadow wasn't wrong before, that covers each recorded command that really lacked one, and each that did after its plan broke off.
 - Otherwise `forget`, `forget_all` and `failed` make just the affected settings unknown, and `assume` and `record` change just what they report.
@@ -187,4 +204,4 @@ Without needs, it can happen when many commands each touch several of an action'
 
 **Checked on every call,** with any types: `prepare` and `send` play the plan's declared effects, and would panic sooner than give you a command without its needs, or return with a used setting wrong. Where there are needs, a proved plan comes first, and sequencer.stet searches for a cheaper order. That search is only proved to end without a panic, so its order is checked. If it didn't work or cost more, you'd get the first plan, marked as cut short.
 
-**Only tested:** that a plan with needs is the cheapest; that one without needs has no direct setter for a value that holds; the limits on time and memory, and which searches finish within the limit, small and banked targets included (it's only proved that an action whose settings are known to be right isn't cut short); which of the wrong or unknown settings `:unreachable` names, and the failures' messages; that `scoped` runs its body at depth 0, and nests any deeper; and settings and values of other types, such as text, floats and NaN. tests/model.tests makes every call in random orders on random targets, with and without needs, that fail and are interfered with, and compares each plan and refusal with a full search. sequencer.tests does that for orders on up to 6 settings, and tests/banks.tests checks the cost on banked targets with 200. test/hard_targets.sh draws targets with 200 settings and 1,000 commands, with and without needs, and holds each action to a second and 100 MB.
+**Only tested:** that a plan with needs is the cheapest; that one without needs has no direct setter for a value that holds; the limits on time and memory, and which searches finish within the limit, small and banked targets included (it's only proved that an action whose settings are known to be right isn't cut short); which of the wrong or unknown settings `:unreachable` names, and the failures' messages; that the failure that `send` passes on is the last try's; that `scoped` runs its body at depth 0, and nests any deeper; and settings and values of other types, such as text, floats and NaN. tests/model.tests makes every call in random orders on random targets, with and without needs, that fail, are retried and are interfered with, and compares each plan and refusal with a full search. sequencer.tests does that for orders on up to 6 settings, and tests/banks.tests checks the cost on banked targets with 200. test/hard_targets.sh draws targets with 200 settings and 1,000 commands, with and without needs, and holds each action to a second and 100 MB.
