@@ -178,30 +178,48 @@ Without needs, it can happen when many commands each touch several of an action'
 | A square of settings, with a reset for each row and each column | `grid` | 5 by 5, in 15 ms | 6 by 6 |
 
 ## What's proved
+A *plan* here is any sequence of the commands on offer that meets their needs and makes the action's settings right. You only ever get one of those.
+
+Plans:
 - **The plan works,** even if it was cut short. After the commands that `prepare` returns, each setting that the action uses has its wanted value.
-- **Each command's needs are known to hold** at its point in the plan. If the shadow wasn't wrong about the target, they really do.
-- **It spares if any plan does.** A plan is any sequence of the commands on offer that works and meets their needs, and you only ever get one of those.
-- **If nothing on offer has needs, it's the cheapest, unless it was cut short.** No plan costs less, apart from those that don't spare when yours does. Ties go to fewer resets, and then to the shorter plan. **Where there are needs, that's only tested.**
-- **With needs, or if it was cut short,** that's still proved against each plan in which no command needs anything and only the first touches more than one setting. That covers direct setters, alone or after any one reset that needs nothing.
-- Where there are needs, a plan never has a direct setter for a value that's known to hold at that point.
-- **A refusal means that no plan exists,** however hard the search, and it changes nothing. It's `:no_wanted_value` just when a used setting has none, and it never names a setting that's unused or known to be right.
-- **`prepare` and `send` end, and don't panic,** unless the search runs out of stack or memory, or a plan of over two billion commands overflows its cost. Nothing is proved about how long they take.
+- **Each command's needs are known to hold** at its point in the plan. If the shadow was right about the target, they really do.
+- **It [spares](#values-that-cant-be-set-again) if any plan does.** It's then only compared with other plans that spare.
+- **It's the cheapest, if nothing on offer has needs and it wasn't cut short.** Ties go to fewer resets, and then to the shorter plan. **Where there are needs, that's only tested.**
+- It never costs more than a plan of direct setters, alone or after one reset that needs nothing. That holds even with needs, or if it was cut short.
 - If the settings that an action uses are known to be right, nothing is sent, even after one was changed and restored.
+- Where there are needs, a plan never has a direct setter for a value that's known to hold at that point.
+- **A refusal means that no plan exists,** however hard the search. It changes nothing and delivers nothing. It's `:no_wanted_value` just when a used setting has none, and it never names a setting that's unused or known to be right.
+- **`prepare` and `send` end, and don't panic,** unless the search runs out of stack or memory, or a plan of over two billion commands overflows its cost. Nothing is proved about how long they take.
+
+Delivery:
 - `send` delivers such a plan in order, and stops when a command's last try fails. Whatever that command touches is then unknown, and the unsent ones change nothing.
-- **No command is retried more often than you allow,** nor once it has worked. `send` only gives up on one after all of its retries, or after its first try if it touches a setting that it needs.
-- **If `send` succeeds, each used setting has its wanted value, however many tries that took,** even if the failed ones left junk in whatever their commands touch. The shadow then knows just what it would have if nothing had failed. If it wasn't wrong before, no try reaches the target without its needs.
-- Retries don't affect the plan, or whether it's cut short. A refusal delivers nothing.
-- If the shadow wasn't wrong about the target before `prepare` or `send`, it isn't wrong once the commands have run. Nor is it if `send` retries or fails, or is called inside scopes with no retries, or if a plan breaks off and the rest is passed to `failed`.
-- A restore brings back what was wanted at its save, however many saves nest inside it, and so does the end of `scoped`. `want`, `save` and `restore` don't change what's known.
-- **Nothing is known after a command that may have lacked a need** is passed to `record` or `failed`. If the shadow wasn't wrong before, that covers each recorded command that really lacked one, and each that did after its plan broke off.
-- Otherwise `forget`, `forget_all` and `failed` make just the affected settings unknown, and `assume` and `record` change just what they report.
+- **No command is retried more often than you allow,** nor once it has worked. `send` only gives up on one after all of its retries, or after its first try if it touches a setting that it needs. Part of this is only tested: see "Tries" below.
+- **If `send` succeeds, each used setting has its wanted value, however many tries that took,** even if the failed ones left junk in whatever their commands touch. The shadow then knows just what it would have if nothing had failed. If it was right before, no try reaches the target without its needs.
+- Retries don't affect the plan, or whether it's cut short.
+
+What's wanted and known:
 - At first nothing is known and the defaults are wanted. The later of two defaults counts.
+- A restore brings back what was wanted at its save, however many saves nest inside it, and so does the end of `scoped`. `want`, `save` and `restore` don't change what's known.
+- **A shadow that's right about the target stays right** once a plan has run, and after a `send` that retries or fails. It also does if a plan from `prepare` breaks off, and you pass the failed command and all that came after it to `failed`.
+- **Nothing is known after you report a command that may have lacked a need** to `record` or `failed`. If the shadow was right before, that catches every recorded command that really lacked one, and every one that did in the rest of a broken plan.
+- Otherwise `forget`, `forget_all` and `failed` make just the affected settings unknown, and `assume` and `record` change just what they report.
 
 ### Where the proofs stop
-- **Types.** Every line above, whether it's about one call or several, is proved for the device in proved.stet. That stands for any declaration whose settings and levels are integers. The claims on a call in shadow.stet are also proved for the device in demo/, if it makes that call. None is proved for your own types, though planner.stet and greedy.stet don't depend on them, and are proved for all of their inputs. To prove a rule for your device, claim it on a function of yours that calls the package, and run `stet prove`.
-- **Closures.** `send` and `scoped` are proved for the closures in proved.stet. Those deliver commands or make the shadow's other calls, and may fail partway. They don't panic, and their scopes nest two deep at most.
+- **Types.** Every line above is proved for the device in proved.stet, which stands for any declaration whose settings and levels are integers. None is proved for your own types, though the search in planner.stet and greedy.stet doesn't depend on them. For now you can't prove them for your own device either: `stet prove` fails inside this package when a program relies on its claims (bug 1 in REVIEWS.md).
+- **Closures.** `send` and `scoped` are proved for the closures in proved.stet. Those deliver commands or make the shadow's other calls, and may fail partway. They don't panic, and their scopes nest two deep at most. Inside a scope, the shadow is only proved to stay right with no retries.
+- **Tries.** The proofs count the tries that `send` makes through one helper. That your closure is called just once for each of those, and at no other time, is only tested.
+- **Late reports.** The shadow is only proved to stay right if you call `failed` straight after the `prepare` whose plan broke off. If you buffer commands and learn of a loss later, pass the lost one **and every command since, including those of later actions.** After a lost bank select, any of them may have gone to the wrong bank.
 - **Your side.** The proofs suppose that your `Device`'s functions return, even for a command that it never offers, that the target does what they declare, and that you report each failure and interference.
 
 **Checked on every call,** with any types: `prepare` and `send` play the plan's declared effects, and would panic sooner than give you a command without its needs, or return with a used setting wrong. Where there are needs, a proved plan comes first, and sequencer.stet searches for a cheaper order. That search is only proved to end without a panic, so its order is checked. If it didn't work or cost more, you'd get the first plan, marked as cut short.
 
-**Only tested:** that a plan with needs is the cheapest; that one without needs has no direct setter for a value that holds; the limits on time and memory, and which searches finish within the limit, small and banked targets included (it's only proved that an action whose settings are known to be right isn't cut short); which of the wrong or unknown settings `:unreachable` names, and the failures' messages; that the failure that `send` passes on is the last try's; that `scoped` runs its body at depth 0, and nests any deeper; and settings and values of other types, such as text, floats and NaN. tests/model.tests makes every call in random orders on random targets, with and without needs, that fail, are retried and are interfered with, and compares each plan and refusal with a full search. sequencer.tests does that for orders on up to 6 settings, and tests/banks.tests checks the cost on banked targets with 200. test/hard_targets.sh draws targets with 200 settings and 1,000 commands, with and without needs, and holds each action to a second and 100 MB.
+**Only tested:**
+- That a plan with needs is the cheapest, and that one without needs has no direct setter for a value that holds.
+- The limits on time and memory, in native builds.
+- Which searches finish within the limit, small and banked targets included. It's only proved that an action whose settings are known to be right isn't cut short.
+- Which of the wrong or unknown settings `:unreachable` names, and the failures' messages.
+- That the failure that `send` passes on is the last try's.
+- That `scoped` runs its body at depth 0, and works more than two deep.
+- Settings and values of other types, such as text, floats and NaN.
+
+tests/model.tests makes every call in random orders on random targets, with and without needs, that fail, are retried and are interfered with, and compares each plan and refusal with a full search. sequencer.tests does that for orders on up to 6 settings, and tests/banks.tests checks the cost on banked targets with 200. test/hard_targets.sh draws targets with 200 settings and 1,000 commands, with and without needs, and holds each action to a second and 100 MB.
