@@ -35,3 +35,24 @@ All of this was tried from a program that imports the package by `stet add`.
 - **A plan that's cut short can cost four times the best, depending on the order of `used`.** Let write i cost 1, need address i and leave address i + 1, and let setting the address cost 3. Then 196 registers cost 199 if they're listed in order, and 784 if they're reversed. With 16, it's 19 and 64.
 - **Sparing is all or nothing.** With two irreplaceable values, of which every plan loses the first, a reset of cost 1 that loses both was chosen over a setter of cost 2 that keeps the second. Nothing warns of it.
 - **The limit of a second has no margin in JavaScript,** though README.md tells how to use a shadow in a web page. Two targets with 200 settings and 1,000 commands that take 0.15 and 0.24 s natively took 0.7 to 1.2 s under node.
+
+## 2027-01-08, a second review, of 1ce24a2
+The code is the same as above, so that review's bugs stand. Its bug 1 also stops the release of a web page. This one looked elsewhere, again from a program that imports the package, and found no wrong plan and no wrongly trusted value.
+
+- One run through the calls with 41 choices of type for settings, values and commands, such as optionals, bytes, maps and records that hold a function. All gave the same answers.
+- 118,000 losses among buffered commands, reported late as README's "Late reports" says, against a simulated target. The shadow stayed right.
+- 540,000 targets with 6 settings and 30 commands, evolved to be slow, some with commands listed under several values. None was cut short, and the slowest took 11 ms.
+- README's table of shapes that are searched in full, with the settings reversed and shuffled, and with random wants and knowns. None was cut short.
+- 38 targets built to make the search deep or slow, with up to 1,000 settings. Native, JavaScript and Wasm builds gave the same plans, and none ran out of stack. Within README's limits the slowest took 0.26 s natively, and 1.8 s in JavaScript, which is the last gap above.
+- Scopes 500 deep that fail, negative and huge retries, a closure that returns its error in place of failing (which doesn't compile), and a shadow in a web page's `on.mount` task. README's advice for term_ui was only compiled.
+
+### Bugs
+**4. An action with a need is slowed by every known setting, even those that it doesn't use or touch.** So setting up a large target one action at a time takes minutes.
+- Input: settings named by text, and no resets. Each value has one setter, which costs 1, touches nothing else and needs `mode` to be `config`. The setter of `mode` is direct. For each n below 65,536, want a value for `channel/{n}/label`, and prepare just that setting. Build it with `stet build`.
+- Right answer: 65,537 commands in about a second at most. Each action has one setting and two commands on offer, and README.md gives 2 to 25 µs for an ordinary plan with 10 settings. Without the need, the same loop takes 0.09 s.
+- What it did: the right number of commands, in 205 s. With 16,000 settings it took 8 s, and with 4,000, 0.2 s.
+- README's own chip does it too. With 65,536 registers, `prepare([:register(n)])` for each in turn took 10 s, and 0.04 s without `needs`. Changing just register 0 and preparing it takes 1.5 µs if 16 registers are known, and 300 µs if 65,536 are.
+- No single action broke the limit of a second, and it hardly shows below a few thousand settings.
+
+### Gaps for the owner to decide
+- **One function can't pass on the refusals of two shadows whose `Setting` types differ.** Calling `prepare` on both, or one's `send` inside the other's closure, is the compile error `type-shape` until one refusal is caught. The error says what to do, but README.md doesn't mention it.
