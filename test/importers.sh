@@ -17,6 +17,58 @@ example() {
     "$package/README.md"
 }
 
+# Prints a program that makes every call, given a type of settings, one of those, a type of levels
+# and one of those.
+every_call() {
+  cat <<END
+import local/shadow { Device, Effect, Shadow }
+
+data Value { setting: $1, level: $3 }
+data Command { effects: List<Effect<$1, Value>>, cost: u32 = 1, needs: List<Value> = [] }
+data Rig { defaults: List<Value>, setters: List<Command>, resets: List<Command> = [] }
+
+Rig is Device {
+  Setting = $1
+  Value = Value
+  Command = Command
+
+  fn setting_of(self, value: Value) -> $1 { value.setting }
+  fn defaults(self) -> List<Value> { @defaults }
+  fn resets(self) -> List<Command> { @resets }
+  fn effects(self, command: Command) -> List<Effect<$1, Value>> { command.effects }
+  fn cost(self, command: Command) -> u32 { command.cost }
+  fn needs(self, command: Command) -> List<Value> { command.needs }
+
+  fn setters(self, value: Value) -> List<Command> {
+    @setters.filter(setter => setter.effects.any(effect => effect is :sets(set) and set == value))
+  }
+}
+
+fn act(edit mirror: Shadow<Rig>, used: [$1]) {
+  // claim if succeeds { mirror.is_ready(used) }
+
+  mirror.failed(mirror.prepare(used))
+  mirror.send(used, _ => Console.print("sent"), retries: 1)
+}
+
+fn main() {
+  value = Value { setting: $2, level: $4 }
+  setter = Command { effects: [:sets(value)] }
+  var mirror = Shadow.new(Rig { defaults: [value], setters: [setter] })
+  mirror.save()
+  mirror.want(value)
+  mirror.restore()
+  mirror.assume(value)
+  mirror.forget(value.setting)
+  mirror.record(setter)
+  mirror.forget_all()
+  mirror.scoped((edit inner) => act(edit inner, [value.setting]))
+  is_right = mirror.known(value.setting) == mirror.wanted(value.setting)
+  Console.print("{is_right} {mirror.was_cut_short()} {mirror.depth()}")
+}
+END
+}
+
 # Releases the program, and expects it to print these lines.
 release_prints() {
   stet release
@@ -36,6 +88,17 @@ example 1 | awk '1; /^fn draw/ { print "  claim if succeeds { plotter.is_ready([
   > src/main.stet
 grep -q claim src/main.stet
 stet prove
+
+# The package's claims don't hold of values that can be equal and yet differ, so a release mustn't
+# depend on them.
+every_call Text '"gain"' F64 0.5 > src/main.stet
+release_prints sent 'true false 0'
+
+every_call '(Int, Int)' '(1, 2)' 'Set<Int>' 'Set.of([3])' > src/main.stet
+release_prints sent 'true false 0'
+
+every_call Text '"label"' 'List<u8>?' none | sed 's|// claim|claim|' > src/main.stet
+release_prints sent 'true false 0'
 
 for file in "$package"/demo/*; do
   sed 's|^import shadow|import local/shadow|' "$file" > "src/${file##*/}"
