@@ -33,6 +33,7 @@
 13. The search is never cut short on a target with up to 6 settings and 30 commands on offer, with
     or without needs, or on a banked target (see README.md) with up to 200 settings.
 14. No command is retried more often than I allow.
+15. A program that imports the package can be released, whatever its device's types.
 
 ## Other rules
 - If two defaults are for one setting, the later one counts.

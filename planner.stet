@@ -49,7 +49,9 @@ pub data Plan { price: Price = Price {}, commands: List<Size> = [] }
 // unless the search was cut short.
 pub data Answer { plan: Plan?, is_cut_short: Bool }
 
-pub fn answer(problem: Problem) -> Answer {
+// If a function with a `proved require` were `pub`, each importer's release would have to prove
+// this package's claims for its own types, and some of them don't hold of floats.
+internal fn answer(problem: Problem) -> Answer {
   proved require problem.is_valid()
   claim is_good(result.plan, problem)
   claim result.is_cut_short or is_unbeaten(result.plan, problem)
@@ -85,7 +87,7 @@ fn Problem.is_small(self) -> Bool {
 // The stale settings that are to blame when a problem has no plan. A move that spoils nothing can
 // go last, which frees the moves before it from caring about what it fixes. These are the settings
 // that are left once no such move remains.
-pub fn stuck(problem: Problem) -> List<Size> {
+internal fn stuck(problem: Problem) -> List<Size> {
   proved require problem.is_valid()
   claim every setting in result { problem.stale.has(setting) }
 

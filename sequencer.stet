@@ -39,7 +39,7 @@ const route_weight = 32
 const passes_to_sort = 8
 
 // `hint` is the commands of a plan that works, and `to_beat` is its price.
-pub fn improve(puzzle: Puzzle, hint: [Size], to_beat: Price) -> Answer {
+internal fn improve(puzzle: Puzzle, hint: [Size], to_beat: Price) -> Answer {
   proved require puzzle.is_valid()
 
   var search = Search { work_left: puzzle.work_limit(), to_beat }
