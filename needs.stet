@@ -12,7 +12,8 @@ type Offer<D: Device> {
   supplies: List<List<Size>>,
 }
 
-fn Shadow.offer(self, goals: Values<D>, used: ProofOnly<[D.Setting]>) -> Offer<D> {
+// Only claims read `used` in this file. As a `ProofOnly`, it would fail for settings that are text.
+fn Shadow.offer(self, goals: Values<D>, used: [D.Setting]) -> Offer<D> {
   proved require @has_goals(used, goals)
   claim @is_offer(used, result)
 
@@ -207,7 +208,7 @@ fn Shadow.sequenced(
   stale: [Size],
   offer: Offer<D>,
   picks: [Size],
-  used: ProofOnly<[D.Setting]>,
+  used: [D.Setting],
 ) -> Plan<D.Command> {
   proved require @is_offer(used, offer) and are_places(offer.commands.size, picks)
   proved require @glued_meet_all(goals, offer.commands, picks)
@@ -235,7 +236,7 @@ fn Shadow.sequenced(
 type Draft<D: Device> { commands: List<D.Command> = [], price: Price = Price {}, knowns: Values<D> }
 
 // The picked commands, each after those of its needs' direct setters that it can't do without.
-fn Shadow.draft(self, offer: Offer<D>, picks: [Size], used: ProofOnly<[D.Setting]>) -> Draft<D> {
+fn Shadow.draft(self, offer: Offer<D>, picks: [Size], used: [D.Setting]) -> Draft<D> {
   proved require @is_offer(used, offer) and are_places(offer.commands.size, picks)
   claim @is_sound(used, result)
     and result.price.exact().is_at_most(offer.glued_total(@device, picks))
@@ -259,13 +260,7 @@ fn Shadow.draft(self, offer: Offer<D>, picks: [Size], used: ProofOnly<[D.Setting
   draft
 }
 
-fn Shadow.add_supplies(
-  self,
-  edit draft: Draft<D>,
-  offer: Offer<D>,
-  pick: Size,
-  used: ProofOnly<[D.Setting]>,
-) {
+fn Shadow.add_supplies(self, edit draft: Draft<D>, offer: Offer<D>, pick: Size, used: [D.Setting]) {
   proved require @is_offer(used, offer) and pick < offer.commands.size and @is_sound(used, draft)
   claim @is_sound(used, draft)
   claim draft.price.exact()
@@ -297,13 +292,7 @@ fn Shadow.add_supplies(
 }
 
 // Leaves out a direct setter whose value is known to hold.
-fn Shadow.add_command(
-  self,
-  edit draft: Draft<D>,
-  offer: Offer<D>,
-  place: Size,
-  used: ProofOnly<[D.Setting]>,
-) {
+fn Shadow.add_command(self, edit draft: Draft<D>, offer: Offer<D>, place: Size, used: [D.Setting]) {
   proved require @is_offer(used, offer) and place < offer.commands.size and @is_sound(used, draft)
   proved require every setting: D.Setting {
     if need(@device, offer.commands[place], setting) is some(value) {

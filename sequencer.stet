@@ -113,19 +113,23 @@ fn Route.after(self, step: Step) -> Route {
   next
 }
 
+type Rank = (Bool, List<(Size, Bool, Bool, Size)>)
+
 // Sends those of these steps that gain something, grouped by their needs. On each needed setting,
 // the value that holds goes first, and the goal last. The steps with no needs come after them all.
 fn Route.add_grouped(edit self, puzzle: Puzzle, steps: [Step]) {
   proved require all_fit(steps, @levels.size)
   claim @levels.size == old @levels.size
 
-  var ranked = steps.map(step => {
+  // With `map` and a closure that sorts, an importer couldn't prove a claim about its device.
+  var ranked = List<(Rank, Step)>()
+  for step in steps {
     ranks = step.needs.map(need => {
       (need.fact.setting, not @has(need.fact), puzzle.is_goal(need.fact), need.fact.level)
     })
 
-    ((ranks.is_empty(), ranks.sorted()), step)
-  })
+    ranked.push(((ranks.is_empty(), ranks.sorted()), step))
+  }
 
   ranked.sort_with((one, other) => one.0 < other.0)
   for (_, step) in ranked {

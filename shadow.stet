@@ -494,11 +494,11 @@ fn Shadow.plan(self, used: [D.Setting]) -> Plan<D.Command> fails Refusal<D.Setti
 
   goals = @goals(used)
   stale = @stale_goals(goals)
-  offer = @offer(goals, proof_only(used))
+  offer = @offer(goals, used)
   proof goals_mean_ready(self, used, goals)
 
   // Most plans spare as they are, so only what this one would disturb is looked at first.
-  cheapest = @plan_for(goals, stale, offer, proof_only(used))
+  cheapest = @plan_for(goals, stale, offer, used)
   threatened = @at_stake(goals, offer, cheapest.commands)
   proof sparing_keeps(self, used, goals, cheapest.commands, threatened, cheapest.commands)
   if threatened.is_empty() { return cheapest }
@@ -508,7 +508,7 @@ fn Shadow.plan(self, used: [D.Setting]) -> Plan<D.Command> fails Refusal<D.Setti
   sparing = joined<D>(goals, kept)
   proof goals_mean_sparing(self, used, goals, offer.commands, offer.setter_count, kept, sparing)
   proof nothing_more_is_stale(self, goals, offer.commands, kept, sparing, stale)
-  @plan_for(sparing, stale, offer, proof_only(used)) catch :unreachable(_) { cheapest }
+  @plan_for(sparing, stale, offer, used) catch :unreachable(_) { cheapest }
 }
 
 // The planner knows a setting by its position in `goals`, and a command by its place in the offer.
@@ -517,7 +517,7 @@ fn Shadow.plan_for(
   goals: Values<D>,
   stale: [Size],
   offer: Offer<D>,
-  used: ProofOnly<[D.Setting]>,
+  used: [D.Setting],
 ) -> Plan<D.Command> fails Refusal<D.Setting> {
   proved require planner.is_distinct(stale) and @has_stale(goals, goals.size, stale)
   proved require @is_offer(used, offer)
