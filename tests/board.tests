@@ -1,0 +1,39 @@
+// README's chip, with any number of registers in any banks.
+import shadow { Device, Effect }
+
+pub type Setting = bank | register(Int)
+pub type Value = bank(Int) | register(Int, Int)
+
+pub data Register { bank: Int }
+pub data Board { registers: List<Register> }
+
+pub Board is Device {
+  Setting = Setting
+  Value = Value
+  Command = Value
+
+  fn setting_of(self, value: Value) -> Setting {
+    match value {
+      :bank(_) => :bank
+      :register(number, _) => :register(number)
+    }
+  }
+
+  fn defaults(self) -> List<Value> {
+    List.filled_by(@registers.size, number => :register(number, 0))
+  }
+
+  fn setters(self, value: Value) -> List<Value> { [value] }
+  fn resets(self) -> List<Value> { [] }
+  fn effects(self, command: Value) -> List<Effect<Setting, Value>> { [:sets(command)] }
+  fn cost(self, _command: Value) -> u32 { 1 }
+
+  fn needs(self, command: Value) -> List<Value> {
+    if command is :register(number, _) { [:bank(@registers[number].bank)] } else { [] }
+  }
+}
+
+// The even registers are in bank 0, and the odd ones in bank 1.
+pub fn even_and_odd(count: Size) -> Board {
+  Board { registers: List.filled_by(count, number => Register { bank: number % 2 }) }
+}
