@@ -514,3 +514,26 @@ test "an action on every register is delivered over a noisy line, or stops where
     world.take_steps(edit mirror, changes + acts)
   }
 }
+
+test "nothing wrong is trusted once a lost command is reported with every command since" {
+  set_time_limit(120s)
+  has_needs = each(false, true)
+  for seed in 0..1_000 {
+    var world = World.new(u64(seed), has_needs)
+    var mirror = Shadow.new(world.machine), buffer = List<Int>()
+    for at in 0..register_count { world.take_step(edit mirror, :read_back(Register(at))) }
+    for _ in 0..3 {
+      value = random_level(edit world.rng)
+      mirror.want(value)
+      mirror.send([value.register], command => buffer.push(command)) catch :unreachable(_) {}
+    }
+
+    if buffer.is_empty() { continue }
+    lost = world.rng.below(buffer.size)
+    for command in buffer[..lost] + buffer[lost + 1..] { world.run(command, true) }
+    mirror.failed(buffer[lost..])
+    for register in 0..register_count {
+      if mirror.known(register) is some(value) { expect world.target.has(value) }
+    }
+  }
+}
