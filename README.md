@@ -68,7 +68,7 @@ demo/ has a longer example, for an ANSI terminal: `stet run demo/main.stet`.
 | `scoped(body)` | Runs `body` and then undoes its wants, even if it fails. The body starts at depth 0, so it can't restore an outer save. |
 | `prepare(used)` | Returns the commands to send before an action that uses these settings, and counts them as sent. |
 | `failed(commands)` | Makes all that these commands touch unknown, or everything if they [may have lacked a need](#commands-sent-without-their-needs). Pass the command that failed **and all that came after it**, or the whole plan. |
-| `send(used, deliver, retries: 0)` | Plans as `prepare` does, and passes each command to `deliver`. If one fails and has no [retries](#trying-a-failed-command-again) left, it stops, and what that one touches becomes unknown. A command counts as run once `deliver` returns, so if you buffer them, pass any that are lost later to `failed` yourself. |
+| `send(used, deliver, retries: 0)` | Plans as `prepare` does, and passes each command to `deliver`. If one fails and has no [retries](#trying-a-failed-command-again) left, it stops, and what that one touches becomes unknown. A command counts as run once `deliver` returns, so if you buffer them and one is lost later, call `failed` yourself, with that command **and every command since, including those of later actions.** |
 | `was_cut_short()` | Whether the latest plan reached the [limit on the search](#speed), so that a cheaper one may exist. A refusal leaves this as it was. |
 | `forget(setting)`, `forget_all()` | Report outside interference. |
 | `assume(value)`, `record(command)` | Report a value that you read back or that your action left behind, or a command that you sent yourself. |
@@ -218,6 +218,7 @@ What's wanted and known:
 - The limits on time and memory, in native builds.
 - Which searches finish within the limit, small and banked targets included. It's only proved that an action whose settings are known to be right isn't cut short.
 - Which of the wrong or unknown settings `:unreachable` names, and the failures' messages.
+- That the shadow stays right after a late report of a lost command and all those since.
 - That the failure that `send` passes on is the last try's.
 - That `scoped` runs its body at depth 0, and works more than two deep.
 - Settings and values of other types, such as text, floats and NaN.

@@ -235,6 +235,8 @@ pub fn Shadow.prepare(edit self, used: [D.Setting]) -> List<D.Command> fails Ref
 // Plans an action as `prepare` does, and passes each command to `deliver`. One that fails is tried
 // again at once, up to `retries` times, unless it touches a setting that it needs. If its last try
 // fails, `send` stops, forgets what that one command touches and passes that failure on.
+// A command counts as run once `deliver` returns. If you buffer them and one is lost later, give
+// `failed` that one and every command since, including those of later actions.
 pub fn Shadow.send<D: Device, E>(
   edit self,
   used: [D.Setting],
@@ -346,7 +348,8 @@ fn hand_over<Command, E>(command: Command, deliver: fn(Command) fails E) fails E
 
 // Reports commands that may have run fully, in part or not at all. Whatever they touch becomes
 // unknown, and so does everything else if one of their needs then isn't known to hold. Pass the one
-// that failed and all that came after it, or the whole plan if in doubt.
+// that failed and all that came after it, or the whole plan if in doubt. If a buffered command was
+// lost, pass that one and every command since, including those of later actions.
 pub fn Shadow.failed(edit self, commands: [D.Command]) {
   claim identical(self, Shadow { ..old self, knowns: @knowns })
   claim every setting: D.Setting {
