@@ -1,10 +1,7 @@
 # Notes
 
 ## Open questions
-- Should a command that touches a setting that it needs be retried, such as a write that moves the
-  address that it's sent to? Once it has failed, that need is unknown (rule 4), so another try would
-  break rule 10. It's taken to get no retries, and delivery stops at its first failure. The other
-  way would be to send the need's direct setter again first, which isn't in the plan.
+None.
 
 ## Rules that must always hold
 1. Once I've sent the commands that I was given, every setting that my action uses has the value

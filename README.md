@@ -92,7 +92,7 @@ A command whose delivery fails is tried again with no pause, whatever the failur
 
 The number is a `Retries`, which is any Int from 0 up, and is 0 if you leave it out. A negative constant doesn't compile, and one that's worked out at run time panics before anything is sent. To check one from outside, use `Retries.of(number)`.
 
-**A command that touches a setting that it [needs](#commands-that-need-other-settings-first) is never retried,** such as a write that moves the address that it's sent to. Its failed try may have changed that setting, so a second could land anywhere. `send` stops at its first failure. If you call `send` again, the new plan meets the need first.
+**A command that touches a setting that it [needs](#commands-that-need-other-settings-first) is never retried,** such as a write that moves the address that it's sent to. That holds even if it leaves the setting as it was. Its failed try may have changed that setting, so a second could land anywhere. `send` stops at its first failure. If you call `send` again, the new plan meets the need first.
 
 ### Commands that need other settings first
 A chip's write goes to whichever bank is selected, and a plotter must lift its pen before changing it. Say so with `needs`, which a `Device` may leave out:

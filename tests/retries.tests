@@ -1,5 +1,5 @@
 // Delivers plans over a line that loses some commands.
-import shadow { Retries, Shadow }
+import shadow { Device, Effect, Retries, Shadow }
 import ./chip { Chip, Command, Setting, a, all_five, c, d, unknown, zeroed }
 
 data Lost { why: Text }
@@ -99,6 +99,36 @@ test "a command that touches what it needs isn't retried, though the others in i
   expect line.send(edit mirror, [:register(d)], retries: 3) fails Lost { why: "lost" }
   expect line.tried == [:select(1), :select(1), :write(d, 5)]
   expect unknown(mirror) == [:register(d)]
+}
+
+test "nor is one that would leave what it needs as it was" {
+  var mirror = Shadow.new(Arm {}), tried = List<Pose>()
+  expect mirror.send([:pen], command => {
+    tried.push(command)
+    if command == :pen { fail Lost { why: "lost" } }
+  }, retries: 5) fails Lost { why: "lost" }
+
+  expect tried == [:lift, :pen]
+}
+
+// Each setting has one value. A pen change needs the arm lifted, and leaves it so.
+type Pose = lift | pen
+data Arm {}
+
+Arm is Device {
+  Setting = Pose
+  Value = Pose
+  Command = Pose
+
+  fn setting_of(self, value: Pose) -> Pose { value }
+  fn defaults(self) -> List<Pose> { [:pen] }
+  fn setters(self, value: Pose) -> List<Pose> { [value] }
+  fn resets(self) -> List<Pose> { [] }
+  fn effects(self, command: Pose) -> List<Effect<Pose, Pose>> { [:sets(command), :sets(:lift)] }
+  fn cost(self, _command: Pose) -> u32 { 1 }
+  fn needs(self, command: Pose) -> List<Pose> {
+    if command == :pen { [:lift] } else { [] }
+  }
 }
 
 test "a command that comes twice in a plan has its retries each time" {
