@@ -1,6 +1,7 @@
 // Checks that known settings don't slow down an action that has nothing to do with them.
 import shadow { Device, Effect, Shadow }
 
+const few = 16
 const many = 65_536
 
 data Entry { name: Text, text: Text }
@@ -58,6 +59,102 @@ fn set_labels(edit desk: Shadow<Desk>, count: Size) -> Int {
   command_count
 }
 
+type Lost {}
+type Action = nothing_to_send | prepare | meet_need | spare | retry | fail_to_send | refuse
+
+fn act(edit desk: Shadow<Desk>, action: Action) {
+  entry = label(0)
+  desk.want(entry)
+  if action != :nothing_to_send { desk.forget(entry.name) }
+  if action == :meet_need { desk.forget("mode") }
+  if action == :spare { desk.assume(manual) }
+
+  var try_count = 0
+  match action {
+    :nothing_to_send | :prepare | :meet_need | :spare => _ = desk.prepare([entry.name])
+    :retry | :fail_to_send => desk.send([entry.name], _ => {
+      try_count += 1
+      if try_count == 1 or action == :fail_to_send { fail Lost {} }
+    }, retries: 1) catch Lost(_) {}
+    :refuse => {
+      desk.want(manual)
+      _ = desk.prepare([entry.name, "mode"]) catch :unreachable(_) { return }
+    }
+  }
+}
+
+fn time_desk(label_count: Size, action: Action) -> Duration {
+  var desk = Shadow.new(Desk { can_force: true })
+  for channel in 0..label_count {
+    desk.want(label(channel))
+    desk.assume(label(channel))
+  }
+
+  best_time(_ => act(edit desk, action))
+}
+
+// README's chip.
+type Setting = bank | register(Int)
+type Value = bank(Int) | register(Int, Int)
+data Chip {}
+
+Chip is Device {
+  Setting = Setting
+  Value = Value
+  Command = Value
+
+  fn setting_of(self, value: Value) -> Setting {
+    match value {
+      :bank(_) => :bank
+      :register(number, _) => :register(number)
+    }
+  }
+
+  fn defaults(self) -> List<Value> { [] }
+  fn setters(self, value: Value) -> List<Value> { [value] }
+  fn resets(self) -> List<Value> { [] }
+  fn effects(self, command: Value) -> List<Effect<Setting, Value>> { [:sets(command)] }
+  fn cost(self, _command: Value) -> u32 { 1 }
+
+  fn needs(self, command: Value) -> List<Value> {
+    if command is :register(number, _) { [:bank(number % 2)] } else { [] }
+  }
+}
+
+// Returns the number of commands.
+fn write(edit chip: Shadow<Chip>, number: Int, level: Int) -> Size {
+  chip.want(:register(number, level))
+  chip.prepare([:register(number)]).size catch _ { panic("every value has a usable setter") }
+}
+
+fn time_chip(register_count: Size) -> Duration {
+  var chip = Shadow.new(Chip {}), command_count = 0
+  for number in 0..register_count { command_count += write(edit chip, number, 0) }
+  if command_count != 2 * register_count {
+    fail Faulty { words: "{register_count} registers took {command_count} commands" }
+  }
+
+  best_time(round => { _ = write(edit chip, 0, round + 1) })
+}
+
+// How long 100 calls take. It's the best of many batches, so that a busy machine doesn't matter.
+fn best_time<E>(call: fn(Int) fails E) -> Duration fails E {
+  var best = 1h
+  for _ in 0..20 {
+    began = Clock.monotonic()
+    for round in 0..100 { call(round) }
+    best = min(best, Clock.monotonic() - began)
+  }
+
+  best
+}
+
+fn compare(name: Str, among_few: Duration, among_many: Duration) {
+  words = "{name}: 100 took {among_few} with {few} settings known, and {among_many} with {many}"
+  if among_many > among_few * 4 { fail Faulty { words } }
+  Console.print(words)
+}
+
 type Faulty { words: Text }
 
 Faulty is Shown {
@@ -65,6 +162,12 @@ Faulty is Shown {
 }
 
 fn main() {
+  for action in Action.all {
+    compare(action.name, time_desk(few, action), time_desk(many, action))
+  }
+
+  compare("chip", time_chip(few), time_chip(many))
+
   var desk = Shadow.new(Desk {})
   began = Clock.monotonic()
   command_count = set_labels(edit desk, many)
