@@ -31,6 +31,8 @@ None.
     or without needs, or on a banked target (see README.md) with up to 200 settings.
 14. No command is retried more often than I allow.
 15. A program that imports the package can be released, whatever its device's types.
+16. An action's time doesn't grow with known settings that it doesn't use, and that no command on
+    offer touches or needs.
 
 ## Other rules
 - If two defaults are for one setting, the later one counts.

@@ -153,7 +153,7 @@ A shadow can't be copied, because a stale copy would silently skip commands. So 
 - **In a web page,** it can't be in one of the page's vars. Keep what you want drawn there, and keep the shadow in a local `var` of the task that draws, such as a canvas's `on.mount` loop. Or make a new one for each drawing, which only costs sending each used setting once more.
 
 ## Speed
-An action with nothing to send takes about 15 ns for each setting that it uses. On an ordinary target, one that needs a plan takes 2 to 25 µs with 10 settings, and under 0.4 ms with 100. With needs, a plan for 192 registers in 8 banks takes about 0.2 ms. A save copies the wanted values. bench/main.stet measures the actions.
+An action with nothing to send takes about 15 ns for each setting that it uses. On an ordinary target, one that needs a plan takes 2 to 25 µs with 10 settings, and under 0.4 ms with 100. With needs, a plan for 192 registers in 8 banks takes about 0.2 ms. An action's time doesn't grow with the settings that it doesn't use, unless a command on offer touches or needs them. A save copies the wanted values. bench/main.stet measures the actions.
 
 Presets that all set the same settings are quick to choose among: 2,000 of them for 9 settings take about 2 ms. A command is weighed once for each value that it's a setter of, so list one that sets hundreds of values among the `resets` instead.
 

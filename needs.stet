@@ -224,7 +224,7 @@ fn Shadow.sequenced(
   // keeps every promise of one that was cut short.
   if order.all(place => place < offer.commands.size) {
     second = @draft(offer, order, used)
-    if second.price <= first.price and second.meets(goals) {
+    if second.price <= first.price and @are_met_after(second.changes, goals) {
       return Plan { commands: second.commands, is_cut_short: answer.is_cut_short }
     }
   }
@@ -232,8 +232,43 @@ fn Shadow.sequenced(
   Plan { commands: first.commands, is_cut_short: true }
 }
 
-// The start of a plan, and what would be known after it.
-type Draft<D: Device> { commands: List<D.Command> = [], price: Price = Price {}, knowns: Values<D> }
+// The start of a plan.
+type Draft<D: Device> {
+  commands: List<D.Command> = [],
+  price: Price = Price {},
+  // What it leaves in each setting that it touches. A large target has too many others to copy.
+  changes: Changes<D> = Map(),
+}
+
+// A setting that's been clobbered has none.
+type Changes<D: Device> = Map<D.Setting, D.Value?>
+
+fn Shadow.known_after(self, changes: Changes<D>, setting: D.Setting) -> D.Value? {
+  if changes.get(setting) is some(left) { left } else { @known(setting) }
+}
+
+fn Shadow.add_effects(self, edit changes: Changes<D>, effects: [Effect<D.Setting, D.Value>]) {
+  claim every setting: D.Setting {
+    identical(
+      @known_after(changes, setting),
+      after_effects(@device, setting, @known_after(old changes, setting), effects),
+    )
+  }
+
+  for at, effect in effects {
+    invariant every setting: D.Setting {
+      identical(
+        @known_after(changes, setting),
+        after_effects(@device, setting, @known_after(old changes, setting), effects[..at]),
+      )
+    }
+
+    match effect {
+      :sets(value) => changes[@device.setting_of(value)] = some(value)
+      :clobbers(setting) => changes[setting] = none
+    }
+  }
+}
 
 // The picked commands, each after those of its needs' direct setters that it can't do without.
 fn Shadow.draft(self, offer: Offer<D>, picks: [Size], used: [D.Setting]) -> Draft<D> {
@@ -241,15 +276,18 @@ fn Shadow.draft(self, offer: Offer<D>, picks: [Size], used: [D.Setting]) -> Draf
   claim @is_sound(used, result)
     and result.price.exact().is_at_most(offer.glued_total(@device, picks))
   claim every setting: D.Setting {
-    identical(result.knowns.get(setting), @after_glued(setting, offer.commands, picks))
+    identical(@known_after(result.changes, setting), @after_glued(setting, offer.commands, picks))
   }
 
-  var draft = Draft<D> { knowns: @knowns }
+  var draft = Draft<D> {}
   for at, pick in picks {
     invariant @is_sound(used, draft)
     invariant draft.price.exact().is_at_most(offer.glued_total(@device, picks[..at]))
     invariant every setting: D.Setting {
-      identical(draft.knowns.get(setting), @after_glued(setting, offer.commands, picks[..at]))
+      identical(
+        @known_after(draft.changes, setting),
+        @after_glued(setting, offer.commands, picks[..at]),
+      )
     }
 
     @add_supplies(edit draft, offer, pick, used)
@@ -267,8 +305,8 @@ fn Shadow.add_supplies(self, edit draft: Draft<D>, offer: Offer<D>, pick: Size, 
     .is_at_most((old draft.price).exact().plus(offer.total(@device, offer.supplies[pick])))
   claim every setting: D.Setting {
     identical(
-      draft.knowns.get(setting),
-      need(@device, offer.commands[pick], setting) else (old draft.knowns).get(setting),
+      @known_after(draft.changes, setting),
+      need(@device, offer.commands[pick], setting) else @known_after(old draft.changes, setting),
     )
   }
 
@@ -279,10 +317,10 @@ fn Shadow.add_supplies(self, edit draft: Draft<D>, offer: Offer<D>, pick: Size, 
     invariant every setting: D.Setting {
       if need(@device, offer.commands[pick], setting) is some(value) {
         if offer.suppliers.has_direct(@device, supplies[..at], value) {
-          identical(draft.knowns.get(setting), some(value))
+          identical(@known_after(draft.changes, setting), some(value))
         }
       } else {
-        identical(draft.knowns.get(setting), (old draft.knowns).get(setting))
+        identical(@known_after(draft.changes, setting), @known_after(old draft.changes, setting))
       }
     }
 
@@ -296,7 +334,7 @@ fn Shadow.add_command(self, edit draft: Draft<D>, offer: Offer<D>, place: Size, 
   proved require @is_offer(used, offer) and place < offer.commands.size and @is_sound(used, draft)
   proved require every setting: D.Setting {
     if need(@device, offer.commands[place], setting) is some(value) {
-      draft.knowns.get(setting) == some(value)
+      @known_after(draft.changes, setting) == some(value)
     }
   }
 
@@ -306,27 +344,29 @@ fn Shadow.add_command(self, edit draft: Draft<D>, offer: Offer<D>, place: Size, 
   claim every setting: D.Setting {
     effects = @device.effects(offer.commands[place])
     identical(
-      draft.knowns.get(setting),
-      after_effects(@device, setting, (old draft.knowns).get(setting), effects),
+      @known_after(draft.changes, setting),
+      after_effects(@device, setting, @known_after(old draft.changes, setting), effects),
     )
   }
 
   command = offer.commands[place]
-  if direct_value(@device, command) is some(value) and holds(@device, draft.knowns, value) {
+  if direct_value(@device, command) is some(value)
+      and @known_after(draft.changes, @device.setting_of(value)) == some(value) {
     proof direct_sets_one(@device, command, value)
     return
   }
 
   proof plan_grows(self, used, draft.commands, command)
-  apply(@device, command, edit draft.knowns)
+  @add_effects(edit draft.changes, @device.effects(command))
   draft.commands.push(command)
   draft.price = draft.price.plus(offer.price(@device, place))
 }
 
 // A value to spare may not equal itself, and then there's nothing to compare.
-fn Draft.meets(self, goals: Values<D>) -> Bool {
+fn Shadow.are_met_after(self, changes: Changes<D>, goals: Values<D>) -> Bool {
   goals.all(
-    (setting, goal) => @knowns.get(setting) is some(known) and (known == goal or goal != goal)
+    (setting, goal) => @known_after(changes, setting) is some(known)
+      and (known == goal or goal != goal)
   )
 }
 

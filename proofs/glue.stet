@@ -170,7 +170,7 @@ spec fn Shadow.is_sound(self, used: [D.Setting], draft: Draft<D>) -> Bool {
     and @exact_price(used, draft.commands).is_at_most(draft.price.exact())
     and every setting: D.Setting {
       identical(
-        draft.knowns.get(setting),
+        @known_after(draft.changes, setting),
         after_commands(@device, setting, @known(setting), draft.commands),
       )
     }
