@@ -178,7 +178,10 @@ fn Search.run(edit self, puzzle: Puzzle, guide: Guide, hint: [Size]) fails OutOf
     @finish(puzzle, guide, route)
     if estimate >= @to_beat { return }
 
+    spec work_before = @work_left
     for step in guide.steps {
+      invariant @work_left <= work_before
+
       @spend(1 + step.width())
       if route.gains_from(step) { @consider(puzzle, guide, route.after(step)) }
     }
