@@ -1,10 +1,10 @@
-// README's chip, with any number of registers in any banks.
+// README's chip, with any number of registers in any banks, and writes that may clobber others.
 import shadow { Device, Effect }
 
 pub type Setting = bank | register(Int)
 pub type Value = bank(Int) | register(Int, Int)
 
-pub data Register { bank: Int }
+pub data Register { bank: Int?, clobbers: List<Int> = [] }
 pub data Board { registers: List<Register> }
 
 pub Board is Device {
@@ -25,11 +25,20 @@ pub Board is Device {
 
   fn setters(self, value: Value) -> List<Value> { [value] }
   fn resets(self) -> List<Value> { [] }
-  fn effects(self, command: Value) -> List<Effect<Setting, Value>> { [:sets(command)] }
   fn cost(self, _command: Value) -> u32 { 1 }
 
+  fn effects(self, command: Value) -> List<Effect<Setting, Value>> {
+    var effects: List<Effect<Setting, Value>> = [:sets(command)]
+    if command is :register(number, _) {
+      for other in @registers[number].clobbers { effects.push(:clobbers(:register(other))) }
+    }
+
+    effects
+  }
+
   fn needs(self, command: Value) -> List<Value> {
-    if command is :register(number, _) { [:bank(@registers[number].bank)] } else { [] }
+    :register(number, _) = command else return []
+    if @registers[number].bank is some(bank) { [:bank(bank)] } else { [] }
   }
 }
 
