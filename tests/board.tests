@@ -5,7 +5,9 @@ pub type Setting = bank | register(Int)
 pub type Value = bank(Int) | register(Int, Int)
 
 pub data Register { bank: Int?, clobbers: List<Int> = [] }
-pub data Board { registers: List<Register> }
+
+// A command costs 1 unless it's in `costs`.
+pub data Board { registers: List<Register>, costs: Map<Value, u32> = Map() }
 
 pub Board is Device {
   Setting = Setting
@@ -25,7 +27,7 @@ pub Board is Device {
 
   fn setters(self, value: Value) -> List<Value> { [value] }
   fn resets(self) -> List<Value> { [] }
-  fn cost(self, _command: Value) -> u32 { 1 }
+  fn cost(self, command: Value) -> u32 { @costs.get(command) else 1 }
 
   fn effects(self, command: Value) -> List<Effect<Setting, Value>> {
     var effects: List<Effect<Setting, Value>> = [:sets(command)]
