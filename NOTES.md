@@ -33,6 +33,8 @@ None.
 15. A program that imports the package can be released, whatever its device's types.
 16. An action's time doesn't grow with known settings that it doesn't use, and that no command on
     offer touches or needs.
+17. On a target with one bank setting, and writes whose only side effects are clobbers (README.md has
+    the full terms), my plan selects no bank twice if some plan has each bank's writes in one run.
 
 ## Other rules
 - If two defaults are for one setting, the later one counts.

@@ -165,7 +165,14 @@ Two kinds of target are never cut short:
 - One with up to 6 settings and 30 commands on offer.
 - A *banked* one with up to 200 settings. There, each value has one setter, which touches nothing else and needs at most one value. The setters of needed settings are direct. There's at most one reset, which needs nothing and sets every setting.
 
-Other targets with needs can be, once a few dozen settings have to be set, as when each write needs both a page and a bank. The writes are then still grouped by what they need.
+Other targets with needs can be, once a few dozen settings have to be set, as when each write needs both a page and a bank.
+
+**A plan that's cut short selects no bank twice,** in whatever order you list the settings, if some plan has each bank's writes in one run and the target is like this:
+- It has up to 200 settings, and no resets.
+- Each value has one setter, which needs at most a bank, and whose only side effects are clobbers.
+- The bank's selects are direct, nothing else touches the bank, and the action doesn't use it.
+
+No other grouping is promised. Elsewhere, such a plan may set a need again for every write.
 
 Without needs, it can happen when many commands each touch several of an action's settings and partly overlap, even if nothing is clobbered. These kinds have been measured, for an action that uses every setting. One that's cut short takes 30 to 50 ms at these sizes.
 
@@ -215,7 +222,8 @@ What's wanted and known:
 
 **Only tested:**
 - That a plan with needs is the cheapest, and that one without needs has no direct setter for a value that holds.
-- The limits on time and memory, in native builds.
+- The limits on time and memory, in native builds, and that other settings don't slow an action down.
+- That a plan that's cut short selects no bank twice, on the targets given [above](#speed).
 - Which searches finish within the limit, small and banked targets included. It's only proved that an action whose settings are known to be right isn't cut short.
 - Which of the wrong or unknown settings `:unreachable` names, and the failures' messages.
 - That the shadow stays right after a late report of a lost command and all those since.

@@ -7,7 +7,7 @@
 // It only ever improves on a plan that the planner found, and its answer is checked. So nothing is
 // proved of it, except that it ends and doesn't panic.
 
-part guide
+part guide, runs
 
 import ./planner { Price }
 
@@ -44,6 +44,7 @@ internal fn improve(puzzle: Puzzle, hint: [Size], to_beat: Price) -> Answer {
 
   var search = Search { work_left: puzzle.work_limit(), to_beat }
   search.run(puzzle, Guide.of(puzzle), hint) catch OutOfWork(_) {
+    search.keep_if_best(puzzle, puzzle.in_runs(hint))
     return Answer { commands: search.best, is_cut_short: true }
   }
 
@@ -189,7 +190,6 @@ fn Search.run(edit self, puzzle: Puzzle, guide: Guide, hint: [Size]) fails OutOf
 }
 
 // Tries the hint's steps that have side effects, both as they come and grouped, before simple ones.
-// This is most of what a search that's cut short has to show.
 fn Search.regroup(edit self, puzzle: Puzzle, guide: Guide, start: Route, hint: [Size])
     fails OutOfWork {
   proved require guide.fits(puzzle) and start.levels.size == puzzle.start.size
@@ -219,6 +219,12 @@ fn Search.finish(edit self, puzzle: Puzzle, guide: Guide, first: Route) fails Ou
   @spend(1 + passes_to_sort * guide.simple.sum(step => i128(1 + step.width())))
   var route = first
   route.add_grouped(puzzle, guide.simple)
+  @keep_if_best(puzzle, route)
+}
+
+fn Search.keep_if_best(edit self, puzzle: Puzzle, take route: Route) {
+  proved require puzzle.goal_count <= route.levels.size
+
   if puzzle.is_solved_by(route) and route.price < @to_beat {
     (@to_beat, @best) = (route.price, route.commands)
   }
