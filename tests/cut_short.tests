@@ -88,3 +88,11 @@ test "README warns that the order of the settings can make a plan four times as 
   expect plan(:address, 196, is_downward: true) == Outcome { cost: 784, is_cut_short: true }
   expect readme.contains("196 registers cost 199 if they're listed upward, and 784 if downward")
 }
+
+test "README gives the size at which each target is first cut short" {
+  shape = each(Shape.all)
+  is_downward = each(false, true)
+  var size = 1
+  while not plan(shape, size, is_downward).is_cut_short { size += 1 }
+  expect readme.contains("| `{shape.name}` | {size - 1} registers | {size} |")
+}
