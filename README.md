@@ -133,7 +133,7 @@ fn main() {
 }
 ```
 
-Each command comes when all its needs are known to hold, from before or through any earlier command. Of two needs for one setting, the later counts. The cheapest plan counts the cost of meeting them, so it groups the writes by bank. Needs never change what's wanted: a used setting still ends with its wanted value, and an unused one stays as the plan left it.
+Each command comes when all its needs are known to hold, from before or through any earlier command. Of two needs for one setting, the later counts. The cheapest plan counts the cost of meeting them, so it groups the writes by bank where that pays. One that's [cut short](#speed) may not. Needs never change what's wanted: a used setting still ends with its wanted value, and an unused one stays as the plan left it.
 
 **Needs go only one level deep.** A setter is *direct* if it needs nothing, leaves its value set and touches no other setting. A command is *usable* if every value that it needs has a direct setter. **No plan has any other command, even if its needs happen to be met,** so if selecting a bank has needs or side effects of its own, the writes that need it are never planned. You can still send one yourself, and `record` it.
 
@@ -165,7 +165,15 @@ Two kinds of target are never cut short:
 - One with up to 6 settings and 30 commands on offer.
 - A *banked* one with up to 200 settings. There, each value has one setter, which touches nothing else and needs at most one value. The setters of needed settings are direct. There's at most one reset, which needs nothing and sets every setting.
 
-Other targets with needs can be, once a few dozen settings have to be set, as when each write needs both a page and a bank.
+**Other targets with needs can be cut short at about ten registers.** These kinds have been measured, for an action that uses every register when nothing is known. Others may be cut short sooner. A command costs 1 unless the table says otherwise.
+
+| The write to register i | Shape in tests/cut_short.tests | Searched in full | Cut short |
+|-|-|-|-|
+| Costs 2 and needs bank i % 4, or costs 3 and needs nothing | `bank_or_poke` | 9 registers | 10 |
+| Needs page i / 3 and bank i % 3 | `page_and_bank` | 10 registers | 11 |
+| Needs address i and leaves address i + 1. Setting the address costs 3 | `address` | 12 registers | 13 |
+
+Such a plan may still be the cheapest, as the first kind's is with 10 registers, and the second's costs 26 in place of 25 with 12. But **the order in which you list the settings can make it cost four times the least,** or more if needs are dearer to set. On the third kind, 196 registers cost 199 if they're listed upward, and 784 if downward. So if you know a good order to set them in, list them in that order.
 
 **A plan that's cut short selects no bank twice,** in whatever order you list the settings, if some plan has each bank's writes in one run and the target is like this:
 - It has up to 200 settings, and no resets.
@@ -174,7 +182,7 @@ Other targets with needs can be, once a few dozen settings have to be set, as wh
 
 No other grouping is promised. Elsewhere, such a plan may set a need again for every write.
 
-Without needs, it can happen when many commands each touch several of an action's settings and partly overlap, even if nothing is clobbered. These kinds have been measured, for an action that uses every setting. One that's cut short takes 30 to 50 ms at these sizes.
+Without needs, a search can be cut short when many commands each touch several of an action's settings and partly overlap, even if nothing is clobbered. These kinds have been measured, for an action that uses every setting. One that's cut short takes 30 to 50 ms at these sizes.
 
 | Target | Shape in bench/ | Searched in full | Can be cut short |
 |-|-|-|-|
@@ -231,4 +239,4 @@ What's wanted and known:
 - That `scoped` runs its body at depth 0, and works more than two deep.
 - Settings and values of other types, such as text, floats and NaN.
 
-tests/model.tests makes every call in random orders on random targets, with and without needs, that fail, are retried and are interfered with, and compares each plan and refusal with a full search. sequencer.tests does that for orders on up to 6 settings, and tests/banks.tests checks the cost on banked targets with 200. test/hard_targets.sh draws targets with 200 settings and 1,000 commands, with and without needs, and holds each action to a second and 100 MB.
+tests/model.tests makes every call in random orders on random targets, with and without needs, that fail, are retried and are interfered with, and compares each plan and refusal with a full search. sequencer.tests does that for orders on up to 6 settings, and tests/banks.tests checks the cost on banked targets with 200. test/hard_targets.sh draws targets with 200 settings and 1,000 commands, with and without needs, and holds each action to a second and 100 MB. tests/runs.tests draws chips that can be written one bank at a time. test/small_actions.sh compares actions among 16 known settings and among 65,536, and test/importers.sh releases programs that import the package, with several kinds of types.
