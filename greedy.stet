@@ -12,6 +12,7 @@ fn quick_plan(problem: Problem) -> Plan? {
   var best = problem.plan_from(greedy, simple)
   if problem.plan_from([], simple) is some(plan) { best = cheaper(best, plan) }
   for at, move in problem.moves {
+    // `best` beats each move that's been tried, followed by simple ones.
     invariant every done in problem.moves[..at] {
       done.is_simple() or beats_mendings(best, problem, [done])
     }

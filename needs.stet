@@ -281,8 +281,11 @@ fn Shadow.draft(self, offer: Offer<D>, picks: [Size], used: [D.Setting]) -> Draf
 
   var draft = Draft<D> {}
   for at, pick in picks {
+    // The draft could begin a plan, and costs no more than the glued picks so far.
     invariant @is_sound(used, draft)
     invariant draft.price.exact().is_at_most(offer.glued_total(@device, picks[..at]))
+
+    // It leaves just what they would.
     invariant every setting: D.Setting {
       identical(
         @known_after(draft.changes, setting),
