@@ -30,7 +30,8 @@ None.
 13. The search is never cut short on a target with up to 6 settings and 30 commands on offer, with
     or without needs, or on a banked target (see README.md) with up to 200 settings.
 14. No command is retried more often than I allow.
-15. A program that imports the package can be released, whatever its device's types.
+15. A program that imports the package can be released, whatever its device's types. README.md says
+    for which types it can also prove claims of its own.
 16. An action's time doesn't grow with known settings that it doesn't use, and that no command on
     offer touches or needs.
 17. On a target with one bank setting, and writes whose only side effects are clobbers (README.md has

@@ -220,7 +220,7 @@ What's wanted and known:
 - Otherwise `forget`, `forget_all` and `failed` make just the affected settings unknown, and `assume` and `record` change just what they report.
 
 ### Where the proofs stop
-- **Types.** Every line above is proved for the device in proved.stet, which stands for any declaration whose settings and levels are integers. None is proved here for your own types, though the search in planner.stet and greedy.stet doesn't depend on them. To prove one for your device, claim it on a function of yours, such as `claim if succeeds { plotter.is_ready([:pen, :speed]) }` on the first example's `draw`. `stet prove` then proves the package's claims for your types too. Those suppose that equal values are identical, which isn't so of a value that holds a float, a Map or a Set. A release only needs them if a claim of yours does.
+- **Types.** Every line above is proved for the device in proved.stet, which stands for any declaration whose settings and levels are integers. None is proved here for your own types, though the search in planner.stet and greedy.stet doesn't depend on them. To prove one for your device, claim it on a function of yours, such as `claim if succeeds { plotter.is_ready([:pen, :speed]) }` on the first example's `draw`. `stet prove` then proves the package's claims for your types too. The exception is a `Value` that holds a float, a Map or a Set: the proofs about plans suppose that equal values are identical, so they fail for those. You can still release such a program, if no claim of yours relies on `prepare` or `send`.
 - **Closures.** `send` and `scoped` are proved for the closures in proved.stet. Those deliver commands or make the shadow's other calls, and may fail partway. They don't panic, and their scopes nest two deep at most. Inside a scope, the shadow is only proved to stay right with no retries.
 - **Tries.** The proofs count the tries that `send` makes through one helper. That your closure is called just once for each of those, and at no other time, is only tested.
 - **Late reports.** The shadow is only proved to stay right if you call `failed` straight after the `prepare` whose plan broke off. If you buffer commands and learn of a loss later, pass the lost one **and every command since, including those of later actions.** After a lost bank select, any of them may have gone to the wrong bank.
