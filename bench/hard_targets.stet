@@ -2,8 +2,9 @@
 // action to a second and 100 MB. Each target is built around a plan, so the right answer is known.
 // Takes the number of targets to draw, both without needs and with them.
 import random
-import shadow { Device, Effect, Shadow }
+import shadow { Effect, Shadow }
 import tasks
+import /tests/fixtures/rig { Command, Level, Rig }
 
 const limits = tasks.Limits { cpu: :total(1s), memory: 100 << 20 }
 const command_count = 1_000
@@ -13,24 +14,6 @@ const used_count = 199
 
 // The last setting has a value that no command sets.
 const lens = Level { setting: used_count, level: 7 }
-
-data Level { setting: Int, level: Int }
-data Command { effects: List<Effect<Int, Level>>, cost: u32, needs: List<Level> = [] }
-data Rig { setters: Map<Level, List<Command>> = Map(), resets: List<Command> = [] }
-
-Rig is Device {
-  Setting = Int
-  Value = Level
-  Command = Command
-
-  fn setting_of(self, value: Level) -> Int { value.setting }
-  fn defaults(self) -> List<Level> { used_settings().map(right) }
-  fn setters(self, value: Level) -> List<Command> { @setters.get(value) else [] }
-  fn resets(self) -> List<Command> { @resets }
-  fn effects(self, command: Command) -> List<Effect<Int, Level>> { command.effects }
-  fn cost(self, command: Command) -> u32 { command.cost }
-  fn needs(self, command: Command) -> List<Level> { command.needs }
-}
 
 // What stands in the way of the plan that a target is built around.
 type Obstacle =
@@ -69,7 +52,7 @@ fn right(setting: Int) -> Level { Level { setting, level: 0 } }
 fn used_settings() -> List<Int> { List.filled_by(used_count, setting => setting) }
 
 fn random_device(edit rng: random.Rng, shape: Shape) -> Rig {
-  var device = Rig {}
+  var device = Rig { defaults: used_settings().map(right) }
   for setting in 0..used_count {
     var effects: List<Effect<Int, Level>> = [:sets(right(setting))]
     for later in setting + 1..used_count {
@@ -92,37 +75,37 @@ fn random_device(edit rng: random.Rng, shape: Shape) -> Rig {
     device.resets.push(Command { effects, cost: u32(rng.below(shape.max_preset_cost + 1)) })
   }
 
-  for edit command in device.setters[right(0)] { command.obstruct(shape.obstacle) }
-  for edit command in device.resets { command.obstruct(shape.obstacle) }
+  for edit command in device.setters[right(0)] { obstruct(edit command, shape.obstacle) }
+  for edit command in device.resets { obstruct(edit command, shape.obstacle) }
   device
 }
 
 // An obstacle is always at setting 0.
-fn Command.obstruct(edit self, obstacle: Obstacle) {
-  if not @effects.has(:sets(right(0))) { return }
+fn obstruct(edit command: Command, obstacle: Obstacle) {
+  if not command.effects.has(:sets(right(0))) { return }
   match obstacle {
     :nothing => {}
-    :lens => @effects.push(:clobbers(lens.setting))
-    :dead_end => @effects.push(:clobbers(0))
+    :lens => command.effects.push(:clobbers(lens.setting))
+    :dead_end => command.effects.push(:clobbers(0))
   }
 }
 
 // Turns the settings from 1 up into gates, whose levels have direct setters, and has other commands
 // need those. Presets are dropped to make room, and some are listed as setters.
-fn Rig.add_needs(edit self, edit rng: random.Rng, shape: Shape) {
+fn add_needs(edit device: Rig, edit rng: random.Rng, shape: Shape) {
   gate_count = pick(edit rng, [1, 2, 10, 100, used_count - 1])
   level_count = min(pick(edit rng, [1, 2, 8, 500]), 1 + 600 / gate_count)
   need_count = min(pick(edit rng, [1, 2, 10, used_count]), gate_count)
   gates = List.filled_by(gate_count, at => at + 1)
-  @resets.truncate(@resets.size - gate_count * (level_count - 1))
-  for edit reset in @resets {
+  device.resets.truncate(device.resets.size - gate_count * (level_count - 1))
+  for edit reset in device.resets {
     if rng.below(10) > 0 {
       reset.needs = random_needs(edit rng, gates, need_count, level_count)
     }
   }
 
   if not shape.has_careful_setters or rng.below(2) == 0 {
-    for _, edit setters in @setters {
+    for _, edit setters in device.setters {
       setters[0].needs = random_needs(edit rng, gates, need_count, level_count)
     }
   }
@@ -130,12 +113,16 @@ fn Rig.add_needs(edit self, edit rng: random.Rng, shape: Shape) {
   for setting in gates {
     for level in 0..level_count {
       value = Level { setting, level }
-      @setters[value] = [Command { effects: [:sets(value)], cost: u32(1 + rng.below(4)) }]
+      device.setters[value] = [Command { effects: [:sets(value)], cost: u32(1 + rng.below(4)) }]
     }
   }
 
-  for preset in @resets.split_off(pick(edit rng, [0, @resets.size / 2, @resets.size])) {
-    @setters[right(rng.below(used_count))].push(preset)
+  for preset in device.resets.split_off(pick(edit rng, [
+    0,
+    device.resets.size / 2,
+    device.resets.size,
+  ])) {
+    device.setters[right(rng.below(used_count))].push(preset)
   }
 }
 
@@ -220,7 +207,7 @@ fn fault(device: Rig, shape: Shape, start: [Int?], answer: Answer) -> Str? {
 // Three banks, one inside another. Each of the middle bank's presets is a whole plan, and is
 // cheaper than the one before, so the search tries them all after each of the outer bank's.
 fn nested_banks() -> Rig {
-  var device = Rig {}
+  var device = Rig { defaults: used_settings().map(right) }
   for setting in 0..used_count {
     device.setters[right(setting)] = [Command { effects: [:sets(right(setting))], cost: 9_000 }]
   }
@@ -281,7 +268,7 @@ fn main() {
   for _ in 0..count {
     shape = random_shape(edit rng)
     var device = random_device(edit rng, shape)
-    device.add_needs(edit rng, shape)
+    add_needs(edit device, edit rng, shape)
     slowest = max(slowest, try_action(edit rng, device, shape))
   }
 

@@ -89,6 +89,16 @@ example 1 | awk '1; /^fn draw/ { print "  claim if succeeds { plotter.is_ready([
 grep -q claim src/main.stet
 stet prove
 
+# Retries that turn out to be negative panic before anything is delivered.
+example 1 | sed 's|\(plotter.send(.*\))$|\1, retries: Env.args()[0].to_int() else 0)|' > src/main.stet
+stet build
+tmp/main 1 | grep initialize
+code=0
+tmp/main -1 > "$scratch/printed" 2> "$scratch/logged" || code=$?
+test "$code" = 101
+grep "doesn't meet its type's .where. clause" "$scratch/logged"
+test ! -s "$scratch/printed"
+
 # The package's claims don't hold of values that can be equal and yet differ, so a release mustn't
 # depend on them.
 every_call Text '"gain"' F64 0.5 > src/main.stet

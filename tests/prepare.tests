@@ -1,4 +1,5 @@
 import shadow { Refusal, Shadow }
+import ./fixtures/rig { Command, a, b, c, d, direct, sets, shadow_of, value }
 import ./plotter { Plotter, Setting }
 
 // A plotter that's known to have pen 2 and speed 20.
@@ -86,4 +87,21 @@ test "an action that can't be prepared is refused, and changes nothing" {
 test "a refusal names the settings" {
   expect "{Refusal<Setting>.no_wanted_value(:label)}" == "the setting label has no wanted value"
   expect "{Refusal<Setting>.unreachable([:pen, :speed])}" == "no plan sets pen, speed as wanted"
+}
+
+test "a refusal names just the settings that are to blame, and leaves what's known alone" {
+  var mirror = shadow_of(
+    [value(a, 0), value(b, 0), value(c, 0)],
+    [
+      (value(a, 0), Command { effects: [sets(a, 0), :clobbers(b)] }),
+      (value(b, 0), Command { effects: [sets(b, 0), :clobbers(a)] }),
+      (value(c, 0), direct(c, 0)),
+    ],
+  )
+
+  expect mirror.prepare([a, b, c]) fails :unreachable([a, b])
+  mirror.assume(value(b, 0))
+  expect mirror.prepare([a, b, c]) fails :unreachable([a])
+  expect mirror.prepare([a, d]) fails :no_wanted_value(d)
+  expect mirror.known(b) == value(b, 0) and mirror.known(a) is none and mirror.known(c) is none
 }

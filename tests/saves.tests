@@ -1,4 +1,5 @@
 import shadow { NothingSaved, Shadow }
+import ./fixtures/rig { a, direct, shadow_of, value }
 import ./plotter { Plotter }
 
 type Jammed {}
@@ -59,4 +60,27 @@ test "a scope can't restore a save that was made outside it" {
   plotter.want(:pen(2))
   expect plotter.scoped((edit inner) => inner.restore()) fails NothingSaved {}
   expect plotter.wanted(:pen) == :pen(2) and plotter.depth() == 1
+}
+
+test "three scopes each start at depth 0, and undo their wants but not what became known" {
+  setters = List.filled_by(4, level => (value(a, level), direct(a, level)))
+  var mirror = shadow_of([value(a, 0)], setters)
+  mirror.save()
+  mirror.scoped((edit outer) => {
+    outer.want(value(a, 1))
+    expect outer.depth() == 0
+    outer.scoped((edit middle) => {
+      middle.want(value(a, 2))
+      expect middle.depth() == 0
+      expect middle.scoped((edit inner) => {
+        inner.want(value(a, 3))
+        expect inner.depth() == 0 and inner.prepare([a]) == [direct(a, 3)]
+        fail Jammed {}
+      }) fails Jammed {}
+
+      expect middle.wanted(a) == value(a, 2) and middle.known(a) == value(a, 3)
+    })
+  })
+
+  expect mirror.depth() == 1 and mirror.prepare([a]) == [direct(a, 0)]
 }

@@ -1,5 +1,6 @@
 // A plotter whose pen 9 is fitted by hand, and whose reset is cheaper than any setter.
 import shadow { Device, Effect, Shadow }
+import ./fixtures/rig { a, b, c, sets, shadow_of, value }
 
 type Setting = pen | speed
 type Value = pen(Int) | speed(Int)
@@ -96,4 +97,18 @@ test "an action goes ahead if no plan spares the pen" {
   var plotter = with_pen_9(Plotter { can_set_speed_10: false })
   expect act(edit plotter, [:speed]) == [:initialize]
   expect plotter.known(:pen) == :pen(1)
+}
+
+test "sparing is all or nothing" {
+  setter = rig.Command { effects: [sets(a, 0), :clobbers(b)], cost: 2 }
+  reset = rig.Command { effects: [sets(a, 0), :clobbers(b), :clobbers(c)] }
+  var mirror = shadow_of([value(a, 0)], [(value(a, 0), setter)], resets: [reset])
+  mirror.assume(value(c, 7))
+  if each(true, false) {
+    mirror.assume(value(b, 7))
+    expect mirror.prepare([a]) == [reset]
+    expect mirror.known(b) is none and mirror.known(c) is none
+  } else {
+    expect mirror.prepare([a]) == [setter] and mirror.known(c) == value(c, 7)
+  }
 }

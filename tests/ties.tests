@@ -1,64 +1,41 @@
-// What counts when two plans cost the same, or two defaults are for one setting.
-import shadow { Device, Effect, Shadow }
+// What counts when two plans cost the same, or two defaults or effects are for one setting.
+import ./fixtures/rig { Command, a, b, direct, sets, shadow_of, value }
 
-type Setting = width | height
-type Value = width(Int) | height(Int)
-type Command = set(Value) | square(Int) | initialize
-
-// Setting one side costs 1.
-data Frame { defaults: List<Value> = [:width(1), :height(1)], square_cost: u32, reset_cost: u32 }
-
-Frame is Device {
-  Setting = Setting
-  Value = Value
-  Command = Command
-
-  fn setting_of(self, value: Value) -> Setting {
-    match value {
-      :width(_) => :width
-      :height(_) => :height
-    }
-  }
-
-  fn defaults(self) -> List<Value> { @defaults }
-  fn resets(self) -> List<Command> { [:initialize] }
-
-  fn setters(self, value: Value) -> List<Command> {
-    if value is :width(size) { [:set(value), :square(size)] } else { [:set(value)] }
-  }
-
-  fn effects(self, command: Command) -> List<Effect<Setting, Value>> {
-    match command {
-      :set(value) => [:sets(value)]
-      :square(size) => [:sets(:width(size)), :sets(:height(size))]
-      :initialize => [:sets(:width(1)), :sets(:height(1))]
-    }
-  }
-
-  fn cost(self, command: Command) -> u32 {
-    match command {
-      :set(_) => 1
-      :square(_) => @square_cost
-      :initialize => @reset_cost
-    }
-  }
+// Plans A and B, which both want 0 and each have a direct setter of cost 1, besides these commands.
+fn first_plan(more_for_a: [Command], take reset: Command) -> List<Command> {
+  var setters = ([direct(a, 0)].list() + more_for_a).map(setter => (value(a, 0), setter))
+  setters.push((value(b, 0), direct(b, 0)))
+  var mirror = shadow_of([value(a, 0), value(b, 0)], setters, resets: [reset])
+  mirror.prepare([a, b])
 }
 
-fn first_plan(take frame: Frame) -> List<Command> {
-  var mirror = Shadow.new(frame)
-  mirror.prepare([:width, :height])
-}
+fn zero_both(cost: u32) -> Command { Command { effects: [sets(a, 0), sets(b, 0)], cost } }
 
 test "of two plans that cost the same, the shorter one wins" {
-  expect first_plan(Frame { square_cost: 2, reset_cost: 9 }) == [:square(1)]
+  expect first_plan([zero_both(cost: 2)], reset: zero_both(cost: 9)) == [zero_both(cost: 2)]
 }
 
 test "a shorter plan loses if it has more resets, or costs more" {
-  expect first_plan(Frame { square_cost: 3, reset_cost: 2 }) == [:set(:width(1)), :set(:height(1))]
+  expect first_plan([zero_both(cost: 3)], reset: zero_both(cost: 2)) == [direct(a, 0), direct(b, 0)]
+}
+
+test "a reset that's also listed as a setter counts as a setter in a tie" {
+  reset = zero_both(cost: 2)
+  expect first_plan([], reset) == [direct(a, 0), direct(b, 0)]
+  expect first_plan([reset], reset) == [reset]
 }
 
 test "the later of two defaults counts" {
-  defaults: List<Value> = [:width(1), :height(2), :width(3)]
-  mirror = Shadow.new(Frame { defaults, square_cost: 2, reset_cost: 2 })
-  expect mirror.wanted(:width) == :width(3) and mirror.wanted(:height) == :height(2)
+  mirror = shadow_of([value(a, 1), value(b, 2), value(a, 3)], setters: [])
+  expect mirror.wanted(a) == value(a, 3) and mirror.wanted(b) == value(b, 2)
+}
+
+test "the later of two effects on one setting counts" {
+  setter = Command { effects: [:clobbers(a), sets(a, 0)] }
+  var mirror = shadow_of([value(a, 0)], [(value(a, 0), setter)])
+  expect mirror.prepare([a]) == [setter]
+
+  mirror =
+    shadow_of([value(a, 0)], [(value(a, 0), Command { effects: [sets(a, 0), :clobbers(a)] })])
+  expect mirror.prepare([a]) fails :unreachable([a])
 }
