@@ -1,0 +1,143 @@
+// Turns an order that a search chose into commands, with direct setters to meet their needs.
+part of shadow
+
+// The start of a plan.
+type Draft<D: Device> {
+  commands: List<D.Command> = [],
+  price: Price = Price {},
+  // What it leaves in each setting that it touches. A large target has too many others to copy.
+  changes: Changes<D> = Map(),
+}
+
+// A setting that's been clobbered has none.
+type Changes<D: Device> = Map<D.Setting, D.Value?>
+
+fn Shadow.known_after(self, changes: Changes<D>, setting: D.Setting) -> D.Value? {
+  if changes.get(setting) is some(left) { left } else { @known(setting) }
+}
+
+fn Shadow.add_effects(self, edit changes: Changes<D>, effects: [Effect<D.Setting, D.Value>]) {
+  claim every setting: D.Setting {
+    identical(
+      @known_after(changes, setting),
+      after_effects(@device, setting, @known_after(old changes, setting), effects),
+    )
+  }
+
+  for at, effect in effects {
+    invariant every setting: D.Setting {
+      identical(
+        @known_after(changes, setting),
+        after_effects(@device, setting, @known_after(old changes, setting), effects[..at]),
+      )
+    }
+
+    match effect {
+      :sets(value) => changes[@device.setting_of(value)] = some(value)
+      :clobbers(setting) => changes[setting] = none
+    }
+  }
+}
+
+// The picked commands, each after those of its needs' direct setters that it can't do without.
+fn Shadow.draft(self, offer: Offer<D>, picks: [Size], used: [D.Setting]) -> Draft<D> {
+  proved require @is_offer(used, offer) and are_places(offer.commands.size, picks)
+  claim @is_sound(used, result)
+    and result.price.exact().is_at_most(offer.glued_total(@device, picks))
+  claim every setting: D.Setting {
+    identical(@known_after(result.changes, setting), @after_glued(setting, offer.commands, picks))
+  }
+
+  var draft = Draft<D> {}
+  for at, pick in picks {
+    // The draft could begin a plan, and costs no more than the glued picks so far.
+    invariant @is_sound(used, draft)
+    invariant draft.price.exact().is_at_most(offer.glued_total(@device, picks[..at]))
+
+    // It leaves just what they would.
+    invariant every setting: D.Setting {
+      identical(
+        @known_after(draft.changes, setting),
+        @after_glued(setting, offer.commands, picks[..at]),
+      )
+    }
+
+    @add_supplies(edit draft, offer, pick, used)
+    @add_command(edit draft, offer, pick, used)
+    proof glue_comes_first(@device, offer.commands[pick])
+  }
+
+  draft
+}
+
+fn Shadow.add_supplies(self, edit draft: Draft<D>, offer: Offer<D>, pick: Size, used: [D.Setting]) {
+  proved require @is_offer(used, offer) and pick < offer.commands.size and @is_sound(used, draft)
+  claim @is_sound(used, draft)
+  claim draft.price.exact()
+    .is_at_most((old draft.price).exact().plus(offer.total(@device, offer.supplies[pick])))
+  claim every setting: D.Setting {
+    identical(
+      @known_after(draft.changes, setting),
+      need(@device, offer.commands[pick], setting) else @known_after(old draft.changes, setting),
+    )
+  }
+
+  supplies = offer.supplies[pick]
+  for at, supply in supplies {
+    invariant draft.price.exact()
+      .is_at_most((old draft.price).exact().plus(offer.total(@device, supplies[..at])))
+    invariant every setting: D.Setting {
+      if need(@device, offer.commands[pick], setting) is some(value) {
+        if offer.suppliers.has_direct(@device, supplies[..at], value) {
+          identical(@known_after(draft.changes, setting), some(value))
+        }
+      } else {
+        identical(@known_after(draft.changes, setting), @known_after(old draft.changes, setting))
+      }
+    }
+
+    proof supply_meets_need(@device, offer, pick, supply)
+    @add_command(edit draft, offer, supply, used)
+  }
+}
+
+// Leaves out a direct setter whose value is known to hold.
+fn Shadow.add_command(self, edit draft: Draft<D>, offer: Offer<D>, place: Size, used: [D.Setting]) {
+  proved require @is_offer(used, offer) and place < offer.commands.size and @is_sound(used, draft)
+  proved require every setting: D.Setting {
+    if need(@device, offer.commands[place], setting) is some(value) {
+      @known_after(draft.changes, setting) == some(value)
+    }
+  }
+
+  claim @is_sound(used, draft)
+  claim draft.price.exact()
+    .is_at_most((old draft.price).exact().plus(offer.exact_price(@device, place)))
+  claim every setting: D.Setting {
+    effects = @device.effects(offer.commands[place])
+    identical(
+      @known_after(draft.changes, setting),
+      after_effects(@device, setting, @known_after(old draft.changes, setting), effects),
+    )
+  }
+
+  command = offer.commands[place]
+  if direct_value(@device, command) is some(value)
+      and @known_after(draft.changes, @device.setting_of(value)) == some(value) {
+    proof direct_sets_one(@device, command, value)
+    return
+  }
+
+  proof plan_grows(self, used, draft.commands, command)
+  @add_effects(edit draft.changes, @device.effects(command))
+  draft.commands.push(command)
+  draft.price = draft.price.plus(offer.price(@device, place))
+}
+
+// A value to spare may not equal itself, and then there's nothing to compare.
+fn Shadow.are_met_after(self, changes: Changes<D>, goals: Values<D>) -> Bool {
+  goals.all(
+    (setting, goal) => @known_after(changes, setting) is some(known)
+      and (known == goal or goal != goal)
+  )
+}
