@@ -1,5 +1,6 @@
 // Checks that known settings don't slow down an action that has nothing to do with them.
 import shadow { Device, Effect, Shadow }
+import /tests/fixtures/chip { Chip, even_and_odd }
 
 const few = 16
 const many = 65_536
@@ -93,34 +94,6 @@ fn time_desk(label_count: Size, action: Action) -> Duration {
   best_time(_ => act(edit desk, action))
 }
 
-// README's chip.
-type Setting = bank | register(Int)
-type Value = bank(Int) | register(Int, Int)
-data Chip {}
-
-Chip is Device {
-  Setting = Setting
-  Value = Value
-  Command = Value
-
-  fn setting_of(self, value: Value) -> Setting {
-    match value {
-      :bank(_) => :bank
-      :register(number, _) => :register(number)
-    }
-  }
-
-  fn defaults(self) -> List<Value> { [] }
-  fn setters(self, value: Value) -> List<Value> { [value] }
-  fn resets(self) -> List<Value> { [] }
-  fn effects(self, command: Value) -> List<Effect<Setting, Value>> { [:sets(command)] }
-  fn cost(self, _command: Value) -> u32 { 1 }
-
-  fn needs(self, command: Value) -> List<Value> {
-    if command is :register(number, _) { [:bank(number % 2)] } else { [] }
-  }
-}
-
 // Returns the number of commands.
 fn write(edit chip: Shadow<Chip>, number: Int, level: Int) -> Size {
   chip.want(:register(number, level))
@@ -128,7 +101,7 @@ fn write(edit chip: Shadow<Chip>, number: Int, level: Int) -> Size {
 }
 
 fn time_chip(register_count: Size) -> Duration {
-  var chip = Shadow.new(Chip {}), command_count = 0
+  var chip = Shadow.new(even_and_odd(register_count)), command_count = 0
   for number in 0..register_count { command_count += write(edit chip, number, 0) }
   if command_count != 2 * register_count {
     fail Faulty { words: "{register_count} registers took {command_count} commands" }

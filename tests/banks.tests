@@ -1,11 +1,11 @@
 // Large targets with banks.
 import random
 import shadow { Device, Effect, Shadow }
-import ./chip { Chip, Setting, zeroed }
+import ./fixtures/chip { Chip, Setting, in_banks, zeroed }
 
 test "192 writes in 8 banks select each bank once" {
   set_time_limit(1s)
-  chip = Chip { bank_count: 8, bank_size: 24 }
+  chip = Chip { registers: in_banks(bank_count: 8, bank_size: 24) }
   var mirror = Shadow.new(chip)
   commands = mirror.prepare(List<Setting>.filled_by(192, number => :register(number)))
   expect commands.size == 200 and commands.sum(command => Int(chip.cost(command))) == 392
@@ -14,7 +14,8 @@ test "192 writes in 8 banks select each bank once" {
 
 test "a plan that's cut short still selects each bank once" {
   // Only a search could rule out a reset in the middle, since this one leaves what it needs.
-  var mirror = zeroed(Chip { bank_count: 8, bank_size: 24, reset_needs: [:bank(0)] })
+  var mirror =
+    zeroed(Chip { registers: in_banks(bank_count: 8, bank_size: 24), reset_needs: [:bank(0)] })
   for number in 0..192 by 2 { mirror.want(:register(number, 5)) }
   for number in 1..192 by 2 { mirror.forget(:register(number)) }
   commands = mirror.prepare(List<Setting>.filled_by(192, number => :register(number)))

@@ -1,14 +1,10 @@
 // Plans for a chip whose commands need a bank.
 import shadow { Shadow }
-import ./chip { Chip, Command, Setting, a, all_five, b, c, d, test_bank, unknown, zeroed }
+import ./fixtures/chip {
+  Chip, Command, Setting, a, all_five, b, c, d, test_bank, unknown, wanting_5_in, zeroed,
+}
 
 type Jammed {}
-
-fn wanting_c() -> Shadow<Chip> {
-  var mirror = zeroed()
-  mirror.want(:register(c, 5))
-  mirror
-}
 
 const registers: List<Setting> = [:register(a), :register(b), :register(c), :register(d)]
 
@@ -36,13 +32,13 @@ test "a reset gets its own need, and meets a write's" {
 }
 
 test "a bank that the action doesn't use stays as the plan left it, and isn't wanted" {
-  var mirror = wanting_c()
+  var mirror = wanting_5_in([c])
   expect mirror.prepare([:register(c)]) == [:select(1), :write(c, 5)]
   expect mirror.known(:bank) == :bank(1) and mirror.wanted(:bank) == :bank(0)
 }
 
 test "a bank that the action uses ends with its wanted value" {
-  var mirror = wanting_c()
+  var mirror = wanting_5_in([c])
   expect mirror.prepare([:register(c), :bank]) == [:select(1), :write(c, 5), :select(0)]
 }
 
@@ -94,13 +90,13 @@ fn fail_at(edit mirror: Shadow<Chip>, used: [Setting], jamming: Command) {
 }
 
 test "a send that fails at a select loses only the bank" {
-  var mirror = wanting_c()
+  var mirror = wanting_5_in([c])
   fail_at(edit mirror, [:register(c)], :select(1))
   expect unknown(mirror) == [:bank]
 }
 
 test "a send that fails at a write loses only its register" {
-  var mirror = wanting_c()
+  var mirror = wanting_5_in([c])
   fail_at(edit mirror, [:register(c)], :write(c, 5))
   expect unknown(mirror) == [:register(c)] and mirror.known(:bank) == :bank(1)
 }
@@ -113,14 +109,14 @@ test "a send that fails at a command that touches what it needs loses only what 
 }
 
 test "nothing is known once a whole plan is reported as failed" {
-  var mirror = wanting_c()
+  var mirror = wanting_5_in([c])
   commands = mirror.prepare([:register(c)])
   mirror.failed(commands)
   expect unknown(mirror) == all_five
 }
 
 test "only its register is lost if just the write is reported as failed" {
-  var mirror = wanting_c()
+  var mirror = wanting_5_in([c])
   _ = mirror.prepare([:register(c)])
   mirror.failed([:write(c, 5)])
   expect unknown(mirror) == [:register(c)]

@@ -1,6 +1,6 @@
 // Delivers plans over a line that loses some commands.
 import shadow { Device, Effect, Retries, Shadow }
-import ./chip { Chip, Command, Setting, a, all_five, c, d, unknown, zeroed }
+import ./fixtures/chip { Chip, Command, Setting, a, all_five, c, d, unknown, wanting_5_in, zeroed }
 
 data Lost { why: Text }
 
@@ -25,21 +25,14 @@ fn losing(commands: [Command]) -> Line {
 const a_and_c: List<Setting> = [:register(a), :register(c)]
 const plan: List<Command> = [:write(a, 5), :select(1), :write(c, 5)]
 
-fn wanting_a_and_c() -> Shadow<Chip> {
-  var mirror = zeroed()
-  mirror.want(:register(a, 5))
-  mirror.want(:register(c, 5))
-  mirror
-}
-
 test "each command is delivered once if nothing fails" {
-  var mirror = wanting_a_and_c(), line = Line {}
+  var mirror = wanting_5_in([a, c]), line = Line {}
   line.send(edit mirror, a_and_c, retries: 2)
   expect line.tried == plan
 }
 
 test "a command that works the second time is known to have run" {
-  var mirror = wanting_a_and_c(), line = losing([:write(c, 5)])
+  var mirror = wanting_5_in([a, c]), line = losing([:write(c, 5)])
   line.send(edit mirror, a_and_c, retries: each(1, Int.max_value()))
   expect line.tried == [:write(a, 5), :select(1), :write(c, 5), :write(c, 5)]
   expect mirror.known(:register(a)) == :register(a, 5)
@@ -51,14 +44,14 @@ test "a command that works the second time is known to have run" {
 }
 
 test "each command has retries of its own" {
-  var mirror = wanting_a_and_c(), line = losing(plan)
+  var mirror = wanting_5_in([a, c]), line = losing(plan)
   line.send(edit mirror, a_and_c, retries: 1)
   expect line.tried
     == [:write(a, 5), :write(a, 5), :select(1), :select(1), :write(c, 5), :write(c, 5)]
 }
 
 test "the last try's failure is passed on, and only what its command touches is lost" {
-  var mirror = wanting_a_and_c()
+  var mirror = wanting_5_in([a, c])
   var line = Line { faults: [(:select(1), "first"), (:select(1), "second"), (:select(1), "third")] }
   expect line.send(edit mirror, a_and_c, retries: 2) fails Lost { why: "third" }
   expect line.tried == [:write(a, 5), :select(1), :select(1), :select(1)]
@@ -71,7 +64,7 @@ test "the last try's failure is passed on, and only what its command touches is 
 }
 
 test "the first failure stops a send that has no retries, or gives no number" {
-  var mirror = wanting_a_and_c(), line = losing([:write(c, 5)])
+  var mirror = wanting_5_in([a, c]), line = losing([:write(c, 5)])
   if each(true, false) {
     expect line.send(edit mirror, a_and_c, retries: 0) fails Lost { why: "lost" }
   } else {
@@ -83,7 +76,7 @@ test "the first failure stops a send that has no retries, or gives no number" {
 }
 
 test "a refusal delivers nothing and changes nothing, whatever the retries" {
-  var mirror = wanting_a_and_c(), line = Line {}
+  var mirror = wanting_5_in([a, c]), line = Line {}
   expect line.send(edit mirror, a_and_c + [:register(9)], retries: 3) fails :no_wanted_value(
     :register(9)
   )

@@ -1,5 +1,5 @@
 // Commands that may have been sent without their needs.
-import ./chip { Chip, a, all_five, c, d, test_bank, unknown, zeroed }
+import ./fixtures/chip { Chip, a, all_five, c, d, test_bank, unknown, zeroed }
 
 test "recording a write to a bank that isn't selected leaves nothing known" {
   var mirror = zeroed()
