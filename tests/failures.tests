@@ -1,16 +1,7 @@
 import shadow { Shadow }
-import ./plotter { Command, Plotter, Setting }
+import ./fixtures/plotter { Command, Plotter, drawing, reset_plotter }
 
 type Jammed {}
-
-const drawing: List<Setting> = [:pen, :speed, :dashed]
-
-// A plotter that's known to have its defaults.
-fn reset_plotter() -> Shadow<Plotter> {
-  var plotter = Shadow.new(Plotter {})
-  plotter.record(:initialize)
-  plotter
-}
 
 test "a setting that something else changed is sent again, and only that one" {
   var plotter = reset_plotter()

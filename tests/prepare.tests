@@ -1,6 +1,6 @@
 import shadow { Refusal, Shadow }
 import ./fixtures/rig { Command, a, b, c, d, direct, sets, shadow_of, value }
-import ./plotter { Plotter, Setting }
+import ./fixtures/plotter { Plotter, Setting }
 
 // A plotter that's known to have pen 2 and speed 20.
 fn busy_plotter(reset_cost: u32 = 5) -> Shadow<Plotter> {

@@ -1,6 +1,7 @@
 // Delivers plans over a line that loses some commands.
 import shadow { Device, Effect, Retries, Shadow }
 import ./fixtures/chip { Chip, Command, Setting, a, all_five, c, d, unknown, wanting_5_in, zeroed }
+import ./fixtures/plotter { reset_plotter }
 
 data Lost { why: Text }
 
@@ -48,6 +49,17 @@ test "each command has retries of its own" {
   line.send(edit mirror, a_and_c, retries: 1)
   expect line.tried
     == [:write(a, 5), :write(a, 5), :select(1), :select(1), :write(c, 5), :write(c, 5)]
+}
+
+test "what a retried command clobbers is still set after it" {
+  var mirror = reset_plotter(), tried = List<plotter.Command>()
+  mirror.want(:pen(3))
+  mirror.send([:pen, :speed], command => {
+    tried.push(command)
+    if tried.size == 1 { fail Lost { why: "lost" } }
+  }, retries: 1)
+
+  expect tried == [:select(3), :select(3), :set_speed(10)]
 }
 
 test "the last try's failure is passed on, and only what its command touches is lost" {

@@ -1,6 +1,6 @@
 import shadow { NothingSaved, Shadow }
 import ./fixtures/rig { a, direct, shadow_of, value }
-import ./plotter { Plotter }
+import ./fixtures/plotter { Plotter }
 
 type Jammed {}
 

@@ -1,48 +1,10 @@
-// A plotter whose pen 9 is fitted by hand, and whose reset is cheaper than any setter.
-import shadow { Device, Effect, Shadow }
+// Plans that keep the values that no command could set again.
+import shadow { Shadow }
+import ./fixtures/plotter { Command, Plotter, Setting }
 import ./fixtures/rig { a, b, c, sets, shadow_of, value }
 
-type Setting = pen | speed
-type Value = pen(Int) | speed(Int)
-type Command = set(Value) | initialize
-
-data Plotter { can_set_speed_10: Bool = true }
-
-Plotter is Device {
-  Setting = Setting
-  Value = Value
-  Command = Command
-
-  fn setting_of(self, value: Value) -> Setting {
-    match value {
-      :pen(_) => :pen
-      :speed(_) => :speed
-    }
-  }
-
-  fn defaults(self) -> List<Value> { [:pen(1), :speed(10)] }
-  fn resets(self) -> List<Command> { [:initialize] }
-
-  fn cost(self, command: Command) -> u32 {
-    if command is :initialize { 1 } else { 2 }
-  }
-
-  fn setters(self, value: Value) -> List<Command> {
-    has_setter = match value {
-      :pen(number) => number is 1 | 2
-      :speed(speed) => speed != 10 or @can_set_speed_10
-    }
-
-    if has_setter { [:set(value)] } else { [] }
-  }
-
-  fn effects(self, command: Command) -> List<Effect<Setting, Value>> {
-    match command {
-      :set(value) => [:sets(value)]
-      :initialize => [:sets(:pen(1)), :sets(:speed(10))]
-    }
-  }
-}
+// Its reset is cheaper than any setter. No command selects pen 9, which is fitted by hand.
+const cheap_reset = Plotter { reset_cost: 1 }
 
 // A test that calls this runs with both `prepare` and `send`.
 fn act(edit plotter: Shadow<Plotter>, used: [Setting]) -> List<Command> {
@@ -52,8 +14,8 @@ fn act(edit plotter: Shadow<Plotter>, used: [Setting]) -> List<Command> {
   sent
 }
 
-fn with_pen_9(take device: Plotter = Plotter {}) -> Shadow<Plotter> {
-  var plotter = Shadow.new(device)
+fn with_pen_9() -> Shadow<Plotter> {
+  var plotter = Shadow.new(cheap_reset)
   plotter.assume(:pen(9))
   plotter.want(:pen(9))
   plotter
@@ -61,7 +23,7 @@ fn with_pen_9(take device: Plotter = Plotter {}) -> Shadow<Plotter> {
 
 test "a cheap reset is passed over if it would lose a pen that no command selects" {
   var plotter = with_pen_9()
-  expect act(edit plotter, [:speed]) == [:set(:speed(10))]
+  expect act(edit plotter, [:speed]) == [:set_speed(10)]
   expect act(edit plotter, [:pen]) == []
 }
 
@@ -69,33 +31,33 @@ test "the pen is spared even while another one is wanted" {
   var plotter = with_pen_9()
   plotter.save()
   plotter.want(:pen(2))
-  expect act(edit plotter, [:speed]) == [:set(:speed(10))]
+  expect act(edit plotter, [:speed]) == [:set_speed(10)]
   plotter.restore()
   expect act(edit plotter, [:pen]) == []
 }
 
 test "a pen that can be selected again isn't spared" {
-  var plotter = Shadow.new(Plotter {})
+  var plotter = Shadow.new(cheap_reset)
   plotter.assume(:pen(2))
   expect act(edit plotter, [:speed]) == [:initialize]
 }
 
 test "a pen that's no longer known isn't spared" {
-  var plotter = Shadow.new(Plotter {})
+  var plotter = Shadow.new(cheap_reset)
   plotter.assume(:pen(9))
   plotter.forget(:pen)
   expect act(edit plotter, [:speed]) == [:initialize]
 }
 
 test "a pen isn't spared by an action that needs another one" {
-  var plotter = Shadow.new(Plotter {})
+  var plotter = Shadow.new(cheap_reset)
   plotter.assume(:pen(9))
   expect act(edit plotter, [:pen, :speed]) == [:initialize]
 }
 
 test "an action goes ahead if no plan spares the pen" {
-  var plotter = with_pen_9(Plotter { can_set_speed_10: false })
-  expect act(edit plotter, [:speed]) == [:initialize]
+  var plotter = with_pen_9()
+  expect act(edit plotter, [:dashed]) == [:initialize]
   expect plotter.known(:pen) == :pen(1)
 }
 
