@@ -1,6 +1,7 @@
 // Checks that known settings don't slow down an action that has nothing to do with them.
 import shadow { Device, Effect, Shadow }
 import /tests/fixtures/chip { Chip, even_and_odd }
+import /tests/fixtures/failures { Jammed }
 
 const few = 16
 const many = 65_536
@@ -60,7 +61,6 @@ fn set_labels(edit desk: Shadow<Desk>, count: Size) -> Int {
   command_count
 }
 
-type Lost {}
 type Action = nothing_to_send | prepare | meet_need | spare | retry | fail_to_send | refuse
 
 fn act(edit desk: Shadow<Desk>, action: Action) {
@@ -75,8 +75,8 @@ fn act(edit desk: Shadow<Desk>, action: Action) {
     :nothing_to_send | :prepare | :meet_need | :spare => _ = desk.prepare([entry.name])
     :retry | :fail_to_send => desk.send([entry.name], _ => {
       try_count += 1
-      if try_count == 1 or action == :fail_to_send { fail Lost {} }
-    }, retries: 1) catch Lost(_) {}
+      if try_count == 1 or action == :fail_to_send { fail Jammed {} }
+    }, retries: 1) catch Jammed(_) {}
     :refuse => {
       desk.want(manual)
       _ = desk.prepare([entry.name, "mode"]) catch :unreachable(_) { return }

@@ -1,7 +1,6 @@
 import shadow { Shadow }
+import ./fixtures/failures { Jammed }
 import ./fixtures/plotter { Command, Plotter, drawing, reset_plotter }
-
-type Jammed {}
 
 test "a setting that something else changed is sent again, and only that one" {
   var plotter = reset_plotter()

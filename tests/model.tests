@@ -2,6 +2,7 @@
 // has. Nothing here uses the package's idea of what a command does.
 import random
 import shadow { Device, Effect, Shadow }
+import ./fixtures/failures { Jammed, Lost }
 
 const register_count = 4
 const level_count = 3
@@ -242,8 +243,6 @@ type Step =
   | act_and_fail(Caller, List<Register>, u8)
   | act_with_retries(List<Register>, u8)
 
-type Jammed {}
-
 // The real target, and all that its caller has asked for.
 type World {
   machine: Machine,
@@ -417,8 +416,6 @@ fn World.act_and_fail(
     }
   }
 }
-
-data Lost { try_number: Int }
 
 fn Opcode.touches_own_need(self) -> Bool {
   @needs.any(need => @effects.any(effect => register_of(effect) == need.register))

@@ -1,10 +1,9 @@
 // Plans for a chip whose commands need a bank.
 import shadow { Shadow }
+import ./fixtures/failures { Jammed }
 import ./fixtures/chip {
   Chip, Command, Setting, a, all_five, b, c, d, test_bank, unknown, wanting_5_in, zeroed,
 }
-
-type Jammed {}
 
 const registers: List<Setting> = [:register(a), :register(b), :register(c), :register(d)]
 

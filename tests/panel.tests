@@ -1,6 +1,7 @@
 // A 10 by 10 panel with a reset for each row and each column, which is too hard to search in full.
 import shadow { Device, Effect, Shadow }
 import tasks
+import ./fixtures/failures { Jammed }
 
 const side = 10
 
@@ -91,7 +92,6 @@ test "a cell that can't blink is refused by name" {
 }
 
 type Caller = preparing | sending | failing
-type Jammed {}
 
 test "a caller can tell whether its latest plan was cut short" {
   var panel = Shadow.new(Panel {})

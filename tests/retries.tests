@@ -1,26 +1,23 @@
 // Delivers plans over a line that loses some commands.
-import shadow { Device, Effect, Retries, Shadow }
+import shadow { Retries, Shadow }
 import ./fixtures/chip { Chip, Command, Setting, a, all_five, c, d, unknown, wanting_5_in, zeroed }
+import ./fixtures/failures { Jammed, Lost }
 import ./fixtures/plotter { reset_plotter }
+import ./fixtures/rig { Rig, direct, sets, shadow_of, value }
 
-data Lost { why: Text }
-
-// Each fault fails one try of its command, in the order that they're listed.
-type Line { faults: List<(Command, Text)> = [], tried: List<Command> = [] }
+// Each fault fails one try of its command.
+type Line { faults: List<Command> = [], tried: List<Command> = [] }
 
 fn Line.deliver(edit self, command: Command) {
   @tried.push(command)
-  at = @faults.find_where(fault => fault.0 == command) else return
-  fail Lost { why: @faults.remove(at).1 }
+  at = @faults.find(command) else return
+  @faults.remove(at)
+  fail Lost { try_number: @tried.size }
 }
 
 fn Line.send(edit self, edit mirror: Shadow<Chip>, used: [Setting], retries: Retries) {
   @tried.clear()
   mirror.send(used, command => @deliver(command), retries)
-}
-
-fn losing(commands: [Command]) -> Line {
-  Line { faults: commands.map(command => (command, "lost")) }
 }
 
 const a_and_c: List<Setting> = [:register(a), :register(c)]
@@ -33,7 +30,7 @@ test "each command is delivered once if nothing fails" {
 }
 
 test "a command that works the second time is known to have run" {
-  var mirror = wanting_5_in([a, c]), line = losing([:write(c, 5)])
+  var mirror = wanting_5_in([a, c]), line = Line { faults: [:write(c, 5)] }
   line.send(edit mirror, a_and_c, retries: each(1, Int.max_value()))
   expect line.tried == [:write(a, 5), :select(1), :write(c, 5), :write(c, 5)]
   expect mirror.known(:register(a)) == :register(a, 5)
@@ -45,7 +42,7 @@ test "a command that works the second time is known to have run" {
 }
 
 test "each command has retries of its own" {
-  var mirror = wanting_5_in([a, c]), line = losing(plan)
+  var mirror = wanting_5_in([a, c]), line = Line { faults: plan }
   line.send(edit mirror, a_and_c, retries: 1)
   expect line.tried
     == [:write(a, 5), :write(a, 5), :select(1), :select(1), :write(c, 5), :write(c, 5)]
@@ -56,7 +53,7 @@ test "what a retried command clobbers is still set after it" {
   mirror.want(:pen(3))
   mirror.send([:pen, :speed], command => {
     tried.push(command)
-    if tried.size == 1 { fail Lost { why: "lost" } }
+    if tried.size == 1 { fail Jammed {} }
   }, retries: 1)
 
   expect tried == [:select(3), :select(3), :set_speed(10)]
@@ -64,8 +61,8 @@ test "what a retried command clobbers is still set after it" {
 
 test "the last try's failure is passed on, and only what its command touches is lost" {
   var mirror = wanting_5_in([a, c])
-  var line = Line { faults: [(:select(1), "first"), (:select(1), "second"), (:select(1), "third")] }
-  expect line.send(edit mirror, a_and_c, retries: 2) fails Lost { why: "third" }
+  var line = Line { faults: [:select(1), :select(1), :select(1)] }
+  expect line.send(edit mirror, a_and_c, retries: 2) fails Lost { try_number: 4 }
   expect line.tried == [:write(a, 5), :select(1), :select(1), :select(1)]
   expect unknown(mirror) == [:bank]
   expect mirror.known(:register(a)) == :register(a, 5)
@@ -76,11 +73,11 @@ test "the last try's failure is passed on, and only what its command touches is 
 }
 
 test "the first failure stops a send that has no retries, or gives no number" {
-  var mirror = wanting_5_in([a, c]), line = losing([:write(c, 5)])
+  var mirror = wanting_5_in([a, c]), line = Line { faults: [:write(c, 5)] }
   if each(true, false) {
-    expect line.send(edit mirror, a_and_c, retries: 0) fails Lost { why: "lost" }
+    expect line.send(edit mirror, a_and_c, retries: 0) fails Lost { try_number: 3 }
   } else {
-    expect mirror.send(a_and_c, command => line.deliver(command)) fails Lost { why: "lost" }
+    expect mirror.send(a_and_c, command => line.deliver(command)) fails Lost { try_number: 3 }
   }
 
   expect line.tried == plan
@@ -99,41 +96,44 @@ test "a refusal delivers nothing and changes nothing, whatever the retries" {
 
 test "a command that touches what it needs isn't retried, though the others in its plan are" {
   var mirror = zeroed(Chip { can_poke: true, d_needs: [:register(d, 0), :bank(1)] })
-  var line = losing([:select(1), :write(d, 5)])
+  var line = Line { faults: [:select(1), :write(d, 5)] }
   mirror.want(:register(d, 5))
-  expect line.send(edit mirror, [:register(d)], retries: 3) fails Lost { why: "lost" }
+  expect line.send(edit mirror, [:register(d)], retries: 3) fails Lost { try_number: 3 }
   expect line.tried == [:select(1), :select(1), :write(d, 5)]
   expect unknown(mirror) == [:register(d)]
 }
 
-test "nor is one that would leave what it needs as it was" {
-  var mirror = Shadow.new(Arm {}), tried = List<Pose>()
-  expect mirror.send([:pen], command => {
-    tried.push(command)
-    if command == :pen { fail Lost { why: "lost" } }
-  }, retries: 5) fails Lost { why: "lost" }
-
-  expect tried == [:lift, :pen]
+// This is the only setter of A, and B = 0 has a direct one.
+fn needing_b(setter: rig.Command) -> Shadow<Rig> {
+  shadow_of([value(rig.a, 0)], [(value(rig.a, 0), setter), (value(rig.b, 0), direct(rig.b, 0))])
 }
 
-// Each setting has one value. A pen change needs the arm lifted, and leaves it so.
-type Pose = lift | pen
-data Arm {}
+test "a command isn't retried even if it would leave what it needs as it was" {
+  setter = rig.Command { effects: [sets(rig.a, 0), sets(rig.b, 0)], needs: [value(rig.b, 0)] }
+  var mirror = needing_b(setter), tried = List<rig.Command>()
+  expect mirror.send([rig.a], command => {
+    tried.push(command)
+    if command == setter { fail Jammed {} }
+  }, retries: 5) fails Jammed {}
 
-Arm is Device {
-  Setting = Pose
-  Value = Pose
-  Command = Pose
+  expect tried == [direct(rig.b, 0), setter]
+}
 
-  fn setting_of(self, value: Pose) -> Pose { value }
-  fn defaults(self) -> List<Pose> { [:pen] }
-  fn setters(self, value: Pose) -> List<Pose> { [value] }
-  fn resets(self) -> List<Pose> { [] }
-  fn effects(self, command: Pose) -> List<Effect<Pose, Pose>> { [:sets(command), :sets(:lift)] }
-  fn cost(self, _command: Pose) -> u32 { 1 }
-  fn needs(self, command: Pose) -> List<Pose> {
-    if command == :pen { [:lift] } else { [] }
-  }
+test "a command that changes what it needs isn't retried, and the next send meets the need again" {
+  setter = rig.Command { effects: [sets(rig.a, 0), sets(rig.b, 1)], needs: [value(rig.b, 0)] }
+  var mirror = needing_b(setter), tried = List<rig.Command>()
+  expect mirror.send([rig.a], command => {
+    tried.push(command)
+    if tried.size == 2 { fail Jammed {} }
+  }, retries: 3) fails Jammed {}
+
+  expect tried == [direct(rig.b, 0), setter]
+  expect mirror.known(rig.a) is none and mirror.known(rig.b) is none
+
+  tried.clear()
+  mirror.send([rig.a], command => tried.push(command), retries: 3)
+  expect tried == [direct(rig.b, 0), setter]
+  expect mirror.known(rig.a) == value(rig.a, 0) and mirror.known(rig.b) == value(rig.b, 1)
 }
 
 test "a command that comes twice in a plan has its retries each time" {
@@ -142,9 +142,7 @@ test "a command that comes twice in a plan has its retries each time" {
   mirror.want(:register(c, 5))
   mirror.send(all_five[1..], command => {
     tried.push(command)
-    if command == :select(1) and tried.count(each => each == command) % 2 == 1 {
-      fail Lost { why: "lost" }
-    }
+    if command == :select(1) and tried.count(each => each == command) % 2 == 1 { fail Jammed {} }
   }, retries: 1)
 
   expect tried == [:select(1), :select(1), :reset, :select(1), :select(1), :write(c, 5)]

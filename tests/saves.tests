@@ -1,8 +1,7 @@
 import shadow { NothingSaved, Shadow }
+import ./fixtures/failures { Jammed }
 import ./fixtures/rig { a, direct, shadow_of, value }
 import ./fixtures/plotter { Plotter }
-
-type Jammed {}
 
 test "the defaults are wanted until something else is" {
   var plotter = Shadow.new(Plotter {})
