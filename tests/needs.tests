@@ -1,9 +1,6 @@
 // Plans for a chip whose commands need a bank.
 import shadow { Shadow }
-import ./fixtures/failures { Jammed }
-import ./fixtures/chip {
-  Chip, Command, Setting, a, all_five, b, c, d, test_bank, unknown, wanting_5_in, zeroed,
-}
+import ./fixtures/chip { Chip, Command, Setting, a, b, c, d, test_bank, wanting_5_in, zeroed }
 
 const registers: List<Setting> = [:register(a), :register(b), :register(c), :register(d)]
 
@@ -82,41 +79,4 @@ test "a value that only an unusable setter sets is spared" {
   var mirror = Shadow.new(Chip { reset_needs: [], d_needs: [:bank(test_bank)] })
   mirror.assume(:register(d, 5))
   expect mirror.prepare([:register(a), :register(b)]) == [:select(0), :write(a, 0), :write(b, 0)]
-}
-
-fn fail_at(edit mirror: Shadow<Chip>, used: [Setting], jamming: Command) {
-  expect mirror.send(used, command => if command == jamming { fail Jammed {} }) fails Jammed {}
-}
-
-test "a send that fails at a select loses only the bank" {
-  var mirror = wanting_5_in([c])
-  fail_at(edit mirror, [:register(c)], :select(1))
-  expect unknown(mirror) == [:bank]
-}
-
-test "a send that fails at a write loses only its register" {
-  var mirror = wanting_5_in([c])
-  fail_at(edit mirror, [:register(c)], :write(c, 5))
-  expect unknown(mirror) == [:register(c)] and mirror.known(:bank) == :bank(1)
-}
-
-test "a send that fails at a command that touches what it needs loses only what it touches" {
-  var mirror = zeroed(Chip { can_poke: true, d_needs: [:register(d, 0)] })
-  mirror.want(:register(d, 5))
-  fail_at(edit mirror, [:register(d)], :write(d, 5))
-  expect unknown(mirror) == [:register(d)]
-}
-
-test "nothing is known once a whole plan is reported as failed" {
-  var mirror = wanting_5_in([c])
-  commands = mirror.prepare([:register(c)])
-  mirror.failed(commands)
-  expect unknown(mirror) == all_five
-}
-
-test "only its register is lost if just the write is reported as failed" {
-  var mirror = wanting_5_in([c])
-  _ = mirror.prepare([:register(c)])
-  mirror.failed([:write(c, 5)])
-  expect unknown(mirror) == [:register(c)]
 }

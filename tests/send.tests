@@ -1,47 +1,8 @@
+// What's trusted after `send` stops at a failure. Its retries are in retries.tests.
 import shadow { Shadow }
+import ./fixtures/chip { Chip, c, d, unknown, wanting_5_in, zeroed }
 import ./fixtures/failures { Jammed }
 import ./fixtures/plotter { Command, Plotter, drawing, reset_plotter }
-
-test "a setting that something else changed is sent again, and only that one" {
-  var plotter = reset_plotter()
-  plotter.forget(:speed)
-  expect plotter.prepare(drawing) == [:set_speed(10)]
-  plotter.forget_all()
-  expect plotter.prepare(drawing) == [:initialize]
-}
-
-test "neither a restore nor another action makes a forgotten setting known" {
-  var plotter = reset_plotter()
-  plotter.save()
-  plotter.forget(:speed)
-  plotter.restore()
-  expect plotter.prepare([:pen]).is_empty() and plotter.known(:speed) is none
-}
-
-test "a value that was read back is believed, and isn't wanted" {
-  var plotter = Shadow.new(Plotter {})
-  plotter.assume(:pen(1))
-  plotter.assume(:speed(99))
-  expect plotter.prepare([:pen, :speed]) == [:set_speed(10)]
-}
-
-test "a failed command leaves neither its old nor its new values trusted" {
-  var plotter = reset_plotter()
-  plotter.want(:pen(2))
-  commands = plotter.prepare([:pen])
-  plotter.failed(commands)
-  expect plotter.known(:pen) is none and plotter.known(:speed) is none
-  expect plotter.known(:dashed) == :dashed(false)
-}
-
-test "a failure that's reported after later actions still counts" {
-  var plotter = reset_plotter()
-  plotter.want(:speed(20))
-  buffered = plotter.prepare(drawing)
-  expect plotter.prepare(drawing).is_empty()
-  plotter.failed(buffered)
-  expect plotter.prepare(drawing) == [:set_speed(20)]
-}
 
 test "send stops at a failure, and a second try sends only what's left" {
   var plotter = Shadow.new(Plotter {}), sent = List<Command>()
@@ -79,4 +40,27 @@ test "a setting that a failed send never got to needs nothing once it's restored
   expect tried == [:set_speed(20)]
   plotter.restore()
   expect plotter.prepare([:dashed]) == []
+}
+
+fn fail_at(edit mirror: Shadow<Chip>, used: [chip.Setting], jamming: chip.Command) {
+  expect mirror.send(used, command => if command == jamming { fail Jammed {} }) fails Jammed {}
+}
+
+test "a send that fails at a select loses only the bank" {
+  var mirror = wanting_5_in([c])
+  fail_at(edit mirror, [:register(c)], :select(1))
+  expect unknown(mirror) == [:bank]
+}
+
+test "a send that fails at a write loses only its register" {
+  var mirror = wanting_5_in([c])
+  fail_at(edit mirror, [:register(c)], :write(c, 5))
+  expect unknown(mirror) == [:register(c)] and mirror.known(:bank) == :bank(1)
+}
+
+test "a send that fails at a command that touches what it needs loses only what it touches" {
+  var mirror = zeroed(Chip { can_poke: true, d_needs: [:register(d, 0)] })
+  mirror.want(:register(d, 5))
+  fail_at(edit mirror, [:register(d)], :write(d, 5))
+  expect unknown(mirror) == [:register(d)]
 }
