@@ -127,7 +127,7 @@ fn tangled_puzzle(seed: u64) -> Puzzle {
   Puzzle { start: List.filled(6, no_level), goal_count: 6, steps }
 }
 
-test "six settings and thirty commands aren't cut short" {
+test "a puzzle with six settings and thirty commands isn't cut short" {
   set_time_limit(120s)
   for seed in 0..20 {
     puzzle = tangled_puzzle(u64(seed))

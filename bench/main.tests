@@ -18,7 +18,7 @@ test "the limit cuts short no search on an ordinary target" {
   expect not is_ever_cut_short(Rack { shape, size: each(10, 100) }, 20)
 }
 
-test "nor any of the harder ones that README says are searched in full" {
+test "the limit cuts short no search on the harder targets that README says are searched in full" {
   expect not is_ever_cut_short(Rack { shape: :chain, size: 1_000 }, 6)
   expect not is_ever_cut_short(Rack { shape: :ladder, size: 20 }, 20)
   expect not is_ever_cut_short(Rack { shape: :knot, size: 10 }, 20)

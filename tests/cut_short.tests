@@ -78,7 +78,7 @@ fn plan(shape: Shape, size: Size, is_downward: Bool = false) -> Outcome {
 
 const readme: [u8] = embed "../README.md"
 
-test "ten or twelve registers are cut short, at little cost" {
+test "plans for ten or twelve registers with needs are cut short, at little cost" {
   expect plan(:bank_or_poke, 10) == Outcome { cost: 24, is_cut_short: true }
   expect plan(:page_and_bank, 12) == Outcome { cost: 26, is_cut_short: true }
 }

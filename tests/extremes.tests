@@ -84,7 +84,7 @@ test "a known value that doesn't equal itself is spared, and so are those beside
   expect mixer.known("pan")?.level == 0.5
 }
 
-test "it's spared by the cheapest plan when there are needs too" {
+test "a known value that doesn't equal itself is spared by the cheapest plan with needs" {
   unlocked: List<Knob> = [Knob { name: "lock", level: 1.0 }]
   var mixer = Shadow.new(Mixer { names: ["bass", "lock", "gain"], by_hand: ["gain"], unlocked })
   mixer.assume(Knob { name: "gain", level: 0.0 / 0.0 })
@@ -103,7 +103,7 @@ test "a need that doesn't equal itself never holds" {
   expect mixer.known("bass") is none and mixer.known("lock") is none
 }
 
-test "ten thousand settings that need one more get it once" {
+test "a need that ten thousand settings share is met once" {
   names = List.filled_by(10_000, number => "knob {number}")
   var mixer = Shadow.new(Mixer { names, unlocked: [Knob { name: "lock", level: 1.0 }] })
   for name in names { mixer.want(Knob { name, level: 1.0 }) }

@@ -30,7 +30,7 @@ test "nothing is known once a whole plan is reported as failed" {
   expect unknown(mirror) == all_five
 }
 
-test "only its register is lost if just the write is reported as failed" {
+test "a plan's write loses only its register if it's reported as failed without its select" {
   var mirror = wanting_5_in([c])
   _ = mirror.prepare([:register(c)])
   mirror.failed([:write(c, 5)])

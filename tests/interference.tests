@@ -32,7 +32,7 @@ test "recording a write to a bank that isn't selected leaves nothing known" {
   expect unknown(mirror) == all_five
 }
 
-test "so does recording one when the bank is unknown" {
+test "recording a write when the bank is unknown leaves nothing known" {
   var mirror = zeroed()
   mirror.forget(:bank)
   mirror.record(:write(a, 5))

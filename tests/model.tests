@@ -465,7 +465,10 @@ test "the shadow agrees with a real target, whatever happens" (seed: u64, steps:
   world.take_steps(edit mirror, steps)
 }
 
-test "it does so when commands have needs" (seed: u64, steps: List<Step>) {
+test "the shadow agrees with a real target whose commands have needs" (
+  seed: u64,
+  steps: List<Step>,
+) {
   var world = World.new(seed, has_needs: true)
   var mirror = Shadow.new(world.machine)
   world.take_steps(edit mirror, steps)
@@ -485,7 +488,7 @@ test "an action on a target whose every register is known spares what it can" {
   }
 }
 
-// Nor do they often ask for much at once.
+// Random steps seldom ask for much at once.
 test "an action on every register gets the cheapest plan that meets its needs" {
   set_time_limit(120s)
   for seed in 0..1_000 {
@@ -498,7 +501,7 @@ test "an action on every register gets the cheapest plan that meets its needs" {
   }
 }
 
-// Nor do they often retry the commands of a long plan.
+// Random steps seldom retry the commands of a long plan.
 test "an action on every register is delivered over a noisy line, or stops where it should" {
   set_time_limit(120s)
   has_needs = each(false, true)

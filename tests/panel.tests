@@ -63,7 +63,7 @@ fn all_cells() -> List<Setting> { List.filled_by(side * side, at => :cell(at)) }
 
 fn total_cost(commands: [Command]) -> Int { commands.sum(command => Int(Panel {}.cost(command))) }
 
-test "the first action clears ten lines, and the second needs nothing" {
+test "a panel's first action clears ten lines, and its second needs nothing" {
   tasks.isolated(limits, () => {
     var panel = Shadow.new(Panel {})
     expect total_cost(panel.prepare(all_cells())) == 30

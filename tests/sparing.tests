@@ -27,7 +27,7 @@ test "a cheap reset is passed over if it would lose a pen that no command select
   expect act(edit plotter, [:pen]) == []
 }
 
-test "the pen is spared even while another one is wanted" {
+test "a pen that no command selects is spared even while another one is wanted" {
   var plotter = with_pen_9()
   plotter.save()
   plotter.want(:pen(2))
@@ -61,7 +61,7 @@ test "an action goes ahead if no plan spares the pen" {
   expect plotter.known(:pen) == :pen(1)
 }
 
-test "sparing is all or nothing" {
+test "the cheapest plan may lose every irreplaceable value if no plan keeps them all" {
   setter = rig.Command { effects: [sets(a, 0), :clobbers(b)], cost: 2 }
   reset = rig.Command { effects: [sets(a, 0), :clobbers(b), :clobbers(c)] }
   var mirror = shadow_of([value(a, 0)], [(value(a, 0), setter)], resets: [reset])
