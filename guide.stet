@@ -26,7 +26,7 @@ fn Guide.of(puzzle: Puzzle) -> Guide {
   gains = Set.of(puzzle.steps.flat_map(step => step.gains()))
   var served = Set<Size>()
   for step in puzzle.steps {
-    if not step.is_direct() { served.extend(step.gains().map(fact => fact.setting)) }
+    if not step.can_wait() { served.extend(step.gains().map(fact => fact.setting)) }
   }
 
   var openers = List<Step>(), steps = List<Step>()
@@ -44,12 +44,14 @@ fn Guide.of(puzzle: Puzzle) -> Guide {
 // The goals and needed values that a step sets.
 fn Step.gains(self) -> List<Fact> { @leaves.filter(fact => fact.level != no_level) }
 
-fn Step.is_direct(self) -> Bool { @needs.is_empty() and @leaves.size == 1 }
+// A step that needs nothing, and touches just one of the puzzle's settings, can wait until after an
+// opener. Unlike a direct setter, it may touch settings that aren't in the puzzle.
+fn Step.can_wait(self) -> Bool { @needs.is_empty() and @leaves.size == 1 }
 
-// A direct step can wait until after an opener. Any other is a waste before it, since the opener
-// needs none of the steps' `gains`, and touches all the settings that those others have `served`.
+// A step that can't wait is a waste before an opener, since the opener needs none of the steps'
+// `gains`, and touches all the settings that such steps have `served`.
 fn Step.is_opener(self, gains: Set<Fact>, served: Set<Size>) -> Bool {
-  not @is_direct()
+  not @can_wait()
     and not @needs.any(need => gains.has(need.fact))
     and @leaves.count(fact => served.has(fact.setting)) == served.size
 }

@@ -7,7 +7,7 @@
 // It only ever improves on a plan that the planner found, and its answer is checked. So nothing is
 // proved of it, except that it ends and doesn't panic.
 
-part guide, runs
+part guide, grouping
 
 import ./planner { Price }
 
@@ -26,6 +26,7 @@ pub data Need { fact: Fact, price: Price }
 pub data Step { command: Size, price: Price, needs: List<Need>, leaves: List<Fact> }
 
 // `start` has each setting's level. The first `goal_count` settings have to end at `goal_level`.
+// The steps are in the order of their commands.
 pub data Puzzle { start: List<Size>, goal_count: Size, steps: List<Step> }
 
 // The commands leave out the direct setters of needs. There are none if no order was found that
@@ -42,13 +43,20 @@ const passes_to_sort = 8
 internal fn improve(puzzle: Puzzle, hint: [Size], to_beat: Price) -> Answer {
   proved require puzzle.is_valid()
 
-  var search = Search { work_left: puzzle.work_limit(), to_beat }
-  search.run(puzzle, Guide.of(puzzle), hint) catch OutOfWork(_) {
-    search.keep_if_best(puzzle, puzzle.in_runs(hint))
-    return Answer { commands: search.best, is_cut_short: true }
-  }
+  var search = Search { work_left: puzzle.work_limit(), to_beat }, is_cut_short = false
+  search.run(puzzle, Guide.of(puzzle), hint) catch OutOfWork(_) { is_cut_short = true }
+  if is_cut_short { search.try_hint_in_runs(puzzle, hint) }
+  Answer { commands: search.best, is_cut_short }
+}
 
-  Answer { commands: search.best, is_cut_short: false }
+// Those of these commands' steps that pass a test. The direct setters of needs have no steps.
+fn Puzzle.steps_for(self, commands: [Size], is_kept: pure fn(Step) -> Bool) -> List<Step> {
+  claim every step in result { @steps.has(step) }
+
+  commands.filter_map(command => {
+    step = try @steps.get(@steps.partition_point(other => other.command < command))
+    if step.command == command and is_kept(step) { copy step } else { none }
+  })
 }
 
 // A unit of work keeps at most a word of memory. A small puzzle has under 55,000 states, and under
@@ -114,27 +122,13 @@ fn Route.after(self, step: Step) -> Route {
   next
 }
 
-type Rank = (Bool, List<(Size, Bool, Bool, Size)>)
-
-// Sends those of these steps that gain something, grouped by their needs. On each needed setting,
-// the value that holds goes first, and the goal last. The steps with no needs come after them all.
-fn Route.add_grouped(edit self, puzzle: Puzzle, steps: [Step]) {
-  proved require all_fit(steps, @levels.size)
+// Adds those of these steps that gain something when their turn comes.
+fn Route.add_gainful(edit self, steps: [Step], order: Order) {
+  proved require all_fit(steps, @levels.size) and every at in order { at < steps.size }
   claim @levels.size == old @levels.size
 
-  // With `map` and a closure that sorts, an importer couldn't prove a claim about its device.
-  var ranked = List<(Rank, Step)>()
-  for step in steps {
-    ranks = step.needs.map(need => {
-      (need.fact.setting, not @has(need.fact), puzzle.is_goal(need.fact), need.fact.level)
-    })
-
-    ranked.push(((ranks.is_empty(), ranks.sorted()), step))
-  }
-
-  ranked.sort_with((one, other) => one.0 < other.0)
-  for (_, step) in ranked {
-    if @gains_from(step) { @add(step) }
+  for at in order {
+    if @gains_from(steps[at]) { @add(steps[at]) }
   }
 }
 
@@ -164,7 +158,7 @@ fn Search.run(edit self, puzzle: Puzzle, guide: Guide, hint: [Size]) fails OutOf
   proved require guide.fits(puzzle) and @fits(puzzle)
 
   start = Route { levels: puzzle.start }
-  @regroup(puzzle, guide, start, hint)
+  @try_hint_first(puzzle, guide, start, hint)
   @consider(puzzle, guide, start)
   for opener in guide.openers { @consider(puzzle, guide, start.after(opener)) }
 
@@ -176,7 +170,7 @@ fn Search.run(edit self, puzzle: Puzzle, guide: Guide, hint: [Size]) fails OutOf
     if @lowest.get(route.levels) is some(price) and price < route.price { continue }
 
     // On a banked target, this meets the estimate at once.
-    @finish(puzzle, guide, route)
+    @try_simple_ending(puzzle, guide, route)
     if estimate >= @to_beat { return }
 
     spec work_before = @work_left
@@ -189,36 +183,42 @@ fn Search.run(edit self, puzzle: Puzzle, guide: Guide, hint: [Size]) fails OutOf
   }
 }
 
-// Tries the hint's steps that have side effects, both as they come and grouped, before simple ones.
-fn Search.regroup(edit self, puzzle: Puzzle, guide: Guide, start: Route, hint: [Size])
+// Gives the search a good price to beat from the start. It tries the hint's steps that have side
+// effects, both as they come and sorted, and leaves the rest to simple steps.
+fn Search.try_hint_first(edit self, puzzle: Puzzle, guide: Guide, start: Route, hint: [Size])
     fails OutOfWork {
   proved require guide.fits(puzzle) and start.levels.size == puzzle.start.size
   claim identical(@open, old @open)
 
-  steps = hint.filter_map(command => {
-    copy puzzle.steps.first_where(step => step.command == command and step.leaves.size > 1)
-  })
-
+  steps = puzzle.steps_for(hint, step => step.leaves.size > 1)
   var route = start
-  for step in steps {
-    if route.gains_from(step) { route.add(step) }
-  }
-
-  @finish(puzzle, guide, route)
+  route.add_gainful(steps, List.filled_by(steps.size, at => at))
+  @try_simple_ending(puzzle, guide, route)
 
   route = start
-  route.add_grouped(puzzle, steps)
-  @finish(puzzle, guide, route)
+  route.add_gainful(steps, sorted_by_needs(steps, puzzle, start))
+  @try_simple_ending(puzzle, guide, route)
+}
+
+// Keeps README's promise that a plan that's cut short selects no bank twice. It spends no work,
+// since none is left, and a search that finished would have nothing to gain from it.
+fn Search.try_hint_in_runs(edit self, puzzle: Puzzle, hint: [Size]) {
+  proved require puzzle.is_valid()
+
+  steps = puzzle.steps_for(hint, _ => true)
+  var route = Route { levels: puzzle.start }
+  route.add_gainful(steps, in_runs(steps, route))
+  @keep_if_best(puzzle, route)
 }
 
 // Tries to meet the goals that a route has left by simple steps alone.
-fn Search.finish(edit self, puzzle: Puzzle, guide: Guide, first: Route) fails OutOfWork {
+fn Search.try_simple_ending(edit self, puzzle: Puzzle, guide: Guide, first: Route) fails OutOfWork {
   proved require guide.fits(puzzle) and first.levels.size == puzzle.start.size
   claim identical(@open, old @open) and if succeeds { @work_left < old @work_left }
 
   @spend(1 + passes_to_sort * guide.simple.sum(step => i128(1 + step.width())))
   var route = first
-  route.add_grouped(puzzle, guide.simple)
+  route.add_gainful(guide.simple, sorted_by_needs(guide.simple, puzzle, first))
   @keep_if_best(puzzle, route)
 }
 
