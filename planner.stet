@@ -18,6 +18,7 @@ part proofs/greedy
 
 import bitset { BitSet }
 import graph { UnionFind }
+import ./work { Budget, OutOfWork, Work, small_target_commands, small_target_settings }
 
 // Trying every order of more leaders than this is slower than searching from the end. It has no
 // effect on a plan's price.
@@ -30,6 +31,10 @@ const move_weight = 4
 // Splitting a problem counts as this many passes. It's slower than the other steps, and its copies
 // stay in memory while the search goes deeper, so this is what limits the memory.
 const passes_to_split = 10
+
+// A search from the end leaves out at least two settings at each level, so on a small target it's
+// three levels deep at most. That's under a thousand problems, and under half of this much work.
+const small_target_budget = Budget { left: 50_000_000 }
 
 // Prices compare field by field. So of two plans that cost the same, the one with fewer resets
 // wins, since a reset also disturbs the settings that this action doesn't use.
@@ -56,32 +61,38 @@ internal fn answer(problem: Problem) -> Answer {
   claim is_good(result.plan, problem)
   claim result.is_cut_short or is_unbeaten(result.plan, problem)
 
-  plan = cheapest_plan(problem) catch OutOfWork(_) {
-    return Answer { plan: quick_plan(problem), is_cut_short: true }
+  if search_in_full(problem, :leaders_first, problem.budget()) is some(found) { return found }
+
+  // README.md promises that a small target is never cut short, but trying its leaders in every
+  // order can take too long. So it gets a second search, which is sure to finish.
+  if problem.fits_small_target()
+      and search_in_full(problem, :from_the_end, small_target_budget) is some(found) {
+    return found
   }
 
+  Answer { plan: quick_plan(problem), is_cut_short: true }
+}
+
+// Returns none if the budget runs out.
+fn search_in_full(problem: Problem, strategy: Strategy, budget: Budget) -> Answer? {
+  proved require problem.is_valid()
+  claim if result is some(found) { is_best(found.plan, problem) }
+
+  var search = Search { strategy, budget }
+  plan = search.solve(problem) catch OutOfWork(_) { return none }
   Answer { plan, is_cut_short: false }
 }
 
-type OutOfWork {}
-
-fn cheapest_plan(problem: Problem) -> Plan? fails OutOfWork {
-  proved require problem.is_valid()
-  claim if succeeds { is_best(result, problem) }
-
-  var search = Search { work_left: problem.work_limit() }
-  search.solve(problem) catch OutOfWork(e) {
-    if not problem.is_small() { fail e }
-
-    // A search from the end leaves out at least two settings at each level, so here it's three
-    // levels deep at most. That's under a thousand problems, and under half of this much work.
-    search = Search { work_left: 50_000_000, tries_leaders: false }
-    search.solve(problem)
-  }
+// The first part is enough for README's chain of 1,000 settings, which needs up to 7 million. The
+// rest lets a large problem that needs little search finish too, whether its moves are many or
+// wide.
+fn Problem.budget(self) -> Budget {
+  Budget { left: 8_000_000 + 500 * i128(@moves.size) + 12 * @weight() }
 }
 
-fn Problem.is_small(self) -> Bool {
-  @moves.size <= 30 and Set.of(@stale + @moves.flat_map(move => move.fixes + move.spoils)).size <= 6
+fn Problem.fits_small_target(self) -> Bool {
+  if @moves.size > small_target_commands { return false }
+  Set.of(@stale + @moves.flat_map(move => move.fixes + move.spoils)).size <= small_target_settings
 }
 
 // The stale settings that are to blame when a problem has no plan. A move that spoils nothing can
@@ -101,20 +112,13 @@ internal fn stuck(problem: Problem) -> List<Size> {
   }
 }
 
-type Search { work_left: i128, tries_leaders: Bool = true, solved: Map<Problem, Plan?> = Map() }
+// Whether a group with a lineup is solved from its first move. Any other is solved from its last.
+type Strategy = leaders_first | from_the_end
+
+type Search { strategy: Strategy, budget: Budget, solved: Map<Problem, Plan?> = Map() }
   claim every problem, answer in @solved { is_best(answer, problem) }
 
-// The first part is enough for README's chain of 1,000 settings, which needs up to 7 million. The
-// rest lets a large problem that needs little search finish too, whether its moves are many or
-// wide.
-fn Problem.work_limit(self) -> i128 { 8_000_000 + 500 * i128(@moves.size) + 12 * @weight() }
-
-fn Search.spend(edit self, work: i128) fails OutOfWork {
-  if work > @work_left { fail OutOfWork {} }
-  @work_left -= work
-}
-
-fn Problem.weight(self) -> i128 {
+fn Problem.weight(self) -> Work {
   @stale.size + @moves.sum(move => i128(move_weight + move.width()))
 }
 
@@ -130,7 +134,7 @@ fn Search.solve(edit self, problem: Problem) -> Plan? fails OutOfWork {
     invariant left.is_valid() and plan.reduces(problem, left)
     decreases left.moves.size
 
-    @spend(left.weight())
+    @budget.spend(left.weight())
     if left.stale.is_empty() {
       proof reduces_to_end(problem, plan, left)
       return plan
@@ -159,7 +163,7 @@ fn Search.solve_groups(edit self, problem: Problem) -> Plan? fails OutOfWork {
   claim terminates
   claim if succeeds { is_best(result, problem) }
 
-  @spend(passes_to_split * problem.weight())
+  @budget.spend(passes_to_split * problem.weight())
   var plan = Plan {}
   groups = problem.groups()
   spec var left = problem
@@ -169,7 +173,7 @@ fn Search.solve_groups(edit self, problem: Problem) -> Plan? fails OutOfWork {
 
     proof splits_further(left, groups[at..])
 
-    answer = if @tries_leaders and group.lineup() is some(lineup) {
+    answer = if @strategy == :leaders_first and group.lineup() is some(lineup) {
       @solve_from_first(group, lineup)
     } else {
       @solve_from_last(group)
@@ -251,7 +255,7 @@ fn Search.solve_from_last(edit self, problem: Problem) -> Plan? fails OutOfWork 
     }
 
     // Leaving settings out never makes a problem harder, so if this has no plan, nothing has.
-    @spend(problem.weight())
+    @budget.spend(problem.weight())
     touched = move.touched()
     left = problem.ignoring(touched)
     answer = @solve(left)

@@ -4,6 +4,12 @@ fn move(command: Size, cost: Int, take fixes: List<Size>, take spoils: List<Size
   Move { command, price: Price { cost, commands: 1 }, fixes, spoils }
 }
 
+fn cheapest_plan(problem: Problem) -> Plan? {
+  found = answer(problem)
+  expect not found.is_cut_short
+  found.plan
+}
+
 fn commands_for(take stale: List<Size>, take moves: List<Move>) -> List<Size>? {
   cheapest_plan(Problem { stale, moves })?.commands
 }

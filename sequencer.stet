@@ -10,6 +10,7 @@
 part guide, grouping
 
 import ./planner { Price }
+import ./work { Budget, OutOfWork, Work, small_target_commands, small_target_settings }
 
 // A setting with one of its values, both as numbers.
 pub data Fact { setting: Size, level: Size }
@@ -39,11 +40,15 @@ const route_weight = 32
 // Sorting a step counts as this many passes over it.
 const passes_to_sort = 8
 
+// A small target's puzzle has under 55,000 states, and under 300,000 steps to try from them, so it
+// can't use this up.
+const small_target_budget = Budget { left: 1_000_000_000 }
+
 // `hint` is the commands of a plan that works, and `to_beat` is its price.
 internal fn improve(puzzle: Puzzle, hint: [Size], to_beat: Price) -> Answer {
   proved require puzzle.is_valid()
 
-  var search = Search { work_left: puzzle.work_limit(), to_beat }, is_cut_short = false
+  var search = Search { budget: puzzle.budget(), to_beat }, is_cut_short = false
   search.run(puzzle, Guide.of(puzzle), hint) catch OutOfWork(_) { is_cut_short = true }
   if is_cut_short { search.try_hint_in_runs(puzzle, hint) }
   Answer { commands: search.best, is_cut_short }
@@ -59,19 +64,17 @@ fn Puzzle.steps_for(self, commands: [Size], is_kept: pure fn(Step) -> Bool) -> L
   })
 }
 
-// A unit of work keeps at most a word of memory. A small puzzle has under 55,000 states, and under
-// 300,000 steps to try from them, so it can't reach its limit.
-fn Puzzle.work_limit(self) -> Work {
-  if @is_small() { return 1_000_000_000 }
-  4_000_000 + 100 * (i128(@start.size) + @steps.size)
+// A unit of work keeps at most a word of memory.
+fn Puzzle.budget(self) -> Budget {
+  if @fits_small_target() { return small_target_budget }
+  Budget { left: 4_000_000 + 100 * (i128(@start.size) + @steps.size) }
 }
 
-// Whether it could come from a target with 6 settings and 30 commands on offer. Each needed value
-// that isn't a goal stands for a direct setter.
-fn Puzzle.is_small(self) -> Bool {
-  if @start.size > 6 or @steps.size > 30 { return false }
+// Each needed value that isn't a goal stands for one more command on offer, its direct setter.
+fn Puzzle.fits_small_target(self) -> Bool {
+  if @start.size > small_target_settings or @steps.size > small_target_commands { return false }
   needed = Set.of(@steps.flat_map(step => step.needs.map(need => need.fact)))
-  @steps.size + needed.count(fact => not @is_goal(fact)) <= 30
+  @steps.size + needed.count(fact => not @is_goal(fact)) <= small_target_commands
 }
 
 fn Puzzle.is_goal(self, fact: Fact) -> Bool {
@@ -134,11 +137,8 @@ fn Route.add_gainful(edit self, steps: [Step], order: Order) {
 
 fn Step.width(self) -> Int { @needs.size + @leaves.size }
 
-type Work = i128 where it >= 0
-type OutOfWork {}
-
 type Search {
-  work_left: Work,
+  budget: Budget,
   // The price of `best`, or else the one that was given.
   to_beat: Price,
   best: List<Size>? = none,
@@ -164,7 +164,7 @@ fn Search.run(edit self, puzzle: Puzzle, guide: Guide, hint: [Size]) fails OutOf
 
   while @open.pop(is_before) is some(Prospect { route, estimate }) {
     invariant @fits(puzzle)
-    decreases (@work_left, @open.size)
+    decreases (@budget.left, @open.size)
 
     if estimate >= @to_beat { return }
     if @lowest.get(route.levels) is some(price) and price < route.price { continue }
@@ -173,11 +173,11 @@ fn Search.run(edit self, puzzle: Puzzle, guide: Guide, hint: [Size]) fails OutOf
     @try_simple_ending(puzzle, guide, route)
     if estimate >= @to_beat { return }
 
-    spec work_before = @work_left
+    spec work_before = @budget.left
     for step in guide.steps {
-      invariant @work_left <= work_before
+      invariant @budget.left <= work_before
 
-      @spend(1 + step.width())
+      @budget.spend(1 + step.width())
       if route.gains_from(step) { @consider(puzzle, guide, route.after(step)) }
     }
   }
@@ -214,9 +214,9 @@ fn Search.try_hint_in_runs(edit self, puzzle: Puzzle, hint: [Size]) {
 // Tries to meet the goals that a route has left by simple steps alone.
 fn Search.try_simple_ending(edit self, puzzle: Puzzle, guide: Guide, first: Route) fails OutOfWork {
   proved require guide.fits(puzzle) and first.levels.size == puzzle.start.size
-  claim identical(@open, old @open) and if succeeds { @work_left < old @work_left }
+  claim identical(@open, old @open) and if succeeds { @budget.left < old @budget.left }
 
-  @spend(1 + passes_to_sort * guide.simple.sum(step => i128(1 + step.width())))
+  @budget.spend(1 + passes_to_sort * guide.simple.sum(step => i128(1 + step.width())))
   var route = first
   route.add_gainful(guide.simple, sorted_by_needs(guide.simple, puzzle, first))
   @keep_if_best(puzzle, route)
@@ -233,25 +233,20 @@ fn Search.keep_if_best(edit self, puzzle: Puzzle, take route: Route) {
 // Keeps a route if it may lead to a better plan.
 fn Search.consider(edit self, puzzle: Puzzle, guide: Guide, take first: Route) fails OutOfWork {
   proved require guide.fits(puzzle) and @fits(puzzle) and first.levels.size == puzzle.start.size
-  claim @fits(puzzle) and @work_left <= old @work_left
+  claim @fits(puzzle) and @budget.left <= old @budget.left
 
   var route = first
   for step in guide.loners {
     if route.gains_from(step) and step.needs.all(need => route.has(need.fact)) { route.add(step) }
   }
 
-  @spend(route_weight + 2 * i128(route.levels.size) + 2 * i128(route.commands.size))
-  @spend(guide.weight)
+  @budget.spend(route_weight + 2 * i128(route.levels.size) + 2 * i128(route.commands.size))
+  @budget.spend(guide.weight)
   if @lowest.get(route.levels) is some(price) and price <= route.price { return }
   estimate = guide.estimate(puzzle, route) else return
   if estimate >= @to_beat { return }
   @lowest[route.levels] = route.price
   @open.push(Prospect { route, estimate }, is_before)
-}
-
-fn Search.spend(edit self, work: Work) fails OutOfWork {
-  if work > @work_left { fail OutOfWork {} }
-  @work_left -= work
 }
 
 // The claims use the definitions below, which are never compiled.

@@ -132,7 +132,7 @@ test "a puzzle with six settings and thirty commands isn't cut short" {
   for seed in 0..20 {
     puzzle = tangled_puzzle(u64(seed))
     answer = improve(puzzle, [], no_limit)
-    expect puzzle.is_small() and not answer.is_cut_short
+    expect puzzle.fits_small_target() and not answer.is_cut_short
     expect (if answer.commands is some(found) { price_if_solved(puzzle, found) } else { none })
       == lowest_price(puzzle)
   }
