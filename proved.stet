@@ -30,6 +30,8 @@ pub AnyDevice is Device {
   fn needs(self, command: Command) -> List<Level> { command.needs }
 }
 
+pub data Jammed {}
+
 pub type Step =
   | want(Level)
   | save
@@ -70,7 +72,8 @@ pub fn save_then_restore(edit mirror: Shadow<AnyDevice>, steps: [Step]) {
   mirror.restore()
 }
 
-// The same holds of a scope, even if its body fails or doesn't balance its saves.
+// The end of a scope brings back what was wanted before it, even if its body fails or doesn't
+// balance its saves.
 pub fn take_steps_in_scope(edit mirror: Shadow<AnyDevice>, steps: [Step]) {
   claim mirror.depth() == old mirror.depth()
   claim every setting: Int { mirror.wanted(setting) == (old mirror).wanted(setting) }
@@ -176,71 +179,20 @@ fn RealSetting.run(edit self, command: Command) {
   }
 }
 
+// A command that fails may leave junk in any setting that it touches.
+fn RealSetting.garble(edit self, command: Command) {
+  if command.effects.any(effect => is_on(effect, @setting)) { @level = @junk }
+}
+
+fn is_on(effect: Effect<Int, Level>, setting: Int) -> Bool {
+  match effect {
+    :sets(value) => value.setting == setting
+    :clobbers(other) => other == setting
+  }
+}
+
 spec fn RealSetting.fits(self, belief: Level?) -> Bool {
   if belief is some(value) { value.level == @level }
-}
-
-// If the shadow wasn't wrong about the target, then running a plan leaves a setting that the action
-// uses with its wanted value, and the shadow still isn't wrong.
-pub fn prepare_then_run(edit mirror: Shadow<AnyDevice>, edit real: RealSetting, used: [Int]) {
-  proved require real.fits(mirror.known(real.setting))
-
-  claim real.fits(mirror.known(real.setting))
-  claim if succeeds and used.has(real.setting) {
-    (old mirror).wanted(real.setting)?.level == real.level
-  }
-
-  commands = mirror.prepare(used)
-  for at, command in commands {
-    invariant real.fits(
-      after_commands(
-        mirror.declaration(),
-        real.setting,
-        (old mirror).known(real.setting),
-        commands[..at],
-      )
-    )
-
-    real.run(command)
-  }
-}
-
-// Nor is it wrong if the plan breaks off. Any of the remaining commands may then leave junk in
-// whatever it touches.
-pub fn prepare_then_break_off(
-  edit mirror: Shadow<AnyDevice>,
-  edit real: RealSetting,
-  used: [Int],
-  run_count: Size,
-  leaves_junk: Bool,
-) {
-  proved require real.fits(mirror.known(real.setting))
-
-  claim real.fits(mirror.known(real.setting))
-
-  commands = mirror.prepare(used)
-  spec device = mirror.declaration()
-  spec before = (old mirror).known(real.setting)
-  broken = commands[min(run_count, commands.size)..]
-  for at, command in commands {
-    invariant broken.any(each => touches(device, each, real.setting))
-      or real.fits(after_commands(device, real.setting, before, commands[..at]))
-
-    // A command that isn't run either touches the setting, which `failed` forgets, or leaves it be.
-    prove at < run_count or broken.has(command)
-    prove every belief: Level? {
-      touches(device, command, real.setting)
-        or after_effects(device, real.setting, belief, command.effects) == belief
-    }
-
-    if at < run_count {
-      real.run(command)
-    } else if leaves_junk and command.effects.any(effect => is_on(effect, real.setting)) {
-      real.level = real.junk
-    }
-  }
-
-  mirror.failed(broken)
 }
 
 // Whether this setting really has the level that the command needs of it, if it needs one.
@@ -257,15 +209,25 @@ fn RealSetting.suits(self, command: Command) -> Bool {
   is_suited
 }
 
-// No command of a plan reaches the target while a setting that it needs is really wrong. Returns
-// whether one did.
-pub fn prepare_then_watch(
+// What becomes of a command on a noisy line.
+pub type Fate = works | is_lost | leaves_junk
+
+// Running a plan makes the target ready for its action, if the shadow wasn't wrong about it.
+// Returns whether a command lacked a need.
+pub fn prepare_then_run(
   edit mirror: Shadow<AnyDevice>,
   edit real: RealSetting,
   used: [Int],
 ) -> Bool {
   proved require real.fits(mirror.known(real.setting))
 
+  // The shadow still isn't wrong, and a setting that the action uses has its wanted value.
+  claim real.fits(mirror.known(real.setting))
+  claim if succeeds and used.has(real.setting) {
+    (old mirror).wanted(real.setting)?.level == real.level
+  }
+
+  // No command reaches the target while a setting that it needs is really wrong.
   claim if succeeds { not result }
 
   commands = mirror.prepare(used)
@@ -280,28 +242,21 @@ pub fn prepare_then_watch(
   false
 }
 
-// If a command that's recorded really lacked a need, nothing is trusted afterwards.
-pub fn record_stray(edit mirror: Shadow<AnyDevice>, real: RealSetting, command: Command) {
-  proved require real.fits(mirror.known(real.setting))
-
-  claim if not real.suits(command) {
-    every setting: Int { mirror.known(setting) is none }
-  }
-
-  mirror.record(command)
-}
-
-// Nor is anything trusted if a command lacked a need after its plan broke off. The commands in
-// `lost` leave junk in whatever they touch, and the others run. Returns whether one lacked a need.
-pub fn prepare_then_stray(
+// A plan may break off after any number of commands, so long as the rest are reported to `failed`.
+// Each of those meets the fate at its position, if there's one. Returns whether one lacked a need.
+pub fn prepare_then_break_off(
   edit mirror: Shadow<AnyDevice>,
   edit real: RealSetting,
   used: [Int],
   run_count: Size,
-  lost: Set<Int>,
+  fates: [Fate],
 ) -> Bool {
   proved require real.fits(mirror.known(real.setting))
 
+  // A shadow that wasn't wrong about the target still isn't.
+  claim real.fits(mirror.known(real.setting))
+
+  // If a command really lacked a need, nothing is trusted afterwards.
   claim if succeeds and result {
     every setting: Int { mirror.known(setting) is none }
   }
@@ -316,12 +271,20 @@ pub fn prepare_then_stray(
       or real.fits(after_commands(device, real.setting, before, commands[..at]))
     invariant if has_strayed { mirror.may_have_strayed(broken) }
 
+    // A command that isn't run either touches the setting, which `failed` forgets, or leaves it be.
+    prove at < run_count or broken.has(command)
+    prove every belief: Level? {
+      touches(device, command, real.setting)
+        or after_effects(device, real.setting, belief, command.effects) == belief
+    }
+
     if not real.suits(command) { has_strayed = true }
 
-    if at < run_count or not lost.has(at) {
-      real.run(command)
-    } else if command.effects.any(effect => is_on(effect, real.setting)) {
-      real.level = real.junk
+    fate: Fate = if at < run_count { :works } else { fates.get(at) else :works }
+    match fate {
+      :works => real.run(command)
+      :is_lost => {}
+      :leaves_junk => real.garble(command)
     }
   }
 
@@ -329,9 +292,19 @@ pub fn prepare_then_stray(
   has_strayed
 }
 
-pub data Jammed {}
+// If a command that's recorded really lacked a need, nothing is trusted afterwards.
+pub fn record_stray(edit mirror: Shadow<AnyDevice>, real: RealSetting, command: Command) {
+  proved require real.fits(mirror.known(real.setting))
 
-// The same holds of `send`, whichever command fails.
+  claim if not real.suits(command) {
+    every setting: Int { mirror.known(setting) is none }
+  }
+
+  mirror.record(command)
+}
+
+// A shadow that wasn't wrong about the target still isn't after `send`, whichever command fails. If
+// none does, a setting that the action uses has its wanted value.
 pub fn send_to(
   edit mirror: Shadow<AnyDevice>,
   edit real: RealSetting,
@@ -367,10 +340,7 @@ pub fn send_to(
 
     spec delivered = delivered + [command]
     if count == run_count {
-      if leaves_junk and command.effects.any(effect => is_on(effect, real.setting)) {
-        real.level = real.junk
-      }
-
+      if leaves_junk { real.garble(command) }
       fail Jammed {}
     }
 
@@ -379,10 +349,9 @@ pub fn send_to(
   })
 }
 
-// What becomes of one try on a noisy line.
-pub type Fate = works | is_lost | leaves_junk
-
-// The same holds with retries, whichever tries fail. Each takes its fate from the end of `fates`.
+// A shadow that wasn't wrong about the target still isn't after a `send` with retries, whichever
+// tries fail. If it succeeds, a setting that the action uses has its wanted value. Each try takes
+// its fate from the end of `fates`.
 pub fn send_with_retries(
   edit mirror: Shadow<AnyDevice>,
   edit real: RealSetting,
@@ -418,10 +387,7 @@ pub fn send_with_retries(
 
     fate = fates.pop() else :works
     if fate != :works {
-      if fate == :leaves_junk and command.effects.any(effect => is_on(effect, real.setting)) {
-        real.level = real.junk
-      }
-
+      if fate == :leaves_junk { real.garble(command) }
       fail Jammed {}
     }
 
@@ -445,7 +411,7 @@ spec fn RealSetting.is_partway(
       or @fits(after_commands(device, @setting, before, plan[..done])))
 }
 
-// The command at this place touches the setting, and may be retried.
+// The command at this position touches the setting, and may be retried.
 spec fn may_spoil(device: AnyDevice, plan: [Command], at: Int, setting: Int) -> Bool {
   plan.get(at) is some(command)
     and touches(device, command, setting)
@@ -464,8 +430,8 @@ proof fn overwrites(device: AnyDevice, setting: Int, effects: [Effect<Int, Level
   if effects.size > 0 { overwrites(device, setting, effects[..effects.size - 1]) }
 }
 
-// Nor is it wrong after scopes that nest, whether or not the action inside them fails. What became
-// known there stays known.
+// A shadow that wasn't wrong about the target still isn't after scopes that nest, whether or not
+// the action inside them fails. What became known there stays known.
 pub fn send_in_scopes(
   edit mirror: Shadow<AnyDevice>,
   edit real: RealSetting,
@@ -485,13 +451,6 @@ pub fn send_in_scopes(
     outer.want(value)
     outer.scoped((edit inner) => send_to(edit inner, edit real, used, run_count, leaves_junk))
   })
-}
-
-fn is_on(effect: Effect<Int, Level>, setting: Int) -> Bool {
-  match effect {
-    :sets(value) => value.setting == setting
-    :clobbers(other) => other == setting
-  }
 }
 
 fn take_step(edit mirror: Shadow<AnyDevice>, step: Step) {
