@@ -42,13 +42,16 @@ pub data Price { cost: Int = 0, resets: Int = 0, commands: Int = 0 }
 
 Price is Ordered
 
+// A command's position in the offer. Both searches know a command only by its place.
+pub type Place = Size
+
 // A command, as the search sees it. It fixes at least one setting, and lists none twice.
-pub data Move { command: Size, price: Price, fixes: List<Size>, spoils: List<Size> }
+pub data Move { place: Place, price: Price, fixes: List<Size>, spoils: List<Size> }
 
 // `stale` has the settings that aren't known to be right. Every other one is, and has to end so.
 pub data Problem { stale: List<Size>, moves: List<Move> }
 
-pub data Plan { price: Price = Price {}, commands: List<Size> = [] }
+pub data Plan { price: Price = Price {}, places: List<Place> = [] }
 
 // There's no plan only if no sequence of the moves leaves every setting right. It's the cheapest
 // unless the search was cut short.
@@ -589,7 +592,7 @@ fn Move.ignoring(self, settings: Set<Size>) -> Move? {
 
   fixes = all_but(@fixes, settings)
   if fixes.is_empty() { return none }
-  Move { command: @command, price: @price, fixes, spoils: all_but(@spoils, settings) }
+  Move { place: @place, price: @price, fixes, spoils: all_but(@spoils, settings) }
 }
 
 fn all_but(settings: [Size], left_out: Set<Size>) -> List<Size> {
@@ -631,12 +634,12 @@ pub fn Price.plus(self, other: Price) -> Price {
 
 fn Plan.push(edit self, move: Move) {
   @price = @price.plus(move.price)
-  @commands.push(move.command)
+  @places.push(move.place)
 }
 
 fn Plan.append(edit self, later: Plan) {
   @price = @price.plus(later.price)
-  @commands.extend(later.commands)
+  @places.extend(later.places)
 }
 
 fn cheaper(take best: Plan?, take other: Plan) -> Plan {
@@ -668,46 +671,46 @@ pub spec fn Move.is_valid(self) -> Bool {
 pub spec fn are_valid(moves: [Move]) -> Bool {
   every move in moves {
     move.is_valid() and every other in moves {
-      if other.command == move.command { other == move }
+      if other.place == move.place { other == move }
     }
   }
 }
 
 pub spec fn Problem.is_valid(self) -> Bool { is_distinct(@stale) and are_valid(@moves) }
 
-pub spec fn find(moves: [Move], command: Size) -> Move? {
+pub spec fn find(moves: [Move], place: Place) -> Move? {
   opaque
 
-  claim if result is some(move) { moves.has(move) and move.command == command }
+  claim if result is some(move) { moves.has(move) and move.place == place }
   claim if result is none {
-    every move in moves { move.command != command }
+    every move in moves { move.place != place }
   }
 
-  moves.first_where(move => move.command == command)
+  moves.first_where(move => move.place == place)
 }
 
-// A command that isn't among the moves does nothing, and is free.
-pub spec fn outcome(moves: [Move], command: Size, setting: Size) -> Outcome {
-  if find(moves, command) is some(move) { move.outcome(setting) } else { :untouched }
+// A command whose place has no move does nothing, and is free.
+pub spec fn outcome(moves: [Move], place: Place, setting: Size) -> Outcome {
+  if find(moves, place) is some(move) { move.outcome(setting) } else { :untouched }
 }
 
 // What the last command that touches a setting does to it.
-pub spec fn last_outcome(moves: [Move], commands: [Size], setting: Size) -> Outcome {
-  last = commands.last() else return :untouched
+pub spec fn last_outcome(moves: [Move], places: [Place], setting: Size) -> Outcome {
+  last = places.last() else return :untouched
   if outcome(moves, last, setting) != :untouched { return outcome(moves, last, setting) }
-  last_outcome(moves, commands[..commands.size - 1], setting)
+  last_outcome(moves, places[..places.size - 1], setting)
 }
 
-pub spec fn Problem.is_stale_after(self, commands: [Size], setting: Size) -> Bool {
-  match last_outcome(@moves, commands, setting) {
+pub spec fn Problem.is_stale_after(self, places: [Place], setting: Size) -> Bool {
+  match last_outcome(@moves, places, setting) {
     :fixed => false
     :spoiled => true
     :untouched => @stale.has(setting)
   }
 }
 
-pub spec fn Problem.is_solved_by(self, commands: [Size]) -> Bool {
-  every setting: Size { not @is_stale_after(commands, setting) }
+pub spec fn Problem.is_solved_by(self, places: [Place]) -> Bool {
+  every setting: Size { not @is_stale_after(places, setting) }
 }
 
 // A price whose parts have no limit.
@@ -732,24 +735,24 @@ pub spec fn ExactPrice.is_at_most(self, other: ExactPrice) -> Bool {
   @commands <= other.commands
 }
 
-pub spec fn price_of(moves: [Move], command: Size) -> ExactPrice {
-  if find(moves, command) is some(move) { move.price.exact() } else { ExactPrice {} }
+pub spec fn price_of(moves: [Move], place: Place) -> ExactPrice {
+  if find(moves, place) is some(move) { move.price.exact() } else { ExactPrice {} }
 }
 
-pub spec fn total_of(moves: [Move], commands: [Size]) -> ExactPrice {
-  last = commands.last() else return ExactPrice {}
-  total_of(moves, commands[..commands.size - 1]).plus(price_of(moves, last))
+pub spec fn total_of(moves: [Move], places: [Place]) -> ExactPrice {
+  last = places.last() else return ExactPrice {}
+  total_of(moves, places[..places.size - 1]).plus(price_of(moves, last))
 }
 
 // The plan is made of these moves, and its price is theirs.
 pub spec fn Plan.is_made_of(self, moves: [Move]) -> Bool {
-  @price.exact() == total_of(moves, @commands)
-    and every command in @commands { find(moves, command) is not none }
+  @price.exact() == total_of(moves, @places)
+    and every place in @places { find(moves, place) is not none }
 }
 
 pub spec fn Plan.solves(self, problem: Problem) -> Bool {
   opaque
-  @is_made_of(problem.moves) and problem.is_solved_by(@commands)
+  @is_made_of(problem.moves) and problem.is_solved_by(@places)
 }
 
 // If there's a plan, it solves the problem.
@@ -764,7 +767,7 @@ pub spec fn beats(answer: Plan?, price: ExactPrice) -> Bool {
 // If any commands solve the problem, there's a plan, and it costs no more than they do.
 pub spec fn is_unbeaten(answer: Plan?, problem: Problem) -> Bool {
   opaque
-  every rival: List<Size> {
+  every rival: List<Place> {
     if problem.is_solved_by(rival) { beats(answer, total_of(problem.moves, rival)) }
   }
 }
@@ -774,18 +777,18 @@ pub spec fn is_best(answer: Plan?, problem: Problem) -> Bool {
 }
 
 pub spec fn Problem.has_no_plan(self) -> Bool {
-  every rival: List<Size> { not @is_solved_by(rival) }
+  every rival: List<Place> { not @is_solved_by(rival) }
 }
 
 // Only the first command may have side effects.
-pub spec fn is_plain(moves: [Move], commands: [Size]) -> Bool {
-  every at in 1..commands.size {
-    if find(moves, commands[at]) is some(move) { move.is_simple() }
+pub spec fn is_plain(moves: [Move], places: [Place]) -> Bool {
+  every at in 1..places.size {
+    if find(moves, places[at]) is some(move) { move.is_simple() }
   }
 }
 
 pub spec fn beats_plain_rivals(answer: Plan?, problem: Problem) -> Bool {
-  every rival: List<Size> {
+  every rival: List<Place> {
     if problem.is_solved_by(rival) and is_plain(problem.moves, rival) {
       beats(answer, total_of(problem.moves, rival))
     }

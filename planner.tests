@@ -1,7 +1,7 @@
 import random
 
-fn move(command: Size, cost: Int, take fixes: List<Size>, take spoils: List<Size> = []) -> Move {
-  Move { command, price: Price { cost, commands: 1 }, fixes, spoils }
+fn move(place: Place, cost: Int, take fixes: List<Size>, take spoils: List<Size> = []) -> Move {
+  Move { place, price: Price { cost, commands: 1 }, fixes, spoils }
 }
 
 fn cheapest_plan(problem: Problem) -> Plan? {
@@ -10,21 +10,21 @@ fn cheapest_plan(problem: Problem) -> Plan? {
   found.plan
 }
 
-fn commands_for(take stale: List<Size>, take moves: List<Move>) -> List<Size>? {
-  cheapest_plan(Problem { stale, moves })?.commands
+fn places_for(take stale: List<Size>, take moves: List<Move>) -> List<Place>? {
+  cheapest_plan(Problem { stale, moves })?.places
 }
 
 test "a move comes before the one that mends what it spoils" {
-  expect commands_for([1], [move(0, 1, [0]), move(1, 1, [1], [0])]) == [1, 0]
+  expect places_for([1], [move(0, 1, [0]), move(1, 1, [1], [0])]) == [1, 0]
 }
 
 test "the best bargain isn't always part of the cheapest plan" {
   moves = [move(0, 3, [1, 2, 3, 4]), move(1, 3, [0, 1, 2]), move(2, 3, [3, 4, 5])]
-  expect commands_for([0, 1, 2, 3, 4, 5], moves)?.sorted() == [1, 2]
+  expect places_for([0, 1, 2, 3, 4, 5], moves)?.sorted() == [1, 2]
 }
 
 test "two moves that undo each other have no plan" {
-  expect commands_for([0], [move(0, 1, [0], [1]), move(1, 1, [1], [0])]) is none
+  expect places_for([0], [move(0, 1, [0], [1]), move(1, 1, [1], [0])]) is none
 }
 
 test "a hundred pairs under two overlapping resets aren't tried in every combination" {
@@ -34,7 +34,7 @@ test "a hundred pairs under two overlapping resets aren't tried in every combina
     moves.push(move(moves.size, 1, [setting], if setting % 2 == 0 { [setting + 1] } else { [] }))
   }
 
-  expect commands_for(settings, moves)?.sorted() == [0, 1]
+  expect places_for(settings, moves)?.sorted() == [0, 1]
 }
 
 test "setters that each spoil two later settings are put in order without a search" {
@@ -48,7 +48,7 @@ test "setters that each spoil two later settings are put in order without a sear
     )
   })
 
-  expect commands_for(settings, moves)?.sorted() == settings
+  expect places_for(settings, moves)?.sorted() == settings
 }
 
 // The model holds the stale settings as the bits of a number, and tries every move from every
@@ -85,14 +85,14 @@ fn lowest_total(problem: Problem) -> Total? {
 fn random_problem(seed: u64) -> Problem {
   var rng = random.new(seed), moves = List<Move>()
   count = 1 + rng.below(7)
-  for command in 0..rng.below(15) {
+  for place in 0..rng.below(15) {
     var settings = List<Size>.filled_by(count, setting => setting)
     rng.shuffle(edit settings)
     widths = [1, 1, 2, 3, count, 1 + rng.below(count)]
     settings.truncate(widths[rng.below(widths.size)])
     spoils = settings.split_off(1 + rng.below(settings.size))
     price = Price { cost: rng.below(6), resets: rng.below(2), commands: 1 }
-    moves.push(Move { command, price, fixes: settings, spoils })
+    moves.push(Move { place, price, fixes: settings, spoils })
   }
 
   stale = List<Size>.filled_by(count, setting => setting).filter(_ => rng.below(2) == 0)
@@ -102,9 +102,9 @@ fn random_problem(seed: u64) -> Problem {
 // Returns none if the plan leaves a setting stale.
 fn total_if_solved(problem: Problem, plan: Plan) -> Total? {
   var stale = bits(problem.stale), total: Total = (0, 0, 0)
-  for command in plan.commands {
-    stale = stale_after(stale, problem.moves[command])
-    total = total_after(total, problem.moves[command])
+  for place in plan.places {
+    stale = stale_after(stale, problem.moves[place])
+    total = total_after(total, problem.moves[place])
   }
 
   if stale == 0 { total } else { none }

@@ -9,7 +9,7 @@
 
 part guide, grouping
 
-import ./planner { Price }
+import ./planner { Place, Price }
 import ./work { Budget, OutOfWork, Work, small_target_commands, small_target_settings }
 
 // A setting with one of its values, both as numbers.
@@ -24,15 +24,15 @@ pub const goal_level = 1
 pub data Need { fact: Fact, price: Price }
 
 // A command, as the search sees it. Neither list has a setting twice.
-pub data Step { command: Size, price: Price, needs: List<Need>, leaves: List<Fact> }
+pub data Step { place: Place, price: Price, needs: List<Need>, leaves: List<Fact> }
 
 // `start` has each setting's level. The first `goal_count` settings have to end at `goal_level`.
-// The steps are in the order of their commands.
+// The steps are in the order of their places.
 pub data Puzzle { start: List<Size>, goal_count: Size, steps: List<Step> }
 
-// The commands leave out the direct setters of needs. There are none if no order was found that
+// The places leave out the direct setters of needs. There are none if no order was found that
 // beats the given price, and then there's no such order unless the search was cut short.
-pub data Answer { commands: List<Size>?, is_cut_short: Bool }
+pub data Answer { places: List<Place>?, is_cut_short: Bool }
 
 // A route that's kept takes about this many words of memory, besides its lists' items.
 const route_weight = 32
@@ -44,23 +44,23 @@ const passes_to_sort = 8
 // can't use this up.
 const small_target_budget = Budget { left: 1_000_000_000 }
 
-// `hint` is the commands of a plan that works, and `to_beat` is its price.
-internal fn improve(puzzle: Puzzle, hint: [Size], to_beat: Price) -> Answer {
+// `hint` has the places of a plan that works, and `to_beat` is its price.
+internal fn improve(puzzle: Puzzle, hint: [Place], to_beat: Price) -> Answer {
   proved require puzzle.is_valid()
 
   var search = Search { budget: puzzle.budget(), to_beat }, is_cut_short = false
   search.run(puzzle, Guide.of(puzzle), hint) catch OutOfWork(_) { is_cut_short = true }
   if is_cut_short { search.try_hint_in_runs(puzzle, hint) }
-  Answer { commands: search.best, is_cut_short }
+  Answer { places: search.best, is_cut_short }
 }
 
-// Those of these commands' steps that pass a test. The direct setters of needs have no steps.
-fn Puzzle.steps_for(self, commands: [Size], is_kept: pure fn(Step) -> Bool) -> List<Step> {
+// The steps at these places that pass a test. The direct setters of needs have no steps.
+fn Puzzle.steps_for(self, places: [Place], is_kept: pure fn(Step) -> Bool) -> List<Step> {
   claim every step in result { @steps.has(step) }
 
-  commands.filter_map(command => {
-    step = try @steps.get(@steps.partition_point(other => other.command < command))
-    if step.command == command and is_kept(step) { copy step } else { none }
+  places.filter_map(place => {
+    step = try @steps.get(@steps.partition_point(other => other.place < place))
+    if step.place == place and is_kept(step) { copy step } else { none }
   })
 }
 
@@ -88,7 +88,7 @@ fn Puzzle.is_solved_by(self, route: Route) -> Bool {
 }
 
 // Some steps from the start, with the levels that they leave and their price, needs included.
-type Route { levels: List<Size>, price: Price = Price {}, commands: List<Size> = [] }
+type Route { levels: List<Size>, price: Price = Price {}, places: List<Place> = [] }
 
 fn Route.has(self, fact: Fact) -> Bool {
   proved require fact.setting < @levels.size
@@ -113,7 +113,7 @@ fn Route.add(edit self, step: Step) {
 
   for fact in step.leaves { @levels[fact.setting] = fact.level }
   @price = @price.plus(step.price)
-  @commands.push(step.command)
+  @places.push(step.place)
 }
 
 fn Route.after(self, step: Step) -> Route {
@@ -141,7 +141,7 @@ type Search {
   budget: Budget,
   // The price of `best`, or else the one that was given.
   to_beat: Price,
-  best: List<Size>? = none,
+  best: List<Place>? = none,
   open: Heap<Prospect> = Heap(),
   // The lowest price at which each state has been reached.
   lowest: Map<List<Size>, Price> = Map(),
@@ -154,7 +154,7 @@ fn is_before(one: Prospect, other: Prospect) -> Bool {
   (one.estimate, other.route.price) < (other.estimate, one.route.price)
 }
 
-fn Search.run(edit self, puzzle: Puzzle, guide: Guide, hint: [Size]) fails OutOfWork {
+fn Search.run(edit self, puzzle: Puzzle, guide: Guide, hint: [Place]) fails OutOfWork {
   proved require guide.fits(puzzle) and @fits(puzzle)
 
   start = Route { levels: puzzle.start }
@@ -185,7 +185,7 @@ fn Search.run(edit self, puzzle: Puzzle, guide: Guide, hint: [Size]) fails OutOf
 
 // Gives the search a good price to beat from the start. It tries the hint's steps that have side
 // effects, both as they come and sorted, and leaves the rest to simple steps.
-fn Search.try_hint_first(edit self, puzzle: Puzzle, guide: Guide, start: Route, hint: [Size])
+fn Search.try_hint_first(edit self, puzzle: Puzzle, guide: Guide, start: Route, hint: [Place])
     fails OutOfWork {
   proved require guide.fits(puzzle) and start.levels.size == puzzle.start.size
   claim identical(@open, old @open)
@@ -202,7 +202,7 @@ fn Search.try_hint_first(edit self, puzzle: Puzzle, guide: Guide, start: Route, 
 
 // Keeps README's promise that a plan that's cut short selects no bank twice. It spends no work,
 // since none is left, and a search that finished would have nothing to gain from it.
-fn Search.try_hint_in_runs(edit self, puzzle: Puzzle, hint: [Size]) {
+fn Search.try_hint_in_runs(edit self, puzzle: Puzzle, hint: [Place]) {
   proved require puzzle.is_valid()
 
   steps = puzzle.steps_for(hint, _ => true)
@@ -226,7 +226,7 @@ fn Search.keep_if_best(edit self, puzzle: Puzzle, take route: Route) {
   proved require puzzle.goal_count <= route.levels.size
 
   if puzzle.is_solved_by(route) and route.price < @to_beat {
-    (@to_beat, @best) = (route.price, route.commands)
+    (@to_beat, @best) = (route.price, route.places)
   }
 }
 
@@ -240,7 +240,7 @@ fn Search.consider(edit self, puzzle: Puzzle, guide: Guide, take first: Route) f
     if route.gains_from(step) and step.needs.all(need => route.has(need.fact)) { route.add(step) }
   }
 
-  @budget.spend(route_weight + 2 * i128(route.levels.size) + 2 * i128(route.commands.size))
+  @budget.spend(route_weight + 2 * i128(route.levels.size) + 2 * i128(route.places.size))
   @budget.spend(guide.weight)
   if @lowest.get(route.levels) is some(price) and price <= route.price { return }
   estimate = guide.estimate(puzzle, route) else return

@@ -17,7 +17,7 @@ fn random_puzzle(seed: u64) -> Puzzle {
       need = Need { fact: Fact { setting, level }, price: random_price(edit rng, 0) }
       needs.push(need)
       if setting < goal_count and level == goal_level {
-        steps.push(Step { command: steps.size, price: need.price, needs: [], leaves: [need.fact] })
+        steps.push(Step { place: steps.size, price: need.price, needs: [], leaves: [need.fact] })
       }
     }
   }
@@ -38,7 +38,7 @@ fn random_puzzle(seed: u64) -> Puzzle {
     own = Map.of(needs[..rng.below(3)], need => (need.fact.setting, need)).values()
     resets = rng.below(2)
     steps.push(Step {
-      command: steps.size,
+      place: steps.size,
       price: random_price(edit rng, resets),
       needs: own,
       leaves,
@@ -57,7 +57,7 @@ fn random_price(edit rng: random.Rng, resets: Int) -> Price {
 fn lowest_price(puzzle: Puzzle) -> Price? {
   supplies = Set.of(puzzle.steps.flat_map(step => step.needs))
   steps = puzzle.steps
-    + supplies.map(need => Step { command: 0, price: need.price, needs: [], leaves: [need.fact] })
+    + supplies.map(need => Step { place: 0, price: need.price, needs: [], leaves: [need.fact] })
 
   var lowest = Map<List<Size>, Price>(), queue = Deque<(List<Size>, Price)>()
   queue.push_back((puzzle.start, Price {}))
@@ -76,9 +76,9 @@ fn lowest_price(puzzle: Puzzle) -> Price? {
 }
 
 // Returns none if the order leaves a goal unmet.
-fn price_if_solved(puzzle: Puzzle, commands: [Size]) -> Price? {
+fn price_if_solved(puzzle: Puzzle, places: [Place]) -> Price? {
   var levels = copy puzzle.start, price = Price {}
-  for step in commands.map(command => puzzle.steps[command]) {
+  for step in places.map(place => puzzle.steps[place]) {
     for need in step.needs {
       if levels[need.fact.setting] != need.fact.level { price = price.plus(need.price) }
       levels[need.fact.setting] = need.fact.level
@@ -97,21 +97,21 @@ test "an order is found whenever one exists, and it works, and none is cheaper" 
     puzzle = random_puzzle(u64(seed))
     answer = improve(puzzle, [], no_limit)
     expect not answer.is_cut_short
-    commands = answer.commands else {
+    places = answer.places else {
       expect lowest_price(puzzle) is none
       continue
     }
 
-    price = price_if_solved(puzzle, commands) else panic("the order for seed {seed} doesn't work")
+    price = price_if_solved(puzzle, places) else panic("the order for seed {seed} doesn't work")
     expect lowest_price(puzzle) == price
-    expect improve(puzzle, [], price) == Answer { commands: none, is_cut_short: false }
+    expect improve(puzzle, [], price) == Answer { places: none, is_cut_short: false }
   }
 }
 
 // Each of 21 values is needed by some of 9 steps, which undo one another, so estimates say little.
 fn tangled_puzzle(seed: u64) -> Puzzle {
   var rng = random.new(seed)
-  steps = List.filled_by(9, command => {
+  steps = List.filled_by(9, place => {
     var settings = List<Size>.filled_by(6, setting => setting)
     rng.shuffle(edit settings)
     needs = settings[..3].map(setting => {
@@ -121,7 +121,7 @@ fn tangled_puzzle(seed: u64) -> Puzzle {
 
     var leaves = settings[3..3 + rng.below(3)].map(setting => goal_on(setting))
     leaves.extend(needs[..1 + rng.below(3)].map(need => goal_on(need.fact.setting)))
-    Step { command, price: random_price(edit rng, 0), needs, leaves }
+    Step { place, price: random_price(edit rng, 0), needs, leaves }
   })
 
   Puzzle { start: List.filled(6, no_level), goal_count: 6, steps }
@@ -133,7 +133,7 @@ test "a puzzle with six settings and thirty commands isn't cut short" {
     puzzle = tangled_puzzle(u64(seed))
     answer = improve(puzzle, [], no_limit)
     expect puzzle.fits_small_target() and not answer.is_cut_short
-    expect (if answer.commands is some(found) { price_if_solved(puzzle, found) } else { none })
+    expect (if answer.places is some(found) { price_if_solved(puzzle, found) } else { none })
       == lowest_price(puzzle)
   }
 }

@@ -10,7 +10,7 @@ part planning/plan, planning/offer, planning/problem
 part planning/puzzle, planning/draft, planning/sparing
 part proofs/shadow, proofs/sparing, proofs/offers, proofs/glue
 
-import ./planner { ExactPrice, Move, Outcome, Price, Problem }
+import ./planner { ExactPrice, Move, Outcome, Place, Price, Problem }
 import ./sequencer { Fact, Need, Puzzle, Step }
 
 // Declares a kind of target. Each function has to give the same answer every time it's asked.

@@ -39,55 +39,62 @@ fn Shadow.add_effects(self, edit changes: Changes<D>, effects: [Effect<D.Setting
   }
 }
 
-// The picked commands, each after those of its needs' direct setters that it can't do without.
-fn Shadow.draft(self, offer: Offer<D>, picks: [Size], used: [D.Setting]) -> Draft<D> {
-  proved require @is_offer(used, offer) and are_places(offer.commands.size, picks)
+// The commands at these places, each after those of its needs' direct setters that it can't do
+// without.
+fn Shadow.draft(self, offer: Offer<D>, places: [Place], used: [D.Setting]) -> Draft<D> {
+  proved require @is_offer(used, offer) and are_places(offer.commands.size, places)
   claim @is_sound(used, result)
-    and result.price.exact().is_at_most(offer.glued_total(@device, picks))
+    and result.price.exact().is_at_most(offer.glued_total(@device, places))
   claim every setting: D.Setting {
-    identical(@known_after(result.changes, setting), @after_glued(setting, offer.commands, picks))
+    identical(@known_after(result.changes, setting), @after_glued(setting, offer.commands, places))
   }
 
   var draft = Draft<D> {}
-  for at, pick in picks {
-    // The draft could begin a plan, and costs no more than the glued picks so far.
+  for at, place in places {
+    // The draft could begin a plan, and costs no more than the glued commands so far.
     invariant @is_sound(used, draft)
-    invariant draft.price.exact().is_at_most(offer.glued_total(@device, picks[..at]))
+    invariant draft.price.exact().is_at_most(offer.glued_total(@device, places[..at]))
 
     // It leaves just what they would.
     invariant every setting: D.Setting {
       identical(
         @known_after(draft.changes, setting),
-        @after_glued(setting, offer.commands, picks[..at]),
+        @after_glued(setting, offer.commands, places[..at]),
       )
     }
 
-    @add_supplies(edit draft, offer, pick, used)
-    @add_command(edit draft, offer, pick, used)
-    proof glue_comes_first(@device, offer.commands[pick])
+    @add_supplies(edit draft, offer, place, used)
+    @add_command(edit draft, offer, place, used)
+    proof glue_comes_first(@device, offer.commands[place])
   }
 
   draft
 }
 
-fn Shadow.add_supplies(self, edit draft: Draft<D>, offer: Offer<D>, pick: Size, used: [D.Setting]) {
-  proved require @is_offer(used, offer) and pick < offer.commands.size and @is_sound(used, draft)
+fn Shadow.add_supplies(
+  self,
+  edit draft: Draft<D>,
+  offer: Offer<D>,
+  place: Place,
+  used: [D.Setting],
+) {
+  proved require @is_offer(used, offer) and place < offer.commands.size and @is_sound(used, draft)
   claim @is_sound(used, draft)
   claim draft.price.exact()
-    .is_at_most((old draft.price).exact().plus(offer.total(@device, offer.supplies[pick])))
+    .is_at_most((old draft.price).exact().plus(offer.total(@device, offer.supplies[place])))
   claim every setting: D.Setting {
     identical(
       @known_after(draft.changes, setting),
-      need(@device, offer.commands[pick], setting) else @known_after(old draft.changes, setting),
+      need(@device, offer.commands[place], setting) else @known_after(old draft.changes, setting),
     )
   }
 
-  supplies = offer.supplies[pick]
+  supplies = offer.supplies[place]
   for at, supply in supplies {
     invariant draft.price.exact()
       .is_at_most((old draft.price).exact().plus(offer.total(@device, supplies[..at])))
     invariant every setting: D.Setting {
-      if need(@device, offer.commands[pick], setting) is some(value) {
+      if need(@device, offer.commands[place], setting) is some(value) {
         if offer.suppliers.has_direct(@device, supplies[..at], value) {
           identical(@known_after(draft.changes, setting), some(value))
         }
@@ -96,13 +103,19 @@ fn Shadow.add_supplies(self, edit draft: Draft<D>, offer: Offer<D>, pick: Size, 
       }
     }
 
-    proof supply_meets_need(@device, offer, pick, supply)
+    proof supply_meets_need(@device, offer, place, supply)
     @add_command(edit draft, offer, supply, used)
   }
 }
 
 // Leaves out a direct setter whose value is known to hold.
-fn Shadow.add_command(self, edit draft: Draft<D>, offer: Offer<D>, place: Size, used: [D.Setting]) {
+fn Shadow.add_command(
+  self,
+  edit draft: Draft<D>,
+  offer: Offer<D>,
+  place: Place,
+  used: [D.Setting],
+) {
   proved require @is_offer(used, offer) and place < offer.commands.size and @is_sound(used, draft)
   proved require every setting: D.Setting {
     if need(@device, offer.commands[place], setting) is some(value) {

@@ -49,7 +49,7 @@ fn Shadow.setters_for(self, goals: Values<D>) -> List<D.Command> {
 
 fn Offer.has_needs(self) -> Bool { not @suppliers.commands.is_empty() }
 
-fn Offer.price(self, device: D, place: Size) -> Price {
+fn Offer.price(self, device: D, place: Place) -> Price {
   proved require place < @commands.size
   claim result.exact() == @exact_price(device, place)
 
@@ -65,7 +65,7 @@ type Suppliers<D: Device> {
 }
 
 // A needed value, and the place of its cheapest direct setter.
-type Supply<Value> { value: Value, place: Size }
+type Supply<Value> { value: Value, place: Place }
 
 // Returns those of these commands that are usable, and adds the direct setters of their needs.
 fn Suppliers.admit(edit self, device: D, take listed: List<D.Command>) -> List<D.Command> {

@@ -99,33 +99,34 @@ fn Shadow.plan_for(
     planner.stuck(problem).map(at => copy goals.key_at(at))
   )
 
-  proof solution_works(self, goals, offer.commands, problem, found.commands)
-  proof moves_are_glued(@device, offer, problem.moves, found.commands)
+  proof solution_works(self, goals, offer.commands, problem, found.places)
+  proof moves_are_glued(@device, offer, problem.moves, found.places)
   proof needs_show(self, used, offer)
-  if offer.has_needs() { return @sequenced(goals, stale, offer, found.commands, used) }
+  if offer.has_needs() { return @sequenced(goals, stale, offer, found.places, used) }
 
-  commands = found.commands.map(index => offer.commands[index])
-  proof picks_are_priced(self, used, offer, found.commands, commands)
+  commands = found.places.map(place => offer.commands[place])
+  proof picks_are_priced(self, used, offer, found.places, commands)
   Plan { commands, is_cut_short: answer.is_cut_short }
 }
 
-// The planner priced these picks as if none of their needs ever held, so this looks for better.
+// The planner priced the commands at these places as if none of their needs ever held, so this
+// looks for better.
 fn Shadow.sequenced(
   self,
   goals: Values<D>,
   stale: [Size],
   offer: Offer<D>,
-  picks: [Size],
+  places: [Place],
   used: [D.Setting],
 ) -> Plan<D.Command> {
-  proved require @is_offer(used, offer) and are_places(offer.commands.size, picks)
-  proved require @glued_meet_all(goals, offer.commands, picks)
+  proved require @is_offer(used, offer) and are_places(offer.commands.size, places)
+  proved require @glued_meet_all(goals, offer.commands, places)
   claim @is_plan_for(used, goals, result.commands) and @repeats_nothing(result.commands)
-  claim @exact_price(used, result.commands).is_at_most(offer.glued_total(@device, picks))
+  claim @exact_price(used, result.commands).is_at_most(offer.glued_total(@device, places))
 
-  first = @draft(offer, picks, used)
-  answer = sequencer.improve(@puzzle(goals, stale, offer), picks, first.price)
-  order = answer.commands
+  first = @draft(offer, places, used)
+  answer = sequencer.improve(@puzzle(goals, stale, offer), places, first.price)
+  order = answer.places
     else return Plan { commands: first.commands, is_cut_short: answer.is_cut_short }
 
   // The sequencer isn't proved, so its order is checked. If that's wrong, the first plan still

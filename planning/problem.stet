@@ -21,12 +21,12 @@ fn Shadow.moves_for(self, goals: Values<D>, offer: Offer<D>) -> List<Move> {
   claim are_priced(@device, offer, result)
 
   var moves = List<Move>()
-  for index, command in offer.commands {
-    invariant are_moves_for(@device, goals, offer.commands[..index], moves)
+  for place, command in offer.commands {
+    invariant are_moves_for(@device, goals, offer.commands[..place], moves)
 
-    price = offer.glued_price(@device, index)
+    price = offer.glued_price(@device, place)
     (fixes, spoils) = @fixes_and_spoils(glued_effects(@device, command), goals)
-    if not fixes.is_empty() { moves.push(Move { command: index, price, fixes, spoils }) }
+    if not fixes.is_empty() { moves.push(Move { place, price, fixes, spoils }) }
   }
 
   moves
@@ -34,7 +34,7 @@ fn Shadow.moves_for(self, goals: Values<D>, offer: Offer<D>) -> List<Move> {
 
 // A command is *glued* if a direct setter for each of its needs is sent just before it. Gluing a
 // plan's commands doesn't change what they leave, so a plan exists just if a glued one does.
-fn Offer.glued_price(self, device: D, place: Size) -> Price {
+fn Offer.glued_price(self, device: D, place: Place) -> Price {
   proved require @is_supplied(device) and place < @commands.size
   claim result.exact() == @exact_glued(device, place)
 

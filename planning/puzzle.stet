@@ -21,7 +21,7 @@ fn Shadow.puzzle(self, goals: Values<D>, stale: [Size], offer: Offer<D>) -> Puzz
   var steps = List<Step>()
   for place in needs.size..offer.commands.size {
     steps.push(Step {
-      command: place,
+      place,
       price: offer.price(@device, place),
       needs: offer.supplies[place].map(supply => needs[supply]),
       leaves: numbering.facts_after(@device, offer.commands[place]),

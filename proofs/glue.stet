@@ -9,26 +9,31 @@ spec fn as_effects<D: Device>(values: [D.Value]) -> [Effect<D.Setting, D.Value>]
   values.map(value => Effect<D.Setting, D.Value>.sets(value))
 }
 
-spec fn are_places(count: Int, picks: [Size]) -> Bool {
-  every pick in picks { pick < count }
+spec fn are_places(count: Int, places: [Place]) -> Bool {
+  every place in places { place < count }
 }
 
-// What would be known of a setting after the picked commands, if each were glued.
+// What would be known of a setting after the commands at these places, if each were glued.
 spec fn Shadow.after_glued(
   self,
   setting: D.Setting,
   offered: [D.Command],
-  picks: [Size],
+  places: [Place],
 ) -> D.Value? {
-  last = picks.last() else return @known(setting)
-  earlier = @after_glued(setting, offered, picks[..picks.size - 1])
+  last = places.last() else return @known(setting)
+  earlier = @after_glued(setting, offered, places[..places.size - 1])
   if last >= offered.size { return earlier }
   after_effects(@device, setting, earlier, glued(@device, offered[last]))
 }
 
-spec fn Shadow.glued_meet_all(self, goals: Values<D>, offered: [D.Command], picks: [Size]) -> Bool {
+spec fn Shadow.glued_meet_all(
+  self,
+  goals: Values<D>,
+  offered: [D.Command],
+  places: [Place],
+) -> Bool {
   every at in 0..goals.size {
-    meets<D>(goals, at, @after_glued(goals.key_at(at), offered, picks))
+    meets<D>(goals, at, @after_glued(goals.key_at(at), offered, places))
   }
 }
 
@@ -75,55 +80,55 @@ proof fn gluing_changes_nothing<D: Device>(
   mirror: Shadow<D>,
   setting: D.Setting,
   offered: [D.Command],
-  picks: [Size],
+  places: [Place],
   commands: [D.Command],
 ) {
-  require are_picked<D>(offered, picks, commands), mirror.meets_needs(commands)
+  require are_placed<D>(offered, places, commands), mirror.meets_needs(commands)
   claim identical(
-    mirror.after_glued(setting, offered, picks),
+    mirror.after_glued(setting, offered, places),
     after_commands(mirror.device, setting, mirror.known(setting), commands),
   )
 
-  if picks.size > 0 {
-    count = picks.size - 1
-    gluing_changes_nothing(mirror, setting, offered, picks[..count], commands[..count])
+  if places.size > 0 {
+    count = places.size - 1
+    gluing_changes_nothing(mirror, setting, offered, places[..count], commands[..count])
     glue_comes_first(mirror.device, commands[count])
   }
 }
 
-spec fn Offer.exact_price(self, device: D, place: Size) -> ExactPrice {
+spec fn Offer.exact_price(self, device: D, place: Place) -> ExactPrice {
   if place >= @commands.size { return ExactPrice {} }
   resets = if place < @setter_count { 0 } else { 1 }
   ExactPrice { cost: device.cost(@commands[place]), resets, commands: 1 }
 }
 
-spec fn Offer.total(self, device: D, places: [Size]) -> ExactPrice {
+spec fn Offer.total(self, device: D, places: [Place]) -> ExactPrice {
   claim result.cost >= 0 and result.resets >= 0 and result.commands >= 0
 
   last = places.last() else return ExactPrice {}
   @total(device, places[..places.size - 1]).plus(@exact_price(device, last))
 }
 
-spec fn Offer.exact_glued(self, device: D, place: Size) -> ExactPrice {
+spec fn Offer.exact_glued(self, device: D, place: Place) -> ExactPrice {
   if place >= @supplies.size { return ExactPrice {} }
   @exact_price(device, place).plus(@total(device, @supplies[place]))
 }
 
-spec fn Offer.glued_total(self, device: D, picks: [Size]) -> ExactPrice {
-  last = picks.last() else return ExactPrice {}
-  @glued_total(device, picks[..picks.size - 1]).plus(@exact_glued(device, last))
+spec fn Offer.glued_total(self, device: D, places: [Place]) -> ExactPrice {
+  last = places.last() else return ExactPrice {}
+  @glued_total(device, places[..places.size - 1]).plus(@exact_glued(device, last))
 }
 
-// A pick that has no move is free to the planner.
-proof fn moves_are_glued<D: Device>(device: D, offer: Offer<D>, moves: [Move], picks: [Size]) {
+// A place that has no move is free to the planner.
+proof fn moves_are_glued<D: Device>(device: D, offer: Offer<D>, moves: [Move], places: [Place]) {
   require are_priced(device, offer, moves)
-  claim planner.total_of(moves, picks).is_at_most(offer.glued_total(device, picks))
-  claim if every pick in picks { planner.find(moves, pick) is not none } {
-    planner.total_of(moves, picks) == offer.glued_total(device, picks)
+  claim planner.total_of(moves, places).is_at_most(offer.glued_total(device, places))
+  claim if every place in places { planner.find(moves, place) is not none } {
+    planner.total_of(moves, places) == offer.glued_total(device, places)
   }
 
-  if picks.size > 0 {
-    moves_are_glued(device, offer, moves, picks[..picks.size - 1])
+  if places.size > 0 {
+    moves_are_glued(device, offer, moves, places[..places.size - 1])
   }
 }
 
@@ -141,14 +146,14 @@ proof fn direct_sets_one<D: Device>(device: D, command: D.Command, value: D.Valu
 }
 
 // A supply sets one of its command's needs, and does nothing else.
-proof fn supply_meets_need<D: Device>(device: D, offer: Offer<D>, pick: Size, supply: Size) {
-  require offer.is_supplied(device), pick < offer.commands.size, offer.supplies[pick].has(supply)
+proof fn supply_meets_need<D: Device>(device: D, offer: Offer<D>, place: Place, supply: Place) {
+  require offer.is_supplied(device), place < offer.commands.size, offer.supplies[place].has(supply)
   claim supply < offer.suppliers.commands.size and device.needs(offer.commands[supply]).size == 0
   claim every setting: D.Setting {
     every before: D.Value? {
       identical(
         after_effects(device, setting, before, device.effects(offer.commands[supply])),
-        if need(device, offer.commands[pick], setting) is some(value)
+        if need(device, offer.commands[place], setting) is some(value)
             and is_direct(device, offer.suppliers.commands[supply], value) {
           some(value)
         } else {

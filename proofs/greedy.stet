@@ -44,7 +44,7 @@ spec fn Ending.is_dead_end(self, moves: [Move]) -> Bool {
 }
 
 // Then one of those settings is always stale.
-proof fn dead_end_stays_stale(ending: Ending, problem: Problem, start: Size, rival: [Size]) {
+proof fn dead_end_stays_stale(ending: Ending, problem: Problem, start: Size, rival: [Place]) {
   require are_valid(problem.moves), ending.is_dead_end(problem.moves)
   require problem.stale.has(start), not ending.free.has(start)
   claim any setting: Size {
@@ -66,23 +66,23 @@ proof fn dead_end_has_no_plan(ending: Ending, problem: Problem, start: Size) {
   require problem.stale.has(start), not ending.free.has(start)
   claim problem.has_no_plan()
 
-  prove every rival: List<Size> { not problem.is_solved_by(rival) } by {
+  prove every rival: List<Place> { not problem.is_solved_by(rival) } by {
     dead_end_stays_stale(ending, problem, start, rival)
   }
 }
 
 // The rival has this one move with side effects, or none, and simple fixes for all that it leaves.
-spec fn Problem.is_mended_by(self, first: [Move], rival: [Size]) -> Bool {
+spec fn Problem.is_mended_by(self, first: [Move], rival: [Place]) -> Bool {
   opaque
   first.size <= 1
-    and (every move in first { rival.has(move.command) and not move.is_simple() })
+    and (every move in first { rival.has(move.place) and not move.is_simple() })
     and every setting: Size {
       if ends_stale(@stale.has(setting), first, setting) { has_simple_fix(@moves, rival, setting) }
     }
 }
 
 spec fn beats_mendings(answer: Plan?, problem: Problem, first: [Move]) -> Bool {
-  every rival: List<Size> {
+  every rival: List<Place> {
     if problem.is_mended_by(first, rival) { beats(answer, total_of(problem.moves, rival)) }
   }
 }
@@ -105,7 +105,7 @@ proof fn best_mending(problem: Problem, first: [Move], start: Plan, stale: [Size
   }
 
   left = mending(problem.moves, stale)
-  prove every rival: List<Size> {
+  prove every rival: List<Place> {
     if problem.is_mended_by(first, rival) {
       rest is some(second)
         and start.price.exact()
@@ -120,7 +120,7 @@ proof fn best_mending(problem: Problem, first: [Move], start: Plan, stale: [Size
 }
 
 // A plain rival's later commands can only fix a setting by a simple move.
-proof fn plain_is_mended(problem: Problem, rival: [Size]) {
+proof fn plain_is_mended(problem: Problem, rival: [Place]) {
   require problem.is_valid(), problem.is_solved_by(rival), is_plain(problem.moves, rival)
   claim if rival.size > 0 and find(problem.moves, rival[0]) is some(move) and not move.is_simple() {
     problem.is_mended_by([move], rival)
@@ -149,7 +149,7 @@ proof fn mendings_suffice(problem: Problem, answer: Plan?) {
 
   claim beats_plain_rivals(answer, problem)
 
-  prove every rival: List<Size> {
+  prove every rival: List<Place> {
     if problem.is_solved_by(rival) and is_plain(problem.moves, rival) {
       beats(answer, total_of(problem.moves, rival))
     }

@@ -2,19 +2,19 @@
 part of planner
 
 // The leader could go first, since no earlier command meets it, and no later one makes it a waste.
-spec fn Move.opens(self, moves: [Move], rival: [Size]) -> Bool {
+spec fn Move.opens(self, moves: [Move], rival: [Place]) -> Bool {
   opaque
-  rival.find(@command) is some(at)
-    and (every command in rival[..at] {
-      if find(moves, command) is some(move) { move.is_apart_from(self) }
+  rival.find(@place) is some(at)
+    and (every place in rival[..at] {
+      if find(moves, place) is some(move) { move.is_apart_from(self) }
     })
-    and every command in rival[at + 1..] {
-      if find(moves, command) is some(move) { not move.covers(self) }
+    and every place in rival[at + 1..] {
+      if find(moves, place) is some(move) { not move.covers(self) }
     }
 }
 
 spec fn beats_openings(answer: Plan?, problem: Problem, leader: Move) -> Bool {
-  every rival: List<Size> {
+  every rival: List<Place> {
     if problem.is_solved_by(rival) and leader.opens(problem.moves, rival) {
       beats(answer, total_of(problem.moves, rival))
     }
@@ -22,8 +22,8 @@ spec fn beats_openings(answer: Plan?, problem: Problem, leader: Move) -> Bool {
 }
 
 spec fn beats_leaderless(answer: Plan?, problem: Problem, leaders: [Move]) -> Bool {
-  every rival: List<Size> {
-    if problem.is_solved_by(rival) and not leaders.any(leader => rival.has(leader.command)) {
+  every rival: List<Place> {
+    if problem.is_solved_by(rival) and not leaders.any(leader => rival.has(leader.place)) {
       beats(answer, total_of(problem.moves, rival))
     }
   }
@@ -36,8 +36,8 @@ proof fn best_of_followers(problem: Problem, leaders: [Move], followers: Problem
   claim works(answer, problem) and beats_leaderless(answer, problem, leaders)
 
   if answer is some(plan) { solves_with_fewer(problem, followers, plan) }
-  prove every rival: List<Size> {
-    if problem.is_solved_by(rival) and not leaders.any(leader => rival.has(leader.command)) {
+  prove every rival: List<Place> {
+    if problem.is_solved_by(rival) and not leaders.any(leader => rival.has(leader.place)) {
       beats(answer, total_of(problem.moves, rival))
     }
   } by {
@@ -47,7 +47,7 @@ proof fn best_of_followers(problem: Problem, leaders: [Move], followers: Problem
 }
 
 // What the commands before, at and after a position do to a setting.
-proof fn outcome_around(moves: [Move], rival: [Size], at: Int, setting: Size) {
+proof fn outcome_around(moves: [Move], rival: [Place], at: Int, setting: Size) {
   require 0 <= at < rival.size
   claim last_outcome(moves, rival, setting)
     == if last_outcome(moves, rival[at + 1..], setting) != :untouched {
@@ -59,12 +59,12 @@ proof fn outcome_around(moves: [Move], rival: [Size], at: Int, setting: Size) {
     }
 }
 
-proof fn opening_eases(problem: Problem, leader: Move, left: Problem, rival: [Size]) {
+proof fn opening_eases(problem: Problem, leader: Move, left: Problem, rival: [Place]) {
   require problem.is_valid(), problem.moves.has(leader), left.is_after(problem, leader)
   require problem.is_solved_by(rival), leader.opens(problem.moves, rival)
   claim left.is_solved_by(rival)
 
-  at = rival.find(leader.command) else 0
+  at = rival.find(leader.place) else 0
   fewer_moves(problem.moves, left.moves)
   prove leader.fixes.size > 0 and leader.touches(leader.fixes[0])
 
@@ -74,7 +74,7 @@ proof fn opening_eases(problem: Problem, leader: Move, left: Problem, rival: [Si
     same_outcome(problem.moves, left.moves, rival[..at], setting)
     same_outcome(problem.moves, left.moves, rival[at + 1..], setting)
     if leader.touches(setting) {
-      prove every command in rival[..at] { outcome(problem.moves, command, setting) == :untouched }
+      prove every place in rival[..at] { outcome(problem.moves, place, setting) == :untouched }
       outcome_has_cause(problem.moves, rival[..at], setting)
     }
   }
@@ -85,7 +85,7 @@ proof fn leader_is_too_dear(problem: Problem, leader: Move, answer: Plan?) {
   require problem.is_valid(), problem.moves.has(leader), beats(answer, leader.price.exact())
   claim beats_openings(answer, problem, leader)
 
-  prove every rival: List<Size> {
+  prove every rival: List<Place> {
     if leader.opens(problem.moves, rival) { beats(answer, total_of(problem.moves, rival)) }
   } by {
     fewer_cost_less(problem.moves, [], rival)
@@ -107,7 +107,7 @@ proof fn best_after_leader(problem: Problem, leader: Move, left: Problem, rest: 
   }
 
   if rest is some(second) { solves_rest(problem, leader.alone(), left, second) }
-  prove every rival: List<Size> {
+  prove every rival: List<Place> {
     if problem.is_solved_by(rival) and leader.opens(problem.moves, rival) {
       rest is some(second)
         and leader.price.exact()
@@ -121,7 +121,7 @@ proof fn best_after_leader(problem: Problem, leader: Move, left: Problem, rest: 
 }
 
 // A command can be left out if a later one touches all that it does.
-proof fn wasted_command(problem: Problem, rival: [Size], at: Int, later: Int) {
+proof fn wasted_command(problem: Problem, rival: [Place], at: Int, later: Int) {
   require problem.is_valid(), problem.is_solved_by(rival), 0 <= at < later < rival.size
   require find(problem.moves, rival[at]) is some(wasted)
     and find(problem.moves, rival[later]) is some(move)
@@ -145,7 +145,7 @@ proof fn wasted_command(problem: Problem, rival: [Size], at: Int, later: Int) {
 }
 
 // A rival has no leader, or opens with its first one, or has a wasted command to leave out.
-proof fn rival_is_beaten(problem: Problem, leaders: [Move], answer: Plan?, rival: [Size]) {
+proof fn rival_is_beaten(problem: Problem, leaders: [Move], answer: Plan?, rival: [Place]) {
   require problem.is_valid(), are_leaders(leaders, problem.moves)
   require beats_leaderless(answer, problem, leaders)
   require every leader in leaders { beats_openings(answer, problem, leader) }
@@ -154,23 +154,21 @@ proof fn rival_is_beaten(problem: Problem, leaders: [Move], answer: Plan?, rival
   claim beats(answer, total_of(problem.moves, rival))
 
   moves = problem.moves
-  if rival.find_where(command => find(leaders, command) is not none) is some(at)
+  if rival.find_where(place => find(leaders, place) is not none) is some(at)
       and find(leaders, rival[at]) is some(leader) {
-    prove find(moves, rival[at]) == leader and rival.find(leader.command) == at
-    if rival[..at].find_where(command => find(moves, command) is some(move) and leader.covers(move))
+    prove find(moves, rival[at]) == leader and rival.find(leader.place) == at
+    if rival[..at].find_where(place => find(moves, place) is some(move) and leader.covers(move))
         is some(early) {
       wasted_command(problem, rival, early, at)
       rival_is_beaten(problem, leaders, answer, rival[..early] + rival[early + 1..])
     } else if rival[at + 1..].find_where(
-      command => find(moves, command) is some(move) and move.covers(leader)
+      place => find(moves, place) is some(move) and move.covers(leader)
     ) is some(late) {
       wasted_command(problem, rival, at, at + 1 + late)
       rival_is_beaten(problem, leaders, answer, rival[..at] + rival[at + 1..])
     } else {
-      prove every command in rival[..at] {
-        if find(moves, command) is some(move) {
-          not leaders.has(move) and move.is_apart_from(leader)
-        }
+      prove every place in rival[..at] {
+        if find(moves, place) is some(move) { not leaders.has(move) and move.is_apart_from(leader) }
       }
     }
   }
@@ -182,7 +180,7 @@ proof fn leaders_suffice(problem: Problem, leaders: [Move], answer: Plan?) {
   require every leader in leaders { beats_openings(answer, problem, leader) }
   claim is_unbeaten(answer, problem)
 
-  prove every rival: List<Size> {
+  prove every rival: List<Place> {
     if problem.is_solved_by(rival) { beats(answer, total_of(problem.moves, rival)) }
   } by {
     rival_is_beaten(problem, leaders, answer, rival)

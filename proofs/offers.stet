@@ -33,14 +33,14 @@ spec fn Suppliers.serves(self, device: D, command: D.Command) -> Bool {
   }
 }
 
-spec fn Suppliers.has_direct(self, device: D, places: [Size], value: D.Value) -> Bool {
+spec fn Suppliers.has_direct(self, device: D, places: [Place], value: D.Value) -> Bool {
   any place in places {
     place < @commands.size and is_direct(device, @commands[place], value)
   }
 }
 
 // Each place has a direct setter of one of the command's needs, and each need has such a place.
-spec fn Suppliers.are_places_for(self, device: D, command: D.Command, places: [Size]) -> Bool {
+spec fn Suppliers.are_places_for(self, device: D, command: D.Command, places: [Place]) -> Bool {
   opaque
   (every place in places {
     place < @commands.size and any value: D.Value {
@@ -141,7 +141,7 @@ proof fn needs_show<D: Device>(mirror: Shadow<D>, used: [D.Setting], offer: Offe
   }
 }
 
-proof fn needless_has_no_supplies<D: Device>(device: D, offer: Offer<D>, place: Size) {
+proof fn needless_has_no_supplies<D: Device>(device: D, offer: Offer<D>, place: Place) {
   require offer.is_supplied(device), place < offer.commands.size
   require device.needs(offer.commands[place]).size == 0
   claim offer.supplies[place].size == 0

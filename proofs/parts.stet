@@ -246,8 +246,8 @@ spec fn Problem.ignores(self, problem: Problem, settings: Set<Size>) -> Bool {
   (every setting: Size {
     @stale.has(setting) == (problem.stale.has(setting) and not settings.has(setting))
   })
-    and every command: Size {
-      match (find(problem.moves, command), find(@moves, command)) {
+    and every place: Place {
+      match (find(problem.moves, place), find(@moves, place)) {
         (some(whole), some(cut)) => cut.ignores(whole, settings)
         (some(whole), none) => every setting in whole.fixes { settings.has(setting) }
         (none, cut) => cut is none
@@ -256,7 +256,7 @@ spec fn Problem.ignores(self, problem: Problem, settings: Set<Size>) -> Bool {
 }
 
 spec fn Move.ignores(self, whole: Move, settings: Set<Size>) -> Bool {
-  @command == whole.command
+  @place == whole.place
     and @price == whole.price
     and @fixes.size > 0
     and @fixes == whole.fixes.filter(setting => not settings.has(setting))
@@ -301,15 +301,15 @@ proof fn ignoring_leads(problem: Problem, left: Problem, ignored: Set<Size>, pla
   require left.ignores(problem, ignored), plan.solves(left)
   claim plan.leads(problem, Problem { stale: ignored.keys(), moves: problem.moves })
 
-  prove every command in plan.commands {
-    find(problem.moves, command) is some(whole)
-      and find(left.moves, command) is some(cut)
+  prove every place in plan.places {
+    find(problem.moves, place) is some(whole)
+      and find(left.moves, place) is some(cut)
       and cut.ignores(whole, ignored)
   }
 
   prove every setting: Size {
-    if not ignored.has(setting) { not problem.is_stale_after(plan.commands, setting) }
+    if not ignored.has(setting) { not problem.is_stale_after(plan.places, setting) }
   } by {
-    same_outcome(problem.moves, left.moves, plan.commands, setting)
+    same_outcome(problem.moves, left.moves, plan.places, setting)
   }
 }

@@ -8,24 +8,22 @@ spec fn are_among(some_moves: [Move], moves: [Move]) -> Bool {
 proof fn fewer_moves(moves: [Move], fewer: [Move]) {
   require are_valid(moves), are_among(fewer, moves)
   claim are_valid(fewer)
-  claim every command: Size {
-    find(fewer, command) is none or find(fewer, command) == find(moves, command)
+  claim every place: Place {
+    find(fewer, place) is none or find(fewer, place) == find(moves, place)
   }
 }
 
 // A last outcome is some command's.
-pub proof fn outcome_has_cause(moves: [Move], commands: [Size], setting: Size) {
-  claim if last_outcome(moves, commands, setting) == :untouched {
-    every command in commands { outcome(moves, command, setting) == :untouched }
+pub proof fn outcome_has_cause(moves: [Move], places: [Place], setting: Size) {
+  claim if last_outcome(moves, places, setting) == :untouched {
+    every place in places { outcome(moves, place, setting) == :untouched }
   } else {
-    any command in commands {
-      outcome(moves, command, setting) == last_outcome(moves, commands, setting)
+    any place in places {
+      outcome(moves, place, setting) == last_outcome(moves, places, setting)
     }
   }
 
-  if commands.size > 0 {
-    outcome_has_cause(moves, commands[..commands.size - 1], setting)
-  }
+  if places.size > 0 { outcome_has_cause(moves, places[..places.size - 1], setting) }
 }
 
 proof fn joined_outcome(moves: [Move], first: [Size], second: [Size], setting: Size) {
@@ -47,15 +45,15 @@ proof fn joined_total(moves: [Move], first: [Size], second: [Size]) {
   if second.size > 0 { joined_total(moves, first, second[..second.size - 1]) }
 }
 
-proof fn same_outcome(moves: [Move], others: [Move], commands: [Size], setting: Size) {
-  require every command in commands {
-    outcome(moves, command, setting) == outcome(others, command, setting)
+proof fn same_outcome(moves: [Move], others: [Move], places: [Place], setting: Size) {
+  require every place in places {
+    outcome(moves, place, setting) == outcome(others, place, setting)
   }
 
-  claim last_outcome(moves, commands, setting) == last_outcome(others, commands, setting)
+  claim last_outcome(moves, places, setting) == last_outcome(others, places, setting)
 
-  if commands.size > 0 {
-    same_outcome(moves, others, commands[..commands.size - 1], setting)
+  if places.size > 0 {
+    same_outcome(moves, others, places[..places.size - 1], setting)
   }
 }
 
@@ -63,16 +61,16 @@ proof fn same_outcome(moves: [Move], others: [Move], commands: [Size], setting: 
 spec fn Plan.leads(self, problem: Problem, left: Problem) -> Bool {
   opaque
   are_among(left.moves, problem.moves) and @is_made_of(problem.moves) and every setting: Size {
-    if problem.is_stale_after(@commands, setting) { left.stale.has(setting) }
+    if problem.is_stale_after(@places, setting) { left.stale.has(setting) }
   }
 }
 
 spec fn Plan.joins(self, first: Plan, second: Plan) -> Bool {
-  @commands == first.commands + second.commands
+  @places == first.places + second.places
     and @price.exact() == first.price.exact().plus(second.price.exact())
 }
 
-spec fn Move.alone(self) -> Plan { Plan { price: @price, commands: [@command] } }
+spec fn Move.alone(self) -> Plan { Plan { price: @price, places: [@place] } }
 
 proof fn move_leads(problem: Problem, move: Move, left: Problem) {
   require are_valid(problem.moves), problem.moves.has(move), are_among(left.moves, problem.moves)
@@ -87,14 +85,14 @@ proof fn leads_on(problem: Problem, first: Plan, middle: Problem, second: Plan, 
     if plan.joins(first, second) { plan.leads(problem, left) }
   }
 
-  both = first.commands + second.commands
+  both = first.places + second.places
   fewer_moves(problem.moves, middle.moves)
 
-  joined_total(problem.moves, first.commands, second.commands)
+  joined_total(problem.moves, first.places, second.places)
   prove every setting: Size {
     if problem.is_stale_after(both, setting) { left.stale.has(setting) }
   } by {
-    joined_outcome(problem.moves, first.commands, second.commands, setting)
+    joined_outcome(problem.moves, first.places, second.places, setting)
   }
 }
 

@@ -2,7 +2,7 @@
 // of the search shows that a rival for its problem is also one for a smaller problem.
 part of planner
 
-proof fn total_is_not_negative(moves: [Move], rival: [Size]) {
+proof fn total_is_not_negative(moves: [Move], rival: [Place]) {
   require are_valid(moves)
   claim ExactPrice {}.is_at_most(total_of(moves, rival))
 
@@ -11,12 +11,12 @@ proof fn total_is_not_negative(moves: [Move], rival: [Size]) {
 
 proof fn price_is_not_negative(moves: [Move]) {
   require are_valid(moves)
-  claim every command: Size { ExactPrice {}.is_at_most(price_of(moves, command)) }
+  claim every place: Place { ExactPrice {}.is_at_most(price_of(moves, place)) }
 }
 
-proof fn totals_split(moves: [Move], first: [Move], second: [Move], rival: [Size]) {
-  require every command in rival {
-    price_of(first, command).plus(price_of(second, command)).is_at_most(price_of(moves, command))
+proof fn totals_split(moves: [Move], first: [Move], second: [Move], rival: [Place]) {
+  require every place in rival {
+    price_of(first, place).plus(price_of(second, place)).is_at_most(price_of(moves, place))
   }
 
   claim total_of(first, rival).plus(total_of(second, rival)).is_at_most(total_of(moves, rival))
@@ -25,11 +25,11 @@ proof fn totals_split(moves: [Move], first: [Move], second: [Move], rival: [Size
 }
 
 // A rival costs no more with fewer moves, and saves the price of any that it can no longer use.
-proof fn fewer_cost_less(moves: [Move], fewer: [Move], rival: [Size]) {
+proof fn fewer_cost_less(moves: [Move], fewer: [Move], rival: [Place]) {
   require are_valid(moves), are_among(fewer, moves)
   claim total_of(fewer, rival).is_at_most(total_of(moves, rival))
   claim every move in moves {
-    if rival.has(move.command) and not fewer.has(move) {
+    if rival.has(move.place) and not fewer.has(move) {
       move.price.exact().plus(total_of(fewer, rival)).is_at_most(total_of(moves, rival))
     }
   }
@@ -42,12 +42,12 @@ proof fn fewer_cost_less(moves: [Move], fewer: [Move], rival: [Size]) {
 }
 
 // If a setting ends right, it makes no difference to leave out commands that spoil it.
-proof fn spoilers_dropped(moves: [Move], others: [Move], rival: [Size], setting: Size) {
+proof fn spoilers_dropped(moves: [Move], others: [Move], rival: [Place], setting: Size) {
   require last_outcome(moves, rival, setting) != :spoiled
-  require every command in rival {
-    outcome(others, command, setting) == outcome(moves, command, setting)
-      or outcome(others, command, setting) == :untouched
-        and outcome(moves, command, setting) == :spoiled
+  require every place in rival {
+    outcome(others, place, setting) == outcome(moves, place, setting)
+      or outcome(others, place, setting) == :untouched
+        and outcome(moves, place, setting) == :spoiled
   }
 
   claim last_outcome(others, rival, setting) == last_outcome(moves, rival, setting)
@@ -62,7 +62,7 @@ spec fn Problem.is_safe(self, setting: Size) -> Bool {
   not @stale.has(setting) and every move in @moves { not move.spoils.has(setting) }
 }
 
-proof fn still_solves(problem: Problem, left: Problem, rival: [Size]) {
+proof fn still_solves(problem: Problem, left: Problem, rival: [Place]) {
   require are_valid(problem.moves),
     are_among(left.moves, problem.moves),
     problem.is_solved_by(rival)
@@ -71,7 +71,7 @@ proof fn still_solves(problem: Problem, left: Problem, rival: [Size]) {
   }
 
   require every move in problem.moves {
-    if rival.has(move.command) and not left.moves.has(move) {
+    if rival.has(move.place) and not left.moves.has(move) {
       every setting in move.fixes { left.is_safe(setting) }
     }
   }
@@ -90,7 +90,7 @@ proof fn still_solves(problem: Problem, left: Problem, rival: [Size]) {
 // Whatever solves the problem also solves `left`, for this much less.
 spec fn Problem.eases_to(self, left: Problem, saving: ExactPrice) -> Bool {
   opaque
-  every rival: List<Size> {
+  every rival: List<Place> {
     if @is_solved_by(rival) {
       left.is_solved_by(rival)
         and saving.plus(total_of(left.moves, rival)).is_at_most(total_of(@moves, rival))
@@ -128,7 +128,7 @@ proof fn reduces_to_end(problem: Problem, plan: Plan, left: Problem) {
   require are_valid(left.moves), plan.reduces(problem, left), left.stale.size == 0
   claim is_best(plan, problem)
 
-  prove every rival: List<Size> {
+  prove every rival: List<Place> {
     if problem.is_solved_by(rival) { beats(plan, total_of(problem.moves, rival)) }
   } by {
     total_is_not_negative(left.moves, rival)
@@ -157,7 +157,7 @@ proof fn useless_move(problem: Problem, move: Move, left: Problem) {
   require every setting in move.fixes { problem.is_safe(setting) }
   claim Plan {}.reduces(problem, left)
 
-  prove every rival: List<Size> {
+  prove every rival: List<Place> {
     if problem.is_solved_by(rival) {
       left.is_solved_by(rival)
         and total_of(left.moves, rival).is_at_most(total_of(problem.moves, rival))
@@ -187,8 +187,8 @@ proof fn unavoidable_move(problem: Problem, move: Move, left: Problem) {
 
   claim move.alone().reduces(problem, left)
 
-  prove not left.moves.has(move) and find(problem.moves, move.command) == move
-  prove every rival: List<Size> {
+  prove not left.moves.has(move) and find(problem.moves, move.place) == move
+  prove every rival: List<Place> {
     if problem.is_solved_by(rival) {
       left.is_solved_by(rival)
         and move.price.exact()
@@ -208,10 +208,10 @@ proof fn unavoidable_move(problem: Problem, move: Move, left: Problem) {
   }
 }
 
-proof fn stale_are_fixed(problem: Problem, rival: [Size]) {
+proof fn stale_are_fixed(problem: Problem, rival: [Place]) {
   require problem.is_solved_by(rival)
   claim every setting in problem.stale {
-    any move in problem.moves { rival.has(move.command) and move.fixes.has(setting) }
+    any move in problem.moves { rival.has(move.place) and move.fixes.has(setting) }
   }
 }
 
@@ -230,7 +230,7 @@ proof fn cheapest_fix(moves: [Move], settings: [Size], simple: Map<Size, Move>) 
   fewer_moves(moves, problem.moves)
   prove not settings[1..].has(settings[0]) and are_among(left.moves, problem.moves)
   if simple.get(settings[0]) is some(move) { move_leads(problem, move, left) }
-  prove every rival: List<Size> {
+  prove every rival: List<Place> {
     if problem.is_solved_by(rival) {
       left.is_solved_by(rival)
         and simple.get(settings[0]) is some(move)
@@ -241,7 +241,7 @@ proof fn cheapest_fix(moves: [Move], settings: [Size], simple: Map<Size, Move>) 
   } by {
     stale_are_fixed(problem, rival)
     prove any other in problem.moves {
-      rival.has(other.command)
+      rival.has(other.place)
         and other.is_simple()
         and other.fixes[0] == settings[0]
         and not left.moves.has(other)
@@ -252,7 +252,7 @@ proof fn cheapest_fix(moves: [Move], settings: [Size], simple: Map<Size, Move>) 
   }
 }
 
-proof fn group_eases(problem: Problem, group: Problem, rival: [Size]) {
+proof fn group_eases(problem: Problem, group: Problem, rival: [Place]) {
   require problem.is_valid(), problem.has_group(group), problem.is_solved_by(rival)
   claim group.is_solved_by(rival) and problem.without(group).is_solved_by(rival)
   claim total_of(group.moves, rival)
@@ -283,7 +283,7 @@ proof fn group_reduces(problem: Problem, group: Problem, answer: Plan?) {
 
   if answer is some(plan) { group_leads(problem, group, plan) }
   left = problem.without(group)
-  prove every rival: List<Size> {
+  prove every rival: List<Place> {
     if problem.is_solved_by(rival) {
       left.is_solved_by(rival)
         and answer is some(plan)

@@ -68,12 +68,12 @@ spec fn are_moves_for<D: Device>(
   moves: [Move],
 ) -> Bool {
   (every move in moves {
-    move.command < offered.size and every at: Size {
-      move.outcome(at) == goal_outcome(device, goals, at, glued(device, offered[move.command]))
+    move.place < offered.size and every at: Size {
+      move.outcome(at) == goal_outcome(device, goals, at, glued(device, offered[move.place]))
     }
   })
-    and every index, command in offered {
-      (any move in moves { move.command == index }) or every at: Size {
+    and every place, command in offered {
+      (any move in moves { move.place == place }) or every at: Size {
         goal_outcome(device, goals, at, glued(device, command)) != :fixed
       }
     }
@@ -84,10 +84,14 @@ spec fn Shadow.poses(self, goals: Values<D>, offered: [D.Command], problem: Prob
     and are_moves_for(@device, goals, offered, problem.moves)
 }
 
-// `picks` has the commands' places in `offered`.
-spec fn are_picked<D: Device>(offered: [D.Command], picks: [Size], commands: [D.Command]) -> Bool {
-  picks.size == commands.size and every i, pick in picks {
-    pick < offered.size and identical(commands[i], offered[pick])
+// `places` has the commands' places in `offered`.
+spec fn are_placed<D: Device>(
+  offered: [D.Command],
+  places: [Place],
+  commands: [D.Command],
+) -> Bool {
+  places.size == commands.size and every i, place in places {
+    place < offered.size and identical(commands[i], offered[place])
   }
 }
 
@@ -97,21 +101,21 @@ proof fn replay<D: Device>(
   goals: Values<D>,
   offered: [D.Command],
   problem: Problem,
-  picks: [Size],
+  places: [Place],
   at: Size,
 ) {
-  require at < goals.size, mirror.poses(goals, offered, problem), are_places(offered.size, picks)
-  claim if problem.is_stale_after(picks, at) {
-    not meets<D>(goals, at, mirror.after_glued(goals.key_at(at), offered, picks))
-  } else if every pick in picks { planner.find(problem.moves, pick) is not none } {
-    meets<D>(goals, at, mirror.after_glued(goals.key_at(at), offered, picks))
+  require at < goals.size, mirror.poses(goals, offered, problem), are_places(offered.size, places)
+  claim if problem.is_stale_after(places, at) {
+    not meets<D>(goals, at, mirror.after_glued(goals.key_at(at), offered, places))
+  } else if every place in places { planner.find(problem.moves, place) is not none } {
+    meets<D>(goals, at, mirror.after_glued(goals.key_at(at), offered, places))
   }
 
-  if picks.size > 0 {
-    count = picks.size - 1
-    replay(mirror, goals, offered, problem, picks[..count], at)
-    before = mirror.after_glued(goals.key_at(at), offered, picks[..count])
-    effects = glued(mirror.device, offered[picks[count]])
+  if places.size > 0 {
+    count = places.size - 1
+    replay(mirror, goals, offered, problem, places[..count], at)
+    before = mirror.after_glued(goals.key_at(at), offered, places[..count])
+    effects = glued(mirror.device, offered[places[count]])
     goal_after_effects(mirror.device, goals, at, before, effects)
   }
 }
@@ -158,16 +162,16 @@ proof fn solution_works<D: Device>(
   goals: Values<D>,
   offered: [D.Command],
   problem: Problem,
-  picks: [Size],
+  places: [Place],
 ) {
-  require mirror.poses(goals, offered, problem), problem.is_solved_by(picks)
-  require every pick in picks { planner.find(problem.moves, pick) is not none }
-  claim are_places(offered.size, picks) and mirror.glued_meet_all(goals, offered, picks)
+  require mirror.poses(goals, offered, problem), problem.is_solved_by(places)
+  require every place in places { planner.find(problem.moves, place) is not none }
+  claim are_places(offered.size, places) and mirror.glued_meet_all(goals, offered, places)
 
   prove every at in 0..goals.size {
-    meets<D>(goals, at, mirror.after_glued(goals.key_at(at), offered, picks))
+    meets<D>(goals, at, mirror.after_glued(goals.key_at(at), offered, places))
   } by {
-    replay(mirror, goals, offered, problem, picks, at)
+    replay(mirror, goals, offered, problem, places, at)
   }
 }
 
@@ -188,9 +192,7 @@ spec fn are_setters_for<D: Device>(
 }
 
 spec fn are_priced<D: Device>(device: D, offer: Offer<D>, moves: [Move]) -> Bool {
-  every move in moves {
-    move.price.exact() == offer.exact_glued(device, move.command)
-  }
+  every move in moves { move.price.exact() == offer.exact_glued(device, move.place) }
 }
 
 spec fn Shadow.exact_price(self, used: [D.Setting], commands: [D.Command]) -> ExactPrice {
@@ -204,27 +206,27 @@ proof fn picks_are_priced<D: Device>(
   mirror: Shadow<D>,
   used: [D.Setting],
   offer: Offer<D>,
-  picks: [Size],
+  places: [Place],
   commands: [D.Command],
 ) {
-  require mirror.is_offer(used, offer), are_picked<D>(offer.commands, picks, commands)
+  require mirror.is_offer(used, offer), are_placed<D>(offer.commands, places, commands)
   require need_nothing(mirror.device, commands)
-  claim mirror.exact_price(used, commands).is_at_most(offer.glued_total(mirror.device, picks))
-  claim if every i, pick in picks {
-    pick < offer.setter_count or not mirror.is_setter(used, commands[i])
+  claim mirror.exact_price(used, commands).is_at_most(offer.glued_total(mirror.device, places))
+  claim if every i, place in places {
+    place < offer.setter_count or not mirror.is_setter(used, commands[i])
   } {
-    offer.glued_total(mirror.device, picks).is_at_most(mirror.exact_price(used, commands))
+    offer.glued_total(mirror.device, places).is_at_most(mirror.exact_price(used, commands))
   }
 
-  if picks.size > 0 {
-    count = picks.size - 1
-    picks_are_priced(mirror, used, offer, picks[..count], commands[..count])
-    needless_has_no_supplies(mirror.device, offer, picks[count])
+  if places.size > 0 {
+    count = places.size - 1
+    picks_are_priced(mirror, used, offer, places[..count], commands[..count])
+    needless_has_no_supplies(mirror.device, offer, places[count])
   }
 }
 
 // The first place of each command in `offered`.
-spec fn first_places<Command: Exact>(offered: [Command], commands: [Command]) -> [Size] {
+spec fn first_places<Command: Exact>(offered: [Command], commands: [Command]) -> [Place] {
   require offered.size <= Size.max_items()
 
   commands.map(command => Size(offered.find_where(other => identical(other, command)) else 0))
@@ -252,30 +254,30 @@ proof fn plan_is_solution<D: Device>(
   }
 
   offered = offer.commands
-  picks = first_places(offered, rival)
+  places = first_places(offered, rival)
   prove every command in rival { is_among(command, offered) }
-  prove are_picked<D>(offered, picks, rival)
-  moves_are_glued(mirror.device, offer, problem.moves, picks)
-  if need_nothing(mirror.device, rival) { picks_are_priced(mirror, used, offer, picks, rival) }
-  prove every at: Size { not problem.is_stale_after(picks, at) } by {
+  prove are_placed<D>(offered, places, rival)
+  moves_are_glued(mirror.device, offer, problem.moves, places)
+  if need_nothing(mirror.device, rival) { picks_are_priced(mirror, used, offer, places, rival) }
+  prove every at: Size { not problem.is_stale_after(places, at) } by {
     if at < goals.size {
-      replay(mirror, goals, offered, problem, picks, at)
-      gluing_changes_nothing(mirror, goals.key_at(at), offered, picks, rival)
+      replay(mirror, goals, offered, problem, places, at)
+      gluing_changes_nothing(mirror, goals.key_at(at), offered, places, rival)
       prove mirror.meets_after(goals, at, rival)
     } else {
-      planner.outcome_has_cause(problem.moves, picks, at)
+      planner.outcome_has_cause(problem.moves, places, at)
     }
   }
 
-  prove every at, pick in picks {
+  prove every at, place in places {
     if mirror.device.needs(rival[at]).size == 0
         and are_on_one_setting(mirror.device, mirror.device.effects(rival[at]))
-        and planner.find(problem.moves, pick) is some(move) {
+        and planner.find(problem.moves, place) is some(move) {
       move.fixes.size == 1 and move.spoils.size == 0
     }
   } by {
-    if planner.find(problem.moves, pick) is some(move) {
-      prove identical(rival[at], offered[move.command])
+    if planner.find(problem.moves, place) is some(move) {
+      prove identical(rival[at], offered[move.place])
       prove identical(glued(mirror.device, rival[at]), mirror.device.effects(rival[at])[..])
       one_setting_is_simple(mirror.device, goals, mirror.device.effects(rival[at]), move)
     }
