@@ -63,7 +63,7 @@ fn Shadow.draft(self, offer: Offer<D>, places: [Place], used: [D.Setting]) -> Dr
       )
     }
 
-    @add_supplies(edit draft, offer, place, used)
+    @add_glue(edit draft, offer, place, used)
     @add_command(edit draft, offer, place, used)
     proof glue_comes_first(@device, offer.commands[place])
   }
@@ -71,17 +71,11 @@ fn Shadow.draft(self, offer: Offer<D>, places: [Place], used: [D.Setting]) -> Dr
   draft
 }
 
-fn Shadow.add_supplies(
-  self,
-  edit draft: Draft<D>,
-  offer: Offer<D>,
-  place: Place,
-  used: [D.Setting],
-) {
+fn Shadow.add_glue(self, edit draft: Draft<D>, offer: Offer<D>, place: Place, used: [D.Setting]) {
   proved require @is_offer(used, offer) and place < offer.commands.size and @is_sound(used, draft)
   claim @is_sound(used, draft)
   claim draft.price.exact()
-    .is_at_most((old draft.price).exact().plus(offer.total(@device, offer.supplies[place])))
+    .is_at_most((old draft.price).exact().plus(offer.total(@device, offer.glue[place])))
   claim every setting: D.Setting {
     identical(
       @known_after(draft.changes, setting),
@@ -89,13 +83,13 @@ fn Shadow.add_supplies(
     )
   }
 
-  supplies = offer.supplies[place]
-  for at, supply in supplies {
+  glue = offer.glue[place]
+  for at, setter_place in glue {
     invariant draft.price.exact()
-      .is_at_most((old draft.price).exact().plus(offer.total(@device, supplies[..at])))
+      .is_at_most((old draft.price).exact().plus(offer.total(@device, glue[..at])))
     invariant every setting: D.Setting {
       if need(@device, offer.commands[place], setting) is some(value) {
-        if offer.suppliers.has_direct(@device, supplies[..at], value) {
+        if has_direct_at(@device, offer.need_setters(), glue[..at], value) {
           identical(@known_after(draft.changes, setting), some(value))
         }
       } else {
@@ -103,8 +97,8 @@ fn Shadow.add_supplies(
       }
     }
 
-    proof supply_meets_need(@device, offer, place, supply)
-    @add_command(edit draft, offer, supply, used)
+    proof glue_meets_need(@device, offer, place, setter_place)
+    @add_command(edit draft, offer, setter_place, used)
   }
 }
 

@@ -2,14 +2,16 @@
 part of shadow
 
 // The commands that a plan may use. First come the direct setters of the others' needs, then the
-// action's usable setters, and then the usable resets.
+// action's usable setters, and then the usable resets. A position in `commands` is a *place*.
 type Offer<D: Device> {
   commands: List<D.Command>,
+  // The number that come before the action's own setters.
+  need_setter_count: Size,
   // The number that come before the resets.
   setter_count: Size,
-  suppliers: Suppliers<D>,
+  needed: NeedIndex<D>,
   // For each command, the places of the cheapest direct setters of its needs.
-  supplies: List<List<Size>>,
+  glue: List<List<Place>>,
 }
 
 // Only claims read `used` in this file. As a `ProofOnly`, it would fail for settings that are text.
@@ -17,25 +19,26 @@ fn Shadow.offer(self, goals: Values<D>, used: [D.Setting]) -> Offer<D> {
   proved require @has_goals(used, goals)
   claim @is_offer(used, result)
 
-  var suppliers = Suppliers<D> { commands: [], cheapest: Map() }
-  setters = suppliers.admit(@device, @setters_for(goals))
-  resets = suppliers.admit(@device, @device.resets())
+  var commands = List<D.Command>(), needed = NeedIndex<D> { entries: Map() }
+  setters = needed.admit(@device, @setters_for(goals), edit commands)
+  resets = needed.admit(@device, @device.resets(), edit commands)
   prove every command: D.Command { is_among(command, setters) == @is_own_setter(used, command) }
-  proof suppliers_fit(self, used, suppliers, setters, resets)
-  spec own = (setters, resets)
-  var commands = copy suppliers.commands
+  proof index_fits(self, used, needed, commands, setters, resets)
+  spec parts = (commands, setters, resets)
+  need_setter_count = commands.size
   commands.append(setters)
   setter_count = commands.size
   commands.append(resets)
-  proof all_are_offered(self, used, suppliers, own.0, own.1, commands, setter_count)
-  var supplies = List<List<Size>>()
-  for at, command in commands {
-    invariant supplies.size == at
+  proof all_are_offered(self, used, needed, parts.0, parts.1, parts.2, commands, setter_count)
+  prove identical(commands[..need_setter_count], parts.0[..])
+  var glue = List<List<Place>>()
+  for place, command in commands {
+    invariant glue.size == place
 
-    supplies.push(suppliers.places_for(@device, command))
+    glue.push(needed.glue_for(@device, command))
   }
 
-  Offer { commands, setter_count, suppliers, supplies }
+  Offer { commands, need_setter_count, setter_count, needed, glue }
 }
 
 fn Shadow.setters_for(self, goals: Values<D>) -> List<D.Command> {
@@ -47,7 +50,9 @@ fn Shadow.setters_for(self, goals: Values<D>) -> List<D.Command> {
   setters
 }
 
-fn Offer.has_needs(self) -> Bool { not @suppliers.commands.is_empty() }
+fn Offer.need_setters(self) -> [D.Command] { @commands.first_items(@need_setter_count) }
+
+fn Offer.has_needs(self) -> Bool { @need_setter_count > 0 }
 
 fn Offer.price(self, device: D, place: Place) -> Price {
   proved require place < @commands.size
@@ -57,20 +62,23 @@ fn Offer.price(self, device: D, place: Place) -> Price {
   Price { cost: device.cost(@commands[place]), resets, commands: 1 }
 }
 
-// The direct setters of some needed values. A value's are only asked for and listed once, however
-// many commands need it.
-type Suppliers<D: Device> {
-  commands: List<D.Command>,
-  cheapest: Map<D.Setting, List<Supply<D.Value>>>,
-}
+// The values that the commands on offer need. With it, a value's direct setters are only asked for
+// and listed once, however many commands need it.
+type NeedIndex<D: Device> { entries: Map<D.Setting, List<IndexEntry<D.Value>>> }
 
 // A needed value, and the place of its cheapest direct setter.
-type Supply<Value> { value: Value, place: Place }
+type IndexEntry<Value> { value: Value, place: Place }
 
-// Returns those of these commands that are usable, and adds the direct setters of their needs.
-fn Suppliers.admit(edit self, device: D, take listed: List<D.Command>) -> List<D.Command> {
-  proved require @is_valid(device)
-  claim @is_valid(device) and @adds_needs(device, old self, result)
+// Returns those of these commands that are usable. It adds their needs to the index, and the direct
+// setters of those to `need_setters`.
+fn NeedIndex.admit(
+  edit self,
+  device: D,
+  take listed: List<D.Command>,
+  edit need_setters: List<D.Command>,
+) -> List<D.Command> {
+  proved require @indexes(device, need_setters)
+  claim @indexes(device, need_setters) and @adds_needs(device, old self, result)
   claim every command: D.Command {
     is_among(command, result) == (is_among(command, old listed) and is_usable(device, command))
   }
@@ -79,17 +87,22 @@ fn Suppliers.admit(edit self, device: D, take listed: List<D.Command>) -> List<D
 
   var usable = List<D.Command>()
   for command in take listed {
-    if not @can_serve(device, command) { continue }
-    @add_needs(device, command)
+    if not @can_use(device, command) { continue }
+    @add_needs(device, command, edit need_setters)
     usable.push(command)
   }
 
   usable
 }
 
-fn Suppliers.add_needs(edit self, device: D, command: D.Command) {
-  proved require @is_valid(device) and is_usable(device, command)
-  claim @is_valid(device)
+fn NeedIndex.add_needs(
+  edit self,
+  device: D,
+  command: D.Command,
+  edit need_setters: List<D.Command>,
+) {
+  proved require @indexes(device, need_setters) and is_usable(device, command)
+  claim @indexes(device, need_setters)
   claim every value: D.Value {
     @has(device, value) == ((old self).has(device, value) or is_need(device, command, value))
   }
@@ -102,31 +115,13 @@ fn Suppliers.add_needs(edit self, device: D, command: D.Command) {
           or is_need(device, command, other) and not _rest.has(device.setting_of(other)))
     }
 
-    @add(device, value)
+    @add(device, value, edit need_setters)
   }
 }
 
-// Whether the command is usable.
-fn Suppliers.can_serve(self, device: D, command: D.Command) -> Bool {
-  claim if @is_valid(device) { result == is_usable(device, command) }
-
-  needs_of(device, command).all((_, value) => {
-    @place_of(device, value) is not none or not direct_setters(device, value).is_empty()
-  })
-}
-
-// Whether the value has a usable setter.
-fn Suppliers.can_set(self, device: D, value: D.Value) -> Bool {
-  claim if @is_valid(device) {
-    result == any setter in device.setters(value) { is_usable(device, setter) }
-  }
-
-  device.setters(value).any(setter => @can_serve(device, setter))
-}
-
-fn Suppliers.add(edit self, device: D, value: D.Value) {
-  proved require @is_valid(device) and has_direct_setter(device, value)
-  claim @is_valid(device)
+fn NeedIndex.add(edit self, device: D, value: D.Value, edit need_setters: List<D.Command>) {
+  proved require @indexes(device, need_setters) and has_direct_setter(device, value)
+  claim @indexes(device, need_setters)
   claim every other: D.Value {
     @has(device, other) == ((old self).has(device, other) or other == value)
   }
@@ -136,23 +131,43 @@ fn Suppliers.add(edit self, device: D, value: D.Value) {
   at = setters.find_min_by(setter => device.cost(setter))
     else panic("a usable command's need has a direct setter")
 
-  place = @commands.size + at
-  @cheapest.get_or_insert(device.setting_of(value), []).push(Supply { value, place })
-  @commands.append(setters)
+  place = need_setters.size + at
+  @entries.get_or_insert(device.setting_of(value), []).push(IndexEntry { value, place })
+  need_setters.append(setters)
   prove every other: D.Value {
     @place_of(device, other)
       == if other == value { some(place) } else { (old self).place_of(device, other) }
   }
 }
 
-fn Suppliers.place_of(self, device: D, value: D.Value) -> Size? {
-  supplies = try @cheapest.get(device.setting_of(value))
-  supplies.first_where(supply => supply.value == value)?.place
+// Whether the command is usable.
+fn NeedIndex.can_use(self, device: D, command: D.Command) -> Bool {
+  claim if @is_settable(device) { result == is_usable(device, command) }
+
+  needs_of(device, command).all((_, value) => {
+    @place_of(device, value) is not none or not direct_setters(device, value).is_empty()
+  })
 }
 
-fn Suppliers.places_for(self, device: D, command: D.Command) -> List<Size> {
-  proved require @is_valid(device) and @serves(device, command)
-  claim @are_places_for(device, command, result)
+// Whether the value has a usable setter.
+fn NeedIndex.can_set(self, device: D, value: D.Value) -> Bool {
+  claim if @is_settable(device) {
+    result == any setter in device.setters(value) { is_usable(device, setter) }
+  }
+
+  device.setters(value).any(setter => @can_use(device, setter))
+}
+
+fn NeedIndex.place_of(self, device: D, value: D.Value) -> Place? {
+  entries = try @entries.get(device.setting_of(value))
+  entries.first_where(entry => entry.value == value)?.place
+}
+
+fn NeedIndex.glue_for(self, device: D, command: D.Command) -> List<Place> {
+  proved require @has_needs_of(device, command)
+  claim every need_setters: List<D.Command> {
+    if @indexes(device, need_setters) { is_glue_for(device, need_setters, command, result) }
+  }
 
   needs_of(device, command).map((_, value) => {
     @place_of(device, value) else panic("an admitted command's needs were added")

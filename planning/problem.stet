@@ -16,7 +16,7 @@ fn Shadow.stale_goals(self, goals: Values<D>) -> List<Size> {
 
 // The commands that meet some goal when they're glued.
 fn Shadow.moves_for(self, goals: Values<D>, offer: Offer<D>) -> List<Move> {
-  proved require offer.is_supplied(@device)
+  proved require offer.has_glue(@device)
   claim planner.are_valid(result) and are_moves_for(@device, goals, offer.commands, result)
   claim are_priced(@device, offer, result)
 
@@ -32,14 +32,14 @@ fn Shadow.moves_for(self, goals: Values<D>, offer: Offer<D>) -> List<Move> {
   moves
 }
 
-// A command is *glued* if a direct setter for each of its needs is sent just before it. Gluing a
+// A command is *glued* if its glue is sent just before it, which sets each of its needs. Gluing a
 // plan's commands doesn't change what they leave, so a plan exists just if a glued one does.
 fn Offer.glued_price(self, device: D, place: Place) -> Price {
-  proved require @is_supplied(device) and place < @commands.size
+  proved require @has_glue(device) and place < @commands.size
   claim result.exact() == @exact_glued(device, place)
 
   var price = @price(device, place)
-  for supply in @supplies[place] { price = price.plus(@price(device, supply)) }
+  for setter_place in @glue[place] { price = price.plus(@price(device, setter_place)) }
 
   price
 }

@@ -2,28 +2,30 @@
 part of shadow
 
 fn Shadow.puzzle(self, goals: Values<D>, stale: [Size], offer: Offer<D>) -> Puzzle {
-  proved require offer.is_supplied(@device) and offer.suppliers.is_valid(@device)
+  proved require offer.has_glue(@device) and offer.needed.indexes(@device, offer.need_setters())
   claim result.is_valid()
 
   var numbering = Numbering<D> { values: Map() }
   for setting, goal in goals { numbering.values[setting] = [goal] }
   goal_count = numbering.values.size
 
+  // The direct setters of needs aren't steps. The sequencer pays for one when a step lacks its
+  // need.
   var needs = List<Need>()
-  for place, supplier in offer.suppliers.commands {
+  for place, setter in offer.need_setters() {
     invariant needs.size == place and goal_count <= numbering.values.size
     invariant every need in needs { need.fact.setting < numbering.values.size }
 
-    value = direct_value(@device, supplier) else panic("a supplier is a direct setter")
+    value = direct_value(@device, setter) else panic("a need's setter is direct")
     needs.push(Need { fact: numbering.add(@device, value), price: offer.price(@device, place) })
   }
 
   var steps = List<Step>()
-  for place in needs.size..offer.commands.size {
+  for place in offer.need_setter_count..offer.commands.size {
     steps.push(Step {
       place,
       price: offer.price(@device, place),
-      needs: offer.supplies[place].map(supply => needs[supply]),
+      needs: offer.glue[place].map(setter_place => needs[setter_place]),
       leaves: numbering.facts_after(@device, offer.commands[place]),
     })
   }

@@ -3,11 +3,11 @@ part of shadow
 
 // The irreplaceable values that these commands may change, on the settings that have no goal.
 fn Shadow.at_stake(self, goals: Values<D>, offer: Offer<D>, commands: [D.Command]) -> Values<D> {
-  proved require offer.suppliers.is_valid(@device) and offer.has_resets_of(@device)
+  proved require offer.needed.is_settable(@device) and offer.has_resets_of(@device)
   claim @are_at_stake(goals, commands, result)
 
   var values = @disturbed(goals, commands)
-  values.retain((_, value) => not offer.suppliers.can_set(@device, value))
+  values.retain((_, value) => not offer.needed.can_set(@device, value))
   if values.is_empty() { return values }
 
   resets = offer.commands[offer.setter_count..]

@@ -110,8 +110,8 @@ spec fn Offer.total(self, device: D, places: [Place]) -> ExactPrice {
 }
 
 spec fn Offer.exact_glued(self, device: D, place: Place) -> ExactPrice {
-  if place >= @supplies.size { return ExactPrice {} }
-  @exact_price(device, place).plus(@total(device, @supplies[place]))
+  if place >= @glue.size { return ExactPrice {} }
+  @exact_price(device, place).plus(@total(device, @glue[place]))
 }
 
 spec fn Offer.glued_total(self, device: D, places: [Place]) -> ExactPrice {
@@ -145,16 +145,17 @@ proof fn direct_sets_one<D: Device>(device: D, command: D.Command, value: D.Valu
   }
 }
 
-// A supply sets one of its command's needs, and does nothing else.
-proof fn supply_meets_need<D: Device>(device: D, offer: Offer<D>, place: Place, supply: Place) {
-  require offer.is_supplied(device), place < offer.commands.size, offer.supplies[place].has(supply)
-  claim supply < offer.suppliers.commands.size and device.needs(offer.commands[supply]).size == 0
+// Each part of a command's glue sets one of its needs, and does nothing else.
+proof fn glue_meets_need<D: Device>(device: D, offer: Offer<D>, place: Place, setter_place: Place) {
+  require offer.has_glue(device), place < offer.commands.size, offer.glue[place].has(setter_place)
+  claim setter_place < offer.need_setter_count
+    and device.needs(offer.commands[setter_place]).size == 0
   claim every setting: D.Setting {
     every before: D.Value? {
       identical(
-        after_effects(device, setting, before, device.effects(offer.commands[supply])),
+        after_effects(device, setting, before, device.effects(offer.commands[setter_place])),
         if need(device, offer.commands[place], setting) is some(value)
-            and is_direct(device, offer.suppliers.commands[supply], value) {
+            and is_direct(device, offer.need_setters()[setter_place], value) {
           some(value)
         } else {
           before

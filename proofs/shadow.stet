@@ -221,7 +221,7 @@ proof fn picks_are_priced<D: Device>(
   if places.size > 0 {
     count = places.size - 1
     picks_are_priced(mirror, used, offer, places[..count], commands[..count])
-    needless_has_no_supplies(mirror.device, offer, places[count])
+    needless_has_no_glue(mirror.device, offer, places[count])
   }
 }
 
