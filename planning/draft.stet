@@ -41,9 +41,9 @@ fn Shadow.add_effects(self, edit changes: Changes<D>, effects: [Effect<D.Setting
 
 // The commands at these places, each after those of its needs' direct setters that it can't do
 // without.
-fn Shadow.draft(self, offer: Offer<D>, places: [Place], used: [D.Setting]) -> Draft<D> {
-  proved require @is_offer(used, offer) and are_places(offer.commands.size, places)
-  claim @is_sound(used, result)
+fn Shadow.draft(self, offer: Offer<D>, places: [Place]) -> Draft<D> {
+  proved require offer.is_valid(@device) and are_places(offer.commands.size, places)
+  claim @is_sound(offer, result)
     and result.price.exact().is_at_most(offer.glued_total(@device, places))
   claim every setting: D.Setting {
     identical(@known_after(result.changes, setting), @after_glued(setting, offer.commands, places))
@@ -52,7 +52,7 @@ fn Shadow.draft(self, offer: Offer<D>, places: [Place], used: [D.Setting]) -> Dr
   var draft = Draft<D> {}
   for at, place in places {
     // The draft could begin a plan, and costs no more than the glued commands so far.
-    invariant @is_sound(used, draft)
+    invariant @is_sound(offer, draft)
     invariant draft.price.exact().is_at_most(offer.glued_total(@device, places[..at]))
 
     // It leaves just what they would.
@@ -63,17 +63,17 @@ fn Shadow.draft(self, offer: Offer<D>, places: [Place], used: [D.Setting]) -> Dr
       )
     }
 
-    @add_glue(edit draft, offer, place, used)
-    @add_command(edit draft, offer, place, used)
+    @add_glue(edit draft, offer, place)
+    @add_command(edit draft, offer, place)
     proof glue_comes_first(@device, offer.commands[place])
   }
 
   draft
 }
 
-fn Shadow.add_glue(self, edit draft: Draft<D>, offer: Offer<D>, place: Place, used: [D.Setting]) {
-  proved require @is_offer(used, offer) and place < offer.commands.size and @is_sound(used, draft)
-  claim @is_sound(used, draft)
+fn Shadow.add_glue(self, edit draft: Draft<D>, offer: Offer<D>, place: Place) {
+  proved require offer.is_valid(@device) and place < offer.commands.size and @is_sound(offer, draft)
+  claim @is_sound(offer, draft)
   claim draft.price.exact()
     .is_at_most((old draft.price).exact().plus(offer.total(@device, offer.glue[place])))
   claim every setting: D.Setting {
@@ -98,26 +98,20 @@ fn Shadow.add_glue(self, edit draft: Draft<D>, offer: Offer<D>, place: Place, us
     }
 
     proof glue_meets_need(@device, offer, place, setter_place)
-    @add_command(edit draft, offer, setter_place, used)
+    @add_command(edit draft, offer, setter_place)
   }
 }
 
 // Leaves out a direct setter whose value is known to hold.
-fn Shadow.add_command(
-  self,
-  edit draft: Draft<D>,
-  offer: Offer<D>,
-  place: Place,
-  used: [D.Setting],
-) {
-  proved require @is_offer(used, offer) and place < offer.commands.size and @is_sound(used, draft)
+fn Shadow.add_command(self, edit draft: Draft<D>, offer: Offer<D>, place: Place) {
+  proved require offer.is_valid(@device) and place < offer.commands.size and @is_sound(offer, draft)
   proved require every setting: D.Setting {
     if need(@device, offer.commands[place], setting) is some(value) {
       @known_after(draft.changes, setting) == some(value)
     }
   }
 
-  claim @is_sound(used, draft)
+  claim @is_sound(offer, draft)
   claim draft.price.exact()
     .is_at_most((old draft.price).exact().plus(offer.exact_price(@device, place)))
   claim every setting: D.Setting {
@@ -135,7 +129,7 @@ fn Shadow.add_command(
     return
   }
 
-  proof plan_grows(self, used, draft.commands, command)
+  proof plan_grows(self, offer, draft.commands, command)
   @add_effects(edit draft.changes, @device.effects(command))
   draft.commands.push(command)
   draft.price = draft.price.plus(offer.price(@device, place))

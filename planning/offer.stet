@@ -14,23 +14,21 @@ type Offer<D: Device> {
   glue: List<List<Place>>,
 }
 
-// Only claims read `used` in this file. As a `ProofOnly`, it would fail for settings that are text.
-fn Shadow.offer(self, goals: Values<D>, used: [D.Setting]) -> Offer<D> {
-  proved require @has_goals(used, goals)
-  claim @is_offer(used, result)
+fn Shadow.offer(self, goals: Values<D>) -> Offer<D> {
+  claim result.is_valid(@device) and result.is_for(@device, goals)
 
   var commands = List<D.Command>(), needed = NeedIndex<D> { entries: Map() }
   setters = needed.admit(@device, @setters_for(goals), edit commands)
   resets = needed.admit(@device, @device.resets(), edit commands)
-  prove every command: D.Command { is_among(command, setters) == @is_own_setter(used, command) }
-  proof index_fits(self, used, needed, commands, setters, resets)
   spec parts = (commands, setters, resets)
   need_setter_count = commands.size
   commands.append(setters)
   setter_count = commands.size
   commands.append(resets)
-  proof all_are_offered(self, used, needed, parts.0, parts.1, parts.2, commands, setter_count)
   prove identical(commands[..need_setter_count], parts.0[..])
+  prove identical(commands[need_setter_count..setter_count], parts.1[..])
+  prove identical(commands[setter_count..], parts.2[..])
+  proof all_needs_are_indexed(@device, needed, parts.0, parts.1, parts.2, commands)
   var glue = List<List<Place>>()
   for place, command in commands {
     invariant glue.size == place

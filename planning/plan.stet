@@ -34,11 +34,13 @@ fn Shadow.plan(self, used: [D.Setting]) -> Plan<D.Command> fails Refusal<D.Setti
 
   goals = @goals(used)
   stale = @stale_goals(goals)
-  offer = @offer(goals, used)
+  offer = @offer(goals)
   proof goals_mean_ready(self, used, goals)
+  proof offer_stands_for_action(self, used, goals, offer)
+  proof offer_judges_plans(self, used, offer)
 
   // Most plans spare as they are, so only what this one would disturb is looked at first.
-  cheapest = @plan_for(goals, stale, offer, used)
+  cheapest = @plan_for(goals, stale, offer)
   threatened = @at_stake(goals, offer, cheapest.commands)
   proof sparing_keeps(self, used, goals, cheapest.commands, threatened, cheapest.commands)
   if threatened.is_empty() { return cheapest }
@@ -48,7 +50,7 @@ fn Shadow.plan(self, used: [D.Setting]) -> Plan<D.Command> fails Refusal<D.Setti
   sparing = joined<D>(goals, kept)
   proof goals_mean_sparing(self, used, goals, offer.commands, offer.setter_count, kept, sparing)
   proof nothing_more_is_stale(self, goals, offer.commands, kept, sparing, stale)
-  @plan_for(sparing, stale, offer, used) catch :unreachable(_) { cheapest }
+  @plan_for(sparing, stale, offer) catch :unreachable(_) { cheapest }
 }
 
 // The wanted value of each used setting.
@@ -67,22 +69,17 @@ fn Shadow.goals(self, used: [D.Setting]) -> Values<D> fails Refusal<D.Setting> {
 }
 
 // The planner knows a setting by its position in `goals`, and a command by its place in the offer.
-fn Shadow.plan_for(
-  self,
-  goals: Values<D>,
-  stale: [Size],
-  offer: Offer<D>,
-  used: [D.Setting],
-) -> Plan<D.Command> fails Refusal<D.Setting> {
+fn Shadow.plan_for(self, goals: Values<D>, stale: [Size], offer: Offer<D>) -> Plan<D.Command>
+    fails Refusal<D.Setting> {
   proved require planner.is_distinct(stale) and @has_stale(goals, goals.size, stale)
-  proved require @is_offer(used, offer)
-  claim if succeeds { @is_plan_for(used, goals, result.commands) }
-  claim if succeeds and @offers_needs(used) { @repeats_nothing(result.commands) }
+  proved require offer.is_valid(@device)
+  claim if succeeds { @is_plan_for(goals, offer, result.commands) }
+  claim if succeeds and offer.has_needs() { @repeats_nothing(result.commands) }
   claim every rival: List<D.Command> {
-    if @is_plan_for(used, goals, rival) {
+    if @is_plan_for(goals, offer, rival) {
       succeeds
-        and if not (result.is_cut_short or @offers_needs(used)) or is_plain(@device, rival) {
-          @price(used, result.commands) <= @price(used, rival)
+        and if not (result.is_cut_short or offer.has_needs()) or is_plain(@device, rival) {
+          offer.plan_price(@device, result.commands).is_at_most(offer.plan_price(@device, rival))
         }
     }
   }
@@ -94,18 +91,18 @@ fn Shadow.plan_for(
 
   problem = Problem { stale, moves: @moves_for(goals, offer) }
   answer = planner.answer(problem)
-  proof beats_every_plan(self, used, goals, offer, problem, answer)
+  proof beats_every_plan(self, goals, offer, problem, answer)
   found = answer.plan else fail Refusal<D.Setting>.unreachable(
     planner.stuck(problem).map(at => copy goals.key_at(at))
   )
 
   proof solution_works(self, goals, offer.commands, problem, found.places)
   proof moves_are_glued(@device, offer, problem.moves, found.places)
-  proof needs_show(self, used, offer)
-  if offer.has_needs() { return @sequenced(goals, stale, offer, found.places, used) }
+  proof needs_show(@device, offer)
+  if offer.has_needs() { return @sequenced(goals, stale, offer, found.places) }
 
   commands = found.places.map(place => offer.commands[place])
-  proof picks_are_priced(self, used, offer, found.places, commands)
+  proof places_are_priced(self, offer, found.places, commands)
   Plan { commands, is_cut_short: answer.is_cut_short }
 }
 
@@ -117,14 +114,13 @@ fn Shadow.sequenced(
   stale: [Size],
   offer: Offer<D>,
   places: [Place],
-  used: [D.Setting],
 ) -> Plan<D.Command> {
-  proved require @is_offer(used, offer) and are_places(offer.commands.size, places)
+  proved require offer.is_valid(@device) and are_places(offer.commands.size, places)
   proved require @glued_meet_all(goals, offer.commands, places)
-  claim @is_plan_for(used, goals, result.commands) and @repeats_nothing(result.commands)
-  claim @exact_price(used, result.commands).is_at_most(offer.glued_total(@device, places))
+  claim @is_plan_for(goals, offer, result.commands) and @repeats_nothing(result.commands)
+  claim offer.plan_price(@device, result.commands).is_at_most(offer.glued_total(@device, places))
 
-  first = @draft(offer, places, used)
+  first = @draft(offer, places)
   answer = sequencer.improve(@puzzle(goals, stale, offer), places, first.price)
   order = answer.places
     else return Plan { commands: first.commands, is_cut_short: answer.is_cut_short }
@@ -132,7 +128,7 @@ fn Shadow.sequenced(
   // The sequencer isn't proved, so its order is checked. If that's wrong, the first plan still
   // keeps every promise of one that was cut short.
   if order.all(place => place < offer.commands.size) {
-    second = @draft(offer, order, used)
+    second = @draft(offer, order)
     if second.price <= first.price and @are_met_after(second.changes, goals) {
       return Plan { commands: second.commands, is_cut_short: answer.is_cut_short }
     }

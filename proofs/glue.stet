@@ -166,14 +166,14 @@ proof fn glue_meets_need<D: Device>(device: D, offer: Offer<D>, place: Place, se
 }
 
 // All that a plan has to be, apart from meeting its goals.
-spec fn Shadow.is_orderly(self, used: [D.Setting], commands: [D.Command]) -> Bool {
+spec fn Shadow.is_orderly(self, offer: Offer<D>, commands: [D.Command]) -> Bool {
   opaque
-  @are_on_offer(used, commands) and @meets_needs(commands) and @repeats_nothing(commands)
+  offer.has_all(commands) and @meets_needs(commands) and @repeats_nothing(commands)
 }
 
-spec fn Shadow.is_sound(self, used: [D.Setting], draft: Draft<D>) -> Bool {
-  @is_orderly(used, draft.commands)
-    and @exact_price(used, draft.commands).is_at_most(draft.price.exact())
+spec fn Shadow.is_sound(self, offer: Offer<D>, draft: Draft<D>) -> Bool {
+  @is_orderly(offer, draft.commands)
+    and offer.plan_price(@device, draft.commands).is_at_most(draft.price.exact())
     and every setting: D.Setting {
       identical(
         @known_after(draft.changes, setting),
@@ -184,12 +184,12 @@ spec fn Shadow.is_sound(self, used: [D.Setting], draft: Draft<D>) -> Bool {
 
 proof fn plan_grows<D: Device>(
   mirror: Shadow<D>,
-  used: [D.Setting],
+  offer: Offer<D>,
   commands: [D.Command],
   next: D.Command,
 ) {
-  require mirror.is_orderly(used, commands)
-  require mirror.is_setter(used, next) or is_reset(mirror.device, next)
+  require mirror.is_orderly(offer, commands)
+  require is_among(next, offer.commands)
   require mirror.may_send(commands, next), not mirror.repeats(commands, next)
-  claim mirror.is_orderly(used, commands + [next])
+  claim mirror.is_orderly(offer, commands + [next])
 }

@@ -39,6 +39,19 @@ spec fn NeedIndex.has_needs_of(self, device: D, command: D.Command) -> Bool {
   }
 }
 
+spec fn NeedIndex.has_just_needs_of(
+  self,
+  device: D,
+  setters: [D.Command],
+  resets: [D.Command],
+) -> Bool {
+  every value: D.Value {
+    @has(device, value)
+      == ((any command in setters { is_need(device, command, value) })
+        or any command in resets { is_need(device, command, value) })
+  }
+}
+
 spec fn has_direct_at<D: Device>(
   device: D,
   need_setters: [D.Command],
@@ -82,6 +95,43 @@ spec fn Offer.has_resets_of(self, device: D) -> Bool {
   }
 }
 
+spec fn Offer.is_valid(self, device: D) -> Bool {
+  @need_setter_count <= @setter_count <= @commands.size
+    and @needed.indexes(device, @need_setters())
+    and @has_glue(device)
+}
+
+// It has the goals' usable setters and the usable resets, and its index has just what those need.
+spec fn Offer.is_for(self, device: D, goals: Values<D>) -> Bool {
+  if not (@need_setter_count <= @setter_count <= @commands.size) { return false }
+  setters = @commands[@need_setter_count..@setter_count]
+  @has_resets_of(device)
+    and @needed.has_just_needs_of(device, setters, @commands[@setter_count..])
+    and every command: D.Command {
+      is_among(command, setters)
+        == (is_usable(device, command)
+          and any at in 0..goals.size { is_among(command, device.setters(goals.value_at(at))) })
+    }
+}
+
+spec fn Offer.has_all(self, commands: [D.Command]) -> Bool {
+  every command in commands { is_among(command, @commands) }
+}
+
+spec fn Offer.has_setter(self, command: D.Command) -> Bool {
+  opaque
+  @setter_count <= @commands.size and is_among(command, @commands[..@setter_count])
+}
+
+// A command that's on offer both as a setter and as a reset counts as a setter.
+spec fn Offer.plan_price(self, device: D, commands: [D.Command]) -> ExactPrice {
+  ExactPrice {
+    cost: commands.sum(command => Int(device.cost(command))),
+    resets: commands.count(command => not @has_setter(command)),
+    commands: commands.size,
+  }
+}
+
 // `offered` has the action's setters, and then the resets.
 spec fn Shadow.offers(self, used: [D.Setting], offered: [D.Command], setter_count: Size) -> Bool {
   setter_count <= offered.size
@@ -93,74 +143,74 @@ spec fn Shadow.offers(self, used: [D.Setting], offered: [D.Command], setter_coun
     }
 }
 
-spec fn Shadow.has_need_setters(
-  self,
-  used: [D.Setting],
-  needed: NeedIndex<D>,
-  need_setters: [D.Command],
-) -> Bool {
-  needed.indexes(@device, need_setters)
-    and every value: D.Value { needed.has(@device, value) == @is_needed(used, value) }
-}
-
-spec fn Shadow.is_offer(self, used: [D.Setting], offer: Offer<D>) -> Bool {
-  @offers(used, offer.commands, offer.setter_count)
-    and @has_need_setters(used, offer.needed, offer.need_setters())
-    and offer.has_glue(@device)
-}
-
-spec fn Shadow.are_own(self, used: [D.Setting], setters: [D.Command], resets: [D.Command]) -> Bool {
-  every command: D.Command {
-    is_among(command, setters) == @is_own_setter(used, command)
-      and is_among(command, resets) == is_reset(@device, command)
-  }
-}
-
-proof fn index_fits<D: Device>(
-  mirror: Shadow<D>,
-  used: [D.Setting],
-  needed: NeedIndex<D>,
-  need_setters: [D.Command],
-  setters: [D.Command],
-  resets: [D.Command],
-) {
-  require mirror.are_own(used, setters, resets), needed.indexes(mirror.device, need_setters)
-  require every value: D.Value {
-    needed.has(mirror.device, value)
-      == ((any command in setters { is_need(mirror.device, command, value) })
-        or any command in resets { is_need(mirror.device, command, value) })
-  }
-
-  claim mirror.has_need_setters(used, needed, need_setters)
-}
-
-proof fn all_are_offered<D: Device>(
-  mirror: Shadow<D>,
-  used: [D.Setting],
+proof fn all_needs_are_indexed<D: Device>(
+  device: D,
   needed: NeedIndex<D>,
   need_setters: [D.Command],
   setters: [D.Command],
   resets: [D.Command],
   offered: [D.Command],
-  setter_count: Size,
 ) {
-  require mirror.are_own(used, setters, resets), mirror.has_need_setters(used, needed, need_setters)
+  require needed.indexes(device, need_setters), needed.has_just_needs_of(device, setters, resets)
   require identical(offered, need_setters + setters + resets)
-  require setter_count == need_setters.size + setters.size
-  claim mirror.offers(used, offered, setter_count)
-  claim every command in offered { needed.has_needs_of(mirror.device, command) }
+  claim every command in offered { needed.has_needs_of(device, command) }
 }
 
-// There are setters of needs just if something is needed.
-proof fn needs_show<D: Device>(mirror: Shadow<D>, used: [D.Setting], offer: Offer<D>) {
-  require mirror.is_offer(used, offer)
+// The public claims speak of an action's used settings, and those in planning/ of its offer. They
+// mean the same.
+proof fn offer_stands_for_action<D: Device>(
+  mirror: Shadow<D>,
+  used: [D.Setting],
+  goals: Values<D>,
+  offer: Offer<D>,
+) {
+  require mirror.has_goals(used, goals)
+  require offer.is_valid(mirror.device), offer.is_for(mirror.device, goals)
+  claim mirror.offers(used, offer.commands, offer.setter_count)
   claim offer.has_needs() == mirror.offers_needs(used)
-  claim offer.has_needs() or need_nothing(mirror.device, offer.commands)
 
-  device = mirror.device
+  setters = offer.commands[offer.need_setter_count..offer.setter_count]
+  prove every command: D.Command {
+    is_among(command, setters) == mirror.is_own_setter(used, command)
+  }
+
+  prove every value: D.Value {
+    offer.needed.has(mirror.device, value) == mirror.is_needed(used, value)
+  }
+
+  prove every command: D.Command {
+    mirror.is_setter(used, command)
+      == (is_among(command, offer.need_setters()) or is_among(command, setters))
+  }
+
+  prove identical(offer.commands[..offer.setter_count], offer.need_setters() + setters)
+}
+
+proof fn offer_judges_plans<D: Device>(mirror: Shadow<D>, used: [D.Setting], offer: Offer<D>) {
+  require mirror.offers(used, offer.commands, offer.setter_count)
+  claim every commands: List<D.Command> {
+    offer.has_all(commands) == mirror.are_on_offer(used, commands)
+  }
+
+  claim every commands: List<D.Command> {
+    price = offer.plan_price(mirror.device, commands)
+    mirror.price(used, commands) == (price.cost, price.resets, price.commands)
+  }
+
+  prove every command: D.Command { offer.has_setter(command) == mirror.is_setter(used, command) }
+}
+
+// If something is needed, the offer has a direct setter for it.
+proof fn needs_show<D: Device>(device: D, offer: Offer<D>) {
+  require offer.has_glue(device)
+  claim offer.has_needs() or need_nothing(device, offer.commands)
+
   if not offer.has_needs() {
-    prove every at, command in offer.commands { device.needs(command).size == 0 } by {
-      prove is_glue_for(device, offer.need_setters(), command, offer.glue[at])
+    prove every place, command in offer.commands { device.needs(command).size == 0 } by {
+      prove is_glue_for(device, offer.need_setters(), command, offer.glue[place])
+      if device.needs(command).last() is some(value) {
+        prove need(device, command, device.setting_of(value)) is not none
+      }
     }
   }
 }

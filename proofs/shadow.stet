@@ -134,13 +134,8 @@ spec fn Shadow.meets_all(self, goals: Values<D>, commands: [D.Command]) -> Bool 
   every at in 0..goals.size { @meets_after(goals, at, commands) }
 }
 
-spec fn Shadow.is_plan_for(
-  self,
-  used: [D.Setting],
-  goals: Values<D>,
-  commands: [D.Command],
-) -> Bool {
-  @meets_all(goals, commands) and @are_on_offer(used, commands) and @meets_needs(commands)
+spec fn Shadow.is_plan_for(self, goals: Values<D>, offer: Offer<D>, commands: [D.Command]) -> Bool {
+  @meets_all(goals, commands) and offer.has_all(commands) and @meets_needs(commands)
 }
 
 // After these commands, the target would be known to have these values.
@@ -195,32 +190,27 @@ spec fn are_priced<D: Device>(device: D, offer: Offer<D>, moves: [Move]) -> Bool
   every move in moves { move.price.exact() == offer.exact_glued(device, move.place) }
 }
 
-spec fn Shadow.exact_price(self, used: [D.Setting], commands: [D.Command]) -> ExactPrice {
-  (cost, resets, count) = @price(used, commands)
-  ExactPrice { cost, resets, commands: count }
-}
-
 // If the commands need nothing, their glued price is no lower than the true one, and no higher if
 // no setter was picked from among the resets.
-proof fn picks_are_priced<D: Device>(
+proof fn places_are_priced<D: Device>(
   mirror: Shadow<D>,
-  used: [D.Setting],
   offer: Offer<D>,
   places: [Place],
   commands: [D.Command],
 ) {
-  require mirror.is_offer(used, offer), are_placed<D>(offer.commands, places, commands)
+  require offer.is_valid(mirror.device), are_placed<D>(offer.commands, places, commands)
   require need_nothing(mirror.device, commands)
-  claim mirror.exact_price(used, commands).is_at_most(offer.glued_total(mirror.device, places))
+  claim offer.plan_price(mirror.device, commands)
+    .is_at_most(offer.glued_total(mirror.device, places))
   claim if every i, place in places {
-    place < offer.setter_count or not mirror.is_setter(used, commands[i])
+    place < offer.setter_count or not offer.has_setter(commands[i])
   } {
-    offer.glued_total(mirror.device, places).is_at_most(mirror.exact_price(used, commands))
+    offer.glued_total(mirror.device, places).is_at_most(offer.plan_price(mirror.device, commands))
   }
 
   if places.size > 0 {
     count = places.size - 1
-    picks_are_priced(mirror, used, offer, places[..count], commands[..count])
+    places_are_priced(mirror, offer, places[..count], commands[..count])
     needless_has_no_glue(mirror.device, offer, places[count])
   }
 }
@@ -234,14 +224,13 @@ spec fn first_places<Command: Exact>(offered: [Command], commands: [Command]) ->
 
 proof fn plan_is_solution<D: Device>(
   mirror: Shadow<D>,
-  used: [D.Setting],
   goals: Values<D>,
   offer: Offer<D>,
   problem: Problem,
   rival: [D.Command],
 ) {
-  require mirror.is_offer(used, offer), problem.is_valid()
-  require mirror.poses(goals, offer.commands, problem), mirror.is_plan_for(used, goals, rival)
+  require offer.is_valid(mirror.device), problem.is_valid()
+  require mirror.poses(goals, offer.commands, problem), mirror.is_plan_for(goals, offer, rival)
   require are_priced(mirror.device, offer, problem.moves)
   claim if is_plain(mirror.device, rival) {
     planner.is_plain(problem.moves, first_places(offer.commands, rival))
@@ -250,7 +239,7 @@ proof fn plan_is_solution<D: Device>(
   claim problem.is_solved_by(first_places(offer.commands, rival))
   claim if need_nothing(mirror.device, rival) {
     planner.total_of(problem.moves, first_places(offer.commands, rival))
-      .is_at_most(mirror.exact_price(used, rival))
+      .is_at_most(offer.plan_price(mirror.device, rival))
   }
 
   offered = offer.commands
@@ -258,7 +247,7 @@ proof fn plan_is_solution<D: Device>(
   prove every command in rival { is_among(command, offered) }
   prove are_placed<D>(offered, places, rival)
   moves_are_glued(mirror.device, offer, problem.moves, places)
-  if need_nothing(mirror.device, rival) { picks_are_priced(mirror, used, offer, places, rival) }
+  if need_nothing(mirror.device, rival) { places_are_priced(mirror, offer, places, rival) }
   prove every at: Size { not problem.is_stale_after(places, at) } by {
     if at < goals.size {
       replay(mirror, goals, offered, problem, places, at)
@@ -315,25 +304,24 @@ proof fn one_setting_is_simple<D: Device>(
 
 proof fn beats_every_plan<D: Device>(
   mirror: Shadow<D>,
-  used: [D.Setting],
   goals: Values<D>,
   offer: Offer<D>,
   problem: Problem,
   answer: planner.Answer,
 ) {
-  require mirror.is_offer(used, offer), problem.is_valid()
+  require offer.is_valid(mirror.device), problem.is_valid()
   require mirror.poses(goals, offer.commands, problem)
   require are_priced(mirror.device, offer, problem.moves), planner.is_good(answer.plan, problem)
   require answer.is_cut_short or planner.is_unbeaten(answer.plan, problem)
   claim every rival: List<D.Command> {
-    if mirror.is_plan_for(used, goals, rival) {
+    if mirror.is_plan_for(goals, offer, rival) {
       answer.plan is not none
         and if not (answer.is_cut_short or offer.has_needs()) or is_plain(mirror.device, rival) {
-          planner.beats(answer.plan, mirror.exact_price(used, rival))
+          planner.beats(answer.plan, offer.plan_price(mirror.device, rival))
         }
     }
   } by {
-    plan_is_solution(mirror, used, goals, offer, problem, rival)
-    needs_show(mirror, used, offer)
+    plan_is_solution(mirror, goals, offer, problem, rival)
+    needs_show(mirror.device, offer)
   }
 }
