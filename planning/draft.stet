@@ -135,6 +135,25 @@ fn Shadow.add_command(self, edit draft: Draft<D>, offer: Offer<D>, place: Place)
   draft.price = draft.price.plus(offer.price(@device, place))
 }
 
+// The sequencer isn't proved, so its order is checked. Returns none if that doesn't meet the goals,
+// or costs more than `limit`.
+fn Shadow.checked_draft(
+  self,
+  goals: Values<D>,
+  offer: Offer<D>,
+  order: [Place],
+  limit: Price,
+) -> Draft<D>? {
+  proved require offer.is_valid(@device)
+  claim if result is some(draft) {
+    @is_sound(offer, draft) and draft.price <= limit and @are_met_after(draft.changes, goals)
+  }
+
+  if order.any(place => place >= offer.commands.size) { return none }
+  draft = @draft(offer, order)
+  if draft.price <= limit and @are_met_after(draft.changes, goals) { draft } else { none }
+}
+
 // A value to spare may not equal itself, and then there's nothing to compare.
 fn Shadow.are_met_after(self, changes: Changes<D>, goals: Values<D>) -> Bool {
   goals.all(

@@ -120,19 +120,17 @@ fn Shadow.sequenced(
   claim @is_plan_for(goals, offer, result.commands) and @repeats_nothing(result.commands)
   claim offer.plan_price(@device, result.commands).is_at_most(offer.glued_total(@device, places))
 
-  first = @draft(offer, places)
-  answer = sequencer.improve(@puzzle(goals, stale, offer), places, first.price)
-  order = answer.places
-    else return Plan { commands: first.commands, is_cut_short: answer.is_cut_short }
-
-  // The sequencer isn't proved, so its order is checked. If that's wrong, the first plan still
-  // keeps every promise of one that was cut short.
-  if order.all(place => place < offer.commands.size) {
-    second = @draft(offer, order)
-    if second.price <= first.price and @are_met_after(second.changes, goals) {
-      return Plan { commands: second.commands, is_cut_short: answer.is_cut_short }
+  var best = @draft(offer, places)
+  answer = sequencer.improve(@puzzle(goals, stale, offer), places, best.price)
+  var is_cut_short = answer.is_cut_short
+  if answer.places is some(order) {
+    if @checked_draft(goals, offer, order, best.price) is some(better) {
+      best = better
+    } else {
+      // The planner's plan still keeps every promise of one that was cut short.
+      is_cut_short = true
     }
   }
 
-  Plan { commands: first.commands, is_cut_short: true }
+  Plan { commands: best.commands, is_cut_short }
 }

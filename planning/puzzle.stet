@@ -2,7 +2,7 @@
 part of shadow
 
 fn Shadow.puzzle(self, goals: Values<D>, stale: [Size], offer: Offer<D>) -> Puzzle {
-  proved require offer.has_glue(@device) and offer.needed.indexes(@device, offer.need_setters())
+  proved require offer.is_valid(@device)
   claim result.is_valid()
 
   var numbering = Numbering<D> { values: Map() }
@@ -41,7 +41,7 @@ fn Shadow.puzzle(self, goals: Values<D>, stale: [Size], offer: Offer<D>) -> Puzz
   Puzzle { start, goal_count, steps }
 }
 
-// The sequencer knows a setting by its position here, and a value by its place in the setting's
+// The sequencer knows a setting by its position here, and a value by its position in the setting's
 // list, counting from 1. The goals come first.
 type Numbering<D: Device> { values: Map<D.Setting, List<D.Value>> }
 
