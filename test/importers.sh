@@ -6,10 +6,9 @@ package=$PWD
 scratch=$(mktemp -d)
 trap 'rm -rf "$scratch"' EXIT
 cd "$scratch"
-stet new app tool
+stet new app tool empty
 cd app
 stet add "$package" local/shadow
-rm -r src/* test
 
 # Prints README's first or second example.
 example() {
@@ -76,6 +75,12 @@ release_prints() {
   printf '%s\n' "$@" | diff - "$scratch/printed"
 }
 
+# README's first example runs as shown.
+example 1 > src/main.stet
+stet run > "$scratch/printed"
+awk '/^```/ { is_in = $0 == "```text"; next } is_in' "$package/README.md" | diff - "$scratch/printed"
+
+rm -rf src/* test
 example 1 > src/main.stet
 release_prints '  initialize' line arc '  set(pen(3))' '  set(speed(10))' circle \
   '  set(speed(10))' square

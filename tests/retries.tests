@@ -1,5 +1,6 @@
 // Delivers plans over a line that loses some commands.
 import shadow { Retries, Shadow }
+import tasks
 import ./fixtures/chip { Chip, Command, Setting, a, all_five, c, d, unknown, wanting_5_in, zeroed }
 import ./fixtures/failures { Jammed, Lost }
 import ./fixtures/plotter { reset_plotter }
@@ -146,6 +147,19 @@ test "a command that comes twice in a plan has its retries each time" {
   }, retries: 1)
 
   expect tried == [:select(1), :select(1), :reset, :select(1), :select(1), :write(c, 5)]
+}
+
+test "reaching a task's deadline doesn't stop the retries" {
+  var mirror = wanting_5_in([a]), late_count = 0
+  _ = tasks.within(1s, () => {
+    expect mirror.send([:register(a)], _ => {
+      _ = tasks.sleep(2s)
+      if tasks.is_canceled() { late_count += 1 }
+      fail Jammed {}
+    }, retries: 3) fails Jammed {}
+  })
+
+  expect late_count == 4
 }
 
 expect Retries.of(-1) is none and Retries.of(0) == 0
