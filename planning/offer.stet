@@ -25,18 +25,19 @@ fn Shadow.offer(self, goals: Values<D>) -> Offer<D> {
   commands.append(setters)
   setter_count = commands.size
   commands.append(resets)
-  prove identical(commands[..need_setter_count], parts.0[..])
-  prove identical(commands[need_setter_count..setter_count], parts.1[..])
-  prove identical(commands[setter_count..], parts.2[..])
   proof all_needs_are_indexed(@device, needed, parts.0, parts.1, parts.2, commands)
   var glue = List<List<Place>>()
   for place, command in commands {
     invariant glue.size == place
+    invariant every done, places in glue { needed.finds_needs_at(@device, commands[done], places) }
 
     glue.push(needed.glue_for(@device, command))
   }
 
-  Offer { commands, need_setter_count, setter_count, needed, glue }
+  offer = Offer { commands, need_setter_count, setter_count, needed, glue }
+  proof offer_has_parts(offer, parts.0, parts.1, parts.2)
+  proof index_gives_glue(@device, offer)
+  offer
 }
 
 fn Shadow.setters_for(self, goals: Values<D>) -> List<D.Command> {
@@ -163,9 +164,7 @@ fn NeedIndex.place_of(self, device: D, value: D.Value) -> Place? {
 
 fn NeedIndex.glue_for(self, device: D, command: D.Command) -> List<Place> {
   proved require @has_needs_of(device, command)
-  claim every need_setters: List<D.Command> {
-    if @indexes(device, need_setters) { is_glue_for(device, need_setters, command, result) }
-  }
+  claim @finds_needs_at(device, command, result)
 
   needs_of(device, command).map((_, value) => {
     @place_of(device, value) else panic("an admitted command's needs were added")

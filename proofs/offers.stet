@@ -6,6 +6,7 @@ spec fn NeedIndex.has(self, device: D, value: D.Value) -> Bool {
 }
 
 spec fn NeedIndex.is_settable(self, device: D) -> Bool {
+  opaque
   every value: D.Value {
     if @has(device, value) { has_direct_setter(device, value) }
   }
@@ -50,6 +51,21 @@ spec fn NeedIndex.has_just_needs_of(
       == ((any command in setters { is_need(device, command, value) })
         or any command in resets { is_need(device, command, value) })
   }
+}
+
+// These are the places that the index has for the command's needs.
+spec fn NeedIndex.finds_needs_at(self, device: D, command: D.Command, places: [Place]) -> Bool {
+  opaque
+  (every place in places {
+    any value: D.Value {
+      is_need(device, command, value) and @place_of(device, value) == place
+    }
+  })
+    and every setting: D.Setting {
+      if need(device, command, setting) is some(value) {
+        @place_of(device, value) is some(place) and places.has(place)
+      }
+    }
 }
 
 spec fn has_direct_at<D: Device>(
@@ -156,6 +172,56 @@ proof fn all_needs_are_indexed<D: Device>(
   claim every command in offered { needed.has_needs_of(device, command) }
 }
 
+proof fn offer_has_parts<D: Device>(
+  offer: Offer<D>,
+  need_setters: [D.Command],
+  setters: [D.Command],
+  resets: [D.Command],
+) {
+  require identical(offer.commands[..], need_setters + setters + resets)
+  require offer.need_setter_count == need_setters.size
+  require offer.setter_count == need_setters.size + setters.size
+  claim identical(offer.need_setters(), need_setters)
+  claim identical(offer.commands[offer.need_setter_count..offer.setter_count], setters)
+  claim identical(offer.commands[offer.setter_count..], resets)
+}
+
+proof fn index_gives_glue<D: Device>(device: D, offer: Offer<D>) {
+  require offer.needed.indexes(device, offer.need_setters())
+  require offer.glue.size == offer.commands.size, offer.need_setter_count <= offer.commands.size
+  require every place, glue in offer.glue {
+    offer.needed.finds_needs_at(device, offer.commands[place], glue)
+  }
+
+  claim offer.has_glue(device)
+}
+
+// There are direct setters of needs just if the index has a value.
+proof fn index_shows_needs<D: Device>(device: D, needed: NeedIndex<D>, need_setters: [D.Command]) {
+  require needed.indexes(device, need_setters)
+  claim (need_setters.size > 0) == any value: D.Value { needed.has(device, value) }
+
+  if need_setters.size > 0 { prove is_among(need_setters[0], need_setters) }
+}
+
+proof fn index_fits<D: Device>(
+  mirror: Shadow<D>,
+  used: [D.Setting],
+  needed: NeedIndex<D>,
+  setters: [D.Command],
+  resets: [D.Command],
+) {
+  require needed.has_just_needs_of(mirror.device, setters, resets)
+  require every command: D.Command {
+    is_among(command, setters) == mirror.is_own_setter(used, command)
+      and is_among(command, resets) == is_reset(mirror.device, command)
+  }
+
+  claim every value: D.Value {
+    needed.has(mirror.device, value) == mirror.is_needed(used, value)
+  }
+}
+
 // The public claims speak of an action's used settings, and those in planning/ of its offer. They
 // mean the same.
 proof fn offer_stands_for_action<D: Device>(
@@ -174,10 +240,8 @@ proof fn offer_stands_for_action<D: Device>(
     is_among(command, setters) == mirror.is_own_setter(used, command)
   }
 
-  prove every value: D.Value {
-    offer.needed.has(mirror.device, value) == mirror.is_needed(used, value)
-  }
-
+  index_fits(mirror, used, offer.needed, setters, offer.commands[offer.setter_count..])
+  index_shows_needs(mirror.device, offer.needed, offer.need_setters())
   prove every command: D.Command {
     mirror.is_setter(used, command)
       == (is_among(command, offer.need_setters()) or is_among(command, setters))
