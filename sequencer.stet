@@ -173,10 +173,7 @@ fn Search.run(edit self, puzzle: Puzzle, guide: Guide, hint: [Place]) fails OutO
     @try_simple_ending(puzzle, guide, route)
     if estimate >= @to_beat { return }
 
-    spec work_before = @budget.left
     for step in guide.steps {
-      invariant @budget.left <= work_before
-
       @budget.spend(1 + step.width())
       if route.gains_from(step) { @consider(puzzle, guide, route.after(step)) }
     }

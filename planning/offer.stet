@@ -28,8 +28,9 @@ fn Shadow.offer(self, goals: Values<D>) -> Offer<D> {
   proof all_needs_are_indexed(@device, needed, parts.0, parts.1, parts.2, commands)
   var glue = List<List<Place>>()
   for place, command in commands {
+    // Each command so far has the index's places for its needs.
     invariant glue.size == place
-    invariant every done, places in glue { needed.finds_needs_at(@device, commands[done], places) }
+      and every done, places in glue { needed.finds_needs_at(@device, commands[done], places) }
 
     glue.push(needed.glue_for(@device, command))
   }

@@ -13,7 +13,6 @@ fn Shadow.puzzle(self, goals: Values<D>, stale: [Size], offer: Offer<D>) -> Puzz
   // need.
   var needs = List<Need>()
   for place, setter in offer.need_setters() {
-    invariant needs.size == place and goal_count <= numbering.values.size
     invariant every need in needs { need.fact.setting < numbering.values.size }
 
     value = direct_value(@device, setter) else panic("a need's setter is direct")

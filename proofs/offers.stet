@@ -236,6 +236,8 @@ proof fn offer_stands_for_action<D: Device>(
   claim offer.has_needs() == mirror.offers_needs(used)
 
   setters = offer.commands[offer.need_setter_count..offer.setter_count]
+
+  // The goals are the used settings' wanted values, so they have the same setters.
   prove every command: D.Command {
     is_among(command, setters) == mirror.is_own_setter(used, command)
   }
@@ -246,8 +248,6 @@ proof fn offer_stands_for_action<D: Device>(
     mirror.is_setter(used, command)
       == (is_among(command, offer.need_setters()) or is_among(command, setters))
   }
-
-  prove identical(offer.commands[..offer.setter_count], offer.need_setters() + setters)
 }
 
 proof fn offer_judges_plans<D: Device>(mirror: Shadow<D>, used: [D.Setting], offer: Offer<D>) {
@@ -261,6 +261,7 @@ proof fn offer_judges_plans<D: Device>(mirror: Shadow<D>, used: [D.Setting], off
     mirror.price(used, commands) == (price.cost, price.resets, price.commands)
   }
 
+  // Both prices count the same commands as resets.
   prove every command: D.Command { offer.has_setter(command) == mirror.is_setter(used, command) }
 }
 
@@ -271,7 +272,6 @@ proof fn needs_show<D: Device>(device: D, offer: Offer<D>) {
 
   if not offer.has_needs() {
     prove every place, command in offer.commands { device.needs(command).size == 0 } by {
-      prove is_glue_for(device, offer.need_setters(), command, offer.glue[place])
       if device.needs(command).last() is some(value) {
         prove need(device, command, device.setting_of(value)) is not none
       }

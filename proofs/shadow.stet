@@ -244,7 +244,6 @@ proof fn plan_is_solution<D: Device>(
 
   offered = offer.commands
   places = first_places(offered, rival)
-  prove every command in rival { is_among(command, offered) }
   prove are_placed<D>(offered, places, rival)
   moves_are_glued(mirror.device, offer, problem.moves, places)
   if need_nothing(mirror.device, rival) { places_are_priced(mirror, offer, places, rival) }
@@ -252,7 +251,6 @@ proof fn plan_is_solution<D: Device>(
     if at < goals.size {
       replay(mirror, goals, offered, problem, places, at)
       gluing_changes_nothing(mirror, goals.key_at(at), offered, places, rival)
-      prove mirror.meets_after(goals, at, rival)
     } else {
       planner.outcome_has_cause(problem.moves, places, at)
     }
@@ -266,8 +264,6 @@ proof fn plan_is_solution<D: Device>(
     }
   } by {
     if planner.find(problem.moves, place) is some(move) {
-      prove identical(rival[at], offered[move.place])
-      prove identical(glued(mirror.device, rival[at]), mirror.device.effects(rival[at])[..])
       one_setting_is_simple(mirror.device, goals, mirror.device.effects(rival[at]), move)
     }
   }
