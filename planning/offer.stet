@@ -151,9 +151,7 @@ fn NeedIndex.can_use(self, device: D, command: D.Command) -> Bool {
 
 // Whether the value has a usable setter.
 fn NeedIndex.can_set(self, device: D, value: D.Value) -> Bool {
-  claim if @is_settable(device) {
-    result == any setter in device.setters(value) { is_usable(device, setter) }
-  }
+  claim if @is_settable(device) { result == has_usable_setter(device, value) }
 
   device.setters(value).any(setter => @can_use(device, setter))
 }

@@ -8,6 +8,10 @@ fn Shadow.at_stake(self, goals: Values<D>, offer: Offer<D>, commands: [D.Command
 
   var values = @disturbed(goals, commands)
   values.retain((_, value) => not offer.needed.can_set(@device, value))
+
+  // These are the disturbed values that have no usable setter. Without this step, the proof is too
+  // slow for some importers' types.
+  prove @lack_setters(goals, commands, values)
   if values.is_empty() { return values }
 
   resets = offer.commands[offer.setter_count..]
@@ -16,7 +20,9 @@ fn Shadow.at_stake(self, goals: Values<D>, offer: Offer<D>, commands: [D.Command
     restorable.has(setting) != is_irreplaceable(@device, setting, value)
   }
 
+  spec unsettable = values
   values.retain((setting, _) => not restorable.has(setting))
+  proof rest_are_at_stake(self, goals, commands, unsettable, restorable, values)
   values
 }
 

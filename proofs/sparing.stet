@@ -34,6 +34,55 @@ spec fn Shadow.are_at_stake(
   }
 }
 
+spec fn has_usable_setter<D: Device>(device: D, value: D.Value) -> Bool {
+  opaque
+  any setter in device.setters(value) { is_usable(device, setter) }
+}
+
+spec fn Shadow.lack_setters(
+  self,
+  goals: Values<D>,
+  commands: [D.Command],
+  values: Values<D>,
+) -> Bool {
+  every setting: D.Setting {
+    identical(
+      values.get(setting),
+      if not goals.has(setting)
+          and @is_disturbed(setting, commands)
+          and @known(setting) is some(value)
+          and not has_usable_setter(@device, value) {
+        @known(setting)
+      } else {
+        none
+      },
+    )
+  }
+}
+
+proof fn rest_are_at_stake<D: Device>(
+  mirror: Shadow<D>,
+  goals: Values<D>,
+  commands: [D.Command],
+  unsettable: Values<D>,
+  restorable: Set<D.Setting>,
+  rest: Values<D>,
+) {
+  require mirror.lack_setters(goals, commands, unsettable)
+  require every setting, value in unsettable {
+    restorable.has(setting) != is_irreplaceable(mirror.device, setting, value)
+  }
+
+  require every setting: D.Setting {
+    identical(
+      rest.get(setting),
+      if restorable.has(setting) { none } else { unsettable.get(setting) },
+    )
+  }
+
+  claim mirror.are_at_stake(goals, commands, rest)
+}
+
 proof fn undisturbed_stays<D: Device>(
   mirror: Shadow<D>,
   setting: D.Setting,
