@@ -92,10 +92,10 @@ These things are proved:
 - You're refused only if no plan exists, and a refusal changes nothing.
 - A restore brings back what was wanted at its save.
 - After a failed command or outside interference that you report, the affected settings are unknown.
-- The plan is the cheapest, if the search for it finished and no command needs another setting to be set first.
+- The plan is the cheapest, if the search for it finished and no command needs another setting to be set first. You only pay more to keep [a value that no command could set again](#values-that-cant-be-set-again).
 
 These things are only tested:
-- The plan is also the cheapest when commands do need other settings first, if the search finished.
+- The promise of the cheapest plan also holds when commands do need other settings first.
 - The search finishes on small targets, and keeps to its limits on time and memory on large ones.
 
 The proofs are for devices whose settings and values are made of integers, and other types are only tested. They suppose that the target does what you declared. [The last section](#whats-proved-in-full) has the full lists, and says where the proofs stop.
