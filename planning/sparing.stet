@@ -16,6 +16,8 @@ fn Shadow.at_stake(self, goals: Values<D>, offer: Offer<D>, commands: [D.Command
 
   resets = offer.commands[offer.setter_count..]
   restorable = @left_by(resets, values)
+
+  // With no usable setter, a value is irreplaceable just if no usable reset leaves it.
   prove every setting, value in values {
     restorable.has(setting) != is_irreplaceable(@device, setting, value)
   }
